@@ -1,0 +1,65 @@
+// Parses the lines that callers send. Every number's range is checked here.
+import ./gearbox { GearSetPlan, Name, max_name_size }
+import ./kinematics { Pinions, max_teeth }
+
+pub type Command = gear_set(GearSetPlan) | help
+
+table Verb | usage: Str {
+  gearset  | "gearset single|double sun SHAFT TEETH ring SHAFT TEETH carrier SHAFT"
+  help     | "help"
+  quit     | "quit"
+}
+
+pub fn usages() -> List<Text> { Verb.all.map(verb => Text(verb.usage)) }
+
+pub type SyntaxError =
+  | unknown_command
+  | usage(Text)
+  | bad_name
+  | bad_number(what: Text, low: Int, high: Int)
+
+SyntaxError is Shown {
+  fn text(self) -> Text {
+    match self {
+      :unknown_command => "unknown command, try help"
+      :usage(usage) => "usage: {usage}"
+      :bad_name => "a name has 1 to {max_name_size} letters, digits, _ or -"
+      :bad_number(what, low, high) => "{what} must be a whole number from {low} to {high}"
+    }
+  }
+}
+
+// Returns none for a line with nothing but a comment or white space.
+pub fn parse(line: Str) -> Command? {
+  (code, _) = line.cut('#')
+  words = code.words().list()
+  verb = Verb.from_name(try words.first()) else fail SyntaxError.unknown_command
+  parse_arguments(verb, words[1..]) else fail SyntaxError.usage(verb.usage)
+}
+
+// Returns none if the words don't have the shape that the verb's usage shows.
+fn parse_arguments(verb: Verb, words: [Str]) -> Command? {
+  match (verb, words) {
+    (:gearset, [pinions, "sun", sun, sun_teeth, "ring", ring, ring_teeth, "carrier", carrier]) => {
+      :gear_set(GearSetPlan {
+        pinions: try Pinions.from_name(pinions),
+        sun: parse_name(sun),
+        sun_teeth: parse_number(sun_teeth, "teeth", 1, max_teeth),
+        ring: parse_name(ring),
+        ring_teeth: parse_number(ring_teeth, "teeth", 1, max_teeth),
+        carrier: parse_name(carrier),
+      })
+    }
+    (:help, []) => :help
+    else => none
+  }
+}
+
+fn parse_name(word: Str) -> Name { Name.of(word) else fail SyntaxError.bad_name }
+
+fn parse_number(word: Str, what: Str, low: Int, high: Int) -> Int {
+  claim if succeeds { low <= result <= high }
+
+  if word.to_int() is some(number) and low <= number <= high { return number }
+  fail SyntaxError.bad_number(what, low, high)
+}

@@ -1,0 +1,35 @@
+// Handles one connection: it reads each line, and sends the session's reply.
+import net
+import tasks
+import server/listener
+import ./session { Session }
+
+const max_line_size = 1024
+
+pub const options: listener.Options = listener.Options {
+  idle_timeout: 30m,  // A stand is lost with its connection, and a person may be typing at it.
+  read_timeout: 60s,
+  shutdown_timeout: 4s,
+  files_per_connection: 0,
+  limits: tasks.Limits { cpu: :per_slice(10s), memory: 16 << 20 },
+}
+
+// A bad line doesn't close the connection, since a typo would then cost the caller their stand. A
+// client that speaks some other protocol can only reach a stand of its own.
+pub fn handle_connection(edit connection: listener.Connection) {
+  var session = Session()
+  loop {
+    connection.mark_idle()  // A shutdown doesn't wait for a connection that is between requests.
+    line = connection.read_line(max_line_size).utf8_lossy()
+    if line.trim() == "quit" { return connection.send("ok\n") }
+    connection.send(session.answer(line))
+  }
+}
+
+pub fn send_goodbye(socket: net.Conn, reason: listener.EndReason) {
+  match reason {
+    :full => _ = Net.write(socket, "error the server is full\n")
+    :too_long => _ = Net.write(socket, "error a line can have at most {max_line_size} bytes\n")
+    :draining | :idle | :stopped(_) | :closed | :aborted => {}
+  }
+}
