@@ -1,4 +1,5 @@
 // How the shafts of a gearbox can turn, in exact integers.
+import ./ratio { Ratio }
 
 pub const max_gear_sets = 6
 pub const max_teeth = 250
@@ -24,4 +25,87 @@ pub data GearSet {
   ring: Shaft,
   ring_teeth: Teeth,
   carrier: Shaft,
+}
+
+// A speed for each shaft. Only their proportions matter.
+pub type Motion = [Int; max_shafts]
+
+pub type Constraint = still(Shaft) | joined(Shaft, Shaft) | meshed(GearSet)
+
+// What a set of constraints does to the input and the output. They're locked if either can't turn.
+pub type Gearing = locked | neutral | gear(Ratio)
+
+// The ways that the shafts can turn. Every possible motion is a weighted sum of `motions`.
+pub type Freedom { pub readonly motions: List<Motion>, last_pivot: Int = 1 }
+
+pub fn Freedom.new(shaft_count: Int, constraints: [Constraint]) -> Freedom {
+  var freedom = Freedom { motions: List.filled_by(shaft_count, shaft => turning_alone(shaft)) }
+  for constraint in constraints { freedom.impose(constraint) }
+  freedom
+}
+
+fn turning_alone(shaft: Shaft) -> Motion {
+  var motion = [0; max_shafts]
+  motion[shaft] = 1
+  motion
+}
+
+// Gives up one motion that breaks the constraint, and uses it to correct the others.
+//
+// This is a step of Bareiss's elimination, in which each speed is a minor of the constraints'
+// matrix. So the division leaves no remainder, and since a gear set's coefficients add up to at
+// most 4 * max_teeth, no speed exceeds 1000 to the power of max_gear_sets, which fits in an Int.
+fn Freedom.impose(edit self, constraint: Constraint) {
+  at = @motions.find_where(motion => mismatch(constraint, motion) != 0) else return
+  pivot_motion = @motions.remove(at)
+  pivot = mismatch(constraint, pivot_motion)
+  for edit motion in @motions {
+    motion = combine(pivot, motion, mismatch(constraint, motion), pivot_motion, @last_pivot)
+  }
+
+  @last_pivot = pivot
+}
+
+// Returns 0 if the motion meets the constraint.
+fn mismatch(constraint: Constraint, motion: Motion) -> Int {
+  match constraint {
+    :still(shaft) => motion[shaft]
+    :joined(a, b) => motion[a] - motion[b]
+    :meshed(set) => {
+      sun = set.sun_teeth * (motion[set.sun] - motion[set.carrier])
+      ring = set.ring_teeth * (motion[set.ring] - motion[set.carrier])
+      match set.pinions {
+        :single => ring + sun
+        :double => ring - sun
+      }
+    }
+  }
+}
+
+// Returns (a_weight * a - b_weight * b) / divisor.
+fn combine(a_weight: Int, a: Motion, b_weight: Int, b: Motion, divisor: Int) -> Motion {
+  var combined = [0; max_shafts]
+  for shaft in 0..max_shafts {
+    scaled = i128(a_weight) * a[shaft] - i128(b_weight) * b[shaft]
+    combined[shaft] = divide_exactly(scaled, divisor)
+  }
+
+  combined
+}
+
+fn divide_exactly(dividend: i128, divisor: Int) -> Int {
+  quotient = Int(dividend / divisor)
+  if i128(quotient) * divisor != dividend { panic("Bareiss's division left a remainder") }
+  quotient
+}
+
+pub fn Freedom.gearing(self) -> Gearing {
+  driven = @motions.first_where(motion => motion[output] != 0) else return :locked
+  if @motions.all(motion => motion[input] == 0) { return :locked }
+
+  is_geared = @motions.all(motion => {
+    i128(motion[input]) * driven[output] == i128(driven[input]) * motion[output]
+  })
+
+  if is_geared { :gear(Ratio(driven[input], driven[output])) } else { :neutral }
 }
