@@ -1,11 +1,14 @@
 // Parses the lines that callers send. Every number's range is checked here.
-import ./gearbox { GearSetPlan, Name, max_name_size }
+import ./gearbox { ClutchPlan, GearSetPlan, Name, max_name_size, max_rating }
 import ./kinematics { Pinions, max_teeth }
 
-pub type Command = gear_set(GearSetPlan) | help
+pub type Command = gear_set(GearSetPlan) | clutch(ClutchPlan) | ratio(List<Name>) | chart | help
 
 table Verb | usage: Str {
   gearset  | "gearset single|double sun SHAFT TEETH ring SHAFT TEETH carrier SHAFT"
+  clutch   | "clutch NAME joins SHAFT SHAFT NM, or clutch NAME holds SHAFT NM"
+  ratio    | "ratio [CLUTCH ...]"
+  chart    | "chart"
   help     | "help"
   quit     | "quit"
 }
@@ -50,8 +53,21 @@ fn parse_arguments(verb: Verb, words: [Str]) -> Command? {
         carrier: parse_name(carrier),
       })
     }
+    (:clutch, [name, "joins", from, to, rating]) => :clutch(parse_clutch(name, from, to, rating))
+    (:clutch, [name, "holds", from, rating]) => :clutch(parse_clutch(name, from, "case", rating))
+    (:ratio, _) => :ratio(words.map(word => parse_name(word)))
+    (:chart, []) => :chart
     (:help, []) => :help
     else => none
+  }
+}
+
+fn parse_clutch(name: Str, from: Str, to: Str, rating: Str) -> ClutchPlan {
+  ClutchPlan {
+    name: parse_name(name),
+    from: parse_name(from),
+    to: parse_name(to),
+    rating: parse_number(rating, "a rating", 1, max_rating),
   }
 }
 

@@ -1,7 +1,16 @@
-// The description of a gearbox: its named shafts and its gear sets.
-import ./kinematics { GearSet, Pinions, Shaft, Teeth, max_gear_sets }
+// The description of a gearbox, and the gears that follow from it.
+import ./kinematics { Constraint, Freedom, GearSet, Gearing, Pinions, Shaft, Teeth, max_gear_sets }
+import ./ratio { Ratio }
 
+pub const max_clutches = 12
+pub const max_rating = 20_000
 pub const max_name_size = 32
+
+// A clutch's position in its gearbox's list.
+pub type ClutchId = Int where 0 <= it < max_clutches
+
+// The torque that a sound clutch holds at the standard pressure, in N·m.
+pub type Rating = Int where 1 <= it <= max_rating
 
 pub type Name = Text where is_name(it)
 
@@ -20,14 +29,28 @@ pub data GearSetPlan {
   carrier: Name,
 }
 
-pub type DescriptionError = too_many_gear_sets | ring_too_small | repeated_shaft
+pub data ClutchPlan { name: Name, from: Name, to: Name, rating: Rating }
+pub data Clutch { name: Name, from: Shaft, to: Shaft, rating: Rating }
+
+pub type DescriptionError =
+  | too_many_gear_sets
+  | too_many_clutches
+  | ring_too_small
+  | repeated_shaft
+  | repeated_clutch(Name)
+  | unknown_shaft(Name)
+  | unknown_clutch(Name)
 
 DescriptionError is Shown {
   fn text(self) -> Text {
     match self {
       :too_many_gear_sets => "a gearbox can have at most {max_gear_sets} gear sets"
+      :too_many_clutches => "a gearbox can have at most {max_clutches} clutches"
       :ring_too_small => "a ring needs more teeth than its sun"
       :repeated_shaft => "each part needs a different shaft"
+      :repeated_clutch(name) => "clutch {name} is named twice"
+      :unknown_shaft(name) => "no gear set has a shaft named {name}"
+      :unknown_clutch(name) => "there is no clutch named {name}"
     }
   }
 }
@@ -35,6 +58,7 @@ DescriptionError is Shown {
 pub type Gearbox {
   pub readonly shafts: List<Text> = ["case", "input", "output"],  // indexed by Shaft
   pub readonly gear_sets: List<GearSet> = [],
+  pub readonly clutches: List<Clutch> = [],  // indexed by ClutchId
 }
 
 pub fn Gearbox.new() -> Gearbox { Gearbox {} }
@@ -64,4 +88,60 @@ fn Gearbox.find_or_add_shaft(edit self, name: Str) -> Shaft {
   if @shafts.find_where(shaft => shaft == name) is some(shaft) { return shaft }
   @shafts.push(name)
   @shafts.size - 1
+}
+
+pub fn Gearbox.add_clutch(edit self, plan: ClutchPlan) {
+  if @clutches.size >= max_clutches { fail DescriptionError.too_many_clutches }
+  if plan.from == plan.to { fail DescriptionError.repeated_shaft }
+  if @clutches.any(clutch => clutch.name == plan.name) {
+    fail DescriptionError.repeated_clutch(plan.name)
+  }
+
+  from = @find_shaft(plan.from)
+  to = @find_shaft(plan.to)
+  @clutches.push(Clutch { name: plan.name, from, to, rating: plan.rating })
+}
+
+fn Gearbox.find_shaft(self, name: Name) -> Shaft {
+  @shafts.find_where(shaft => shaft == name) else fail DescriptionError.unknown_shaft(name)
+}
+
+pub fn Gearbox.find_clutch(self, name: Name) -> ClutchId {
+  @clutches.find_where(clutch => clutch.name == name)
+    else fail DescriptionError.unknown_clutch(name)
+}
+
+// Returns how the shafts can turn while the clutches in `applied` hold.
+pub fn Gearbox.freedom(self, applied: [ClutchId]) -> Freedom {
+  var constraints: List<Constraint> = [:still(kinematics.case)]
+  for set in @gear_sets { constraints.push(:meshed(set)) }
+  for id in applied {
+    constraints.push(:joined(@clutches[id].from, @clutches[id].to))
+  }
+
+  Freedom(@shafts.size, constraints)
+}
+
+pub fn Gearbox.gearing(self, applied: [ClutchId]) -> Gearing { @freedom(applied).gearing() }
+
+pub data Gear { ratio: Ratio, clutches: List<ClutchId> }
+
+// Lists each combination that gives a gear and has no clutch to spare. The forward gears come
+// first, from the lowest.
+pub fn Gearbox.chart(self) -> List<Gear> {
+  var gears = List<Gear>()
+  for clutches in combinations(@clutches.size) {
+    :gear(ratio) = @gearing(clutches) else continue
+    if clutches.all(spare => @gearing(clutches.filter(id => id != spare)) is :neutral) {
+      gears.push(Gear { ratio, clutches })
+    }
+  }
+
+  gears.sorted_by(gear => (gear.ratio.is_reverse(), -gear.ratio.to_float().abs()))
+}
+
+fn combinations(clutch_count: Int) -> List<List<ClutchId>> {
+  var found: List<List<ClutchId>> = [[]]
+  for id in 0..clutch_count { found += found.map(others => others + [ClutchId(id)]) }
+  found
 }

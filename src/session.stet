@@ -1,6 +1,7 @@
 // One caller's session, which turns each line into its reply without using the network.
 import ./command { Command }
 import ./gearbox { Gearbox }
+import ./replies
 
 pub type Session { gearbox: Gearbox = Gearbox() }
 
@@ -14,10 +15,14 @@ pub fn Session.answer(edit self, line: Str) -> Text {
 
 fn Session.perform(edit self, request: Command) -> Text {
   match request {
-    :gear_set(plan) => {
-      @gearbox.add_gear_set(plan)
-      "ok\n"
+    :gear_set(plan) => @gearbox.add_gear_set(plan)
+    :clutch(plan) => @gearbox.add_clutch(plan)
+    :ratio(names) => {
+      return replies.ratio(@gearbox.gearing(names.map(name => @gearbox.find_clutch(name))))
     }
-    :help => command.usages().map(usage => "usage {usage}\n").join("") + "ok\n"
+    :chart => return replies.chart(@gearbox)
+    :help => return replies.help(command.usages())
   }
+
+  replies.ok
 }

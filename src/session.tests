@@ -1,8 +1,25 @@
+const three_speed: Str = embed "../examples/three-speed.txt"
+const eight_speed: Str = embed "../examples/eight-speed.txt"
 const gear_set = "gearset single sun a 30 ring input 70 carrier output"
 
 fn first_reply(line: Str) -> Text {
   var session = Session()
   session.answer(line)
+}
+
+// Sends commands that have to succeed, with `;` or a newline between them.
+fn Session.given(edit self, commands: Str) {
+  for line in commands.replace(";", "\n").lines() {
+    expect @answer(line)
+      .lines()
+      .all(reply => not reply.starts_with("error") and not reply.starts_with("refused"))
+  }
+}
+
+fn described(description: Str) -> Session {
+  var session = Session()
+  session.given(description)
+  session
 }
 
 test "comments and blank lines get no reply" {
@@ -29,4 +46,52 @@ test "a gearbox has up to six gear sets, each of which may bring three shafts" {
   }
 
   expect session.answer(gear_set) == "error a gearbox can have at most 6 gear sets\n"
+}
+
+test "a bad clutch is explained" {
+  var session = described(three_speed)
+  expect session.answer("clutch low holds sun 100") == "error clutch low is named twice\n"
+  expect session.answer("clutch x holds snu 100") == "error no gear set has a shaft named snu\n"
+  expect session.answer("clutch x holds case 100") == "error each part needs a different shaft\n"
+  expect session.answer("ratio forward x") == "error there is no clutch named x\n"
+  for i in 4..12 { session.given("clutch spare{i} holds sun 100") }
+  expect session.answer("clutch x holds sun 100")
+    == "error a gearbox can have at most 12 clutches\n"
+}
+
+test "a combination is a gear, neutral or locked" {
+  var session = described(three_speed)
+  expect session.answer("ratio forward low") == "ok ratio=59/24\n"
+  expect session.answer("ratio {each("", "forward", "low")}") == "ok ratio=neutral\n"
+  expect session.answer("ratio {each("forward direct band", "band low")}") == "ok ratio=locked\n"
+}
+
+test "the three-speed's chart has Simpson's ratios" {
+  var session = described(three_speed)
+  expect session.answer("chart") == """
+    gear ratio=59/24 about=2.458 clutches=forward,low
+    gear ratio=35/24 about=1.458 clutches=forward,band
+    gear ratio=1/1 about=1.000 clutches=forward,direct
+    gear ratio=-24/11 about=-2.182 clutches=direct,low
+    ok
+
+    """
+}
+
+// The decimals are the ratios of the ZF 8HP70.
+test "the eight-speed's chart has its maker's ratios" {
+  var session = described(eight_speed)
+  expect session.answer("chart") == """
+    gear ratio=108/23 about=4.696 clutches=A,B,C
+    gear ratio=72/23 about=3.130 clutches=A,B,E
+    gear ratio=162/77 about=2.104 clutches=B,C,E
+    gear ratio=5/3 about=1.667 clutches=B,D,E
+    gear ratio=8826/6871 about=1.285 clutches=B,C,D
+    gear ratio=1/1 about=1.000 clutches=C,D,E
+    gear ratio=120/143 about=0.839 clutches=A,C,D
+    gear ratio=2/3 about=0.667 clutches=A,D,E
+    gear ratio=-1744/529 about=-3.297 clutches=A,B,D
+    ok
+
+    """
 }
