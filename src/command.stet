@@ -1,14 +1,30 @@
 // Parses the lines that callers send. Every number's range is checked here.
+import ./controls { Kpa, max_kpa }
 import ./gearbox { ClutchPlan, GearSetPlan, Name, max_name_size, max_rating }
 import ./kinematics { Pinions, max_teeth }
 
-pub type Command = gear_set(GearSetPlan) | clutch(ClutchPlan) | ratio(List<Name>) | chart | help
+pub type Command =
+  | gear_set(GearSetPlan)
+  | clutch(ClutchPlan)
+  | ratio(List<Name>)
+  | chart
+  | build
+  | operate(Operation)
+  | help
+
+// A command that needs a built gearbox.
+pub type Operation = pressure(List<Setting>) | status
+
+pub data Setting { clutch: Name, kpa: Kpa }
 
 table Verb | usage: Str {
   gearset  | "gearset single|double sun SHAFT TEETH ring SHAFT TEETH carrier SHAFT"
   clutch   | "clutch NAME joins SHAFT SHAFT NM, or clutch NAME holds SHAFT NM"
   ratio    | "ratio [CLUTCH ...]"
   chart    | "chart"
+  build    | "build"
+  pressure | "pressure CLUTCH=KPA ..."
+  status   | "status"
   help     | "help"
   quit     | "quit"
 }
@@ -57,6 +73,9 @@ fn parse_arguments(verb: Verb, words: [Str]) -> Command? {
     (:clutch, [name, "holds", from, rating]) => :clutch(parse_clutch(name, from, "case", rating))
     (:ratio, _) => :ratio(words.map(word => parse_name(word)))
     (:chart, []) => :chart
+    (:build, []) => :build
+    (:pressure, [_, ..]) => :operate(:pressure(try parse_settings(words)))
+    (:status, []) => :operate(:status)
     (:help, []) => :help
     else => none
   }
@@ -69,6 +88,17 @@ fn parse_clutch(name: Str, from: Str, to: Str, rating: Str) -> ClutchPlan {
     to: parse_name(to),
     rating: parse_number(rating, "a rating", 1, max_rating),
   }
+}
+
+fn parse_settings(words: [Str]) -> List<Setting>? {
+  var settings = List<Setting>()
+  for word in words {
+    (name, value) = word.cut('=')
+    kpa = parse_number(try value, "a pressure", 0, max_kpa)
+    settings.push(Setting { clutch: parse_name(name), kpa })
+  }
+
+  settings
 }
 
 fn parse_name(word: Str) -> Name { Name.of(word) else fail SyntaxError.bad_name }

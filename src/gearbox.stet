@@ -40,6 +40,7 @@ pub type DescriptionError =
   | repeated_clutch(Name)
   | unknown_shaft(Name)
   | unknown_clutch(Name)
+  | locked_by_gear_sets
 
 DescriptionError is Shown {
   fn text(self) -> Text {
@@ -51,6 +52,7 @@ DescriptionError is Shown {
       :repeated_clutch(name) => "clutch {name} is named twice"
       :unknown_shaft(name) => "no gear set has a shaft named {name}"
       :unknown_clutch(name) => "there is no clutch named {name}"
+      :locked_by_gear_sets => "the gear sets are locked even with no clutch applied"
     }
   }
 }

@@ -1,4 +1,5 @@
 // These tests run the real main on a simulated network and clock.
+import tasks
 import server/scenarios { checkpoint, send_sigterm, write_bytes }
 
 fn with_server(scenario: fn()) {
@@ -36,5 +37,18 @@ test "a shutdown doesn't wait for an idle client" with scenarios {
     expect since.exit_codes() == [0]
     elapsed_ms = checkpoint().at - since.at
     expect elapsed_ms < 1000
+  })
+}
+
+test "callers that work at once each have a stand of their own" with scenarios {
+  with_server(() => {
+    replies = simulate(only: [], () => tasks.map_index(3, i => {
+      caller = "caller-{i}"
+      _ = send(caller, "gearset single sun a {20 + 10 * i} ring input 70 carrier output\n")
+      _ = send(caller, "clutch band holds a 500\nbuild\n")
+      send(caller, "pressure band=800\n")
+    }))
+
+    expect replies == ["ok ratio=9/7\n", "ok ratio=10/7\n", "ok ratio=11/7\n"]
   })
 }

@@ -1,6 +1,7 @@
 // The text of each successful reply.
 import ./gearbox { Gearbox }
 import ./kinematics { Gearing }
+import ./stand { Stand }
 
 pub const ok = "ok\n"
 
@@ -26,4 +27,13 @@ pub fn chart(box: Gearbox) -> Text {
   }
 
   reply + ok
+}
+
+pub fn status(bench: Stand) -> Text {
+  var reply = ""
+  for id, clutch in bench.box.clutches {
+    reply.add("clutch {clutch.name} set_kpa={bench.controls.pressures[id]}\n")
+  }
+
+  reply + ratio(bench.gearing())
 }

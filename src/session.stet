@@ -1,28 +1,88 @@
 // One caller's session, which turns each line into its reply without using the network.
-import ./command { Command }
-import ./gearbox { Gearbox }
+import ./command { Command, Operation, Setting }
+import ./controls { Kpa }
+import ./gearbox { DescriptionError, Gearbox }
 import ./replies
+import ./stand { Refusal, Stand }
 
-pub type Session { gearbox: Gearbox = Gearbox() }
+pub type Session = describing(Gearbox) | built(Stand)
 
-pub fn Session.new() -> Session { Session {} }
+type OrderError = not_built | already_built
 
-// Returns the lines of the reply. Only the last one begins with `ok` or `error`. A blank line or a
-// comment gets no reply.
+OrderError is Shown {
+  fn text(self) -> Text {
+    match self {
+      :not_built => "describe a gearbox and build it first"
+      :already_built => "the gearbox is already built"
+    }
+  }
+}
+
+pub fn Session.new() -> Session { :describing(Gearbox()) }
+
+// Returns the lines of the reply. Only the last one begins with `ok`, `refused` or `error`. A blank
+// line or a comment gets no reply.
 pub fn Session.answer(edit self, line: Str) -> Text {
-  { @perform(command.parse(line) else return "") } catch e { "error {e}\n" }
+  {
+    @perform(command.parse(line) else return "")
+  } catch e {
+    if e is Refusal(reason) { "refused {reason}\n" } else { "error {e}\n" }
+  }
 }
 
 fn Session.perform(edit self, request: Command) -> Text {
   match request {
-    :gear_set(plan) => @gearbox.add_gear_set(plan)
-    :clutch(plan) => @gearbox.add_clutch(plan)
-    :ratio(names) => {
-      return replies.ratio(@gearbox.gearing(names.map(name => @gearbox.find_clutch(name))))
+    :gear_set(plan) => {
+      :describing(box) = edit self else fail OrderError.already_built
+      box.add_gear_set(plan)
+      replies.ok
     }
-    :chart => return replies.chart(@gearbox)
-    :help => return replies.help(command.usages())
+    :clutch(plan) => {
+      :describing(box) = edit self else fail OrderError.already_built
+      box.add_clutch(plan)
+      replies.ok
+    }
+    :build => {
+      :describing(box) = self else fail OrderError.already_built
+      self = :built(Stand(copy box))
+      replies.ok
+    }
+    :operate(operation) => {
+      :built(bench) = edit self else fail OrderError.not_built
+      operate(edit bench, operation)
+    }
+    :ratio(names) => replies.ratio(@box().gearing(names.map(name => @box().find_clutch(name))))
+    :chart => replies.chart(@box())
+    :help => replies.help(command.usages())
+  }
+}
+
+fn Session.box(self) -> read Gearbox {
+  match self {
+    :describing(box) => box
+    :built(bench) => bench.box
+  }
+}
+
+fn operate(edit bench: Stand, operation: Operation) -> Text {
+  match operation {
+    :pressure(settings) => {
+      bench.set_pressures(with_settings(bench.box, bench.controls.pressures, settings))
+      replies.ratio(bench.gearing())
+    }
+    :status => replies.status(bench)
+  }
+}
+
+fn with_settings(box: Gearbox, take pressures: List<Kpa>, settings: [Setting]) -> List<Kpa> {
+  for at, setting in settings {
+    id = box.find_clutch(setting.clutch)
+    if settings[..at].any(earlier => earlier.clutch == setting.clutch) {
+      fail DescriptionError.repeated_clutch(setting.clutch)
+    }
+
+    pressures[id] = setting.kpa
   }
 
-  replies.ok
+  pressures
 }

@@ -95,3 +95,33 @@ test "the eight-speed's chart has its maker's ratios" {
 
     """
 }
+
+fn built(description: Str) -> Session { described(description + "build") }
+
+test "a gearbox is described, then built, then operated" {
+  var session = described(three_speed)
+  expect session.answer("pressure low=800") == "error describe a gearbox and build it first\n"
+  session.given("build")
+  expect session.answer(each("build", gear_set, "clutch x holds sun 100"))
+    == "error the gearbox is already built\n"
+  expect session.answer("ratio direct low") == "ok ratio=-24/11\n"
+}
+
+test "gear sets that lock each other can't be built" {
+  var session = described("""
+    gearset single sun case 30 ring input 70 carrier output
+    gearset single sun case 31 ring input 70 carrier output
+    """)
+  expect session.answer("build") == "error the gear sets are locked even with no clutch applied\n"
+}
+
+test "pressures that would lock the gearbox are refused, all together" {
+  var session = built(three_speed)
+  expect session.answer("pressure forward=800 band=700") == "ok ratio=35/24\n"
+  before = session.answer("status")
+  expect session.answer("pressure forward=900 direct={each(1, 800)}")
+    == "refused locked: those clutches would lock the gearbox\n"
+  expect session.answer("pressure band=0 band=5") == "error clutch band is named twice\n"
+  expect session.answer("status") == before
+  expect session.answer("pressure direct=800 band=0") == "ok ratio=1/1\n"
+}
