@@ -2,6 +2,7 @@
 import ./controls { Kpa, max_kpa }
 import ./gearbox { ClutchPlan, GearSetPlan, Name, max_name_size, max_rating }
 import ./kinematics { Pinions, max_teeth }
+import ./rig { RunMs, max_run_ms }
 
 pub type Command =
   | gear_set(GearSetPlan)
@@ -13,7 +14,7 @@ pub type Command =
   | help
 
 // A command that needs a built gearbox.
-pub type Operation = pressure(List<Setting>) | status
+pub type Operation = pressure(List<Setting>) | run(RunMs) | status
 
 pub data Setting { clutch: Name, kpa: Kpa }
 
@@ -24,6 +25,7 @@ table Verb | usage: Str {
   chart    | "chart"
   build    | "build"
   pressure | "pressure CLUTCH=KPA ..."
+  run      | "run MS"
   status   | "status"
   help     | "help"
   quit     | "quit"
@@ -75,6 +77,7 @@ fn parse_arguments(verb: Verb, words: [Str]) -> Command? {
     (:chart, []) => :chart
     (:build, []) => :build
     (:pressure, [_, ..]) => :operate(:pressure(try parse_settings(words)))
+    (:run, [ms]) => :operate(:run(parse_number(ms, "a time", 1, max_run_ms)))
     (:status, []) => :operate(:status)
     (:help, []) => :help
     else => none

@@ -1,6 +1,7 @@
 // What the caller sets on the stand.
 import ./gearbox { ClutchId }
 
+pub const standard_kpa = 800
 pub const max_kpa = 2000
 
 pub type Kpa = Int where 0 <= it <= max_kpa

@@ -1,6 +1,7 @@
 // The text of each successful reply.
 import ./gearbox { Gearbox }
 import ./kinematics { Gearing }
+import ./rig { Report }
 import ./stand { Stand }
 
 pub const ok = "ok\n"
@@ -32,8 +33,24 @@ pub fn chart(box: Gearbox) -> Text {
 pub fn status(bench: Stand) -> Text {
   var reply = ""
   for id, clutch in bench.box.clutches {
-    reply.add("clutch {clutch.name} set_kpa={bench.controls.pressures[id]}\n")
+    pack = bench.state.packs[id]
+    reply.add("clutch {clutch.name} set_kpa={bench.controls.pressures[id]} kpa={whole(pack.kpa)}\n")
   }
 
   reply + ratio(bench.gearing())
+}
+
+pub fn run(bench: Stand, report: Report) -> Text {
+  var reply = ""
+  for id, clutch in report.clutches {
+    if clutch.fill_ms is some(ms) {
+      reply.add("fill clutch={bench.box.clutches[id].name} delay_ms={ms}\n")
+    }
+  }
+
+  reply + ratio(bench.gearing())
+}
+
+fn whole(reading: F64) -> Int {
+  reading.round().to_int() else panic("a reading isn't finite")
 }

@@ -70,6 +70,10 @@ fn operate(edit bench: Stand, operation: Operation) -> Text {
       bench.set_pressures(with_settings(bench.box, bench.controls.pressures, settings))
       replies.ratio(bench.gearing())
     }
+    :run(duration_ms) => {
+      report = bench.run(duration_ms)
+      replies.run(bench, report)
+    }
     :status => replies.status(bench)
   }
 }

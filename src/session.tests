@@ -125,3 +125,34 @@ test "pressures that would lock the gearbox are refused, all together" {
   expect session.answer("status") == before
   expect session.answer("pressure direct=800 band=0") == "ok ratio=1/1\n"
 }
+
+// Returns the number called `name` in the first line of a reply that begins with `start`.
+fn field(reply: Str, start: Str, name: Str) -> Int? {
+  line = try reply.lines().first_where(line => line.starts_with(start))
+  value = try line.words().filter_map(word => word.strip_prefix("{name}=")).first()
+  value.to_int()
+}
+
+test "a quarter of the pressure takes twice as long to fill a clutch" {
+  var session = built(three_speed)
+  session.given("pressure forward=800 low=200")
+  reply = session.answer("run 500")
+  expect field(reply, "fill clutch=forward", "delay_ms") == 100
+  expect field(reply, "fill clutch=low", "delay_ms") == 200
+}
+
+test "the plates feel no pressure until the clutch has filled" {
+  var session = built(three_speed)
+  session.given("pressure low=800; run 99")
+  expect field(session.answer("status"), "clutch low", "kpa") == 0
+  expect field(session.answer("run 1000"), "fill clutch=low", "delay_ms") == 100
+  expect field(session.answer("status"), "clutch low", "kpa") == 800
+}
+
+test "a clutch has to fill again only once it has drained" {
+  var session = built(three_speed)
+  session.given("pressure low=800; run 1000; pressure low=0; run 100; pressure low=800")
+  expect field(session.answer("run 1000"), "fill", "delay_ms") is none
+  session.given("pressure low=0; run 1000; pressure low=800")
+  expect field(session.answer("run 1000"), "fill", "delay_ms") == 100
+}

@@ -2,8 +2,13 @@
 import ./controls { Controls, Kpa, applied }
 import ./gearbox { Gearbox }
 import ./kinematics { Gearing }
+import ./rig { Report, Rig, RunMs }
 
-pub type Stand { pub readonly box: Gearbox, pub readonly controls: Controls }
+pub type Stand {
+  pub readonly box: Gearbox,
+  pub readonly controls: Controls,
+  pub readonly state: Rig,
+}
 
 pub type Refusal = locked
 
@@ -17,7 +22,11 @@ Refusal is Shown {
 
 pub fn Stand.new(take box: Gearbox) -> Stand {
   if box.gearing([]) is :locked { fail gearbox.DescriptionError.locked_by_gear_sets }
-  Stand { controls: Controls { pressures: List.filled(box.clutches.size, Kpa(0)) }, box }
+  Stand {
+    controls: Controls { pressures: List.filled(box.clutches.size, Kpa(0)) },
+    state: Rig(box),
+    box,
+  }
 }
 
 // Returns what the applied clutches give once they hold.
@@ -34,4 +43,10 @@ pub fn Stand.set_pressures(edit self, pressures: List<Kpa>) {
 fn Stand.refusal(self, pressures: [Kpa]) -> Refusal? {
   if @box.gearing(applied(pressures)) is :locked { return :locked }
   none
+}
+
+pub fn Stand.run(edit self, duration_ms: RunMs) -> Report {
+  finished = rig.run(@state, @controls, duration_ms)
+  @state = finished.rig
+  finished.report
 }

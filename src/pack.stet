@@ -1,0 +1,37 @@
+// The state of one clutch pack. Each step is a millisecond.
+import ./controls { Kpa, standard_kpa }
+
+const standard_fill_ms = 100.0
+const return_ms = 200.0  // how long the spring takes to push the piston all the way back
+
+// The time constants of the pressure on the plates.
+const rise_ms = 80.0
+const drain_ms = 120.0
+
+const released_kpa = 5.0  // Below this, a draining pack's plates part.
+
+pub type Pack {
+  stroke: F64 = 0.0,              // how far the piston has moved toward the plates, from 0 to 1
+  pub readonly fill_ms: Int = 0,  // how long its latest fill took, or has taken so far
+  pub readonly kpa: F64 = 0.0,    // the pressure on the plates
+}
+
+pub fn Pack.new() -> Pack { Pack {} }
+
+pub fn Pack.is_filled(self) -> Bool { @stroke >= 1.0 }
+
+// Oil has to push the piston up to the plates before it can press on them. It flows through an
+// orifice, so its rate goes with the square root of the pressure.
+pub fn Pack.feed(edit self, set_kpa: Kpa) {
+  target = F64(set_kpa)
+  if set_kpa == 0 and @kpa < released_kpa {
+    @kpa = 0.0
+    @stroke = max(@stroke - 1.0 / return_ms, 0.0)
+    @fill_ms = 0
+  } else if not @is_filled() {
+    @stroke = min(@stroke + (target / F64(standard_kpa)).sqrt() / standard_fill_ms, 1.0)
+    @fill_ms += 1
+  } else {
+    @kpa += (target - @kpa) / if target > @kpa { rise_ms } else { drain_ms }
+  }
+}

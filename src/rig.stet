@@ -1,0 +1,37 @@
+// The physical state of the stand, and how it changes with time.
+import ./controls { Controls }
+import ./gearbox { Gearbox }
+import ./pack { Pack }
+
+pub const max_run_ms = 60_000
+
+pub type RunMs = Int where 1 <= it <= max_run_ms
+
+pub data Rig {
+  packs: List<Pack>,  // indexed by ClutchId
+}
+
+// What happened to one clutch during a run.
+pub data ClutchReport {
+  fill_ms: Int? = none,  // its fill delay, if it finished filling in this run
+}
+
+pub data Report { clutches: List<ClutchReport> }
+
+pub data Run { rig: Rig, report: Report }
+
+pub fn Rig.new(box: Gearbox) -> Rig { Rig { packs: List.filled(box.clutches.size, Pack()) } }
+
+// Runs the rig in steps of a millisecond, and returns how it ends up and what happened.
+pub fn run(start: Rig, settings: Controls, duration_ms: RunMs) -> Run {
+  var rig = start, report = Report { clutches: List.filled(start.packs.size, ClutchReport {}) }
+  for _ in 1..=duration_ms {
+    for id, edit pack in rig.packs {
+      was_filled = pack.is_filled()
+      pack.feed(settings.pressures[id])
+      if pack.is_filled() and not was_filled { report.clutches[id].fill_ms = pack.fill_ms }
+    }
+  }
+
+  Run { rig, report }
+}
