@@ -1,5 +1,5 @@
 // Parses the lines that callers send. Every number's range is checked here.
-import ./controls { Kpa, max_kpa }
+import ./controls { Kpa, LoadNm, MotorRpm, max_kpa, max_load_nm, max_motor_rpm }
 import ./gearbox { ClutchPlan, GearSetPlan, Name, max_name_size, max_rating }
 import ./kinematics { Pinions, max_teeth }
 import ./rig { RunMs, max_run_ms }
@@ -14,7 +14,7 @@ pub type Command =
   | help
 
 // A command that needs a built gearbox.
-pub type Operation = pressure(List<Setting>) | run(RunMs) | status
+pub type Operation = motor(MotorRpm) | load(LoadNm) | pressure(List<Setting>) | run(RunMs) | status
 
 pub data Setting { clutch: Name, kpa: Kpa }
 
@@ -24,6 +24,8 @@ table Verb | usage: Str {
   ratio    | "ratio [CLUTCH ...]"
   chart    | "chart"
   build    | "build"
+  motor    | "motor RPM"
+  load     | "load NM"
   pressure | "pressure CLUTCH=KPA ..."
   run      | "run MS"
   status   | "status"
@@ -76,6 +78,8 @@ fn parse_arguments(verb: Verb, words: [Str]) -> Command? {
     (:ratio, _) => :ratio(words.map(word => parse_name(word)))
     (:chart, []) => :chart
     (:build, []) => :build
+    (:motor, [rpm]) => :operate(:motor(parse_number(rpm, "a speed", 0, max_motor_rpm)))
+    (:load, [nm]) => :operate(:load(parse_number(nm, "a load", 0, max_load_nm)))
     (:pressure, [_, ..]) => :operate(:pressure(try parse_settings(words)))
     (:run, [ms]) => :operate(:run(parse_number(ms, "a time", 1, max_run_ms)))
     (:status, []) => :operate(:status)

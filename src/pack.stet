@@ -1,5 +1,6 @@
 // The state of one clutch pack. Each step is a millisecond.
 import ./controls { Kpa, standard_kpa }
+import ./gearbox { Rating }
 
 const standard_fill_ms = 100.0
 const return_ms = 200.0  // how long the spring takes to push the piston all the way back
@@ -35,3 +36,6 @@ pub fn Pack.feed(edit self, set_kpa: Kpa) {
     @kpa += (target - @kpa) / if target > @kpa { rise_ms } else { drain_ms }
   }
 }
+
+// Returns the torque that the plates can pass, in N·m.
+pub fn Pack.capacity(self, rating: Rating) -> F64 { F64(rating) * @kpa / F64(standard_kpa) }

@@ -1,6 +1,6 @@
 // The text of each successful reply.
 import ./gearbox { Gearbox }
-import ./kinematics { Gearing }
+import ./kinematics { Gearing, input, output }
 import ./rig { Report }
 import ./stand { Stand }
 
@@ -31,13 +31,19 @@ pub fn chart(box: Gearbox) -> Text {
 }
 
 pub fn status(bench: Stand) -> Text {
-  var reply = ""
+  var reply = "stand motor_rpm={bench.controls.motor_rpm} load_nm={bench.controls.load_nm}\n"
+  for shaft, name in bench.box.shafts {
+    if shaft != kinematics.case {
+      reply.add("shaft {name} rpm={whole(bench.state.train.rpm(shaft))}\n")
+    }
+  }
+
   for id, clutch in bench.box.clutches {
     pack = bench.state.packs[id]
     reply.add("clutch {clutch.name} set_kpa={bench.controls.pressures[id]} kpa={whole(pack.kpa)}\n")
   }
 
-  reply + ratio(bench.gearing())
+  reply + summary(bench)
 }
 
 pub fn run(bench: Stand, report: Report) -> Text {
@@ -48,7 +54,13 @@ pub fn run(bench: Stand, report: Report) -> Text {
     }
   }
 
-  reply + ratio(bench.gearing())
+  reply + summary(bench)
+}
+
+fn summary(bench: Stand) -> Text {
+  train = bench.state.train
+  speeds = "input_rpm={whole(train.rpm(input))} output_rpm={whole(train.rpm(output))}"
+  "ok {ratio_field(bench.gearing())} {speeds}\n"
 }
 
 fn whole(reading: F64) -> Int {

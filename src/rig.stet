@@ -1,5 +1,6 @@
 // The physical state of the stand, and how it changes with time.
 import ./controls { Controls }
+import ./drivetrain { Drivetrain }
 import ./gearbox { Gearbox }
 import ./pack { Pack }
 
@@ -9,6 +10,7 @@ pub type RunMs = Int where 1 <= it <= max_run_ms
 
 pub data Rig {
   packs: List<Pack>,  // indexed by ClutchId
+  train: Drivetrain,
 }
 
 // What happened to one clutch during a run.
@@ -20,17 +22,23 @@ pub data Report { clutches: List<ClutchReport> }
 
 pub data Run { rig: Rig, report: Report }
 
-pub fn Rig.new(box: Gearbox) -> Rig { Rig { packs: List.filled(box.clutches.size, Pack()) } }
+pub fn Rig.new(box: Gearbox) -> Rig {
+  Rig { packs: List.filled(box.clutches.size, Pack()), train: Drivetrain(box) }
+}
 
 // Runs the rig in steps of a millisecond, and returns how it ends up and what happened.
-pub fn run(start: Rig, settings: Controls, duration_ms: RunMs) -> Run {
+pub fn run(start: Rig, box: Gearbox, settings: Controls, duration_ms: RunMs) -> Run {
   var rig = start, report = Report { clutches: List.filled(start.packs.size, ClutchReport {}) }
+  var capacities = List.filled(start.packs.size, 0.0)
   for _ in 1..=duration_ms {
     for id, edit pack in rig.packs {
       was_filled = pack.is_filled()
       pack.feed(settings.pressures[id])
       if pack.is_filled() and not was_filled { report.clutches[id].fill_ms = pack.fill_ms }
+      capacities[id] = pack.capacity(box.clutches[id].rating)
     }
+
+    rig.train.step(F64(settings.motor_rpm), F64(settings.load_nm), capacities)
   }
 
   Run { rig, report }

@@ -66,6 +66,14 @@ fn Session.box(self) -> read Gearbox {
 
 fn operate(edit bench: Stand, operation: Operation) -> Text {
   match operation {
+    :motor(rpm) => {
+      bench.set_motor(rpm)
+      replies.ok
+    }
+    :load(nm) => {
+      bench.set_load(nm)
+      replies.ok
+    }
     :pressure(settings) => {
       bench.set_pressures(with_settings(bench.box, bench.controls.pressures, settings))
       replies.ratio(bench.gearing())

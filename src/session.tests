@@ -156,3 +156,22 @@ test "a clutch has to fill again only once it has drained" {
   session.given("pressure low=0; run 1000; pressure low=800")
   expect field(session.answer("run 1000"), "fill", "delay_ms") == 100
 }
+
+fn Session.reading(edit self, start: Str, name: Str) -> Int {
+  field(@answer("status"), start, name) else panic("status has no {name} for {start}")
+}
+
+test "each of the eight-speed's gears turns its shafts at its ratio" {
+  var session = built(eight_speed)
+  gear = session.box().chart()[each(0..9)]
+  for id in gear.clutches {
+    session.given("pressure {session.box().clutches[id].name}=800")
+  }
+
+  session.given("motor 2000; load 100; run 20000")
+
+  (input_rpm, output_rpm) =
+    (session.reading("shaft input", "rpm"), session.reading("shaft output", "rpm"))
+  expect 1000 < input_rpm < 2000
+  expect (F64(output_rpm) - F64(input_rpm) / gear.ratio.to_float()).abs() < 1.5
+}

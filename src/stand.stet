@@ -1,5 +1,5 @@
 // A gearbox on the stand. Every change of pressure goes through the interlocks here.
-import ./controls { Controls, Kpa, applied }
+import ./controls { Controls, Kpa, LoadNm, MotorRpm, applied }
 import ./gearbox { Gearbox }
 import ./kinematics { Gearing }
 import ./rig { Report, Rig, RunMs }
@@ -32,6 +32,10 @@ pub fn Stand.new(take box: Gearbox) -> Stand {
 // Returns what the applied clutches give once they hold.
 pub fn Stand.gearing(self) -> Gearing { @box.gearing(applied(@controls.pressures)) }
 
+pub fn Stand.set_motor(edit self, rpm: MotorRpm) { @controls.motor_rpm = rpm }
+
+pub fn Stand.set_load(edit self, nm: LoadNm) { @controls.load_nm = nm }
+
 // Sets every clutch's pressure at once, or else none of them.
 pub fn Stand.set_pressures(edit self, pressures: List<Kpa>) {
   require pressures.size == @box.clutches.size
@@ -46,7 +50,7 @@ fn Stand.refusal(self, pressures: [Kpa]) -> Refusal? {
 }
 
 pub fn Stand.run(edit self, duration_ms: RunMs) -> Report {
-  finished = rig.run(@state, @controls, duration_ms)
+  finished = rig.run(@state, @box, @controls, duration_ms)
   @state = finished.rig
   finished.report
 }

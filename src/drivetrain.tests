@@ -1,0 +1,64 @@
+import ./gearbox { ClutchPlan, GearSetPlan }
+
+const sun: Shaft = 3
+
+// The ring drives the carrier at 10/7 while the only clutch holds the sun.
+fn reduction() -> Drivetrain {
+  var box = Gearbox()
+  box.add_gear_set(GearSetPlan {
+    pinions: :single,
+    sun: "sun",
+    sun_teeth: 30,
+    ring: "input",
+    ring_teeth: 70,
+    carrier: "output",
+  })
+
+  box.add_clutch(ClutchPlan { name: "band", from: "sun", to: "case", rating: 500 })
+  Drivetrain(box)
+}
+
+test "in gear, the input settles where the coupling's torque balances the load" {
+  var train = reduction()
+  for _ in 0..20_000 { train.step(2000.0, 200.0, [500.0]) }
+
+  // 0.25 (2000 - n) = 0.7 (200 + 5) + 0.0004 (1 + 0.7²) n
+  expect (train.rpm(input) - 356.5 / 0.250596).abs() < 0.01
+  expect (train.rpm(output) - 0.7 * train.rpm(input)).abs() < 0.01
+  expect train.rpm(sun).abs() < 0.01
+}
+
+test "in gear, the shafts speed up with the time constant of their inertia" {
+  var train = reduction()
+  reflected_inertia = 0.1 + 4.0 * 0.7 * 0.7
+  time_constant_ms = 1000.0 * reflected_inertia / (0.250596 * 60.0 / tau)
+  for _ in 0..861 { train.step(2000.0, 0.0, [5000.0]) }
+
+  settled_rpm = (500.0 - 0.7 * 5.0) / 0.250596
+  expect (train.rpm(input) - settled_rpm * (1.0 - (-861.0 / time_constant_ms).exp())).abs() < 1.0
+}
+
+test "a clutch holds up to its capacity, and slips beyond it" {
+  // The sun's share of a 195 N·m load and the drag is 0.3 * 200 = 60 N·m.
+  var holding = reduction(), slipping = reduction()
+  for _ in 0..20_000 {
+    holding.step(2000.0, 195.0, [80.0])
+    slipping.step(2000.0, 195.0, [55.0])
+  }
+
+  expect holding.rpm(sun).abs() < 0.01
+  expect slipping.rpm(output).abs() < 0.01
+  expect (30.0 * slipping.rpm(sun) + 70.0 * slipping.rpm(input)).abs() < 1.0
+  expect slipping.rpm(input) > 1000.0
+}
+
+test "the load stops the output, and never drives it backward" {
+  var train = reduction()
+  for _ in 0..3000 { train.step(2000.0, 0.0, [500.0]) }
+  for _ in 0..3000 {
+    train.step(0.0, 2000.0, [0.0])
+    expect train.rpm(output) > -0.01
+  }
+
+  expect train.rpm(output) < 0.01
+}
