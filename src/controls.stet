@@ -25,3 +25,11 @@ pub fn applied(pressures: [Kpa]) -> List<ClutchId> {
 
   ids
 }
+
+pub fn raises_any(before: [Kpa], after: [Kpa]) -> Bool {
+  for id, kpa in after {
+    if kpa > before[id] { return true }
+  }
+
+  false
+}

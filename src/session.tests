@@ -175,3 +175,28 @@ test "each of the eight-speed's gears turns its shafts at its ratio" {
   expect 1000 < input_rpm < 2000
   expect (F64(output_rpm) - F64(input_rpm) / gear.ratio.to_float()).abs() < 1.5
 }
+
+const reverse_refusal = "refused reverse: the output is still turning forward\n"
+
+test "reverse is refused until the output has stopped" {
+  var session = built(three_speed)
+  session.given("motor 1500; load 50; pressure forward=800 low=800; run 2000")
+  expect session.answer("pressure forward=0 direct=800") == reverse_refusal
+
+  // Coasting through neutral doesn't get around it.
+  session.given("pressure forward=0")
+  while session.reading("ok", "output_rpm") > 0 {
+    expect session.answer("pressure direct=1") == reverse_refusal
+    session.given("run 5")
+  }
+
+  expect session.answer("pressure direct=800") == "ok ratio=-24/11\n"
+  session.given("run 2000")
+  expect session.reading("ok", "output_rpm") < -500
+}
+
+test "while the output turns backward, reverse and forward are both allowed" {
+  var session = built(three_speed)
+  session.given("motor 1500; pressure direct=800 low=800; run 2000")
+  session.given("pressure direct=1000; pressure direct=0 forward=800")
+}

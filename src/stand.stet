@@ -1,7 +1,7 @@
 // A gearbox on the stand. Every change of pressure goes through the interlocks here.
-import ./controls { Controls, Kpa, LoadNm, MotorRpm, applied }
+import ./controls { Controls, Kpa, LoadNm, MotorRpm, applied, raises_any }
 import ./gearbox { Gearbox }
-import ./kinematics { Gearing }
+import ./kinematics { Gearing, output }
 import ./rig { Report, Rig, RunMs }
 
 pub type Stand {
@@ -10,12 +10,13 @@ pub type Stand {
   pub readonly state: Rig,
 }
 
-pub type Refusal = locked
+pub type Refusal = locked | reverse
 
 Refusal is Shown {
   fn text(self) -> Text {
     match self {
       :locked => "locked: those clutches would lock the gearbox"
+      :reverse => "reverse: the output is still turning forward"
     }
   }
 }
@@ -45,9 +46,17 @@ pub fn Stand.set_pressures(edit self, pressures: List<Kpa>) {
 }
 
 fn Stand.refusal(self, pressures: [Kpa]) -> Refusal? {
-  if @box.gearing(applied(pressures)) is :locked { return :locked }
+  gearing = @box.gearing(applied(pressures))
+  if gearing is :locked { return :locked }
+
+  // Letting pressure off is how the caller gets out of trouble, so it's always allowed.
+  if not raises_any(@controls.pressures, pressures) { return none }
+  if gearing is :gear(ratio) and ratio.is_reverse() and @is_turning_forward() { return :reverse }
   none
 }
+
+// The output counts as stopped exactly when its speed is shown as 0.
+fn Stand.is_turning_forward(self) -> Bool { @state.train.rpm(output) >= 0.5 }
 
 pub fn Stand.run(edit self, duration_ms: RunMs) -> Report {
   finished = rig.run(@state, @box, @controls, duration_ms)
