@@ -8,7 +8,7 @@
 // So no step can break a gear mesh. Those motions are scaled to have unit inertia and to be
 // independent, which makes an impulse on a shaft just a multiple of that shaft's row.
 import math { tau }
-import ./gearbox { Gearbox }
+import ./gearbox { ClutchId, Gearbox }
 import ./kinematics { Motion, Shaft, input, output }
 
 const step_seconds = 0.001
@@ -42,6 +42,8 @@ type Contact {
   mobility: F64,       // how much a unit of impulse changes the slip
   impulse: F64 = 0.0,  // what friction passed in the latest step
   limit: F64 = 0.0,    // the most that it could have passed
+  speed: F64 = 0.0,    // the slip after that step
+  heat_j: F64 = 0.0,   // the work that friction did in that step
 }
 
 pub fn Drivetrain.new(box: Gearbox) -> Drivetrain {
@@ -93,6 +95,9 @@ pub fn Drivetrain.rpm(self, shaft: Shaft) -> F64 {
   dot(@shafts[shaft], @amounts) / radians_per_second_per_rpm
 }
 
+// Returns the heat that a clutch made in the latest step, in joules.
+pub fn Drivetrain.heat_j(self, id: ClutchId) -> F64 { @contacts[id].heat_j }
+
 // Advances a millisecond. `capacities` has the torque that each clutch can pass.
 pub fn Drivetrain.step(edit self, motor_rpm: F64, load_nm: F64, capacities: [F64]) {
   for id, capacity in capacities { @contacts[id].limit = capacity * step_seconds }
@@ -102,6 +107,12 @@ pub fn Drivetrain.step(edit self, motor_rpm: F64, load_nm: F64, capacities: [F64
   for shaft in 0..@shafts.size { @twist(shaft, -oil_drag_nm_per_rpm * @rpm(shaft)) }
   @twist(input, drive)
   @rub()
+
+  for edit contact in @contacts {
+    speed = dot(contact.slip, @amounts)
+    contact.heat_j = (contact.impulse * (contact.speed + speed) / 2.0).abs()
+    contact.speed = speed
+  }
 }
 
 fn Drivetrain.twist(edit self, shaft: Shaft, torque: F64) {

@@ -62,3 +62,22 @@ test "the load stops the output, and never drives it backward" {
 
   expect train.rpm(output) < 0.01
 }
+
+test "the motor's work all goes into motion, the clutch's heat, the load and the drag" {
+  var train = reduction(), unaccounted_j = 0.0, heat_j = 0.0
+  for _ in 0..500 {
+    before = List.filled_by(4, shaft => train.rpm(shaft))
+    train.step(2000.0, 50.0, [100.0])
+    turned = List.filled_by(4, shaft => (before[shaft] + train.rpm(shaft)) / 2.0 * tau / 60_000.0)
+    unaccounted_j += 0.25 * (2000.0 - before[input]) * turned[input] - 55.0 * turned[output]
+    for shaft, rpm in before { unaccounted_j -= 0.0004 * rpm * turned[shaft] }
+    heat_j += train.heat_j(0)
+  }
+
+  for (shaft, kg_m2) in [(input, 0.1), (output, 4.0), (sun, 0.02)] {
+    unaccounted_j -= kg_m2 * (train.rpm(shaft) * tau / 60.0).powi(2) / 2.0
+  }
+
+  expect heat_j > 1000.0
+  expect (unaccounted_j - heat_j).abs() < 1.0
+}

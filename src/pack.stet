@@ -11,10 +11,18 @@ const drain_ms = 120.0
 
 const released_kpa = 5.0  // Below this, a draining pack's plates part.
 
+const oil_c = 80.0
+pub const overheated_c = 200.0
+pub const cooled_c = 120.0
+const cooling_ms = 30_000.0           // the time constant with which the oil cools the plates
+const joules_per_degree_per_nm = 0.4  // A clutch with a higher rating has more steel to warm.
+
 pub type Pack {
   stroke: F64 = 0.0,              // how far the piston has moved toward the plates, from 0 to 1
   pub readonly fill_ms: Int = 0,  // how long its latest fill took, or has taken so far
   pub readonly kpa: F64 = 0.0,    // the pressure on the plates
+  pub readonly temperature_c: F64 = oil_c,
+  pub readonly is_overheated: Bool = false,
 }
 
 pub fn Pack.new() -> Pack { Pack {} }
@@ -39,3 +47,13 @@ pub fn Pack.feed(edit self, set_kpa: Kpa) {
 
 // Returns the torque that the plates can pass, in N·m.
 pub fn Pack.capacity(self, rating: Rating) -> F64 { F64(rating) * @kpa / F64(standard_kpa) }
+
+// Adds a step's friction heat, and takes away what the oil carries off.
+pub fn Pack.warm(edit self, heat_j: F64, rating: Rating) {
+  claim if @temperature_c >= overheated_c { @is_overheated }
+  claim if old @is_overheated { @is_overheated == (@temperature_c > cooled_c) }
+
+  @temperature_c += heat_j / (joules_per_degree_per_nm * F64(rating))
+  @temperature_c -= (@temperature_c - oil_c) / cooling_ms
+  @is_overheated = @temperature_c >= overheated_c or (@is_overheated and @temperature_c > cooled_c)
+}

@@ -40,7 +40,9 @@ pub fn status(bench: Stand) -> Text {
 
   for id, clutch in bench.box.clutches {
     pack = bench.state.packs[id]
-    reply.add("clutch {clutch.name} set_kpa={bench.controls.pressures[id]} kpa={whole(pack.kpa)}\n")
+    pressure = "set_kpa={bench.controls.pressures[id]} kpa={whole(pack.kpa)}"
+    heat = "temperature_c={whole(pack.temperature_c)} overheated={pack.is_overheated}"
+    reply.add("clutch {clutch.name} {pressure} {heat}\n")
   }
 
   reply + summary(bench)
@@ -48,10 +50,14 @@ pub fn status(bench: Stand) -> Text {
 
 pub fn run(bench: Stand, report: Report) -> Text {
   var reply = ""
-  for id, clutch in report.clutches {
-    if clutch.fill_ms is some(ms) {
-      reply.add("fill clutch={bench.box.clutches[id].name} delay_ms={ms}\n")
+  for id, record in report.clutches {
+    clutch = "clutch={bench.box.clutches[id].name}"
+    if record.fill_ms is some(ms) { reply.add("fill {clutch} delay_ms={ms}\n") }
+    if whole(record.heat_j) > 0 {
+      reply.add("heat {clutch} joules={whole(record.heat_j)} peak_c={whole(record.peak_c)}\n")
     }
+
+    if bench.state.packs[id].is_overheated { reply.add("overheated {clutch}\n") }
   }
 
   reply + summary(bench)

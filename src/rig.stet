@@ -16,6 +16,8 @@ pub data Rig {
 // What happened to one clutch during a run.
 pub data ClutchReport {
   fill_ms: Int? = none,  // its fill delay, if it finished filling in this run
+  heat_j: F64 = 0.0,
+  peak_c: F64,
 }
 
 pub data Report { clutches: List<ClutchReport> }
@@ -28,7 +30,11 @@ pub fn Rig.new(box: Gearbox) -> Rig {
 
 // Runs the rig in steps of a millisecond, and returns how it ends up and what happened.
 pub fn run(start: Rig, box: Gearbox, settings: Controls, duration_ms: RunMs) -> Run {
-  var rig = start, report = Report { clutches: List.filled(start.packs.size, ClutchReport {}) }
+  var rig = start
+  var report = Report {
+    clutches: start.packs.map(pack => ClutchReport { peak_c: pack.temperature_c }),
+  }
+
   var capacities = List.filled(start.packs.size, 0.0)
   for _ in 1..=duration_ms {
     for id, edit pack in rig.packs {
@@ -39,6 +45,13 @@ pub fn run(start: Rig, box: Gearbox, settings: Controls, duration_ms: RunMs) -> 
     }
 
     rig.train.step(F64(settings.motor_rpm), F64(settings.load_nm), capacities)
+
+    for id, edit pack in rig.packs {
+      edit record = report.clutches[id]
+      pack.warm(rig.train.heat_j(id), box.clutches[id].rating)
+      record.heat_j += rig.train.heat_j(id)
+      record.peak_c = max(record.peak_c, pack.temperature_c)
+    }
   }
 
   Run { rig, report }

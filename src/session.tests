@@ -200,3 +200,37 @@ test "while the output turns backward, reverse and forward are both allowed" {
   session.given("motor 1500; pressure direct=800 low=800; run 2000")
   session.given("pressure direct=1000; pressure direct=0 forward=800")
 }
+
+// The band has too little pressure for the load, so it slips until it's too hot.
+fn with_overheated_band() -> Session {
+  var session = built(three_speed)
+  session.given("motor 3000; load 150; pressure forward=800 band=80")
+  expect session.answer("run 3000").contains("overheated clutch=band\n")
+  session
+}
+
+const band_refusal = "refused overheated: clutch band has to cool to 120 C\n"
+
+test "an overheated clutch is refused until it has cooled" {
+  var session = with_overheated_band()
+  session.given("pressure band=0")
+  while session.reading("clutch band", "temperature_c") > 120 {
+    expect session.answer("pressure band=800") == band_refusal
+    session.given("run 1000")
+  }
+
+  session.given("run 1000; pressure band=800")
+}
+
+test "an overheated clutch can be let off, and the others used, but it can't be kept for a shift" {
+  var session = with_overheated_band()
+  expect session.answer(each("pressure band=800", "pressure forward=900")) == band_refusal
+  session.given("pressure band=40; pressure forward=0; pressure band=0 forward=800 low=800")
+}
+
+test "a clutch that holds makes no heat" {
+  var session = built(three_speed)
+  session.given("motor 2000; load 200; pressure forward=800 low=800")
+  expect field(session.answer("run 2000"), "heat", "joules") is some(joules) and joules > 1000
+  expect not session.answer("run 2000").contains("heat")
+}

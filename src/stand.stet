@@ -1,7 +1,8 @@
 // A gearbox on the stand. Every change of pressure goes through the interlocks here.
 import ./controls { Controls, Kpa, LoadNm, MotorRpm, applied, raises_any }
-import ./gearbox { Gearbox }
+import ./gearbox { Gearbox, Name }
 import ./kinematics { Gearing, output }
+import ./pack { cooled_c }
 import ./rig { Report, Rig, RunMs }
 
 pub type Stand {
@@ -10,13 +11,14 @@ pub type Stand {
   pub readonly state: Rig,
 }
 
-pub type Refusal = locked | reverse
+pub type Refusal = locked | reverse | overheated(Name)
 
 Refusal is Shown {
   fn text(self) -> Text {
     match self {
       :locked => "locked: those clutches would lock the gearbox"
       :reverse => "reverse: the output is still turning forward"
+      :overheated(name) => "overheated: clutch {name} has to cool to {cooled_c} C"
     }
   }
 }
@@ -52,6 +54,10 @@ fn Stand.refusal(self, pressures: [Kpa]) -> Refusal? {
   // Letting pressure off is how the caller gets out of trouble, so it's always allowed.
   if not raises_any(@controls.pressures, pressures) { return none }
   if gearing is :gear(ratio) and ratio.is_reverse() and @is_turning_forward() { return :reverse }
+  for id, kpa in pressures {
+    if kpa > 0 and @state.packs[id].is_overheated { return :overheated(@box.clutches[id].name) }
+  }
+
   none
 }
 
