@@ -1,5 +1,5 @@
 // Parses the lines that callers send. Every number's range is checked here.
-import ./controls { Kpa, LoadNm, MotorRpm, max_kpa, max_load_nm, max_motor_rpm }
+import ./controls { Kpa, LoadNm, MotorRpm, max_kpa, max_load_nm, max_motor_rpm, standard_kpa }
 import ./gearbox { ClutchPlan, GearSetPlan, Name, max_name_size, max_rating }
 import ./kinematics { Pinions, max_teeth }
 import ./rig { RunMs, max_run_ms }
@@ -14,7 +14,14 @@ pub type Command =
   | help
 
 // A command that needs a built gearbox.
-pub type Operation = motor(MotorRpm) | load(LoadNm) | pressure(List<Setting>) | run(RunMs) | status
+pub type Operation =
+  | motor(MotorRpm)
+  | load(LoadNm)
+  | pressure(List<Setting>)
+  | shift(List<Setting>)
+  | run(RunMs)
+  | trace
+  | status
 
 pub data Setting { clutch: Name, kpa: Kpa }
 
@@ -27,7 +34,9 @@ table Verb | usage: Str {
   motor    | "motor RPM"
   load     | "load NM"
   pressure | "pressure CLUTCH=KPA ..."
+  shift    | "shift [CLUTCH[=KPA] ...]"
   run      | "run MS"
+  trace    | "trace"
   status   | "status"
   help     | "help"
   quit     | "quit"
@@ -80,8 +89,11 @@ fn parse_arguments(verb: Verb, words: [Str]) -> Command? {
     (:build, []) => :build
     (:motor, [rpm]) => :operate(:motor(parse_number(rpm, "a speed", 0, max_motor_rpm)))
     (:load, [nm]) => :operate(:load(parse_number(nm, "a load", 0, max_load_nm)))
-    (:pressure, [_, ..]) => :operate(:pressure(try parse_settings(words)))
+    (:pressure, [_, ..]) if words.all(word => word.has('=')) =>
+      :operate(:pressure(words.map(word => parse_setting(word))))
+    (:shift, _) => :operate(:shift(words.map(word => parse_setting(word))))
     (:run, [ms]) => :operate(:run(parse_number(ms, "a time", 1, max_run_ms)))
+    (:trace, []) => :operate(:trace)
     (:status, []) => :operate(:status)
     (:help, []) => :help
     else => none
@@ -97,15 +109,15 @@ fn parse_clutch(name: Str, from: Str, to: Str, rating: Str) -> ClutchPlan {
   }
 }
 
-fn parse_settings(words: [Str]) -> List<Setting>? {
-  var settings = List<Setting>()
-  for word in words {
-    (name, value) = word.cut('=')
-    kpa = parse_number(try value, "a pressure", 0, max_kpa)
-    settings.push(Setting { clutch: parse_name(name), kpa })
+fn parse_setting(word: Str) -> Setting {
+  (name, value) = word.cut('=')
+  kpa = if value is some(digits) {
+    parse_number(digits, "a pressure", 0, max_kpa)
+  } else {
+    standard_kpa
   }
 
-  settings
+  Setting { clutch: parse_name(name), kpa }
 }
 
 fn parse_name(word: Str) -> Name { Name.of(word) else fail SyntaxError.bad_name }

@@ -63,10 +63,28 @@ pub fn run(bench: Stand, report: Report) -> Text {
   reply + summary(bench)
 }
 
+pub fn trace_of(bench: Stand) -> Text {
+  var reply = ""
+  for sample in bench.samples {
+    reply.add("sample at_ms={sample.at_ms} {speed_fields(sample.input_rpm, sample.output_rpm)}")
+    for id, clutch in bench.box.clutches {
+      pack = sample.packs[id]
+      reply.add(" {clutch.name}.kpa={whole(pack.kpa)} {clutch.name}.c={whole(pack.temperature_c)}")
+    }
+
+    reply.add("\n")
+  }
+
+  reply + ok
+}
+
+fn speed_fields(input_rpm: F64, output_rpm: F64) -> Text {
+  "input_rpm={whole(input_rpm)} output_rpm={whole(output_rpm)}"
+}
+
 fn summary(bench: Stand) -> Text {
   train = bench.state.train
-  speeds = "input_rpm={whole(train.rpm(input))} output_rpm={whole(train.rpm(output))}"
-  "ok {ratio_field(bench.gearing())} {speeds}\n"
+  "ok {ratio_field(bench.gearing())} {speed_fields(train.rpm(input), train.rpm(output))}\n"
 }
 
 fn whole(reading: F64) -> Int {

@@ -2,9 +2,11 @@
 import ./controls { Controls }
 import ./drivetrain { Drivetrain }
 import ./gearbox { Gearbox }
+import ./kinematics { input, output }
 import ./pack { Pack }
 
 pub const max_run_ms = 60_000
+const max_samples = 100
 
 pub type RunMs = Int where 1 <= it <= max_run_ms
 
@@ -20,7 +22,9 @@ pub data ClutchReport {
   peak_c: F64,
 }
 
-pub data Report { clutches: List<ClutchReport> }
+pub data Sample { at_ms: Int, input_rpm: F64, output_rpm: F64, packs: List<Pack> }
+
+pub data Report { clutches: List<ClutchReport>, samples: List<Sample> = [] }
 
 pub data Run { rig: Rig, report: Report }
 
@@ -36,7 +40,8 @@ pub fn run(start: Rig, box: Gearbox, settings: Controls, duration_ms: RunMs) -> 
   }
 
   var capacities = List.filled(start.packs.size, 0.0)
-  for _ in 1..=duration_ms {
+  sample_ms = duration_ms.ceil_div(max_samples)
+  for at_ms in 1..=duration_ms {
     for id, edit pack in rig.packs {
       was_filled = pack.is_filled()
       pack.feed(settings.pressures[id])
@@ -51,6 +56,11 @@ pub fn run(start: Rig, box: Gearbox, settings: Controls, duration_ms: RunMs) -> 
       pack.warm(rig.train.heat_j(id), box.clutches[id].rating)
       record.heat_j += rig.train.heat_j(id)
       record.peak_c = max(record.peak_c, pack.temperature_c)
+    }
+
+    if at_ms % sample_ms == 0 or at_ms == duration_ms {
+      (input_rpm, output_rpm) = (rig.train.rpm(input), rig.train.rpm(output))
+      report.samples.push(Sample { at_ms, input_rpm, output_rpm, packs: rig.packs })
     }
   }
 

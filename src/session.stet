@@ -5,6 +5,8 @@ import ./gearbox { DescriptionError, Gearbox }
 import ./replies
 import ./stand { Refusal, Stand }
 
+const shift_ms = 2000
+
 pub type Session = describing(Gearbox) | built(Stand)
 
 type OrderError = not_built | already_built
@@ -78,10 +80,17 @@ fn operate(edit bench: Stand, operation: Operation) -> Text {
       bench.set_pressures(with_settings(bench.box, bench.controls.pressures, settings))
       replies.ratio(bench.gearing())
     }
+    :shift(settings) => {
+      released = List.filled(bench.box.clutches.size, Kpa(0))
+      bench.set_pressures(with_settings(bench.box, released, settings))
+      report = bench.run(shift_ms)
+      replies.run(bench, report)
+    }
     :run(duration_ms) => {
       report = bench.run(duration_ms)
       replies.run(bench, report)
     }
+    :trace => replies.trace_of(bench)
     :status => replies.status(bench)
   }
 }

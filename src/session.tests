@@ -234,3 +234,37 @@ test "a clutch that holds makes no heat" {
   expect field(session.answer("run 2000"), "heat", "joules") is some(joules) and joules > 1000
   expect not session.answer("run 2000").contains("heat")
 }
+
+test "a shift applies the clutches that it names, and releases the rest" {
+  var session = built(three_speed)
+  session.given("motor 2000; load 100; shift forward low")
+  expect session.answer("shift forward band=600").contains("\nok ratio=35/24 ")
+  expect ["forward", "band", "low"].map(name => session.reading("clutch {name}", "kpa"))
+    == [800, 600, 0]
+  expect session.answer("shift").contains("ok ratio=neutral ")
+}
+
+test "a refused shift takes no time" {
+  var session = built(three_speed)
+  session.given("motor 2000; load 100; shift forward low")
+  before = session.answer("status") + session.answer("trace")
+  expect session.answer(each("shift direct low", "shift forward band low")).starts_with("refused")
+  expect session.answer("status") + session.answer("trace") == before
+}
+
+test "a trace has up to 100 samples of the latest run, and ends where it did" {
+  var session = built(three_speed)
+  expect session.answer("trace") == "ok\n"
+  ms = each(1, 100, 101, 199, 2000)
+  session.given("motor 2000; pressure forward=800 low=800; run {ms}")
+
+  samples = session.answer("trace")
+    .lines()
+    .filter(line => line.starts_with("sample"))
+    .map(line => Text(line))
+  last = samples[samples.size - 1]
+  expect samples.size <= 100
+  expect field(last, "sample", "at_ms") == ms
+  expect field(last, "sample", "input_rpm") == session.reading("shaft input", "rpm")
+  expect field(last, "sample", "low.kpa") == session.reading("clutch low", "kpa")
+}

@@ -3,12 +3,13 @@ import ./controls { Controls, Kpa, LoadNm, MotorRpm, applied, raises_any }
 import ./gearbox { Gearbox, Name }
 import ./kinematics { Gearing, output }
 import ./pack { cooled_c }
-import ./rig { Report, Rig, RunMs }
+import ./rig { Report, Rig, RunMs, Sample }
 
 pub type Stand {
   pub readonly box: Gearbox,
   pub readonly controls: Controls,
   pub readonly state: Rig,
+  pub readonly samples: List<Sample> = [],  // from the latest run
 }
 
 pub type Refusal = locked | reverse | overheated(Name)
@@ -67,5 +68,6 @@ fn Stand.is_turning_forward(self) -> Bool { @state.train.rpm(output) >= 0.5 }
 pub fn Stand.run(edit self, duration_ms: RunMs) -> Report {
   finished = rig.run(@state, @box, @controls, duration_ms)
   @state = finished.rig
+  @samples = finished.report.samples
   finished.report
 }
