@@ -3,6 +3,7 @@ import ./controls { Kpa, LoadNm, MotorRpm, max_kpa, max_load_nm, max_motor_rpm, 
 import ./gearbox { ClutchPlan, GearSetPlan, Name, max_name_size, max_rating }
 import ./kinematics { Pinions, max_teeth }
 import ./rig { RunMs, max_run_ms }
+import ./wear { Wear }
 
 pub type Command =
   | gear_set(GearSetPlan)
@@ -22,6 +23,10 @@ pub type Operation =
   | run(RunMs)
   | trace
   | status
+  | wear(clutch: Name, grade: Wear)
+  | wear_secretly
+  | repair
+  | inspect
 
 pub data Setting { clutch: Name, kpa: Kpa }
 
@@ -38,6 +43,8 @@ table Verb | usage: Str {
   run      | "run MS"
   trace    | "trace"
   status   | "status"
+  wear     | "wear CLUTCH light|medium|heavy, or wear secret, or wear none"
+  inspect  | "inspect"
   help     | "help"
   quit     | "quit"
 }
@@ -95,6 +102,10 @@ fn parse_arguments(verb: Verb, words: [Str]) -> Command? {
     (:run, [ms]) => :operate(:run(parse_number(ms, "a time", 1, max_run_ms)))
     (:trace, []) => :operate(:trace)
     (:status, []) => :operate(:status)
+    (:wear, [name, grade]) => :operate(:wear(parse_name(name), try Wear.from_name(grade)))
+    (:wear, ["secret"]) => :operate(:wear_secretly)
+    (:wear, ["none"]) => :operate(:repair)
+    (:inspect, []) => :operate(:inspect)
     (:help, []) => :help
     else => none
   }

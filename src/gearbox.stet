@@ -40,6 +40,7 @@ pub type DescriptionError =
   | repeated_clutch(Name)
   | unknown_shaft(Name)
   | unknown_clutch(Name)
+  | no_clutches
   | locked_by_gear_sets
 
 DescriptionError is Shown {
@@ -52,6 +53,7 @@ DescriptionError is Shown {
       :repeated_clutch(name) => "clutch {name} is named twice"
       :unknown_shaft(name) => "no gear set has a shaft named {name}"
       :unknown_clutch(name) => "there is no clutch named {name}"
+      :no_clutches => "the gearbox has no clutches"
       :locked_by_gear_sets => "the gear sets are locked even with no clutch applied"
     }
   }

@@ -1,13 +1,14 @@
 // The state of one clutch pack. Each step is a millisecond.
 import ./controls { Kpa, standard_kpa }
 import ./gearbox { Rating }
+import ./wear { Wear }
 
 const standard_fill_ms = 100.0
 const return_ms = 200.0  // how long the spring takes to push the piston all the way back
 
 // The time constants of the pressure on the plates.
-const rise_ms = 80.0
-const drain_ms = 120.0
+const rise_ms = 60.0
+const drain_ms = 70.0
 
 const released_kpa = 5.0  // Below this, a draining pack's plates part.
 
@@ -31,14 +32,15 @@ pub fn Pack.is_filled(self) -> Bool { @stroke >= 1.0 }
 
 // Oil has to push the piston up to the plates before it can press on them. It flows through an
 // orifice, so its rate goes with the square root of the pressure.
-pub fn Pack.feed(edit self, set_kpa: Kpa) {
+pub fn Pack.feed(edit self, set_kpa: Kpa, grade: Wear?) {
   target = F64(set_kpa)
   if set_kpa == 0 and @kpa < released_kpa {
     @kpa = 0.0
     @stroke = max(@stroke - 1.0 / return_ms, 0.0)
     @fill_ms = 0
   } else if not @is_filled() {
-    @stroke = min(@stroke + (target / F64(standard_kpa)).sqrt() / standard_fill_ms, 1.0)
+    flow = (target / F64(standard_kpa)).sqrt()
+    @stroke = min(@stroke + flow / (standard_fill_ms * (grade?.travel else 1.0)), 1.0)
     @fill_ms += 1
   } else {
     @kpa += (target - @kpa) / if target > @kpa { rise_ms } else { drain_ms }
@@ -46,7 +48,9 @@ pub fn Pack.feed(edit self, set_kpa: Kpa) {
 }
 
 // Returns the torque that the plates can pass, in N·m.
-pub fn Pack.capacity(self, rating: Rating) -> F64 { F64(rating) * @kpa / F64(standard_kpa) }
+pub fn Pack.capacity(self, rating: Rating, grade: Wear?) -> F64 {
+  F64(rating) * (grade?.grip else 1.0) * @kpa / F64(standard_kpa)
+}
 
 // Adds a step's friction heat, and takes away what the oil carries off.
 pub fn Pack.warm(edit self, heat_j: F64, rating: Rating) {

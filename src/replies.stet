@@ -60,6 +60,13 @@ pub fn run(bench: Stand, report: Report) -> Text {
     if bench.state.packs[id].is_overheated { reply.add("overheated {clutch}\n") }
   }
 
+  findings = report.findings
+  if findings.flare is some(flare) {
+    reply.add("flare rise_rpm={whole(flare.rise_rpm)} at_ms={flare.at_ms}\n")
+  }
+
+  if findings.slip_rpm is some(rpm) { reply.add("slip rpm={whole(rpm)}\n") }
+  if findings.engaged_at_ms is some(ms) { reply.add("engaged at_ms={ms}\n") }
   reply + summary(bench)
 }
 
@@ -76,6 +83,13 @@ pub fn trace_of(bench: Stand) -> Text {
   }
 
   reply + ok
+}
+
+pub fn inspection(bench: Stand) -> Text {
+  match bench.condition {
+    :sound => "ok wear=none\n"
+    :worn(id, grade) => "ok wear={grade.name} clutch={bench.box.clutches[id].name}\n"
+  }
 }
 
 fn speed_fields(input_rpm: F64, output_rpm: F64) -> Text {

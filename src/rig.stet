@@ -1,9 +1,11 @@
 // The physical state of the stand, and how it changes with time.
-import ./controls { Controls }
+import ./controls { Controls, applied }
 import ./drivetrain { Drivetrain }
 import ./gearbox { Gearbox }
 import ./kinematics { input, output }
+import ./monitor { Findings, Monitor, Reading }
 import ./pack { Pack }
+import ./wear { Condition }
 
 pub const max_run_ms = 60_000
 const max_samples = 100
@@ -13,6 +15,7 @@ pub type RunMs = Int where 1 <= it <= max_run_ms
 pub data Rig {
   packs: List<Pack>,  // indexed by ClutchId
   train: Drivetrain,
+  watcher: Monitor = Monitor(),
 }
 
 // What happened to one clutch during a run.
@@ -24,7 +27,11 @@ pub data ClutchReport {
 
 pub data Sample { at_ms: Int, input_rpm: F64, output_rpm: F64, packs: List<Pack> }
 
-pub data Report { clutches: List<ClutchReport>, samples: List<Sample> = [] }
+pub data Report {
+  clutches: List<ClutchReport>,
+  samples: List<Sample> = [],
+  findings: Findings = Findings {},
+}
 
 pub data Run { rig: Rig, report: Report }
 
@@ -33,20 +40,28 @@ pub fn Rig.new(box: Gearbox) -> Rig {
 }
 
 // Runs the rig in steps of a millisecond, and returns how it ends up and what happened.
-pub fn run(start: Rig, box: Gearbox, settings: Controls, duration_ms: RunMs) -> Run {
+pub fn run(
+  start: Rig,
+  box: Gearbox,
+  condition: Condition,
+  settings: Controls,
+  duration_ms: RunMs,
+) -> Run {
   var rig = start
   var report = Report {
     clutches: start.packs.map(pack => ClutchReport { peak_c: pack.temperature_c }),
   }
 
   var capacities = List.filled(start.packs.size, 0.0)
+  engaged = applied(settings.pressures)
+  gearing = box.gearing(engaged)
   sample_ms = duration_ms.ceil_div(max_samples)
   for at_ms in 1..=duration_ms {
     for id, edit pack in rig.packs {
       was_filled = pack.is_filled()
-      pack.feed(settings.pressures[id])
+      pack.feed(settings.pressures[id], condition.wear_of(id))
       if pack.is_filled() and not was_filled { report.clutches[id].fill_ms = pack.fill_ms }
-      capacities[id] = pack.capacity(box.clutches[id].rating)
+      capacities[id] = pack.capacity(box.clutches[id].rating, condition.wear_of(id))
     }
 
     rig.train.step(F64(settings.motor_rpm), F64(settings.load_nm), capacities)
@@ -58,8 +73,13 @@ pub fn run(start: Rig, box: Gearbox, settings: Controls, duration_ms: RunMs) -> 
       record.peak_c = max(record.peak_c, pack.temperature_c)
     }
 
+    (input_rpm, output_rpm) = (rig.train.rpm(input), rig.train.rpm(output))
+    is_filled = engaged.all(id => rig.packs[id].is_filled())
+    rig.watcher.watch(
+      Reading { at_ms, gearing, is_filled, input_rpm, output_rpm },
+      edit report.findings,
+    )
     if at_ms % sample_ms == 0 or at_ms == duration_ms {
-      (input_rpm, output_rpm) = (rig.train.rpm(input), rig.train.rpm(output))
       report.samples.push(Sample { at_ms, input_rpm, output_rpm, packs: rig.packs })
     }
   }

@@ -3,7 +3,9 @@ import ./command { Command, Operation, Setting }
 import ./controls { Kpa }
 import ./gearbox { DescriptionError, Gearbox }
 import ./replies
+import ./rig { RunMs }
 import ./stand { Refusal, Stand }
+import ./wear
 
 const shift_ms = 2000
 
@@ -68,31 +70,36 @@ fn Session.box(self) -> read Gearbox {
 
 fn operate(edit bench: Stand, operation: Operation) -> Text {
   match operation {
-    :motor(rpm) => {
-      bench.set_motor(rpm)
-      replies.ok
-    }
-    :load(nm) => {
-      bench.set_load(nm)
-      replies.ok
-    }
+    :motor(rpm) => bench.set_motor(rpm)
+    :load(nm) => bench.set_load(nm)
     :pressure(settings) => {
       bench.set_pressures(with_settings(bench.box, bench.controls.pressures, settings))
-      replies.ratio(bench.gearing())
+      return replies.ratio(bench.gearing())
     }
     :shift(settings) => {
       released = List.filled(bench.box.clutches.size, Kpa(0))
       bench.set_pressures(with_settings(bench.box, released, settings))
-      report = bench.run(shift_ms)
-      replies.run(bench, report)
+      return run(edit bench, shift_ms)
     }
-    :run(duration_ms) => {
-      report = bench.run(duration_ms)
-      replies.run(bench, report)
+    :run(duration_ms) => return run(edit bench, duration_ms)
+    :trace => return replies.trace_of(bench)
+    :status => return replies.status(bench)
+    :wear(name, grade) => bench.set_condition(:worn(bench.box.find_clutch(name), grade))
+    :wear_secretly => {
+      faults = wear.faults(bench.box)
+      if faults.is_empty() { fail DescriptionError.no_clutches }
+      bench.set_condition(faults[Random.below(faults.size)])
     }
-    :trace => replies.trace_of(bench)
-    :status => replies.status(bench)
+    :repair => bench.set_condition(:sound)
+    :inspect => return replies.inspection(bench)
   }
+
+  replies.ok
+}
+
+fn run(edit bench: Stand, duration_ms: RunMs) -> Text {
+  report = bench.run(duration_ms)
+  replies.run(bench, report)
 }
 
 fn with_settings(box: Gearbox, take pressures: List<Kpa>, settings: [Setting]) -> List<Kpa> {

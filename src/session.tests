@@ -268,3 +268,77 @@ test "a trace has up to 100 samples of the latest run, and ends where it did" {
   expect field(last, "sample", "input_rpm") == session.reading("shaft input", "rpm")
   expect field(last, "sample", "low.kpa") == session.reading("clutch low", "kpa")
 }
+
+fn is_clean(reply: Str) -> Bool {
+  reply.contains("engaged") and not reply.contains("flare") and not reply.contains("slip")
+}
+
+const three_speed_shifts: List<Text> = [
+  "forward low", "forward band", "forward direct", "forward band", "forward low",
+]
+
+const eight_speed_shifts: List<Text> = [
+  "A B C", "A B E", "B C E", "B D E", "B C D", "C D E", "A C D", "A D E",
+]
+
+test "a sound gearbox shifts cleanly at the standard pressure" {
+  (description, shifts) = each((three_speed, three_speed_shifts), (eight_speed, eight_speed_shifts))
+  var session = built(description)
+  session.given("motor 2000; load {each(0, 50, 150, 400)}")
+  for clutches in shifts { expect is_clean(session.answer("shift {clutches}")) }
+}
+
+test "a shift flares if the new clutch fills late, whether from low pressure or a pause" {
+  var session = built(three_speed)
+  session.given("motor 2500; load 200; shift forward low")
+  reply = if each(true, false) {
+    session.answer("shift forward band=150")
+  } else {
+    session.given("pressure low=0; run 300")
+    session.answer("shift forward band")
+  }
+
+  expect field(reply, "flare", "rise_rpm") is some(rpm) and rpm > 100
+}
+
+test "a clutch with too little pressure for the load slips" {
+  var session = built(three_speed)
+  session.given("motor 2500; load 200")
+  reply = session.answer("shift forward band=40")
+  expect field(reply, "slip", "rpm") is some(rpm) and rpm > 1000
+  expect not reply.contains("engaged")
+}
+
+test "a worn clutch fills late, and flares the shift that applies it" {
+  var session = built(three_speed)
+  session.given("wear band medium; motor 2500; load 400")
+  expect is_clean(session.answer("shift forward low"))
+
+  reply = session.answer("shift forward band")
+  expect field(reply, "fill clutch=band", "delay_ms") == 200
+  expect reply.contains("flare")
+}
+
+test "a worn clutch slips under a load that a sound one holds" {
+  var session = built(three_speed)
+  session.given("motor 2500; load 300")
+  expect is_clean(session.answer("shift forward band"))
+  session.given("wear forward heavy")
+  expect session.answer("run 2000").contains("slip")
+}
+
+test "an inspection shows the latest wear" {
+  var session = built(three_speed)
+  session.given("wear low heavy; wear band light")
+  expect session.answer("inspect") == "ok wear=light clutch=band\n"
+  session.given("wear none")
+  expect session.answer("inspect") == "ok wear=none\n"
+  expect session.answer("wear secret") == "ok\n"
+  expect session.answer("inspect").contains(" clutch=")
+}
+
+test "a gearbox with no clutches runs, but can't wear" {
+  var session = built("gearset single sun case 30 ring input 70 carrier output\n")
+  expect session.answer("shift").contains("ok ratio=10/7 ")
+  expect session.answer("wear secret") == "error the gearbox has no clutches\n"
+}

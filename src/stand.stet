@@ -4,9 +4,11 @@ import ./gearbox { Gearbox, Name }
 import ./kinematics { Gearing, output }
 import ./pack { cooled_c }
 import ./rig { Report, Rig, RunMs, Sample }
+import ./wear { Condition }
 
 pub type Stand {
   pub readonly box: Gearbox,
+  pub readonly condition: Condition = :sound,
   pub readonly controls: Controls,
   pub readonly state: Rig,
   pub readonly samples: List<Sample> = [],  // from the latest run
@@ -35,6 +37,9 @@ pub fn Stand.new(take box: Gearbox) -> Stand {
 
 // Returns what the applied clutches give once they hold.
 pub fn Stand.gearing(self) -> Gearing { @box.gearing(applied(@controls.pressures)) }
+
+// Replaces any earlier wear. Speeds, pressures and temperatures stay as they are.
+pub fn Stand.set_condition(edit self, condition: Condition) { @condition = condition }
 
 pub fn Stand.set_motor(edit self, rpm: MotorRpm) { @controls.motor_rpm = rpm }
 
@@ -66,7 +71,7 @@ fn Stand.refusal(self, pressures: [Kpa]) -> Refusal? {
 fn Stand.is_turning_forward(self) -> Bool { @state.train.rpm(output) >= 0.5 }
 
 pub fn Stand.run(edit self, duration_ms: RunMs) -> Report {
-  finished = rig.run(@state, @box, @controls, duration_ms)
+  finished = rig.run(@state, @box, @condition, @controls, duration_ms)
   @state = finished.rig
   @samples = finished.report.samples
   finished.report

@@ -1,0 +1,43 @@
+import ./ratio { Ratio }
+
+// Each stretch has a time in ms, a whole ratio (0 for neutral) and the input's speed.
+// The output turns at 1000 rpm throughout.
+fn findings_of(stretches: [(Int, Int, F64)]) -> Findings {
+  var monitor = Monitor(), findings = Findings {}, at_ms = 0
+  for (ms, ratio, input_rpm) in stretches {
+    gearing: Gearing = if ratio == 0 { :neutral } else { :gear(Ratio(ratio, 1)) }
+    for _ in 0..ms {
+      at_ms += 1
+      monitor.watch(
+        Reading { at_ms, gearing, is_filled: true, input_rpm, output_rpm: 1000.0 },
+        edit findings,
+      )
+    }
+  }
+
+  findings
+}
+
+test "an upshift flares if the input goes over 100 rpm above the old gear's speed" {
+  expect findings_of([(10, 2, 2000.0), (50, 1, 2100.0), (10, 1, 1000.0)])
+    == Findings { engaged_at_ms: 61 }
+  expect findings_of([(10, 2, 2000.0), (5, 1, 2101.0), (5, 1, 2300.0), (5, 1, 2200.0)])
+    == Findings { flare: Flare { rise_rpm: 300.0, at_ms: 16 } }
+}
+
+test "a downshift flares only if the input overshoots the new gear's speed" {
+  expect findings_of([(10, 1, 1000.0), (50, 2, 1900.0), (10, 2, 2000.0)]).flare is none
+  expect findings_of([(10, 1, 1000.0), (50, 2, 2250.0)]).flare?.rise_rpm == 250.0
+}
+
+test "a brief neutral counts as part of a shift, and a long one doesn't" {
+  expect findings_of([(10, 2, 2000.0), (500, 0, 2500.0)]).flare is none
+  expect findings_of([(10, 2, 2000.0), (500, 0, 2500.0), (10, 1, 2500.0)]).flare is not none
+  expect findings_of([(10, 2, 2000.0), (1000, 0, 2500.0), (10, 1, 2500.0)]).flare is none
+}
+
+test "each gear gets a second to take hold before it counts as slipping" {
+  expect findings_of([(1000, 1, 1500.0), (1000, 2, 1500.0)]).slip_rpm is none
+  expect findings_of([(1001, 1, each(500.0, 1500.0))]).slip_rpm == 500.0
+  expect findings_of([(5000, 0, 1500.0)]) == Findings {}
+}

@@ -1,0 +1,25 @@
+// What can be wrong with a gearbox.
+import ./gearbox { ClutchId, Gearbox }
+
+// A worn lining grips less. It's also thinner, so the piston has further to go before it bites.
+pub table Wear | grip: F64 | travel: F64 {
+  light        | 0.7       | 1.5
+  medium       | 0.45      | 2.0
+  heavy        | 0.2       | 3.0
+}
+
+pub type Condition = sound | worn(ClutchId, Wear)
+
+pub fn Condition.wear_of(self, id: ClutchId) -> Wear? {
+  if self is :worn(clutch, grade) and clutch == id { grade } else { none }
+}
+
+// Lists every condition in which one of the gearbox's clutches is worn.
+pub fn faults(box: Gearbox) -> List<Condition> {
+  var found = List<Condition>()
+  for id in 0..box.clutches.size {
+    for grade in Wear.all { found.push(:worn(id, grade)) }
+  }
+
+  found
+}
