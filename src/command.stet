@@ -26,6 +26,7 @@ pub type Operation =
   | wear(clutch: Name, grade: Wear)
   | wear_secretly
   | repair
+  | diagnose
   | inspect
 
 pub data Setting { clutch: Name, kpa: Kpa }
@@ -44,6 +45,7 @@ table Verb | usage: Str {
   trace    | "trace"
   status   | "status"
   wear     | "wear CLUTCH light|medium|heavy, or wear secret, or wear none"
+  diagnose | "diagnose"
   inspect  | "inspect"
   help     | "help"
   quit     | "quit"
@@ -105,6 +107,7 @@ fn parse_arguments(verb: Verb, words: [Str]) -> Command? {
     (:wear, [name, grade]) => :operate(:wear(parse_name(name), try Wear.from_name(grade)))
     (:wear, ["secret"]) => :operate(:wear_secretly)
     (:wear, ["none"]) => :operate(:repair)
+    (:diagnose, []) => :operate(:diagnose)
     (:inspect, []) => :operate(:inspect)
     (:help, []) => :help
     else => none

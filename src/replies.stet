@@ -1,4 +1,5 @@
 // The text of each successful reply.
+import ./diagnosis { Diagnosis }
 import ./gearbox { Gearbox }
 import ./kinematics { Gearing, input, output }
 import ./rig { Report }
@@ -83,6 +84,16 @@ pub fn trace_of(bench: Stand) -> Text {
   }
 
   reply + ok
+}
+
+pub fn suspects(box: Gearbox, evidence: Diagnosis) -> Text {
+  var reply = ""
+  for id, clutch in box.clutches {
+    grades = evidence.grades(id).map(grade => Text(grade.name)).join(",")
+    if not grades.is_empty() { reply.add("suspect clutch={clutch.name} wear={grades}\n") }
+  }
+
+  reply + "ok verdict={evidence.verdict().name}\n"
 }
 
 pub fn inspection(bench: Stand) -> Text {

@@ -91,6 +91,7 @@ fn operate(edit bench: Stand, operation: Operation) -> Text {
       bench.set_condition(faults[Random.below(faults.size)])
     }
     :repair => bench.set_condition(:sound)
+    :diagnose => return replies.suspects(bench.box, bench.evidence)
     :inspect => return replies.inspection(bench)
   }
 

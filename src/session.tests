@@ -342,3 +342,37 @@ test "a gearbox with no clutches runs, but can't wear" {
   expect session.answer("shift").contains("ok ratio=10/7 ")
   expect session.answer("wear secret") == "error the gearbox has no clutches\n"
 }
+
+test "a flare blames both clutches of its shift, until another shift tells them apart" {
+  var session = built(three_speed)
+  session.given("wear direct light; motor 2500; load 400; shift forward band")
+  expect session.answer("diagnose").ends_with("ok verdict=undecided\n")
+
+  expect session.answer("shift forward direct").contains("flare")
+  expect session.answer("diagnose") == """
+    suspect clutch=direct wear=light,medium
+    suspect clutch=band wear=light
+    ok verdict=worn
+
+    """
+
+  session.given("shift forward low")
+  expect is_clean(session.answer("shift forward band"))
+  expect session.answer("diagnose") == "suspect clutch=direct wear=light,medium\nok verdict=worn\n"
+}
+
+test "a flare that the caller causes isn't blamed on wear" {
+  var session = built(three_speed)
+  session.given("motor 2500; load 200; shift forward low")
+  expect session.answer("shift forward band=150").contains("flare")
+  expect session.answer("diagnose").ends_with("ok verdict=undecided\n")
+}
+
+test "new wear starts the diagnosis again" {
+  var session = built(three_speed)
+  untested = session.answer("diagnose")
+  session.given("wear band heavy; motor 2500; load 200; shift forward band")
+  expect session.answer("diagnose").ends_with("ok verdict=worn\n")
+  session.given("wear none")
+  expect session.answer("diagnose") == untested
+}

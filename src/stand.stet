@@ -1,5 +1,6 @@
 // A gearbox on the stand. Every change of pressure goes through the interlocks here.
 import ./controls { Controls, Kpa, LoadNm, MotorRpm, applied, raises_any }
+import ./diagnosis { Diagnosis, symptoms }
 import ./gearbox { Gearbox, Name }
 import ./kinematics { Gearing, output }
 import ./pack { cooled_c }
@@ -9,6 +10,7 @@ import ./wear { Condition }
 pub type Stand {
   pub readonly box: Gearbox,
   pub readonly condition: Condition = :sound,
+  pub readonly evidence: Diagnosis,
   pub readonly controls: Controls,
   pub readonly state: Rig,
   pub readonly samples: List<Sample> = [],  // from the latest run
@@ -31,6 +33,7 @@ pub fn Stand.new(take box: Gearbox) -> Stand {
   Stand {
     controls: Controls { pressures: List.filled(box.clutches.size, Kpa(0)) },
     state: Rig(box),
+    evidence: Diagnosis(box),
     box,
   }
 }
@@ -38,8 +41,12 @@ pub fn Stand.new(take box: Gearbox) -> Stand {
 // Returns what the applied clutches give once they hold.
 pub fn Stand.gearing(self) -> Gearing { @box.gearing(applied(@controls.pressures)) }
 
-// Replaces any earlier wear. Speeds, pressures and temperatures stay as they are.
-pub fn Stand.set_condition(edit self, condition: Condition) { @condition = condition }
+// Replaces any earlier wear, and starts the diagnosis again. Speeds, pressures and temperatures
+// stay as they are.
+pub fn Stand.set_condition(edit self, condition: Condition) {
+  @condition = condition
+  @evidence = Diagnosis(@box)
+}
 
 pub fn Stand.set_motor(edit self, rpm: MotorRpm) { @controls.motor_rpm = rpm }
 
@@ -72,6 +79,7 @@ fn Stand.is_turning_forward(self) -> Bool { @state.train.rpm(output) >= 0.5 }
 
 pub fn Stand.run(edit self, duration_ms: RunMs) -> Report {
   finished = rig.run(@state, @box, @condition, @controls, duration_ms)
+  @evidence.observe(symptoms(finished.report), @state, @box, @controls, duration_ms)
   @state = finished.rig
   @samples = finished.report.samples
   finished.report
