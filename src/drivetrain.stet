@@ -107,6 +107,7 @@ pub fn Drivetrain.step(edit self, motor_rpm: F64, load_nm: F64, capacities: [F64
   for shaft in 0..@shafts.size { @twist(shaft, -oil_drag_nm_per_rpm * @rpm(shaft)) }
   @twist(input, drive)
   @rub()
+  for edit amount in @amounts { amount = flush(amount) }
 
   for edit contact in @contacts {
     speed = dot(contact.slip, @amounts)
@@ -132,7 +133,7 @@ fn Drivetrain.rub(edit self) {
     for edit contact in @contacts {
       if contact.limit == 0.0 or contact.mobility == 0.0 { continue }
       to_stop = contact.impulse - dot(contact.slip, @amounts) / contact.mobility
-      impulse = to_stop.clamp(-contact.limit, contact.limit)
+      impulse = flush(to_stop.clamp(-contact.limit, contact.limit))
       add_multiple(edit @amounts, impulse - contact.impulse, contact.slip)
       largest_change = max(largest_change, (impulse - contact.impulse).abs() * contact.mobility)
       contact.impulse = impulse
@@ -140,6 +141,11 @@ fn Drivetrain.rub(edit self) {
 
     if largest_change < slip_tolerance { break }
   }
+}
+
+// Motion dies away exponentially, and would end in subnormal floats, which are ten times slower.
+fn flush(value: F64) -> F64 {
+  if value.abs() < 1e-30 { 0.0 } else { value }
 }
 
 fn dot(a: [F64], b: [F64]) -> F64 {

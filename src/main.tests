@@ -52,3 +52,19 @@ test "callers that work at once each have a stand of their own" with scenarios {
     expect replies == ["ok ratio=9/7\n", "ok ratio=10/7\n", "ok ratio=11/7\n"]
   })
 }
+
+fn drive(caller: Str, motor_rpm: Int) -> Text {
+  _ = send(caller, "gearset single sun a 30 ring input 70 carrier output\n")
+  _ = send(caller, "clutch band holds a 500\nbuild\nmotor {motor_rpm}\n")
+  send(caller, "shift band\n") + send(caller, "status\n")
+}
+
+test "shifts that run at once go as they do alone" with scenarios {
+  with_server(() => {
+    alone = List.filled_by(2, i => drive("alone-{i}", 1000 + 1000 * i))
+    together =
+      simulate(only: [], () => tasks.map_index(2, i => drive("caller-{i}", 1000 + 1000 * i)))
+    expect together == alone
+    expect alone[0] != alone[1] and alone[0].contains("engaged")
+  })
+}

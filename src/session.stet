@@ -1,4 +1,5 @@
 // One caller's session, which turns each line into its reply without using the network.
+import cores
 import ./command { Command, Operation, Setting }
 import ./controls { Kpa }
 import ./gearbox { DescriptionError, Gearbox }
@@ -11,13 +12,14 @@ const shift_ms = 2000
 
 pub type Session = describing(Gearbox) | built(Stand)
 
-type OrderError = not_built | already_built
+type SessionError = not_built | already_built | canceled
 
-OrderError is Shown {
+SessionError is Shown {
   fn text(self) -> Text {
     match self {
       :not_built => "describe a gearbox and build it first"
       :already_built => "the gearbox is already built"
+      :canceled => "the run was canceled"
     }
   }
 }
@@ -37,22 +39,22 @@ pub fn Session.answer(edit self, line: Str) -> Text {
 fn Session.perform(edit self, request: Command) -> Text {
   match request {
     :gear_set(plan) => {
-      :describing(box) = edit self else fail OrderError.already_built
+      :describing(box) = edit self else fail SessionError.already_built
       box.add_gear_set(plan)
       replies.ok
     }
     :clutch(plan) => {
-      :describing(box) = edit self else fail OrderError.already_built
+      :describing(box) = edit self else fail SessionError.already_built
       box.add_clutch(plan)
       replies.ok
     }
     :build => {
-      :describing(box) = self else fail OrderError.already_built
+      :describing(box) = self else fail SessionError.already_built
       self = :built(Stand(copy box))
       replies.ok
     }
     :operate(operation) => {
-      :built(bench) = edit self else fail OrderError.not_built
+      :built(bench) = edit self else fail SessionError.not_built
       operate(edit bench, operation)
     }
     :ratio(names) => replies.ratio(@box().gearing(names.map(name => @box().find_clutch(name))))
@@ -78,10 +80,10 @@ fn operate(edit bench: Stand, operation: Operation) -> Text {
     }
     :shift(settings) => {
       released = List.filled(bench.box.clutches.size, Kpa(0))
-      bench.set_pressures(with_settings(bench.box, released, settings))
-      return run(edit bench, shift_ms)
+      pressures = with_settings(bench.box, released, settings)
+      return run(edit bench, pressures, shift_ms)
     }
-    :run(duration_ms) => return run(edit bench, duration_ms)
+    :run(duration_ms) => return run(edit bench, bench.controls.pressures, duration_ms)
     :trace => return replies.trace_of(bench)
     :status => return replies.status(bench)
     :wear(name, grade) => bench.set_condition(:worn(bench.box.find_clutch(name), grade))
@@ -98,8 +100,18 @@ fn operate(edit bench: Stand, operation: Operation) -> Text {
   replies.ok
 }
 
-fn run(edit bench: Stand, duration_ms: RunMs) -> Text {
-  report = bench.run(duration_ms)
+// A long run takes seconds, so it's done on another thread, while other callers are served. It
+// works on a copy, so the stand only changes if all of it is done.
+fn run(edit bench: Stand, pressures: List<Kpa>, duration_ms: RunMs) -> Text {
+  finished = cores.compute(() => {
+    var next = copy bench
+    next.set_pressures(pressures)
+    report = next.run(duration_ms)
+    (next, report)
+  })
+
+  (next, report) = finished else fail SessionError.canceled
+  bench = next
   replies.run(bench, report)
 }
 

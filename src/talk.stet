@@ -11,7 +11,8 @@ pub const options: listener.Options = listener.Options {
   read_timeout: 60s,
   shutdown_timeout: 4s,
   files_per_connection: 0,
-  limits: tasks.Limits { cpu: :per_slice(10s), memory: 16 << 20 },
+  memory_per_connection: 512 << 10,
+  limits: tasks.Limits { cpu: :per_slice(60s), memory: 16 << 20 },
 }
 
 // A bad line doesn't close the connection, since a typo would then cost the caller their stand. A
@@ -22,6 +23,7 @@ pub fn handle_connection(edit connection: listener.Connection) {
     connection.mark_idle()  // A shutdown doesn't wait for a connection that is between requests.
     line = connection.read_line(max_line_size).utf8_lossy()
     if line.trim() == "quit" { return connection.send("ok\n") }
+    connection.flush()  // Earlier replies shouldn't wait for a long run.
     connection.send(session.answer(line))
   }
 }

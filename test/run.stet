@@ -1,8 +1,68 @@
-// Checks the built server over real sockets. PROGRAM is its path, and PORT is a free port.
+// Checks the built server over real sockets, with the largest gearbox and the longest run. PROGRAM
+// is its path, and PORT is a free port.
 import exec
 import net
 import settings
 import unix
+
+// Six gear sets in a row, each of which is either a reduction or direct.
+fn largest_gearbox() -> List<Text> {
+  shafts = ["input", "a", "b", "c", "d", "e", "output"]
+  var lines = List<Text>()
+  for i in 0..6 {
+    lines.push("gearset single sun sun{i} 249 ring {shafts[i]} 250 carrier {shafts[i + 1]}")
+    lines.push("clutch low{i} holds sun{i} 20000")
+    lines.push("clutch high{i} joins sun{i} {shafts[i]} 20000")
+  }
+
+  lines + ["build"]
+}
+
+fn read_reply(client: net.Conn) -> Text {
+  var reply = ""
+  loop {
+    reply.add((client.next() else panic("the server closed the connection")).utf8_lossy())
+    last = reply.lines().last() else continue
+    if not reply.ends_with("\n") { continue }
+    if last.starts_with("ok") { return reply }
+    if last.starts_with("error") or last.starts_with("refused") { panic("a command failed") }
+  }
+}
+
+fn ask(client: net.Conn, line: Str) -> Text {
+  client.add("{line}\n")
+  read_reply(client)
+}
+
+fn connect_and_build(port: net.Port) -> net.Conn {
+  client = net.connect("127.0.0.1", port)
+  for line in largest_gearbox() { _ = ask(client, line) }
+  client
+}
+
+const lowest_gear = "shift low0 low1 low2 low3 low4 low5"
+
+fn check_largest_commands(port: net.Port) {
+  client = connect_and_build(port)
+  if ask(client, "chart").lines().size != 64 + 1 { panic("the chart should have 64 gears") }
+  for line in ["motor 10000", "load 10000", lowest_gear] { _ = ask(client, line) }
+
+  if not ask(client, "run 60000").contains("ok ratio={499.pow(6)}/{250.pow(6)} ") {
+    panic("the lowest gear has the wrong ratio")
+  }
+
+  if ask(client, "trace").lines().size != 100 + 1 { panic("the trace should have 100 samples") }
+}
+
+fn check_many_callers(port: net.Port) {
+  clients = List.filled_by(50, _ => connect_and_build(port))
+  for client in clients { _ = ask(client, "motor 2000") }
+  for client in clients { client.add("{lowest_gear}\n") }
+  replies = clients.map(client => read_reply(client))
+  if not replies.all(reply => reply == replies[0] and reply.contains("engaged")) {
+    panic("the same shift should engage in the same way for every caller")
+  }
+}
 
 fn main() {
   program = Env.get("PROGRAM") else panic("PROGRAM isn't set")
@@ -12,15 +72,8 @@ fn main() {
     else panic("the server didn't start")
   if Exec.stream(server, :output)?.next() is none { panic("the server didn't start") }
 
-  var clients = List<net.Conn>()
-  for _ in 0..100 { clients.push(net.connect("127.0.0.1", port)) }
-  for client in clients {
-    client.add("gearset single sun a 30 ring input 70 carrier output\n")
-  }
-
-  for client in clients {
-    if (client.next() else []) != "ok\n" { panic("a gear set wasn't accepted") }
-  }
+  check_largest_commands(port)
+  check_many_callers(port)
 
   // On Windows, :term is a kill.
   stopped = exec.stop(server, :term, 10s)
