@@ -1,3 +1,5 @@
+import random
+
 const three_speed: Str = embed "../examples/three-speed.txt"
 const eight_speed: Str = embed "../examples/eight-speed.txt"
 const gear_set = "gearset single sun a 30 ring input 70 carrier output"
@@ -375,4 +377,77 @@ test "new wear starts the diagnosis again" {
   expect session.answer("diagnose").ends_with("ok verdict=worn\n")
   session.given("wear none")
   expect session.answer("diagnose") == untested
+}
+
+// The model of the interlocks knows the three-speed from its clutch chart, and sees only replies.
+const clutch_names: List<Text> = ["forward", "direct", "band", "low"]
+
+fn expected_answer(status: Str, wanted_kpa: [Int]) -> Text {
+  [forward, direct, band, low] = wanted_kpa.map(kpa => kpa > 0) else panic("there are 4 clutches")
+  if (band and (low or direct)) or (forward and direct and low) { return "refused locked" }
+
+  lines = clutch_names.map(
+    name => status.lines().first_where(line => line.starts_with("clutch {name} ")) else ""
+  )
+  var is_raised = false, uses_hot_clutch = false
+  for id, line in lines {
+    if wanted_kpa[id] > (field(line, "", "set_kpa") else panic("no pressure")) { is_raised = true }
+    if wanted_kpa[id] > 0 and line.ends_with("overheated=true") { uses_hot_clutch = true }
+  }
+
+  output_rpm = field(status, "ok", "output_rpm") else panic("no speed")
+  if is_raised and direct and low and output_rpm > 0 { return "refused reverse" }
+  if is_raised and uses_hot_clutch { "refused overheated" } else { "ok" }
+}
+
+// Tries random pressures, and returns how the stand answered.
+fn Session.try_pressures(edit self, edit rng: random.Rng) -> Text {
+  before = @answer("status")
+  wanted_kpa = List.filled_by(4, _ => [0, 0, 0, 0, 60, 800, 800, 2000][rng.below(8)])
+  settings = List.filled_by(4, id => "{clutch_names[id]}={wanted_kpa[id]}").join(" ")
+  reply = @answer(if rng.below(3) == 0 { "pressure {settings}" } else { "shift {settings}" })
+
+  expected = expected_answer(before, wanted_kpa)
+  expect (reply.lines().last() else "").starts_with(expected)
+  if expected != "ok" { expect @answer("status") == before }
+  expected
+}
+
+test "random sessions keep the interlocks, and never lose the worn clutch" {
+  set_time_limit(120s)
+  var rng = random.new(1), answers = Set<Text>()
+  for _ in 0..40 {
+    var session = built(three_speed)
+    if rng.below(4) > 0 {
+      session.given(
+        "wear {clutch_names[rng.below(4)]} {["light", "medium", "heavy"][rng.below(3)]}"
+      )
+    }
+
+    for _ in 0..15 {
+      session.given("motor {1000 * rng.below(5)}; load {100 * rng.below(5)}")
+      answers.add(session.try_pressures(edit rng))
+      session.given("run {1 + rng.below(300)}")
+    }
+
+    diagnosis = session.answer("diagnose")
+    match session.answer("inspect").words().list() {
+      [_, grade, clutch] => expect diagnosis.lines()
+        .any(line => line.contains(clutch) and line.contains(grade.trim_prefix("wear=")))
+      else => expect not diagnosis.contains("verdict=worn")
+    }
+  }
+
+  expect answers.size == 4
+}
+
+test "any line gets exactly one final line" (words: List<Text>, verb: u8) {
+  var session = built(three_speed)
+  usages = command.usages()
+  (name, _) = usages[verb % usages.size].cut(' ')
+  lines = session.answer("{name} {words.join(" ")}").lines().map(line => Text(line))
+  is_final = lines.map(
+    line => line.starts_with("ok") or line.starts_with("refused ") or line.starts_with("error ")
+  )
+  expect is_final.find(true) == lines.size - 1
 }
