@@ -18,6 +18,10 @@ pub data Controls {
 
 // A clutch counts as applied at any pressure, however low.
 pub fn applied(pressures: [Kpa]) -> List<ClutchId> {
+  claim every id: ClutchId {
+    result.has(id) == (id < pressures.size and pressures[id] > 0)
+  }
+
   var ids = List<ClutchId>()
   for id, kpa in pressures {
     if kpa > 0 { ids.push(id) }

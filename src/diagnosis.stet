@@ -34,17 +34,29 @@ pub fn Diagnosis.observe(
   settings: Controls,
   duration_ms: RunMs,
 ) {
+  claim every condition: Condition {
+    @possible.has(condition)
+      == ((old @possible).has(condition)
+        and symptoms(rig.run(start, box, condition, settings, duration_ms).report) == seen)
+  }
+
   @possible.retain(
     condition => symptoms(rig.run(start, box, condition, settings, duration_ms).report) == seen
   )
 }
 
 pub fn Diagnosis.verdict(self) -> Verdict {
+  claim every truth in @possible {
+    if truth is :sound { result is not :worn } else { result is not :sound }
+  }
+
   if not @possible.has(:sound) { return :worn }
   if @possible.all(condition => condition is :sound) { :sound } else { :undecided }
 }
 
 // Returns the grades of wear that the clutch could have. It's a suspect if there are any.
 pub fn Diagnosis.grades(self, id: ClutchId) -> List<Wear> {
+  claim every grade: Wear { result.has(grade) == @possible.has(:worn(id, grade)) }
+
   Wear.all.filter(grade => @possible.has(:worn(id, grade)))
 }

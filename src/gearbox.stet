@@ -1,5 +1,8 @@
 // The description of a gearbox, and the gears that follow from it.
-import ./kinematics { Constraint, Freedom, GearSet, Gearing, Pinions, Shaft, Teeth, max_gear_sets }
+import ./kinematics {
+  Constraint, Freedom, GearSet, Gearing, Motion, Pinions, Shaft, Teeth, input, obeys, max_gear_sets,
+  output, turns_at,
+}
 import ./ratio { Ratio }
 
 pub const max_clutches = 12
@@ -115,8 +118,24 @@ pub fn Gearbox.find_clutch(self, name: Name) -> ClutchId {
     else fail DescriptionError.unknown_clutch(name)
 }
 
+// Whether the shafts can turn at these speeds without a tooth skipping or an applied clutch
+// slipping.
+pub spec fn Gearbox.allows(self, applied: [ClutchId], motion: Motion) -> Bool {
+  motion[kinematics.case] == 0
+    and (every set in @gear_sets { obeys(motion, :meshed(set)) })
+    and every id in applied {
+      id < @clutches.size and motion[@clutches[id].from] == motion[@clutches[id].to]
+    }
+}
+
+pub spec fn Gearbox.can_turn(self, applied: [ClutchId], shaft: Shaft) -> Bool {
+  any motion: Motion { @allows(applied, motion) and motion[shaft] != 0 }
+}
+
 // Returns how the shafts can turn while the clutches in `applied` hold.
 pub fn Gearbox.freedom(self, applied: [ClutchId]) -> Freedom {
+  claim every motion in result.motions { @allows(applied, motion) }
+
   var constraints: List<Constraint> = [:still(kinematics.case)]
   for set in @gear_sets { constraints.push(:meshed(set)) }
   for id in applied {
@@ -126,7 +145,16 @@ pub fn Gearbox.freedom(self, applied: [ClutchId]) -> Freedom {
   Freedom(@shafts.size, constraints)
 }
 
-pub fn Gearbox.gearing(self, applied: [ClutchId]) -> Gearing { @freedom(applied).gearing() }
+pub fn Gearbox.gearing(self, applied: [ClutchId]) -> Gearing {
+  claim if result is not :locked { @can_turn(applied, input) and @can_turn(applied, output) }
+  claim if result is :gear(exact) {
+    any motion: Motion {
+      @allows(applied, motion) and motion[output] != 0 and turns_at(motion, exact)
+    }
+  }
+
+  @freedom(applied).gearing()
+}
 
 pub data Gear { ratio: Ratio, clutches: List<ClutchId> }
 

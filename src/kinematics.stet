@@ -32,6 +32,28 @@ pub type Motion = [Int; max_shafts]
 
 pub type Constraint = still(Shaft) | joined(Shaft, Shaft) | meshed(GearSet)
 
+// How far a motion is from meeting a constraint. For a gear set, this is Willis's equation.
+pub spec fn residual(motion: Motion, constraint: Constraint) -> Int {
+  match constraint {
+    :still(shaft) => motion[shaft]
+    :joined(a, b) => motion[a] - motion[b]
+    :meshed(set) => {
+      sun = if set.pinions is :single { set.sun_teeth } else { -set.sun_teeth }
+      sun * motion[set.sun]
+        + set.ring_teeth * motion[set.ring]
+        - (sun + set.ring_teeth) * motion[set.carrier]
+    }
+  }
+}
+
+pub spec fn obeys(motion: Motion, constraint: Constraint) -> Bool {
+  residual(motion, constraint) == 0
+}
+
+pub spec fn turns_at(motion: Motion, exact: Ratio) -> Bool {
+  motion[input] * exact.denominator == motion[output] * exact.numerator
+}
+
 // What a set of constraints does to the input and the output. They're locked if either can't turn.
 pub type Gearing = locked | neutral | gear(Ratio)
 
@@ -39,6 +61,10 @@ pub type Gearing = locked | neutral | gear(Ratio)
 pub type Freedom { pub readonly motions: List<Motion>, last_pivot: Int = 1 }
 
 pub fn Freedom.new(shaft_count: Int, constraints: [Constraint]) -> Freedom {
+  claim every motion in result.motions {
+    every constraint in constraints { obeys(motion, constraint) }
+  }
+
   var freedom = Freedom { motions: List.filled_by(shaft_count, shaft => turning_alone(shaft)) }
   for constraint in constraints { freedom.impose(constraint) }
   freedom
@@ -56,18 +82,23 @@ fn turning_alone(shaft: Shaft) -> Motion {
 // matrix. So the division leaves no remainder, and since a gear set's coefficients add up to at
 // most 4 * max_teeth, no speed exceeds 1000 to the power of max_gear_sets, which fits in an Int.
 fn Freedom.impose(edit self, constraint: Constraint) {
-  at = @motions.find_where(motion => mismatch(constraint, motion) != 0) else return
-  pivot_motion = @motions.remove(at)
-  pivot = mismatch(constraint, pivot_motion)
-  for edit motion in @motions {
-    motion = combine(pivot, motion, mismatch(constraint, motion), pivot_motion, @last_pivot)
+  claim every motion in @motions { obeys(motion, constraint) }
+  claim every earlier: Constraint {
+    if every motion in old @motions { obeys(motion, earlier) } {
+      every motion in @motions { obeys(motion, earlier) }
+    }
   }
 
-  @last_pivot = pivot
+  at = @motions.find_where(motion => mismatch(constraint, motion) != 0) else return
+  pivot_motion = @motions.remove(at)
+  @motions = @motions.map(motion => correct(motion, constraint, pivot_motion, @last_pivot))
+  @last_pivot = mismatch(constraint, pivot_motion)
 }
 
 // Returns 0 if the motion meets the constraint.
 fn mismatch(constraint: Constraint, motion: Motion) -> Int {
+  claim result == residual(motion, constraint)
+
   match constraint {
     :still(shaft) => motion[shaft]
     :joined(a, b) => motion[a] - motion[b]
@@ -82,15 +113,50 @@ fn mismatch(constraint: Constraint, motion: Motion) -> Int {
   }
 }
 
-// Returns (a_weight * a - b_weight * b) / divisor.
-fn combine(a_weight: Int, a: Motion, b_weight: Int, b: Motion, divisor: Int) -> Motion {
-  var combined = [0; max_shafts]
-  for shaft in 0..max_shafts {
-    scaled = i128(a_weight) * a[shaft] - i128(b_weight) * b[shaft]
-    combined[shaft] = divide_exactly(scaled, divisor)
+// Mixes in enough of `pivot_motion` to cancel the motion's mismatch.
+fn correct(motion: Motion, constraint: Constraint, pivot_motion: Motion, divisor: Int) -> Motion {
+  claim obeys(result, constraint)
+  claim every earlier: Constraint {
+    if obeys(motion, earlier) and obeys(pivot_motion, earlier) { obeys(result, earlier) }
   }
 
-  combined
+  (pivot, error) = (mismatch(constraint, pivot_motion), mismatch(constraint, motion))
+  var corrected = [0; max_shafts]
+  for shaft in 0..max_shafts {
+    invariant shaft == 0 or divisor != 0
+    invariant every done in 0..shaft {
+      corrected[done] * divisor == pivot * motion[done] - error * pivot_motion[done]
+    }
+
+    scaled = i128(pivot) * motion[shaft] - i128(error) * pivot_motion[shaft]
+    corrected[shaft] = divide_exactly(scaled, divisor)
+  }
+
+  prove every any_one: Constraint {
+    residual(corrected, any_one) * divisor
+      == pivot * residual(motion, any_one) - error * residual(pivot_motion, any_one)
+  } by {
+    residual_is_linear(any_one, corrected, divisor, pivot, motion, error, pivot_motion)
+  }
+
+  corrected
+}
+
+proof fn residual_is_linear(
+  constraint: Constraint,
+  mix: Motion,
+  scale: Int,
+  a_weight: Int,
+  a: Motion,
+  b_weight: Int,
+  b: Motion,
+) {
+  require every shaft in 0..max_shafts {
+    mix[shaft] * scale == a_weight * a[shaft] - b_weight * b[shaft]
+  }
+
+  claim residual(mix, constraint) * scale
+    == a_weight * residual(a, constraint) - b_weight * residual(b, constraint)
 }
 
 fn divide_exactly(dividend: i128, divisor: Int) -> Int {
@@ -100,6 +166,13 @@ fn divide_exactly(dividend: i128, divisor: Int) -> Int {
 }
 
 pub fn Freedom.gearing(self) -> Gearing {
+  claim (result is :locked)
+    == ((every motion in @motions { motion[input] == 0 })
+      or every motion in @motions { motion[output] == 0 })
+  claim if result is :gear(exact) {
+    every motion in @motions { turns_at(motion, exact) }
+  }
+
   driven = @motions.first_where(motion => motion[output] != 0) else return :locked
   if @motions.all(motion => motion[input] == 0) { return :locked }
 

@@ -47,6 +47,8 @@ pub fn run(
   settings: Controls,
   duration_ms: RunMs,
 ) -> Run {
+  claim result.rig.packs.size == start.packs.size
+
   var rig = start
   var report = Report {
     clutches: start.packs.map(pack => ClutchReport { peak_c: pack.temperature_c }),

@@ -2,7 +2,7 @@
 import ./controls { Controls, Kpa, LoadNm, MotorRpm, applied, raises_any }
 import ./diagnosis { Diagnosis, symptoms }
 import ./gearbox { Gearbox, Name }
-import ./kinematics { Gearing, output }
+import ./kinematics { Gearing, input, output }
 import ./pack { cooled_c }
 import ./rig { Report, Rig, RunMs, Sample }
 import ./wear { Condition }
@@ -15,6 +15,12 @@ pub type Stand {
   pub readonly state: Rig,
   pub readonly samples: List<Sample> = [],  // from the latest run
 }
+  claim @controls.pressures.size == @box.clutches.size == @state.packs.size
+  // The applied clutches never lock the gearbox.
+  claim @box.can_turn(applied(@controls.pressures), input)
+  claim @box.can_turn(applied(@controls.pressures), output)
+  // The diagnosis never rules out the truth.
+  claim @evidence.possible.has(@condition)
 
 pub type Refusal = locked | reverse | overheated(Name)
 
@@ -44,6 +50,8 @@ pub fn Stand.gearing(self) -> Gearing { @box.gearing(applied(@controls.pressures
 // Replaces any earlier wear, and starts the diagnosis again. Speeds, pressures and temperatures
 // stay as they are.
 pub fn Stand.set_condition(edit self, condition: Condition) {
+  require wear.fits(condition, @box)
+
   @condition = condition
   @evidence = Diagnosis(@box)
 }
@@ -55,6 +63,23 @@ pub fn Stand.set_load(edit self, nm: LoadNm) { @controls.load_nm = nm }
 // Sets every clutch's pressure at once, or else none of them.
 pub fn Stand.set_pressures(edit self, pressures: List<Kpa>) {
   require pressures.size == @box.clutches.size
+  claim if fails { identical(self, old self) } else { @controls.pressures == pressures }
+
+  spec is_raised = any id, kpa in pressures { kpa > (old @controls.pressures)[id] }
+  spec wanted = (old @box).gearing(applied(pressures))
+  spec is_reverse = wanted is :gear(exact) and exact.numerator < 0
+  spec uses_hot_clutch = any id, kpa in pressures {
+    kpa > 0 and (old @state).packs[id].is_overheated
+  }
+
+  claim fails
+    == (wanted is :locked
+      or (is_raised and (uses_hot_clutch or (is_reverse and @state.train.rpm(output) >= 0.5))))
+
+  // An overheated clutch never gets more pressure.
+  claim every id, kpa in @controls.pressures {
+    if @state.packs[id].is_overheated { kpa <= (old @controls.pressures)[id] }
+  }
 
   if @refusal(pressures) is some(reason) { fail reason }
   @controls.pressures = pressures

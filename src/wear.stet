@@ -14,8 +14,18 @@ pub fn Condition.wear_of(self, id: ClutchId) -> Wear? {
   if self is :worn(clutch, grade) and clutch == id { grade } else { none }
 }
 
+pub fn fits(condition: Condition, box: Gearbox) -> Bool {
+  if condition is :worn(id, _) { id < box.clutches.size } else { true }
+}
+
 // Lists every condition in which one of the gearbox's clutches is worn.
 pub fn faults(box: Gearbox) -> List<Condition> {
+  claim every id: ClutchId {
+    every grade: Wear {
+      if id < box.clutches.size { result.has(:worn(id, grade)) }
+    }
+  }
+
   var found = List<Condition>()
   for id in 0..box.clutches.size {
     for grade in Wear.all { found.push(:worn(id, grade)) }
