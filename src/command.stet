@@ -70,10 +70,16 @@ SyntaxError is Shown {
   }
 }
 
+fn words_of(line: Str) -> List<Str> {
+  (code, _) = line.cut('#')
+  code.words().list()
+}
+
+pub fn is_quit(line: Str) -> Bool { words_of(line) is ["quit"] }
+
 // Returns none for a line with nothing but a comment or white space.
 pub fn parse(line: Str) -> Command? {
-  (code, _) = line.cut('#')
-  words = code.words().list()
+  words = words_of(line)
   verb = Verb.from_name(try words.first()) else fail SyntaxError.unknown_command
   parse_arguments(verb, words[1..]) else fail SyntaxError.usage(verb.usage)
 }

@@ -16,7 +16,7 @@ test "a typo keeps the connection open, and quit closes it" with scenarios {
     expect send("a", "gaerset\r\n") == "error unknown command, try help\n"
     expect send("a", "help\r\n").ends_with("usage quit\nok\n")
 
-    reply = write_bytes("a", "quit\nhelp\n", 1s)
+    reply = write_bytes("a", each("quit\nhelp\n", "quit  # done\nhelp\n"), 1s)
     expect reply.bytes() == "ok\n"
     expect reply.is_closed()
   })

@@ -2,6 +2,7 @@
 import net
 import tasks
 import server/listener
+import ./command
 import ./session { Session }
 
 const max_line_size = 1024
@@ -22,7 +23,7 @@ pub fn handle_connection(edit connection: listener.Connection) {
   loop {
     connection.mark_idle()  // A shutdown doesn't wait for a connection that is between requests.
     line = connection.read_line(max_line_size).utf8_lossy()
-    if line.trim() == "quit" { return connection.send("ok\n") }
+    if command.is_quit(line) { return connection.send("ok\n") }
     connection.flush()  // Earlier replies shouldn't wait for a long run.
     connection.send(session.answer(line))
   }
