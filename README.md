@@ -1,7 +1,92 @@
 # Automatic transmission test stand
 
-A TCP server that simulates a test stand for automatic transmissions. It takes one command on each
-line, and `help` lists them.
+A TCP server that simulates a test stand. Describe a gearbox's planetary gear sets and clutches, and
+it derives the exact ratios. Then spin it, load it and work its clutches. It reports speeds, fill
+delays, heat and flares, and names the clutches whose wear would explain them.
 
     stet build
     tmp/main --listen 127.0.0.1:9000
+
+Then, in bash:
+
+    exec 3<>/dev/tcp/127.0.0.1/9000
+    cat examples/three-speed.txt examples/find-the-wear.txt >&3
+    cat <&3
+
+Here's part of that session, with each command shown before its reply:
+
+    > shift forward direct
+    fill clutch=direct delay_ms=150
+    heat clutch=direct joules=1427 peak_c=87
+    heat clutch=band joules=343 peak_c=82
+    flare rise_rpm=343 at_ms=157
+    engaged at_ms=225
+    ok ratio=1/1 input_rpm=859 output_rpm=859
+    > diagnose
+    suspect clutch=direct wear=light,medium
+    suspect clutch=band wear=light
+    ok verdict=worn
+
+## Protocol
+Each connection has a stand of its own, which lasts until it closes. Send one command on each line.
+`#` begins a comment, and a line with no command gets no reply. The last line of a reply, and no
+other, begins with `ok`, `error` or `refused`. Time is simulated, and only passes in `shift` and `run`.
+
+| To describe a gearbox | |
+|-|-|
+| `gearset single\|double sun SHAFT TEETH ring SHAFT TEETH carrier SHAFT` | Adds a single- or double-pinion gear set. Members that name the same shaft are joined for good. `input`, `output` and the fixed `case` already exist, and any other name makes a shaft. |
+| `clutch NAME joins SHAFT SHAFT NM` | Adds a clutch that holds NM newton-metres at 800 kPa. Its shafts have to exist already. |
+| `clutch NAME holds SHAFT NM` | Adds a brake or a band. |
+| `ratio [CLUTCH ...]` | Gives a combination's ratio of input to output speed, or `neutral` or `locked`. |
+| `chart` | Lists each combination that gives a gear with no clutch to spare. |
+| `build` | Ends the description, and puts the gearbox on the stand. `ratio` and `chart` still work. |
+
+| To run it | |
+|-|-|
+| `motor RPM` | Sets the motor's speed. It drives the input through a fluid coupling. |
+| `load NM` | Sets the brake on the output's flywheel. |
+| `pressure CLUTCH=KPA ...` | Changes these pressures together, and leaves the others. |
+| `run MS` | Lets time pass, and reports what happened. |
+| `shift [CLUTCH[=KPA] ...]` | Applies these clutches, at 800 kPa by default, releases the rest, and runs for 2000 ms. |
+| `trace` | Gives up to 100 samples of the speeds, pressures and temperatures through the latest run or shift. |
+| `status` | Gives the present state of every shaft and clutch. |
+| `wear CLUTCH light\|medium\|heavy`, `wear secret`, `wear none` | Wears one clutch, a random one or none, and starts the diagnosis again. |
+| `diagnose` | Lists the wear that fits every run so far. The verdict is `worn` if a sound gearbox doesn't fit, `sound` if nothing else does, and otherwise `undecided`. |
+| `inspect` | Tells you the real wear. |
+| `help`, `quit` | |
+
+| A run reports | When |
+|-|-|
+| `fill` | A clutch's piston reached its plates. |
+| `heat` | A clutch slipped. |
+| `overheated` | A clutch has reached 200 °C, and hasn't yet cooled to 120 °C. |
+| `flare` | Within a second of a gear last holding, the input rose over 100 rpm above its speed at that moment, and above what the old and the new gear would give. |
+| `slip` | The input was over 20 rpm from the selected gear's speed for more than a second. |
+| `engaged` | The gear took hold. |
+
+`pressure` and `shift` can answer `refused locked`, `refused reverse` or `refused overheated`, followed
+by a colon and an explanation.
+
+The limits are 6 gear sets, 250 teeth, 12 clutches, ratings of 20,000 N·m, 10,000 rpm, a load of
+10,000 N·m, 2000 kPa, 60,000 ms in a run, 32 bytes in a name and 1024 in a line. All numbers are
+whole. A connection is closed after 30 idle minutes.
+
+## What's proved, and what's tested
+Proved, of every call that returns:
+- A combination's ratio is exactly that of a motion in which no tooth skips and no applied clutch
+  slips. That no other ratio is possible, and that it's in lowest terms, is only tested.
+- With the clutches that are set to any pressure all holding, the input and the output can each still
+  turn. That a combination is only called locked when it is, is only tested.
+- New pressures are refused exactly when they're found to lock the gearbox, or when they raise a
+  pressure while selecting reverse with the output turning forward, or while applying an overheated
+  clutch. A refusal leaves the stand as it was.
+- The step that warms a clutch marks it overheated at 200 °C, and keeps it so until it's down to 120 °C.
+  A change of pressures never gives a marked clutch more.
+- The diagnosis never rules out the gearbox's real condition. It calls neither a sound gearbox worn nor
+  a worn one sound. That it narrows down the suspects is only tested.
+
+Checked at run time: the arithmetic for ratios never overflows or leaves a remainder.
+
+Only tested: the speeds, fill delays and heat (against hand calculations and the conservation of
+energy), finding flares and slips, the chart, reading commands and writing replies, and that callers
+don't affect each other. The physical constants are plausible, but weren't measured on a real gearbox.
