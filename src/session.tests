@@ -143,6 +143,18 @@ test "a quarter of the pressure takes twice as long to fill a clutch" {
   expect field(reply, "fill clutch=low", "delay_ms") == 200
 }
 
+test "a fill that takes a whole number of milliseconds isn't rounded up to the next" {
+  (wear_words, setting, delay_ms) = each(
+    ("band heavy", "band", 300),
+    ("band light", "band=200", 300),
+    ("band medium", "band=200", 400),
+    ("none", "band=2000", 64),
+  )
+  var session = built(three_speed)
+  session.given("wear {wear_words}")
+  expect field(session.answer("shift {setting}"), "fill clutch=band", "delay_ms") == delay_ms
+}
+
 test "the plates feel no pressure until the clutch has filled" {
   var session = built(three_speed)
   session.given("pressure low=800; run 99")
