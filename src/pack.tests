@@ -1,0 +1,39 @@
+import ./controls { max_kpa }
+
+// Each grade of wear, with the time that it takes to fill at 800 kPa.
+const book_ms: List<(Wear?, Int)> = [(none, 100), (:light, 150), (:medium, 200), (:heavy, 300)]
+
+// The exact time is `standard_ms * sqrt(800 / kpa)`. Squaring it keeps this to whole numbers.
+fn is_long_enough(ms: Int, standard_ms: Int, kpa: Kpa) -> Bool {
+  ms * ms * kpa >= standard_ms * standard_ms * 800
+}
+
+// Returns the delay that the pack reports, which has to be the time that it really took.
+fn fill_delay_ms(take pack: Pack, kpa: Kpa, grade: Wear?) -> Int {
+  var ms = 0
+  while not pack.is_filled() {
+    pack.feed(kpa, grade)
+    ms += 1
+  }
+
+  expect pack.fill_ms == ms
+  ms
+}
+
+test "at every pressure and wear, a fill from empty takes the exact time, rounded up" {
+  (grade, standard_ms) = each(book_ms)
+  var drained = Pack()
+  for _ in 0..1000 { drained.feed(800, grade) }
+  for _ in 0..1000 { drained.feed(0, grade) }
+  empty = each(Pack(), drained)
+
+  var wrong_kpa = List<Kpa>()
+  for kpa in 1..=max_kpa {
+    ms = fill_delay_ms(empty, kpa, grade)
+    if not is_long_enough(ms, standard_ms, kpa) or is_long_enough(ms - 1, standard_ms, kpa) {
+      wrong_kpa.push(kpa)
+    }
+  }
+
+  expect wrong_kpa == []
+}
