@@ -30,6 +30,7 @@
 - A sound clutch fills in 100 ms at 800 kPa, and takes twice as long at a quarter of the pressure.
 - Light, medium and heavy wear leave 70%, 45% and 20% of a clutch's grip, and make its fill 1.5, 2
   and 3 times as long.
+- From empty, at a steady pressure, a fill delay is the exact time, rounded up to a whole millisecond.
 - Clutches start at the oil's 80 °C, and cool toward it with a time constant of 30 s. `wear` doesn't
   cool them.
 - The diagnosis goes only by whether each run flared and whether it slipped, and not by how much, or

@@ -6,6 +6,10 @@ import ./wear { Wear }
 const standard_fill_ms = 100.0
 const return_ms = 200.0  // how long the spring takes to push the piston all the way back
 
+// A fill's steps are rounded, so those that make exactly a stroke can add up to 1e-12 less. At a
+// steady pressure, a piston that really has further to go is short by about 1e-6 or more.
+const stroke_tolerance = 1e-10
+
 // The time constants of the pressure on the plates.
 const rise_ms = 60.0
 const drain_ms = 70.0
@@ -40,7 +44,8 @@ pub fn Pack.feed(edit self, set_kpa: Kpa, grade: Wear?) {
     @fill_ms = 0
   } else if not @is_filled() {
     flow = (target / F64(standard_kpa)).sqrt()
-    @stroke = min(@stroke + flow / (standard_fill_ms * (grade?.travel else 1.0)), 1.0)
+    @stroke += flow / (standard_fill_ms * (grade?.travel else 1.0))
+    if @stroke >= 1.0 - stroke_tolerance { @stroke = 1.0 }
     @fill_ms += 1
   } else {
     @kpa += (target - @kpa) / if target > @kpa { rise_ms } else { drain_ms }
