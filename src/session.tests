@@ -391,6 +391,84 @@ test "new wear starts the diagnosis again" {
   expect session.answer("diagnose") == untested
 }
 
+// Runs four steps of 100 ms, and returns those that flared, counting from 1.
+fn Session.flaring_steps(edit self) -> List<Int> {
+  var steps = List<Int>()
+  for step in 1..=4 {
+    if @answer("run 100").contains("flare") { steps.push(step) }
+  }
+
+  steps
+}
+
+const second_gear = "motor 2500; load 400; shift forward band"
+
+test "a flare that's watched in steps blames only the wear that would flare in those steps" {
+  var session = built(three_speed)
+  session.given("wear direct medium; {second_gear}; pressure band=0 direct=800")
+  expect session.flaring_steps() == [2, 3]
+  expect session.answer("diagnose") == "suspect clutch=direct wear=medium\nok verdict=worn\n"
+}
+
+test "the same flare in one run tells less" {
+  var session = built(three_speed)
+  session.given("wear direct medium; {second_gear}; pressure band=0 direct=800; run 400")
+  expect session.answer("diagnose") == """
+    suspect clutch=direct wear=light,medium,heavy
+    suspect clutch=band wear=light
+    ok verdict=worn
+
+    """
+}
+
+test "a clean shift that's watched in steps clears both of its clutches" {
+  var session = built(three_speed)
+  session.given("{second_gear}; pressure band=0 direct=800")
+  expect session.flaring_steps() == []
+  expect session.answer("diagnose") == """
+    suspect clutch=forward wear=light
+    suspect clutch=low wear=light,medium,heavy
+    ok verdict=undecided
+
+    """
+}
+
+test "a wear is judged from the speeds that it would have left after the previous shift" {
+  var session = built(three_speed)
+  session.given("wear low medium; motor 2500; load 400")
+  expect session.answer("shift forward low").contains("slip")
+  expect session.answer("shift forward band").contains("flare")
+  expect session.answer("diagnose") == "suspect clutch=low wear=medium\nok verdict=worn\n"
+}
+
+test "steps find the eight-speed's worn clutch" {
+  var session = built(eight_speed)
+  session.given("wear E heavy; motor 2500; load 400; shift A B C; pressure C=0 E=800")
+  expect session.flaring_steps() == [3, 4]
+  expect session.answer("diagnose") == "suspect clutch=E wear=heavy\nok verdict=worn\n"
+}
+
+test "the diagnosis starts from the stand as `wear` finds it, and ignores a refused command" {
+  var session = built(three_speed)
+  session.given("{second_gear}; wear direct medium; pressure band=0 direct=800")
+  expect session.answer("pressure low=800").starts_with("refused locked")
+  expect session.flaring_steps() == [2, 3]
+  expect session.answer("diagnose") == "suspect clutch=direct wear=medium\nok verdict=worn\n"
+}
+
+test "a flare from low pressure that's watched in steps clears the clutch that would flare more" {
+  var session = built(three_speed)
+  session.given("motor 2500; load 200; shift forward low; pressure low=0 band=150")
+  expect session.flaring_steps() == [3]
+  expect session.answer("diagnose") == """
+    suspect clutch=forward wear=light,medium
+    suspect clutch=direct wear=light,medium,heavy
+    suspect clutch=low wear=light
+    ok verdict=undecided
+
+    """
+}
+
 // The model of the interlocks knows the three-speed from its clutch chart, and sees only replies.
 const clutch_names: List<Text> = ["forward", "direct", "band", "low"]
 
