@@ -17,32 +17,49 @@ pub fn symptoms(report: Report) -> Symptoms {
   }
 }
 
-pub type Diagnosis { pub readonly possible: List<Condition> }
+// One run: what the gearbox was given, and what it showed.
+pub data Observation { settings: Controls, duration_ms: RunMs, seen: Symptoms }
+
+// Takes a gearbox in this condition through all the runs, and returns the state that it ends in.
+// Returns none if it would have shown other symptoms in any of them.
+pub spec fn replay(start: Rig, box: Gearbox, condition: Condition, runs: [Observation]) -> Rig? {
+  last = runs.last() else return start
+  before = try replay(start, box, condition, runs[..runs.size - 1])
+  finished = rig.run(before, box, condition, last.settings, last.duration_ms)
+  if symptoms(finished.report) == last.seen { finished.rig } else { none }
+}
+
+pub type Diagnosis {
+  pub readonly possible: List<Condition>,
+  pub readonly box: ProofOnly<Gearbox>,
+  pub readonly start: ProofOnly<Rig>,
+  pub readonly runs: ProofOnly<List<Observation>> = proof_only([]),
+}
+  // The possible conditions are exactly those that would have shown what was seen in every run.
+  claim every condition: Condition {
+    @possible.has(condition)
+      == (wear.fits(condition, @box) and replay(@start, @box, condition, @runs) is not none)
+  }
 
 pub type Verdict = sound | worn | undecided
 
-pub fn Diagnosis.new(box: Gearbox) -> Diagnosis {
-  Diagnosis { possible: wear.faults(box) + [:sound] }
+pub fn Diagnosis.new(box: Gearbox, start: Rig) -> Diagnosis {
+  Diagnosis {
+    possible: wear.faults(box) + [:sound],
+    box: proof_only(box),
+    start: proof_only(start),
+  }
 }
 
 // Takes account of a run that began at `start`. It isn't told the gearbox's real condition.
-pub fn Diagnosis.observe(
-  edit self,
-  seen: Symptoms,
-  start: Rig,
-  box: Gearbox,
-  settings: Controls,
-  duration_ms: RunMs,
-) {
-  claim every condition: Condition {
-    @possible.has(condition)
-      == ((old @possible).has(condition)
-        and symptoms(rig.run(start, box, condition, settings, duration_ms).report) == seen)
-  }
+pub fn Diagnosis.observe(edit self, box: Gearbox, start: Rig, run: Observation) {
+  proved require identical(box, @box)
 
   @possible.retain(
-    condition => symptoms(rig.run(start, box, condition, settings, duration_ms).report) == seen
+    condition => symptoms(rig.run(start, box, condition, run.settings, run.duration_ms).report)
+      == run.seen
   )
+  @runs = proof_only(@runs + [run])
 }
 
 pub fn Diagnosis.verdict(self) -> Verdict {

@@ -1,6 +1,6 @@
 // A gearbox on the stand. Every change of pressure goes through the interlocks here.
 import ./controls { Controls, Kpa, LoadNm, MotorRpm, applied, raises_any }
-import ./diagnosis { Diagnosis, symptoms }
+import ./diagnosis { Diagnosis, Observation, replay, symptoms }
 import ./gearbox { Gearbox, Name }
 import ./kinematics { Gearing, input, output }
 import ./pack { cooled_c }
@@ -19,6 +19,9 @@ pub type Stand {
   // The applied clutches never lock the gearbox.
   claim @box.can_turn(applied(@controls.pressures), input)
   claim @box.can_turn(applied(@controls.pressures), output)
+  // The diagnosis has this gearbox's whole history since it began.
+  claim identical(@evidence.box, @box)
+  claim identical(replay(@evidence.start, @box, @condition, @evidence.runs), some(@state))
   // The diagnosis never rules out the truth.
   claim @evidence.possible.has(@condition)
 
@@ -36,10 +39,11 @@ Refusal is Shown {
 
 pub fn Stand.new(take box: Gearbox) -> Stand {
   if box.gearing([]) is :locked { fail gearbox.DescriptionError.locked_by_gear_sets }
+  state = Rig(box)
   Stand {
     controls: Controls { pressures: List.filled(box.clutches.size, Kpa(0)) },
-    state: Rig(box),
-    evidence: Diagnosis(box),
+    evidence: Diagnosis(box, state),
+    state,
     box,
   }
 }
@@ -51,9 +55,10 @@ pub fn Stand.gearing(self) -> Gearing { @box.gearing(applied(@controls.pressures
 // stay as they are.
 pub fn Stand.set_condition(edit self, condition: Condition) {
   require wear.fits(condition, @box)
+  claim identical(@evidence.start, old @state) and @evidence.runs.is_empty()
 
   @condition = condition
-  @evidence = Diagnosis(@box)
+  @evidence = Diagnosis(@box, @state)
 }
 
 pub fn Stand.set_motor(edit self, rpm: MotorRpm) { @controls.motor_rpm = rpm }
@@ -103,8 +108,14 @@ fn Stand.refusal(self, pressures: [Kpa]) -> Refusal? {
 fn Stand.is_turning_forward(self) -> Bool { @state.train.rpm(output) >= 0.5 }
 
 pub fn Stand.run(edit self, duration_ms: RunMs) -> Report {
+  claim identical(@evidence.start, old @evidence.start)
+  claim @evidence.runs
+    == old @evidence.runs
+      + [Observation { settings: @controls, duration_ms, seen: symptoms(result) }]
+
   finished = rig.run(@state, @box, @condition, @controls, duration_ms)
-  @evidence.observe(symptoms(finished.report), @state, @box, @controls, duration_ms)
+  seen = symptoms(finished.report)
+  @evidence.observe(@box, @state, Observation { settings: @controls, duration_ms, seen })
   @state = finished.rig
   @samples = finished.report.samples
   finished.report
