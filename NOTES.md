@@ -18,8 +18,11 @@
 3. The stand never shifts into reverse while the output turns forward.
 4. No shift uses an overheated clutch until it has cooled.
 5. A refused command changes nothing, and I can always let pressure off.
-6. The worn clutch is always among the suspects, and a sound gearbox is never called faulty.
-7. Nobody else's commands affect my stand.
+6. The worn clutch is always among the suspects, and a sound gearbox is never called worn.
+7. The suspects are exactly the wears that would have given the flares and slips that I saw, however
+   I divide the time into runs.
+8. Neither a run nor `diagnose` gets slower as a session gets longer.
+9. Nobody else's commands affect my stand.
 
 ## Other rules
 - The output is turning forward if its speed is shown as 1 rpm or more.

@@ -67,6 +67,13 @@ other, begins with `ok`, `error` or `refused`. Time is simulated, and only passe
 `pressure` and `shift` can answer `refused locked`, `refused reverse` or `refused overheated`, followed
 by a colon and an explanation.
 
+A wear fits if a gearbox that had it, and was given the same motor speeds, loads, pressures and runs,
+would have reported a flare in just the same runs, and a slip in just the same runs. The same goes for
+a sound gearbox. Each starts from the stand as it was at the latest `wear`, or else at `build`. A
+`shift` is one run, so watching it in shorter runs can tell more. Pressures that your stand accepted
+count as given to each gearbox, even one that would have had them refused, and a refused command
+counts for nothing.
+
 The limits are 6 gear sets, 250 teeth, 12 clutches, ratings of 20,000 N·m, 10,000 rpm, a load of
 10,000 N·m, 2000 kPa, 60,000 ms in a run, 32 bytes in a name and 1024 in a line. All numbers are
 whole. A connection is closed after 30 idle minutes.
@@ -82,8 +89,11 @@ Proved, of every call that returns:
   clutch. A refusal leaves the stand as it was.
 - The step that warms a clutch marks it overheated at 200 °C, and keeps it so until it's down to 120 °C.
   A change of pressures never gives a marked clutch more.
-- The diagnosis never rules out the gearbox's real condition. It calls neither a sound gearbox worn nor
-  a worn one sound. That it narrows down the suspects is only tested.
+- The suspects are exactly the wears that would have flared and slipped in the same runs as your
+  gearbox, however the time was divided, and the verdict follows from what fits. So the real wear is
+  never ruled out, and neither is a sound gearbox called worn nor a worn one sound. That only `build`
+  and `wear` start the diagnosis again, and that it goes by the same flares and slips as the replies
+  show, is only tested.
 
 Checked at run time: the arithmetic for ratios never overflows or leaves a remainder.
 

@@ -1,8 +1,9 @@
 // Works out which clutches could be worn, from which runs flared or slipped.
 //
-// Each run is replayed as it would have gone in every condition that's still possible, and a
-// condition is dropped if its symptoms would have been different. So a flare that comes from low
-// pressure or a heavy load blames nobody, and a gentle shift clears nobody.
+// Each condition that's still possible has a gearbox of its own, which is given every run, and is
+// dropped when its symptoms differ from the real one's. So a flare that comes from low pressure or
+// a heavy load blames nobody, and a gentle shift clears nobody. These gearboxes have no interlocks,
+// since they get whatever the real stand accepted.
 import ./controls { Controls }
 import ./gearbox { ClutchId, Gearbox }
 import ./rig { Report, Rig, RunMs }
@@ -29,51 +30,67 @@ pub spec fn replay(start: Rig, box: Gearbox, condition: Condition, runs: [Observ
   if symptoms(finished.report) == last.seen { finished.rig } else { none }
 }
 
+// A condition that fits so far, and the state that a gearbox in that condition would be in by now.
+// The state is frozen because each run copies the stand.
+data Candidate { condition: Condition, state: Frozen<Rig> }
+
 pub type Diagnosis {
-  pub readonly possible: List<Condition>,
+  candidates: List<Candidate>,
   pub readonly box: ProofOnly<Gearbox>,
   pub readonly start: ProofOnly<Rig>,
   pub readonly runs: ProofOnly<List<Observation>> = proof_only([]),
 }
   // The possible conditions are exactly those that would have shown what was seen in every run.
   claim every condition: Condition {
-    @possible.has(condition)
+    @is_possible(condition)
       == (wear.fits(condition, @box) and replay(@start, @box, condition, @runs) is not none)
+  }
+  claim every candidate in @candidates {
+    identical(replay(@start, @box, candidate.condition, @runs), some(candidate.state.value))
   }
 
 pub type Verdict = sound | worn | undecided
 
 pub fn Diagnosis.new(box: Gearbox, start: Rig) -> Diagnosis {
+  state = Frozen.of(copy start)
+  conditions = wear.faults(box) + [:sound]
   Diagnosis {
-    possible: wear.faults(box) + [:sound],
+    candidates: conditions.map(condition => Candidate { condition, state }),
     box: proof_only(box),
     start: proof_only(start),
   }
 }
 
-// Takes account of a run that began at `start`. It isn't told the gearbox's real condition.
-pub fn Diagnosis.observe(edit self, box: Gearbox, start: Rig, run: Observation) {
+// Takes account of a run. It isn't told the gearbox's real condition or state.
+pub fn Diagnosis.observe(edit self, box: Gearbox, run: Observation) {
   proved require identical(box, @box)
 
-  @possible.retain(
-    condition => symptoms(rig.run(start, box, condition, run.settings, run.duration_ms).report)
-      == run.seen
-  )
+  @candidates = @candidates.filter_map(candidate => {
+    finished =
+      rig.run(candidate.state.value, box, candidate.condition, run.settings, run.duration_ms)
+    if symptoms(finished.report) != run.seen { return none }
+    Candidate { condition: candidate.condition, state: Frozen.of(finished.rig) }
+  })
+
   @runs = proof_only(@runs + [run])
 }
 
-pub fn Diagnosis.verdict(self) -> Verdict {
-  claim every truth in @possible {
-    if truth is :sound { result is not :worn } else { result is not :sound }
-  }
+pub fn Diagnosis.is_possible(self, condition: Condition) -> Bool {
+  @candidates.any(candidate => candidate.condition == condition)
+}
 
-  if not @possible.has(:sound) { return :worn }
-  if @possible.all(condition => condition is :sound) { :sound } else { :undecided }
+pub fn Diagnosis.verdict(self) -> Verdict {
+  claim (result is :worn) == not @is_possible(:sound)
+  claim (result is :sound)
+    == every condition: Condition { @is_possible(condition) == (condition is :sound) }
+
+  if not @is_possible(:sound) { return :worn }
+  if @candidates.all(candidate => candidate.condition is :sound) { :sound } else { :undecided }
 }
 
 // Returns the grades of wear that the clutch could have. It's a suspect if there are any.
 pub fn Diagnosis.grades(self, id: ClutchId) -> List<Wear> {
-  claim every grade: Wear { result.has(grade) == @possible.has(:worn(id, grade)) }
+  claim every grade: Wear { result.has(grade) == @is_possible(:worn(id, grade)) }
 
-  Wear.all.filter(grade => @possible.has(:worn(id, grade)))
+  Wear.all.filter(grade => @is_possible(:worn(id, grade)))
 }

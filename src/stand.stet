@@ -23,7 +23,7 @@ pub type Stand {
   claim identical(@evidence.box, @box)
   claim identical(replay(@evidence.start, @box, @condition, @evidence.runs), some(@state))
   // The diagnosis never rules out the truth.
-  claim @evidence.possible.has(@condition)
+  claim @evidence.is_possible(@condition)
 
 pub type Refusal = locked | reverse | overheated(Name)
 
@@ -115,7 +115,7 @@ pub fn Stand.run(edit self, duration_ms: RunMs) -> Report {
 
   finished = rig.run(@state, @box, @condition, @controls, duration_ms)
   seen = symptoms(finished.report)
-  @evidence.observe(@box, @state, Observation { settings: @controls, duration_ms, seen })
+  @evidence.observe(@box, Observation { settings: @controls, duration_ms, seen })
   @state = finished.rig
   @samples = finished.report.samples
   finished.report
