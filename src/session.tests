@@ -469,6 +469,32 @@ test "a flare from low pressure that's watched in steps clears the clutch that w
     """
 }
 
+test "a wear stays a suspect though its gearbox would have had my pressures refused" {
+  (real_wear, other_grade, commands, request, refusal) = each(
+    (
+      "band heavy",
+      "light",
+      "motor 3000; load 150; pressure forward=800 band=80; run 1500",
+      "pressure band=90",
+      band_refusal,
+    ),
+    (
+      "forward heavy",
+      "medium",
+      "motor 2500; load 400; shift forward low",
+      "pressure forward=0 direct=800",
+      reverse_refusal,
+    ),
+  )
+  var other = built(three_speed)
+  other.given("wear low {other_grade}; {commands}")
+  expect other.answer(request) == refusal
+
+  var session = built(three_speed)
+  session.given("wear {real_wear}; {commands}; {request}; run 10")
+  expect session.answer("diagnose").contains("suspect clutch=low wear={other_grade}")
+}
+
 // The model of the interlocks knows the three-speed from its clutch chart, and sees only replies.
 const clutch_names: List<Text> = ["forward", "direct", "band", "low"]
 

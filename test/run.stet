@@ -54,6 +54,33 @@ fn check_largest_commands(port: net.Port) {
   if ask(client, "trace").lines().size != 100 + 1 { panic("the trace should have 100 samples") }
 }
 
+// Returns the best of several tries, so that a busy machine doesn't matter.
+fn quickest(client: net.Conn, line: Str) -> Duration {
+  var best = 1h
+  for _ in 0..20 { best = min(best, time_to_answer(client, line)) }
+  best
+}
+
+fn time_to_answer(client: net.Conn, line: Str) -> Duration {
+  start = Clock.monotonic()
+  _ = ask(client, line)
+  Clock.monotonic() - start
+}
+
+// In neutral, nothing is ruled out, so all 37 conditions are followed throughout.
+fn check_long_session(port: net.Port) {
+  client = connect_and_build(port)
+  long_run = time_to_answer(client, "run 60000")
+  for _ in 0..1000 { _ = ask(client, "run 1") }
+  for line in ["run 1", "diagnose"] {
+    if quickest(client, line) > long_run / 10 { panic("a command gets slower with the session") }
+  }
+
+  if ask(client, "diagnose").count("wear=light,medium,heavy") != 12 {
+    panic("every wear should still be a suspect")
+  }
+}
+
 fn check_many_callers(port: net.Port) {
   clients = List.filled_by(50, _ => connect_and_build(port))
   for client in clients { _ = ask(client, "motor 2000") }
@@ -73,6 +100,7 @@ fn main() {
   if Exec.stream(server, :output)?.next() is none { panic("the server didn't start") }
 
   check_largest_commands(port)
+  check_long_session(port)
   check_many_callers(port)
 
   // On Windows, :term is a kill.
