@@ -1,21 +1,12 @@
 # Notes
 
 ## Open questions
-- The spec refuses reverse while the output turns forward, and is silent about a forward gear while
-  it turns backward. That shift is allowed.
-- Does a combination that stops only the input, or only the output, "lock the gearbox solid"? It's
-  refused, since it would stall the motor or stop the flywheel dead. So there's no park or transbrake.
-- Does a shift "use" an overheated clutch that is already applied and stays so? It's taken to.
-- Reverse is judged when it's asked for. If the output is stopped but a forward gear is still draining,
-  it's allowed, though that gear may then nudge the output forward.
-- Should the stand cut the pressure when a clutch overheats? It doesn't, so a clutch that's left to
-  slip goes on heating without limit, and takes no lasting damage.
-- The spec speaks of "a worn clutch", so a gearbox has at most one at a time.
+None.
 
 ## Rules that must always hold
 1. A ratio is the exact fraction that the tooth counts give.
 2. The stand never applies a combination of clutches that locks the gearbox.
-3. The stand never shifts into reverse while the output turns forward.
+3. Reverse is refused if the output is turning forward at the moment it's asked for.
 4. No shift uses an overheated clutch until it has cooled.
 5. A refused command changes nothing, and I can always let pressure off.
 6. The worn clutch is always among the suspects, and a sound gearbox is never called worn.
@@ -26,11 +17,18 @@
 
 ## Other rules
 - The output is turning forward if its speed is shown as 1 rpm or more.
+- A forward gear is allowed while the output turns backward.
+- A combination that stops only the input, or only the output, is locked. So there's no park or
+  transbrake.
 - A clutch counts as applied at any pressure above 0. One that's draining doesn't, so a shift's old
   and new clutches overlap for a moment, and the overlap shows as heat.
 - If several refusals apply, `locked` comes first, then `reverse`, then `overheated`.
-- While an overheated clutch is applied, no pressure can be raised unless that clutch is released too.
+- A shift uses an overheated clutch that stays applied through it. So while one is applied, no
+  pressure can be raised unless that clutch is released too.
+- Overheating doesn't cut the pressure. A clutch that's left to slip goes on heating, and takes no
+  lasting damage.
 - A sound clutch fills in 100 ms at 800 kPa, and takes twice as long at a quarter of the pressure.
+- One clutch is worn at a time.
 - Light, medium and heavy wear leave 70%, 45% and 20% of a clutch's grip, and make its fill 1.5, 2
   and 3 times as long.
 - From empty, at a steady pressure, a fill delay is the exact time, rounded up to a whole millisecond.

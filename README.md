@@ -65,7 +65,9 @@ other, begins with `ok`, `error` or `refused`. Time is simulated, and only passe
 | `engaged` | The gear took hold. |
 
 `pressure` and `shift` can answer `refused locked`, `refused reverse` or `refused overheated`, followed
-by a colon and an explanation.
+by a colon and an explanation. Reverse is judged only at the moment it's asked for, so a forward gear
+that's still draining can carry the output forward before reverse bites. After `shift forward low`,
+`motor 2500`, `shift direct low` on the three-speed, the output reaches about 200 rpm forward.
 
 A wear fits if a gearbox that had it, and was given the same motor speeds, loads, pressures and runs,
 would have reported a flare in just the same runs, and a slip in just the same runs. The same goes for

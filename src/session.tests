@@ -215,6 +215,14 @@ test "while the output turns backward, reverse and forward are both allowed" {
   session.given("pressure direct=1000; pressure direct=0 forward=800")
 }
 
+test "a forward gear that's draining can carry the output forward before reverse bites" {
+  var session = built(three_speed)
+  session.given("shift forward low; motor 2500; shift direct low")
+  speeds = session.answer("trace").lines().filter_map(line => field(line, "sample", "output_rpm"))
+  expect speeds.max() is some(rpm) and 190 < rpm < 210
+  expect session.reading("ok", "output_rpm") < 0
+}
+
 // The band has too little pressure for the load, so it slips until it's too hot.
 fn with_overheated_band() -> Session {
   var session = built(three_speed)
