@@ -6,9 +6,36 @@ pub type Ratio { pub readonly numerator: Int, pub readonly denominator: Int } wh
 pub fn Ratio.new(input_turns: Int, output_turns: Int) -> Ratio {
   require output_turns != 0
   claim result.numerator * output_turns == input_turns * result.denominator
+  claim result.numerator.gcd(result.denominator) == 1
 
   divisor = input_turns.gcd(output_turns) * output_turns.sign()
-  Ratio { numerator: input_turns / divisor, denominator: output_turns / divisor }
+  (numerator, denominator) = (input_turns / divisor, output_turns / divisor)
+
+  // A factor that was left would make a common divisor greater than the greatest.
+  spec greatest = input_turns.gcd(output_turns)
+  spec left = numerator.gcd(denominator)
+  proof product_divides(input_turns, greatest, numerator, left)
+  proof product_divides(output_turns, greatest, denominator, left)
+  prove 0 < greatest * left <= output_turns.abs()
+  prove greatest % (greatest * left) == 0
+
+  Ratio { numerator, denominator }
+}
+
+proof fn product_divides(whole: Int, divisor: Int, quotient: Int, factor: Int) {
+  require divisor > 0, factor > 0, quotient % factor == 0
+  require whole == quotient * divisor or whole == -quotient * divisor
+  claim whole % (divisor * factor) == 0
+
+  prove quotient == quotient / factor * factor
+
+  multiple_divides(quotient / factor, divisor * factor)
+  multiple_divides(-(quotient / factor), divisor * factor)
+}
+
+proof fn multiple_divides(times: Int, divisor: Int) {
+  require divisor > 0
+  claim times * divisor % divisor == 0
 }
 
 pub fn Ratio.is_reverse(self) -> Bool { @numerator < 0 }
