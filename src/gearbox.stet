@@ -1,7 +1,7 @@
 // The description of a gearbox, and the gears that follow from it.
 import ./kinematics {
-  Constraint, Freedom, GearSet, Gearing, Motion, Pinions, Shaft, Teeth, input, obeys, max_gear_sets,
-  output, turns_at,
+  Constraint, Freedom, GearSet, Gearing, Motion, Pinions, Shaft, Teeth, differ_in_ratio, input,
+  is_within, obeys, max_gear_sets, output, turns_at,
 }
 import ./ratio { Ratio }
 
@@ -67,6 +67,9 @@ pub type Gearbox {
   pub readonly gear_sets: List<GearSet> = [],
   pub readonly clutches: List<Clutch> = [],  // indexed by ClutchId
 }
+  claim output < @shafts.size
+  claim every set in @gear_sets { is_within(:meshed(set), @shafts.size) }
+  claim every clutch in @clutches { is_within(:joined(clutch.from, clutch.to), @shafts.size) }
 
 pub fn Gearbox.new() -> Gearbox { Gearbox {} }
 
@@ -132,9 +135,32 @@ pub spec fn Gearbox.can_turn(self, applied: [ClutchId], shaft: Shaft) -> Bool {
   any motion: Motion { @allows(applied, motion) and motion[shaft] != 0 }
 }
 
+pub spec fn Gearbox.is_locked(self, applied: [ClutchId]) -> Bool {
+  not @can_turn(applied, input) or not @can_turn(applied, output)
+}
+
+// Whether the input and the output can turn at this ratio, and at no other.
+pub spec fn Gearbox.has_ratio(self, applied: [ClutchId], exact: Ratio) -> Bool {
+  not @is_locked(applied) and every motion: Motion {
+    if @allows(applied, motion) { turns_at(motion, exact) }
+  }
+}
+
+// Whether the input and the output can turn at two different ratios.
+pub spec fn Gearbox.is_neutral(self, applied: [ClutchId]) -> Bool {
+  any a: Motion {
+    any b: Motion {
+      @allows(applied, a) and @allows(applied, b) and differ_in_ratio(a, b)
+    }
+  }
+}
+
 // Returns how the shafts can turn while the clutches in `applied` hold.
 pub fn Gearbox.freedom(self, applied: [ClutchId]) -> Freedom {
   claim every motion in result.motions { @allows(applied, motion) }
+  claim every other: Motion {
+    if @allows(applied, other) { kinematics.speak_for(result.motions, other) }
+  }
 
   var constraints: List<Constraint> = [:still(kinematics.case)]
   for set in @gear_sets { constraints.push(:meshed(set)) }
@@ -146,7 +172,9 @@ pub fn Gearbox.freedom(self, applied: [ClutchId]) -> Freedom {
 }
 
 pub fn Gearbox.gearing(self, applied: [ClutchId]) -> Gearing {
-  claim if result is not :locked { @can_turn(applied, input) and @can_turn(applied, output) }
+  claim (result is :locked) == @is_locked(applied)
+  claim (result is :neutral) == @is_neutral(applied)
+  claim if result is :gear(exact) { @has_ratio(applied, exact) }
   claim if result is :gear(exact) {
     any motion: Motion {
       @allows(applied, motion) and motion[output] != 0 and turns_at(motion, exact)

@@ -1,6 +1,8 @@
 // How the shafts of a gearbox can turn, in exact integers.
 import ./ratio { Ratio }
 
+part proofs/kinematics
+
 pub const max_gear_sets = 6
 pub const max_teeth = 250
 
@@ -54,6 +56,29 @@ pub spec fn turns_at(motion: Motion, exact: Ratio) -> Bool {
   motion[input] * exact.denominator == motion[output] * exact.numerator
 }
 
+pub spec fn differ_in_ratio(a: Motion, b: Motion) -> Bool {
+  a[input] * b[output] != b[input] * a[output]
+}
+
+// Whether the constraint names only shafts that exist.
+pub spec fn is_within(constraint: Constraint, shaft_count: Int) -> Bool {
+  match constraint {
+    :still(shaft) => shaft < shaft_count
+    :joined(a, b) => a < shaft_count and b < shaft_count
+    :meshed(set) => set.sun < shaft_count and set.ring < shaft_count and set.carrier < shaft_count
+  }
+}
+
+// Whether `other` does whatever all of `motions` do with the input and the output: hold one of them
+// still, or turn them at some ratio.
+pub spec fn speak_for(motions: [Motion], other: Motion) -> Bool {
+  (other[input] == 0 or any motion in motions { motion[input] != 0 })
+    and (other[output] == 0 or any motion in motions { motion[output] != 0 })
+    and every exact: Ratio {
+      turns_at(other, exact) or any motion in motions { not turns_at(motion, exact) }
+    }
+}
+
 // What a set of constraints does to the input and the output. They're locked if either can't turn.
 pub type Gearing = locked | neutral | gear(Ratio)
 
@@ -61,16 +86,52 @@ pub type Gearing = locked | neutral | gear(Ratio)
 pub type Freedom { pub readonly motions: List<Motion>, last_pivot: Int = 1 }
 
 pub fn Freedom.new(shaft_count: Int, constraints: [Constraint]) -> Freedom {
+  proved require output < shaft_count
+  proved require every constraint in constraints { is_within(constraint, shaft_count) }
   claim every motion in result.motions {
     every constraint in constraints { obeys(motion, constraint) }
   }
 
+  // No way of turning is overlooked.
+  claim every other: Motion {
+    if every constraint in constraints { obeys(other, constraint) } {
+      speak_for(result.motions, other)
+    }
+  } by {
+    spanning_motions_speak_for(result.motions, shaft_count, other)
+  }
+
   var freedom = Freedom { motions: List.filled_by(shaft_count, shaft => turning_alone(shaft)) }
-  for constraint in constraints { freedom.impose(constraint) }
+  prove every other: Motion { spans(freedom.motions, shaft_count, other) } by {
+    lone_motions_span(freedom.motions, other)
+  }
+
+  for at, constraint in constraints {
+    invariant every motion in freedom.motions {
+      every earlier in constraints[..at] { obeys(motion, earlier) }
+    }
+
+    invariant every other: Motion {
+      if every earlier in constraints[..at] { obeys(other, earlier) } {
+        spans(freedom.motions, shaft_count, other)
+      }
+    }
+
+    freedom.impose(constraint)
+  }
+
   freedom
 }
 
+spec fn turns_alone(motion: Motion, shaft: Int) -> Bool {
+  every other in 0..max_shafts {
+    motion[other] == if other == shaft { 1 } else { 0 }
+  }
+}
+
 fn turning_alone(shaft: Shaft) -> Motion {
+  claim turns_alone(result, shaft)
+
   var motion = [0; max_shafts]
   motion[shaft] = 1
   motion
@@ -89,9 +150,31 @@ fn Freedom.impose(edit self, constraint: Constraint) {
     }
   }
 
+  claim every shaft_count: Int {
+    every other: Motion {
+      if is_within(constraint, shaft_count)
+          and obeys(other, constraint)
+          and spans(old @motions, shaft_count, other) {
+        spans(@motions, shaft_count, other)
+      }
+    }
+  }
+
   at = @motions.find_where(motion => mismatch(constraint, motion) != 0) else return
   pivot_motion = @motions.remove(at)
   @motions = @motions.map(motion => correct(motion, constraint, pivot_motion, @last_pivot))
+  prove every shaft_count: Int {
+    every other: Motion {
+      if is_within(constraint, shaft_count)
+          and obeys(other, constraint)
+          and spans(old @motions, shaft_count, other) {
+        spans(@motions, shaft_count, other)
+      }
+    }
+  } by {
+    step_keeps_span(old @motions, @motions, at, @last_pivot, constraint, shaft_count, other)
+  }
+
   @last_pivot = mismatch(constraint, pivot_motion)
 }
 
@@ -113,8 +196,22 @@ fn mismatch(constraint: Constraint, motion: Motion) -> Int {
   }
 }
 
+spec fn is_corrected(
+  corrected: Motion,
+  motion: Motion,
+  constraint: Constraint,
+  pivot_motion: Motion,
+  divisor: Int,
+) -> Bool {
+  (pivot, error) = (residual(pivot_motion, constraint), residual(motion, constraint))
+  every shaft in 0..max_shafts {
+    corrected[shaft] * divisor == pivot * motion[shaft] - error * pivot_motion[shaft]
+  }
+}
+
 // Mixes in enough of `pivot_motion` to cancel the motion's mismatch.
 fn correct(motion: Motion, constraint: Constraint, pivot_motion: Motion, divisor: Int) -> Motion {
+  claim is_corrected(result, motion, constraint, pivot_motion, divisor)
   claim obeys(result, constraint)
   claim every earlier: Constraint {
     if obeys(motion, earlier) and obeys(pivot_motion, earlier) { obeys(result, earlier) }
@@ -171,6 +268,12 @@ pub fn Freedom.gearing(self) -> Gearing {
       or every motion in @motions { motion[output] == 0 })
   claim if result is :gear(exact) {
     every motion in @motions { turns_at(motion, exact) }
+  }
+
+  claim if result is :neutral {
+    any a in @motions {
+      any b in @motions { differ_in_ratio(a, b) }
+    }
   }
 
   driven = @motions.first_where(motion => motion[output] != 0) else return :locked
