@@ -1,5 +1,5 @@
 // What the caller sets on the stand.
-import ./gearbox { ClutchId }
+import ./gearbox { ClutchId, max_clutches }
 
 pub const standard_kpa = 800
 pub const max_kpa = 2000
@@ -18,6 +18,7 @@ pub data Controls {
 
 // A clutch counts as applied at any pressure, however low.
 pub fn applied(pressures: [Kpa]) -> List<ClutchId> {
+  require pressures.size <= max_clutches
   claim every id: ClutchId {
     result.has(id) == (id < pressures.size and pressures[id] > 0)
   }

@@ -67,7 +67,7 @@ pub type Gearbox {
   pub readonly gear_sets: List<GearSet> = [],
   pub readonly clutches: List<Clutch> = [],  // indexed by ClutchId
 }
-  claim output < @shafts.size
+  claim output < @shafts.size and @clutches.size <= max_clutches
   claim every set in @gear_sets { is_within(:meshed(set), @shafts.size) }
   claim every clutch in @clutches { is_within(:joined(clutch.from, clutch.to), @shafts.size) }
 
@@ -146,12 +146,31 @@ pub spec fn Gearbox.has_ratio(self, applied: [ClutchId], exact: Ratio) -> Bool {
   }
 }
 
+pub spec fn Gearbox.is_reverse(self, applied: [ClutchId]) -> Bool {
+  any exact: Ratio { exact.numerator < 0 and @has_ratio(applied, exact) }
+}
+
 // Whether the input and the output can turn at two different ratios.
 pub spec fn Gearbox.is_neutral(self, applied: [ClutchId]) -> Bool {
   any a: Motion {
     any b: Motion {
       @allows(applied, a) and @allows(applied, b) and differ_in_ratio(a, b)
     }
+  }
+}
+
+// Releasing clutches can't lock a gearbox, or put it in reverse.
+pub proof fn releasing_is_safe(box: Gearbox, applied: [ClutchId], kept: [ClutchId]) {
+  require not box.is_locked(applied), every id in kept { applied.has(id) }
+  claim not box.is_locked(kept)
+  claim if box.is_reverse(kept) { box.is_reverse(applied) }
+
+  prove every motion: Motion {
+    if box.allows(applied, motion) { box.allows(kept, motion) }
+  }
+
+  prove every exact: Ratio {
+    if box.has_ratio(kept, exact) { box.has_ratio(applied, exact) }
   }
 }
 

@@ -70,27 +70,46 @@ pub fn Stand.set_pressures(edit self, pressures: List<Kpa>) {
   require pressures.size == @box.clutches.size
   claim if fails { identical(self, old self) } else { @controls.pressures == pressures }
 
-  spec is_raised = any id, kpa in pressures { kpa > (old @controls.pressures)[id] }
-  spec wanted = (old @box).gearing(applied(pressures))
-  spec is_reverse = wanted is :gear(exact) and exact.numerator < 0
-  spec uses_hot_clutch = any id, kpa in pressures {
-    kpa > 0 and (old @state).packs[id].is_overheated
-  }
+  claim if (old self).refusal(pressures) is some(reason) { fails reason } else { succeeds }
 
-  claim fails
-    == (wanted is :locked
-      or (is_raised and (uses_hot_clutch or (is_reverse and @state.train.rpm(output) >= 0.5))))
+  // Pressure can always be let off.
+  claim if every id, kpa in pressures { kpa <= (old @controls.pressures)[id] } { succeeds }
+
+  // The gearbox never goes into reverse while the output turns forward, even by a release.
+  claim if @state.train.rpm(output) >= 0.5 and @box.is_reverse(applied(@controls.pressures)) {
+    @box.is_reverse(applied(old @controls.pressures))
+  }
 
   // An overheated clutch never gets more pressure.
   claim every id, kpa in @controls.pressures {
     if @state.packs[id].is_overheated { kpa <= (old @controls.pressures)[id] }
   }
 
+  proof if every id, kpa in pressures { kpa <= @controls.pressures[id] } {
+    gearbox.releasing_is_safe(@box, applied(@controls.pressures), applied(pressures))
+  }
+
   if @refusal(pressures) is some(reason) { fail reason }
   @controls.pressures = pressures
 }
 
-fn Stand.refusal(self, pressures: [Kpa]) -> Refusal? {
+pub fn Stand.refusal(self, pressures: [Kpa]) -> Refusal? {
+  require pressures.size == @box.clutches.size
+
+  spec is_raised = any id, kpa in pressures { kpa > @controls.pressures[id] }
+  spec uses_hot_clutch = any id, kpa in pressures { kpa > 0 and @state.packs[id].is_overheated }
+  claim if @box.is_locked(applied(pressures)) {
+    result is some(:locked)
+  } else if is_raised and @box.is_reverse(applied(pressures)) and @state.train.rpm(output) >= 0.5 {
+    result is some(:reverse)
+  } else if is_raised and uses_hot_clutch {
+    result is some(:overheated(name)) and any id, clutch in @box.clutches {
+      clutch.name == name and pressures[id] > 0 and @state.packs[id].is_overheated
+    }
+  } else {
+    result is none
+  }
+
   gearing = @box.gearing(applied(pressures))
   if gearing is :locked { return :locked }
 
