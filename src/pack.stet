@@ -28,6 +28,18 @@ pub type Pack {
   pub readonly kpa: F64 = 0.0,    // the pressure on the plates
   pub readonly temperature_c: F64 = oil_c,
   pub readonly is_overheated: Bool = false,
+  pub readonly history_c: ProofOnly<List<F64>> = proof_only([]),  // its temperature after each step
+}
+  claim identical(@temperature_c, @history_c.last() else oil_c)
+  // It's marked exactly if it has been too hot, and hasn't cooled at any time since.
+  claim @is_overheated == any hot_at, hot_c in @history_c {
+    hot_c >= overheated_c and every at in hot_at..@history_c.size { @history_c[at] > cooled_c }
+  }
+
+// Whether this is the same pack, `elapsed_ms` later.
+pub spec fn Pack.follows(self, earlier: Pack, elapsed_ms: Int) -> Bool {
+  earlier.history_c.is_prefix_of(@history_c)
+    and @history_c.size == earlier.history_c.size + elapsed_ms
 }
 
 pub fn Pack.new() -> Pack { Pack {} }
@@ -37,6 +49,8 @@ pub fn Pack.is_filled(self) -> Bool { @stroke >= 1.0 }
 // Oil has to push the piston up to the plates before it can press on them. It flows through an
 // orifice, so its rate goes with the square root of the pressure.
 pub fn Pack.feed(edit self, set_kpa: Kpa, grade: Wear?) {
+  claim identical(@history_c, old @history_c)
+
   target = F64(set_kpa)
   if set_kpa == 0 and @kpa < released_kpa {
     @kpa = 0.0
@@ -59,10 +73,12 @@ pub fn Pack.capacity(self, rating: Rating, grade: Wear?) -> F64 {
 
 // Adds a step's friction heat, and takes away what the oil carries off.
 pub fn Pack.warm(edit self, heat_j: F64, rating: Rating) {
+  claim @follows(old self, 1)
   claim if @temperature_c >= overheated_c { @is_overheated }
   claim if old @is_overheated { @is_overheated == (@temperature_c > cooled_c) }
 
   @temperature_c += heat_j / (joules_per_degree_per_nm * F64(rating))
   @temperature_c -= (@temperature_c - oil_c) / cooling_ms
   @is_overheated = @temperature_c >= overheated_c or (@is_overheated and @temperature_c > cooled_c)
+  @history_c = proof_only(@history_c + [@temperature_c])
 }

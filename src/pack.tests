@@ -37,3 +37,23 @@ test "at every pressure and wear, a fill from empty takes the exact time, rounde
 
   expect wrong_kpa == []
 }
+
+// A pack that's rated at 1000 N·m takes 400 J to warm by a degree.
+test "a pack is overheated from 200 C until it's down to 120 C" {
+  var pack = Pack()
+  pack.warm(400.0 * 119.9, 1000)
+  expect not pack.is_overheated
+  pack.warm(400.0 * 0.2, 1000)
+  expect pack.is_overheated
+
+  var cooling_time_ms = 0
+  while pack.is_overheated {
+    pack.warm(0.0, 1000)
+    cooling_time_ms += 1
+  }
+
+  // It goes from 120.1 to 40 degrees above the oil, with a time constant of 30 s.
+  expect (F64(cooling_time_ms) - 30_000.0 * (120.1 / 40.0).ln()).abs() < 5.0
+  pack.warm(400.0 * 79.9, 1000)
+  expect not pack.is_overheated
+}

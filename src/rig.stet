@@ -39,6 +39,13 @@ pub fn Rig.new(box: Gearbox) -> Rig {
   Rig { packs: List.filled(box.clutches.size, Pack()), train: Drivetrain(box) }
 }
 
+// Whether every clutch has kept its history of temperatures, and with it any overheated mark that
+// it hasn't cooled from.
+pub spec fn Rig.follows(self, earlier: Rig, elapsed_ms: Int) -> Bool {
+  @packs.size == earlier.packs.size
+    and every id, pack in @packs { pack.follows(earlier.packs[id], elapsed_ms) }
+}
+
 // Runs the rig in steps of a millisecond, and returns how it ends up and what happened.
 pub fn run(
   start: Rig,
@@ -48,6 +55,7 @@ pub fn run(
   duration_ms: RunMs,
 ) -> Run {
   claim result.rig.packs.size == start.packs.size
+  claim result.rig.follows(start, duration_ms)
 
   var rig = start
   var report = Report {
@@ -59,7 +67,11 @@ pub fn run(
   gearing = box.gearing(engaged)
   sample_ms = duration_ms.ceil_div(max_samples)
   for at_ms in 1..=duration_ms {
+    invariant rig.follows(start, at_ms - 1)
+
     for id, edit pack in rig.packs {
+      invariant rig.follows(start, at_ms - 1)
+
       was_filled = pack.is_filled()
       pack.feed(settings.pressures[id], condition.wear_of(id))
       if pack.is_filled() and not was_filled { report.clutches[id].fill_ms = pack.fill_ms }
@@ -69,6 +81,11 @@ pub fn run(
     rig.train.step(F64(settings.motor_rpm), F64(settings.load_nm), capacities)
 
     for id, edit pack in rig.packs {
+      invariant rig.packs.size == start.packs.size
+      invariant every other, earlier in start.packs {
+        rig.packs[other].follows(earlier, if other < id { at_ms } else { at_ms - 1 })
+      }
+
       edit record = report.clutches[id]
       pack.warm(rig.train.heat_j(id), box.clutches[id].rating)
       record.heat_j += rig.train.heat_j(id)

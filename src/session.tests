@@ -250,6 +250,14 @@ test "an overheated clutch can be let off, and the others used, but it can't be 
   session.given("pressure band=40; pressure forward=0; pressure band=0 forward=800 low=800")
 }
 
+test "neither `wear` nor a run that's too short to cool it frees an overheated clutch" {
+  var session = with_overheated_band()
+  session.given("motor 0; pressure band=0")
+  while session.reading("clutch band", "temperature_c") > 160 { session.given("run 1000") }
+  session.given(each("wear none", "wear band light", "wear secret", "run 15000", "shift low"))
+  expect session.answer(each("pressure band=1 low=0", "shift band")) == band_refusal
+}
+
 test "a clutch that holds makes no heat" {
   var session = built(three_speed)
   session.given("motor 2000; load 200; pressure forward=800 low=800")

@@ -24,6 +24,8 @@ pub type Stand {
   claim identical(replay(@evidence.start, @box, @condition, @evidence.runs), some(@state))
   // The diagnosis never rules out the truth.
   claim @evidence.is_possible(@condition)
+  // Only a run changes a speed, a temperature or an overheated mark.
+  claim every method except [run] { identical(@state, old @state) }
 
 pub type Refusal = locked | reverse | overheated(Name)
 
@@ -127,6 +129,7 @@ pub fn Stand.refusal(self, pressures: [Kpa]) -> Refusal? {
 fn Stand.is_turning_forward(self) -> Bool { @state.train.rpm(output) >= 0.5 }
 
 pub fn Stand.run(edit self, duration_ms: RunMs) -> Report {
+  claim @state.follows(old @state, duration_ms)
   claim identical(@evidence.start, old @evidence.start)
   claim @evidence.runs
     == old @evidence.runs
