@@ -70,6 +70,9 @@ pub type Gearbox {
   claim output < @shafts.size and @clutches.size <= max_clutches
   claim every set in @gear_sets { is_within(:meshed(set), @shafts.size) }
   claim every clutch in @clutches { is_within(:joined(clutch.from, clutch.to), @shafts.size) }
+  claim every id, clutch in @clutches {
+    every earlier in 0..id { @clutches[earlier].name != clutch.name }
+  }
 
 pub fn Gearbox.new() -> Gearbox { Gearbox {} }
 

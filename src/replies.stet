@@ -7,7 +7,14 @@ import ./stand { Stand }
 
 pub const ok = "ok\n"
 
-pub fn help(usages: [Text]) -> Text { usages.map(usage => "usage {usage}\n").join("") + ok }
+// A reply that reports success doesn't begin as `refused` or `error` does.
+pub spec fn is_success(reply: [u8]) -> Bool { reply is not (['r', ..] | ['e', 'r', ..]) }
+
+pub fn help(usages: [Text]) -> Text {
+  claim is_success(result)
+
+  usages.map(usage => "usage {usage}\n").join("") + ok
+}
 
 pub fn ratio(gearing: Gearing) -> Text { "ok {ratio_field(gearing)}\n" }
 
@@ -20,6 +27,8 @@ fn ratio_field(gearing: Gearing) -> Text {
 }
 
 pub fn chart(box: Gearbox) -> Text {
+  claim is_success(result)
+
   var reply = ""
   for gear in box.chart() {
     names = gear.clutches.map(id => Text(box.clutches[id].name)).join(",")
@@ -32,6 +41,8 @@ pub fn chart(box: Gearbox) -> Text {
 }
 
 pub fn status(bench: Stand) -> Text {
+  claim is_success(result)
+
   var reply = "stand motor_rpm={bench.controls.motor_rpm} load_nm={bench.controls.load_nm}\n"
   for shaft, name in bench.box.shafts {
     if shaft != kinematics.case {
@@ -50,6 +61,8 @@ pub fn status(bench: Stand) -> Text {
 }
 
 pub fn run(bench: Stand, report: Report) -> Text {
+  claim is_success(result)
+
   var reply = ""
   for id, record in report.clutches {
     clutch = "clutch={bench.box.clutches[id].name}"
@@ -72,6 +85,8 @@ pub fn run(bench: Stand, report: Report) -> Text {
 }
 
 pub fn trace_of(bench: Stand) -> Text {
+  claim is_success(result)
+
   var reply = ""
   for sample in bench.samples {
     reply.add("sample at_ms={sample.at_ms} {speed_fields(sample.input_rpm, sample.output_rpm)}")
@@ -87,6 +102,8 @@ pub fn trace_of(bench: Stand) -> Text {
 }
 
 pub fn suspects(box: Gearbox, evidence: Diagnosis) -> Text {
+  claim is_success(result)
+
   var reply = ""
   for id, clutch in box.clutches {
     grades = evidence.grades(id).map(grade => Text(grade.name)).join(",")

@@ -2,7 +2,7 @@
 import cores
 import ./command { Command, Operation, Setting }
 import ./controls { Kpa }
-import ./gearbox { DescriptionError, Gearbox }
+import ./gearbox { DescriptionError, Gearbox, Name }
 import ./replies
 import ./rig { RunMs }
 import ./stand { Refusal, Stand }
@@ -29,6 +29,21 @@ pub fn Session.new() -> Session { :describing(Gearbox()) }
 // Returns the lines of the reply. Only the last one begins with `ok`, `refused` or `error`. A blank
 // line or a comment gets no reply.
 pub fn Session.answer(edit self, line: Str) -> Text {
+  // A refused or mistaken command changes nothing.
+  claim if result.starts_with("refused") or result.starts_with("error") {
+    identical(self, old self)
+  }
+
+  // A command is refused only by the interlocks, and the reply gives their reason.
+  claim if old self is :built(bench)
+      and command.parse(line) returns some(:operate(operation))
+      and wanted_pressures(bench, operation) returns pressures
+      and bench.refusal(pressures) is some(reason) {
+    result == "refused {reason}\n" or result == "error the run was canceled\n"
+  } else {
+    not result.starts_with("refused")
+  }
+
   {
     @perform(command.parse(line) else return "")
   } catch e {
@@ -37,6 +52,8 @@ pub fn Session.answer(edit self, line: Str) -> Text {
 }
 
 fn Session.perform(edit self, request: Command) -> Text {
+  claim if fails { identical(self, old self) } else { replies.is_success(result) }
+
   match request {
     :gear_set(plan) => {
       :describing(box) = edit self else fail SessionError.already_built
@@ -71,18 +88,22 @@ fn Session.box(self) -> read Gearbox {
 }
 
 fn operate(edit bench: Stand, operation: Operation) -> Text {
+  claim if fails { identical(bench, old bench) } else { replies.is_success(result) }
+  claim if wanted_pressures(old bench, operation) returns pressures
+      and (old bench).refusal(pressures) is some(reason) {
+    (fails Refusal(given) and given == reason) or fails :canceled
+  } else {
+    never fails Refusal
+  }
+
   match operation {
     :motor(rpm) => bench.set_motor(rpm)
     :load(nm) => bench.set_load(nm)
-    :pressure(settings) => {
-      bench.set_pressures(with_settings(bench.box, bench.controls.pressures, settings))
+    :pressure(_) => {
+      bench.set_pressures(wanted_pressures(bench, operation))
       return replies.ratio(bench.gearing())
     }
-    :shift(settings) => {
-      released = List.filled(bench.box.clutches.size, Kpa(0))
-      pressures = with_settings(bench.box, released, settings)
-      return run(edit bench, pressures, shift_ms)
-    }
+    :shift(_) => return run(edit bench, wanted_pressures(bench, operation), shift_ms)
     :run(duration_ms) => return run(edit bench, bench.controls.pressures, duration_ms)
     :trace => return replies.trace_of(bench)
     :status => return replies.status(bench)
@@ -103,6 +124,14 @@ fn operate(edit bench: Stand, operation: Operation) -> Text {
 // A long run takes seconds, so it's done on another thread, while other callers are served. It
 // works on a copy, so the stand only changes if all of it is done.
 fn run(edit bench: Stand, pressures: List<Kpa>, duration_ms: RunMs) -> Text {
+  require pressures.size == bench.box.clutches.size
+  claim if fails { identical(bench, old bench) } else { replies.is_success(result) }
+  claim if (old bench).refusal(pressures) is some(reason) {
+    (fails Refusal(given) and given == reason) or fails :canceled
+  } else {
+    never fails Refusal
+  }
+
   finished = cores.compute(() => {
     var next = copy bench
     next.set_pressures(pressures)
@@ -115,8 +144,46 @@ fn run(edit bench: Stand, pressures: List<Kpa>, duration_ms: RunMs) -> Text {
   replies.run(bench, report)
 }
 
+// Returns the pressure that each clutch will have if the operation is accepted.
+fn wanted_pressures(bench: Stand, operation: Operation) -> List<Kpa> {
+  claim if succeeds { result.size == bench.box.clutches.size }
+  claim if succeeds {
+    every id, clutch in bench.box.clutches {
+      result[id] == match operation {
+        :pressure(settings) => named_kpa(settings, clutch.name) else bench.controls.pressures[id]
+        :shift(settings) => named_kpa(settings, clutch.name) else 0
+        else => bench.controls.pressures[id]
+      }
+    }
+  }
+
+  match operation {
+    :pressure(settings) => with_settings(bench.box, bench.controls.pressures, settings)
+    :shift(settings) => {
+      released = List.filled(bench.box.clutches.size, Kpa(0))
+      with_settings(bench.box, released, settings)
+    }
+    else => bench.controls.pressures
+  }
+}
+
+spec fn named_kpa(settings: [Setting], clutch: Name) -> Kpa? {
+  settings.first_where(setting => setting.clutch == clutch)?.kpa
+}
+
 fn with_settings(box: Gearbox, take pressures: List<Kpa>, settings: [Setting]) -> List<Kpa> {
+  require pressures.size == box.clutches.size
+  claim succeeds == every at, setting in settings {
+    (any clutch in box.clutches { clutch.name == setting.clutch })
+      and every earlier in settings[..at] { earlier.clutch != setting.clutch }
+  }
+
   for at, setting in settings {
+    invariant pressures.size == box.clutches.size
+    invariant every id, clutch in box.clutches {
+      pressures[id] == (named_kpa(settings[..at], clutch.name) else (old pressures)[id])
+    }
+
     id = box.find_clutch(setting.clutch)
     if settings[..at].any(earlier => earlier.clutch == setting.clutch) {
       fail DescriptionError.repeated_clutch(setting.clutch)
