@@ -124,6 +124,18 @@ pub fn Gearbox.find_clutch(self, name: Name) -> ClutchId {
     else fail DescriptionError.unknown_clutch(name)
 }
 
+pub fn Gearbox.find_clutches(self, names: [Name]) -> List<ClutchId> {
+  claim succeeds == every name in names {
+    any clutch in @clutches { clutch.name == name }
+  }
+
+  claim if succeeds {
+    result.size == names.size and every at, id in result { @clutches[id].name == names[at] }
+  }
+
+  names.map(name => @find_clutch(name))
+}
+
 // Whether the shafts can turn at these speeds without a tooth skipping or an applied clutch
 // slipping.
 pub spec fn Gearbox.allows(self, applied: [ClutchId], motion: Motion) -> Bool {

@@ -4,6 +4,7 @@ import ./gearbox { Gearbox }
 import ./kinematics { Gearing, input, output }
 import ./rig { Report }
 import ./stand { Stand }
+import ./wear { Wear }
 
 pub const ok = "ok\n"
 
@@ -101,11 +102,28 @@ pub fn trace_of(bench: Stand) -> Text {
   reply + ok
 }
 
+// A line for each of the first `count` clutches that could be worn, with the grades that fit.
+spec fn suspect_lines(box: Gearbox, evidence: Diagnosis, count: Int) -> [u8] {
+  id = count - 1
+  clutch = box.clutches.get(id) else return []
+  grades = Wear.all.filter(grade => evidence.is_possible(:worn(id, grade)))
+  earlier = suspect_lines(box, evidence, id)
+  if grades.is_empty() { return earlier }
+  earlier
+    + "suspect clutch={clutch.name} wear="
+    + grades.map(grade => Text(grade.name)).join(",")
+    + "\n"
+}
+
 pub fn suspects(box: Gearbox, evidence: Diagnosis) -> Text {
   claim is_success(result)
+  claim result
+    == suspect_lines(box, evidence, box.clutches.size) + "ok verdict={evidence.verdict().name}\n"
 
   var reply = ""
   for id, clutch in box.clutches {
+    invariant reply == suspect_lines(box, evidence, id)
+
     grades = evidence.grades(id).map(grade => Text(grade.name)).join(",")
     if not grades.is_empty() { reply.add("suspect clutch={clutch.name} wear={grades}\n") }
   }

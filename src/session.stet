@@ -1,7 +1,7 @@
 // One caller's session, which turns each line into its reply without using the network.
 import cores
 import ./command { Command, Operation, Setting }
-import ./controls { Kpa }
+import ./controls { Controls, Kpa }
 import ./gearbox { DescriptionError, Gearbox, Name }
 import ./replies
 import ./rig { RunMs }
@@ -44,6 +44,36 @@ pub fn Session.answer(edit self, line: Str) -> Text {
     not result.starts_with("refused")
   }
 
+  // What the interlocks allow is done.
+  claim if old self is :built(before)
+      and command.parse(line) returns some(:operate(operation))
+      and operation is :pressure(_) | :shift(_) | :run(_)
+      and wanted_pressures(before, operation) returns pressures
+      and before.refusal(pressures) is none {
+    (replies.is_success(result) and self is :built(after) and after.controls.pressures == pressures)
+      or result == "error the run was canceled\n"
+  }
+
+  // Only a run moves the stand on or adds to the diagnosis, and only `wear` starts that again.
+  claim if old self is :built(before) {
+    if command.parse(line) returns some(:operate(operation)) and replies.is_success(result) {
+      self is :built(after) and is_carried_out(operation, before, after)
+    } else {
+      identical(self, old self)
+    }
+  }
+
+  // `ratio` reports the gearing of the clutches that it names.
+  claim if command.parse(line) returns some(:ratio(names))
+      and (old self).box().find_clutches(names) returns ids {
+    result == replies.ratio((old self).box().gearing(ids))
+  }
+
+  // `diagnose` reports this stand's diagnosis.
+  claim if old self is :built(bench) and command.parse(line) returns some(:operate(:diagnose)) {
+    result == replies.suspects(bench.box, bench.evidence)
+  }
+
   {
     @perform(command.parse(line) else return "")
   } catch e {
@@ -51,8 +81,33 @@ pub fn Session.answer(edit self, line: Str) -> Text {
   }
 }
 
+spec fn is_carried_out(operation: Operation, before: Stand, after: Stand) -> Bool {
+  motor_rpm = if operation is :motor(rpm) { rpm } else { before.controls.motor_rpm }
+  load_nm = if operation is :load(nm) { nm } else { before.controls.load_nm }
+  identical(after.box, before.box)
+    and after.controls.motor_rpm == motor_rpm
+    and after.controls.load_nm == load_nm
+    and (operation is :pressure(_) | :shift(_)
+      or after.controls.pressures == before.controls.pressures)
+    and match operation {
+      :shift(_) => after.has_run(before, shift_ms)
+      :run(duration_ms) => after.has_run(before, duration_ms)
+      :wear(_, _) | :wear_secretly | :repair => after.has_new_diagnosis(before)
+      :motor(_) | :load(_) | :pressure(_) => after.has_same_history(before)
+      :trace | :status | :diagnose | :inspect => identical(after, before)
+    }
+}
+
 fn Session.perform(edit self, request: Command) -> Text {
   claim if fails { identical(self, old self) } else { replies.is_success(result) }
+  claim if old self is :built(before)
+      and request is :operate(operation)
+      and operation is :pressure(_) | :shift(_) | :run(_)
+      and wanted_pressures(before, operation) returns pressures
+      and before.refusal(pressures) is none {
+    (succeeds and self is :built(after) and after.controls.pressures == pressures)
+      or fails :canceled
+  }
 
   match request {
     :gear_set(plan) => {
@@ -74,7 +129,7 @@ fn Session.perform(edit self, request: Command) -> Text {
       :built(bench) = edit self else fail SessionError.not_built
       operate(edit bench, operation)
     }
-    :ratio(names) => replies.ratio(@box().gearing(names.map(name => @box().find_clutch(name))))
+    :ratio(names) => replies.ratio(@box().gearing(@box().find_clutches(names)))
     :chart => replies.chart(@box())
     :help => replies.help(command.usages())
   }
@@ -88,6 +143,20 @@ fn Session.box(self) -> read Gearbox {
 }
 
 fn operate(edit bench: Stand, operation: Operation) -> Text {
+  claim if succeeds {
+    is_carried_out(operation, old bench, bench)
+      and bench.controls.pressures == wanted_pressures(old bench, operation)
+  }
+
+  claim if operation is :pressure(_) | :shift(_) | :run(_)
+      and wanted_pressures(old bench, operation) succeeds {
+    succeeds or fails Refusal or fails :canceled
+  }
+
+  claim if operation is :diagnose {
+    succeeds and result == replies.suspects(bench.box, bench.evidence)
+  }
+
   claim if fails { identical(bench, old bench) } else { replies.is_success(result) }
   claim if wanted_pressures(old bench, operation) returns pressures
       and (old bench).refusal(pressures) is some(reason) {
@@ -125,6 +194,12 @@ fn operate(edit bench: Stand, operation: Operation) -> Text {
 // works on a copy, so the stand only changes if all of it is done.
 fn run(edit bench: Stand, pressures: List<Kpa>, duration_ms: RunMs) -> Text {
   require pressures.size == bench.box.clutches.size
+  claim if succeeds {
+    bench.has_run(old bench, duration_ms)
+      and identical(bench.box, old bench.box)
+      and bench.controls == Controls { ..old bench.controls, pressures }
+  }
+
   claim if fails { identical(bench, old bench) } else { replies.is_success(result) }
   claim if (old bench).refusal(pressures) is some(reason) {
     (fails Refusal(given) and given == reason) or fails :canceled

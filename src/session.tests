@@ -1,4 +1,5 @@
 import random
+import tasks
 
 const three_speed: Str = embed "../examples/three-speed.txt"
 const eight_speed: Str = embed "../examples/eight-speed.txt"
@@ -282,6 +283,14 @@ test "a refused shift takes no time" {
   expect session.answer("status") + session.answer("trace") == before
 }
 
+test "a canceled shift changes nothing" {
+  var session = built(three_speed)
+  before = session.answer("status")
+  reply = tasks.limit_waits(0s, () => session.answer("shift forward low"))
+  expect reply == "error the run was canceled\n"
+  expect session.answer("status") == before
+}
+
 test "a trace has up to 100 samples of the latest run, and ends where it did" {
   var session = built(three_speed)
   expect session.answer("trace") == "ok\n"
@@ -396,6 +405,15 @@ test "a flare that the caller causes isn't blamed on wear" {
   session.given("motor 2500; load 200; shift forward low")
   expect session.answer("shift forward band=150").contains("flare")
   expect session.answer("diagnose").ends_with("ok verdict=undecided\n")
+}
+
+test "a gearbox is called sound once it holds a load that any wear would have let slip" {
+  var session = built("{gear_set}; clutch band holds a 150;")
+  session.given("motor 3000; shift band; load 100; run 3000")
+  expect session.answer("diagnose").ends_with("ok verdict=undecided\n")
+  session.given("load 450")
+  expect not session.answer("run 5000").contains("slip")
+  expect session.answer("diagnose") == "ok verdict=sound\n"
 }
 
 test "new wear starts the diagnosis again" {

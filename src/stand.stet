@@ -27,6 +27,31 @@ pub type Stand {
   // Only a run changes a speed, a temperature or an overheated mark.
   claim every method except [run] { identical(@state, old @state) }
 
+// Whether no time has passed since `before`, and the wear and its diagnosis are the same.
+pub spec fn Stand.has_same_history(self, before: Stand) -> Bool {
+  identical(@state, before.state)
+    and @condition == before.condition
+    and identical(@evidence, before.evidence)
+}
+
+// Whether no time has passed since `before`, and the diagnosis starts again from there.
+pub spec fn Stand.has_new_diagnosis(self, before: Stand) -> Bool {
+  identical(@state, before.state)
+    and identical(@evidence.start, before.state)
+    and @evidence.runs.is_empty()
+}
+
+// Whether there has been just one run since `before`, and the diagnosis has taken it in.
+pub spec fn Stand.has_run(self, before: Stand, duration_ms: RunMs) -> Bool {
+  @state.follows(before.state, duration_ms)
+    and @condition == before.condition
+    and identical(@evidence.start, before.evidence.start)
+    and @evidence.runs.last() is some(latest)
+    and @evidence.runs == before.evidence.runs + [latest]
+    and latest.settings == @controls
+    and latest.duration_ms == duration_ms
+}
+
 pub type Refusal = locked | reverse | overheated(Name)
 
 Refusal is Shown {
