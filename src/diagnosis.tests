@@ -1,6 +1,7 @@
 // Compares `diagnose` with a slow model, which keeps every run since the latest `wear` and replays
 // them all for each condition.
 import random
+import ./helpers { eight_speed, pick, three_speed }
 import ./session { Session }
 import ./stand { Stand }
 
@@ -9,9 +10,6 @@ const gearboxes: List<(Text, List<Text>)> = [
   (three_speed, ["forward low", "forward band", "forward direct", "direct low"]),
   (eight_speed, ["A B C", "A B E", "B C E", "B D E", "B C D", "C D E", "A C D", "A D E", "A B D"]),
 ]
-
-const three_speed: Str = embed "../examples/three-speed.txt"
-const eight_speed: Str = embed "../examples/eight-speed.txt"
 
 data LoggedRun { settings: Controls, duration_ms: RunMs, reply: Text }
 
@@ -108,8 +106,6 @@ test "running up the gears in steps, with any wear, lists exactly the wears that
 
   book.check_diagnosis()
 }
-
-fn pick<T: Copy>(edit rng: random.Rng, choices: [T]) -> T { choices[rng.below(choices.size)] }
 
 test "any session lists exactly the wears that fit, however its time is divided" (seed: u64) {
   set_time_limit(120s)

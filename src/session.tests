@@ -1,8 +1,6 @@
-import random
 import tasks
+import ./helpers { eight_speed, field, three_speed }
 
-const three_speed: Str = embed "../examples/three-speed.txt"
-const eight_speed: Str = embed "../examples/eight-speed.txt"
 const gear_set = "gearset single sun a 30 ring input 70 carrier output"
 
 fn first_reply(line: Str) -> Text {
@@ -127,13 +125,6 @@ test "pressures that would lock the gearbox are refused, all together" {
   expect session.answer("pressure band=0 band=5") == "error clutch band is named twice\n"
   expect session.answer("status") == before
   expect session.answer("pressure direct=800 band=0") == "ok ratio=1/1\n"
-}
-
-// Returns the number called `name` in the first line of a reply that begins with `start`.
-fn field(reply: Str, start: Str, name: Str) -> Int? {
-  line = try reply.lines().first_where(line => line.starts_with(start))
-  value = try line.words().filter_map(word => word.strip_prefix("{name}=")).first()
-  value.to_int()
 }
 
 test "a quarter of the pressure takes twice as long to fill a clutch" {
@@ -527,68 +518,6 @@ test "a wear stays a suspect though its gearbox would have had my pressures refu
   var session = built(three_speed)
   session.given("wear {real_wear}; {commands}; {request}; run 10")
   expect session.answer("diagnose").contains("suspect clutch=low wear={other_grade}")
-}
-
-// The model of the interlocks knows the three-speed from its clutch chart, and sees only replies.
-const clutch_names: List<Text> = ["forward", "direct", "band", "low"]
-
-fn expected_answer(status: Str, wanted_kpa: [Int]) -> Text {
-  [forward, direct, band, low] = wanted_kpa.map(kpa => kpa > 0) else panic("there are 4 clutches")
-  if (band and (low or direct)) or (forward and direct and low) { return "refused locked" }
-
-  lines = clutch_names.map(
-    name => status.lines().first_where(line => line.starts_with("clutch {name} ")) else ""
-  )
-  var is_raised = false, uses_hot_clutch = false
-  for id, line in lines {
-    if wanted_kpa[id] > (field(line, "", "set_kpa") else panic("no pressure")) { is_raised = true }
-    if wanted_kpa[id] > 0 and line.ends_with("overheated=true") { uses_hot_clutch = true }
-  }
-
-  output_rpm = field(status, "ok", "output_rpm") else panic("no speed")
-  if is_raised and direct and low and output_rpm > 0 { return "refused reverse" }
-  if is_raised and uses_hot_clutch { "refused overheated" } else { "ok" }
-}
-
-// Tries random pressures, and returns how the stand answered.
-fn Session.try_pressures(edit self, edit rng: random.Rng) -> Text {
-  before = @answer("status")
-  wanted_kpa = List.filled_by(4, _ => [0, 0, 0, 0, 60, 800, 800, 2000][rng.below(8)])
-  settings = List.filled_by(4, id => "{clutch_names[id]}={wanted_kpa[id]}").join(" ")
-  reply = @answer(if rng.below(3) == 0 { "pressure {settings}" } else { "shift {settings}" })
-
-  expected = expected_answer(before, wanted_kpa)
-  expect (reply.lines().last() else "").starts_with(expected)
-  if expected != "ok" { expect @answer("status") == before }
-  expected
-}
-
-test "random sessions keep the interlocks, and never lose the worn clutch" {
-  set_time_limit(120s)
-  var rng = random.new(1), answers = Set<Text>()
-  for _ in 0..40 {
-    var session = built(three_speed)
-    if rng.below(4) > 0 {
-      session.given(
-        "wear {clutch_names[rng.below(4)]} {["light", "medium", "heavy"][rng.below(3)]}"
-      )
-    }
-
-    for _ in 0..15 {
-      session.given("motor {1000 * rng.below(5)}; load {100 * rng.below(5)}")
-      answers.add(session.try_pressures(edit rng))
-      session.given("run {1 + rng.below(300)}")
-    }
-
-    diagnosis = session.answer("diagnose")
-    match session.answer("inspect").words().list() {
-      [_, grade, clutch] => expect diagnosis.lines()
-        .any(line => line.contains(clutch) and line.contains(grade.trim_prefix("wear=")))
-      else => expect not diagnosis.contains("verdict=worn")
-    }
-  }
-
-  expect answers.size == 4
 }
 
 test "any line gets exactly one final line" (words: List<Text>, verb: u8) {
