@@ -48,6 +48,8 @@ pub type Diagnosis {
   claim every candidate in @candidates {
     identical(replay(@start, @box, candidate.condition, @runs), some(candidate.state.value))
   }
+  // However long the session, there's at most one gearbox for each condition.
+  claim @candidates.size <= 1 + Wear.all.size * @box.clutches.size
 
 pub type Verdict = sound | worn | undecided
 

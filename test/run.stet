@@ -54,26 +54,32 @@ fn check_largest_commands(port: net.Port) {
   if ask(client, "trace").lines().size != 100 + 1 { panic("the trace should have 100 samples") }
 }
 
-// Returns the best of several tries, so that a busy machine doesn't matter.
-fn quickest(client: net.Conn, line: Str) -> Duration {
-  var best = 1h
-  for _ in 0..20 { best = min(best, time_to_answer(client, line)) }
-  best
-}
-
 fn time_to_answer(client: net.Conn, line: Str) -> Duration {
   start = Clock.monotonic()
   _ = ask(client, line)
   Clock.monotonic() - start
 }
 
+// The two take turns, and the median of their ratios counts, so that a busy machine doesn't matter.
+fn slowdown(client: net.Conn, fresh: net.Conn, line: Str) -> F64 {
+  ratios = List.filled_by(301, _ => {
+    time_to_answer(client, line).float_seconds() / time_to_answer(fresh, line).float_seconds()
+  })
+
+  ratios.sorted_by(ratio => ratio)[ratios.size / 2]
+}
+
 // In neutral, nothing is ruled out, so all 37 conditions are followed throughout.
 fn check_long_session(port: net.Port) {
   client = connect_and_build(port)
-  long_run = time_to_answer(client, "run 60000")
-  for _ in 0..1000 { _ = ask(client, "run 1") }
+  _ = ask(client, "run 60000")
+  for _ in 0..20_000 { _ = ask(client, "run 1") }
+
+  fresh = connect_and_build(port)
   for line in ["run 1", "diagnose"] {
-    if quickest(client, line) > long_run / 10 { panic("a command gets slower with the session") }
+    factor = slowdown(client, fresh, line)
+    Console.line("{line} takes {factor.to_fixed(2)} times as long as in a new session")
+    if factor > 1.5 { panic("a command gets slower with the session") }
   }
 
   if ask(client, "diagnose").count("wear=light,medium,heavy") != 12 {
