@@ -1,6 +1,7 @@
 // These tests run the real main on a simulated network and clock.
 import tasks
 import server/scenarios { checkpoint, send_sigterm, write_bytes }
+import ./helpers { three_speed }
 
 fn with_server(scenario: fn()) {
   scenarios.run(main, settings: ["--listen", "127.0.0.1:8090"], scenario)
@@ -66,5 +67,39 @@ test "shifts that run at once go as they do alone" with scenarios {
       simulate(only: [], () => tasks.map_index(2, i => drive("caller-{i}", 1000 + 1000 * i)))
     expect together == alone
     expect alone[0] != alone[1] and alone[0].contains("engaged")
+  })
+}
+
+test "one caller's wear, refusals and mistakes don't reach another's stand" with scenarios {
+  with_server(() => {
+    for caller in ["a", "b"] { _ = send(caller, three_speed + "build\nmotor 2000\n") }
+    questions = "status\ntrace\ninspect\ndiagnose\n"
+    before = send("b", questions)
+
+    _ = send("a", "wear low heavy\nload 50\npressure forward=800 band=800\nrun 300\n")
+    expect send("a", "shift direct low\n")
+      == "refused reverse: the output is still turning forward\n"
+    expect write_bytes("a", "x".repeat(2000) + "\n", 1s).is_closed()
+    expect send("b", questions) == before
+    expect send("b", "pressure direct=800 low=800\n") == "ok ratio=-24/11\n"
+  })
+}
+
+// The runs are short, so that many orders of the tasks can be tried.
+test "short runs that overlap each reach their own caller's stand" with scenarios {
+  with_server(() => {
+    for i in 0..3 {
+      _ = send(
+        "caller-{i}",
+        "gearset single sun case {20 + 10 * i} ring input 70 carrier output\nbuild\n",
+      )
+    }
+
+    replies =
+      simulate(only: [], () => tasks.map_index(3, i => send("caller-{i}", "run {i + 1}\ntrace\n")))
+    for i, reply in replies {
+      expect reply.contains("ok ratio={9 + i}/7 ")
+      expect reply.count("sample") == i + 1
+    }
   })
 }

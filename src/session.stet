@@ -27,8 +27,8 @@ SessionError is Shown {
 pub fn Session.new() -> Session { :describing(Gearbox()) }
 
 // Returns the lines of the reply. Only the last one begins with `ok`, `refused` or `error`. A blank
-// line or a comment gets no reply.
-pub fn Session.answer(edit self, line: Str) -> Text {
+// line or a comment gets no reply. It uses no port through which callers could share any state.
+pub fn Session.answer(edit self, line: Str) -> Text uses Random, tasks {
   // A refused or mistaken command changes nothing.
   claim if result.starts_with("refused") or result.starts_with("error") {
     identical(self, old self)
