@@ -30,6 +30,21 @@ test "a line that's too long closes the connection" with scenarios {
   })
 }
 
+test "a line can have 1024 bytes, and no more" with scenarios {
+  with_server(() => {
+    expect send("a", "ratio".pad_end(1024) + each("\n", "\r\n")) == "ok ratio=neutral\n"
+    expect write_bytes("a", "ratio".pad_end(1025) + "\n", 1s).is_closed()
+  })
+}
+
+test "a connection is closed after 30 idle minutes" with scenarios {
+  with_server(() => {
+    expect send("a", "ratio\n") == "ok ratio=neutral\n"
+    expect not write_bytes("a", "", 29m).is_closed()
+    expect write_bytes("a", "", 2m).is_closed()
+  })
+}
+
 test "a shutdown doesn't wait for an idle client" with scenarios {
   with_server(() => {
     expect send("a", "gearset single sun a 30 ring input 70 carrier output\n") == "ok\n"
