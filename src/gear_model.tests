@@ -75,7 +75,7 @@ fn eliminate(edit rows: List<List<Integer>>, column: Int) -> List<Integer>? {
 }
 
 // Describes any gearbox that's within the limits. Its gear sets may lock each other.
-pub fn random_description(edit rng: random.Rng) -> Text {
+pub fn random_description(edit rng: random.Rng, max_clutches: Int = 12) -> Text {
   set_count = 1 + rng.below(6)
   var shafts: List<Text> = ["case", "input", "output"]
 
@@ -95,7 +95,7 @@ pub fn random_description(edit rng: random.Rng) -> Text {
     description.add("sun {names[0]} {sun_teeth} ring {names[1]} {ring_teeth} carrier {names[2]}\n")
   }
 
-  for id in 0..1 + rng.below(12) {
+  for id in 0..1 + rng.below(max_clutches) {
     rng.shuffle(edit shafts)
     rating = pick(edit rng, [1, 100, 700, 700, 20_000])
     description.add("clutch c{id} joins {shafts[0]} {shafts[1]} {rating}\n")

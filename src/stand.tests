@@ -40,8 +40,8 @@ fn Trial.expected_answer(self, status: Str, wanted_kpa: [Int], gearing: ModelGea
   if is_raised and uses_hot_clutch { "refused overheated" } else { "ok" }
 }
 
-fn shows(final_line: Str, gearing: ModelGearing) -> Bool {
-  shown = (final_line.words().get(1) else return false).trim_prefix("ratio=")
+fn shows(line: Str, gearing: ModelGearing) -> Bool {
+  shown = (line.words().get(1) else return false).trim_prefix("ratio=")
   match gearing {
     :locked => shown == "locked"
     :neutral => shown == "neutral"
@@ -152,4 +152,22 @@ test "any gearbox keeps the interlocks, and never loses the worn clutch" (seed: 
   set_time_limit(120s)
   var rng = random.new(seed)
   _ = random_session(random_description(edit rng), edit rng)
+}
+
+test "any gearbox's chart has just the model's gears that have no clutch to spare" (seed: u64) {
+  set_time_limit(120s)
+  var rng = random.new(seed)
+  var trial = Trial(random_description(edit rng, max_clutches: 6)) else return
+  var combinations: List<List<Int>> = [[]]
+  for id in 0..trial.model.clutches.size { combinations += combinations.map(ids => ids + [id]) }
+  gears = combinations.filter(ids => trial.model.gearing(ids) is :gear(_, _))
+  needed = gears.filter(ids => gears.count(other => other.all(id => ids.has(id))) == 1)
+
+  chart = trial.session.answer("chart")
+  expect chart.lines().size == needed.size + 1
+  for ids in needed {
+    names = ids.map(id => trial.model.clutches[id].name).join(",")
+    expect chart.lines().first_where(line => line.ends_with("clutches={names}")) is some(line)
+      and shows(line, trial.model.gearing(ids))
+  }
 }
