@@ -41,3 +41,8 @@ test "each gear gets a second to take hold before it counts as slipping" {
   expect findings_of([(1001, 1, each(500.0, 1500.0))]).slip_rpm == 500.0
   expect findings_of([(5000, 0, 1500.0)]) == Findings {}
 }
+
+test "a gear holds while the input is within 20 rpm of its speed" {
+  expect findings_of([(2000, 1, each(980.0, 1020.0))]) == Findings { engaged_at_ms: 1 }
+  expect findings_of([(2000, 1, each(979.0, 1021.0))]) == Findings { slip_rpm: 21.0 }
+}

@@ -57,3 +57,11 @@ test "a pack is overheated from 200 C until it's down to 120 C" {
   pack.warm(400.0 * 79.9, 1000)
   expect not pack.is_overheated
 }
+
+test "light, medium and heavy wear leave 70%, 45% and 20% of the grip" {
+  grips: List<(Wear?, F64)> = [(none, 1000.0), (:light, 700.0), (:medium, 450.0), (:heavy, 200.0)]
+  ((grade, standard_nm), kpa) = (each(grips), each(400, 800))
+  var pack = Pack()
+  for _ in 0..2000 { pack.feed(kpa, grade) }
+  expect (pack.capacity(1000, grade) - standard_nm * F64(kpa) / 800.0).abs() < 0.001
+}

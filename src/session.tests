@@ -1,3 +1,4 @@
+import math
 import tasks
 import ./helpers { eight_speed, field, three_speed }
 
@@ -257,6 +258,29 @@ test "a clutch that holds makes no heat" {
   expect not session.answer("run 2000").contains("heat")
 }
 
+// The load stalls the output, and the band passes 20 N·m at this pressure.
+test "a slipping clutch's heat is its torque times the angle that it slips through" {
+  var session = built(three_speed)
+  session.given("motor 1000; load 500; shift forward band=40")
+  expect session.answer("status").starts_with("stand motor_rpm=1000 load_nm=500\n")
+
+  radians = F64(session.reading("shaft sun", "rpm").abs()) * math.tau / 60.0
+  expect field(session.answer("run 1000"), "heat clutch=band", "joules") is some(joules)
+    and (F64(joules) - 20.0 * radians).abs() < 2.0
+}
+
+test "a run reports a clutch's peak temperature, though it has cooled since" {
+  var session = built(three_speed)
+  session.given("motor 2000; load 200; pressure forward=800 band=800")
+  peak_c = field(session.answer("run 30000"), "heat clutch=forward", "peak_c") else panic("no heat")
+  expect peak_c > session.reading("clutch forward", "temperature_c") + 5
+}
+
+test "a gear that's at rest engages when its last clutch has filled" {
+  var session = built(three_speed)
+  expect field(session.answer("shift forward low=200"), "engaged", "at_ms") == 200
+}
+
 test "a shift applies the clutches that it names, and releases the rest" {
   var session = built(three_speed)
   session.given("motor 2000; load 100; shift forward low")
@@ -365,6 +389,16 @@ test "an inspection shows the latest wear" {
   expect session.answer("inspect") == "ok wear=none\n"
   expect session.answer("wear secret") == "ok\n"
   expect session.answer("inspect").contains(" clutch=")
+}
+
+test "a secret wear can be any grade of any clutch" {
+  var session = built(three_speed), found = Set<Text>()
+  for _ in 0..400 {
+    session.given("wear secret")
+    found.add(session.answer("inspect"))
+  }
+
+  expect found.size == 4 * 3 and not found.has("ok wear=none\n")
 }
 
 test "a gearbox with no clutches runs, but can't wear" {
