@@ -179,14 +179,6 @@ pub proof fn releasing_is_safe(box: Gearbox, applied: [ClutchId], kept: [ClutchI
   require not box.is_locked(applied), every id in kept { applied.has(id) }
   claim not box.is_locked(kept)
   claim if box.is_reverse(kept) { box.is_reverse(applied) }
-
-  prove every motion: Motion {
-    if box.allows(applied, motion) { box.allows(kept, motion) }
-  }
-
-  prove every exact: Ratio {
-    if box.has_ratio(kept, exact) { box.has_ratio(applied, exact) }
-  }
 }
 
 // Returns how the shafts can turn while the clutches in `applied` hold.

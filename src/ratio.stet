@@ -17,7 +17,6 @@ pub fn Ratio.new(input_turns: Int, output_turns: Int) -> Ratio {
   proof product_divides(input_turns, greatest, numerator, left)
   proof product_divides(output_turns, greatest, denominator, left)
   prove 0 < greatest * left <= output_turns.abs()
-  prove greatest % (greatest * left) == 0
 
   Ratio { numerator, denominator }
 }
@@ -26,16 +25,6 @@ proof fn product_divides(whole: Int, divisor: Int, quotient: Int, factor: Int) {
   require divisor > 0, factor > 0, quotient % factor == 0
   require whole == quotient * divisor or whole == -quotient * divisor
   claim whole % (divisor * factor) == 0
-
-  prove quotient == quotient / factor * factor
-
-  multiple_divides(quotient / factor, divisor * factor)
-  multiple_divides(-(quotient / factor), divisor * factor)
-}
-
-proof fn multiple_divides(times: Int, divisor: Int) {
-  require divisor > 0
-  claim times * divisor % divisor == 0
 }
 
 pub fn Ratio.is_reverse(self) -> Bool { @numerator < 0 }

@@ -67,11 +67,7 @@ pub fn run(
   gearing = box.gearing(engaged)
   sample_ms = duration_ms.ceil_div(max_samples)
   for at_ms in 1..=duration_ms {
-    invariant rig.follows(start, at_ms - 1)
-
     for id, edit pack in rig.packs {
-      invariant rig.follows(start, at_ms - 1)
-
       was_filled = pack.is_filled()
       pack.feed(settings.pressures[id], condition.wear_of(id))
       if pack.is_filled() and not was_filled { report.clutches[id].fill_ms = pack.fill_ms }
@@ -81,7 +77,6 @@ pub fn run(
     rig.train.step(F64(settings.motor_rpm), F64(settings.load_nm), capacities)
 
     for id, edit pack in rig.packs {
-      invariant rig.packs.size == start.packs.size
       invariant every other, earlier in start.packs {
         rig.packs[other].follows(earlier, if other < id { at_ms } else { at_ms - 1 })
       }

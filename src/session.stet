@@ -81,6 +81,7 @@ pub fn Session.answer(edit self, line: Str) -> Text uses Random, tasks {
   }
 }
 
+// What an operation that succeeds does to the stand, and what it leaves alone.
 spec fn is_carried_out(operation: Operation, before: Stand, after: Stand) -> Bool {
   motor_rpm = if operation is :motor(rpm) { rpm } else { before.controls.motor_rpm }
   load_nm = if operation is :load(nm) { nm } else { before.controls.load_nm }

@@ -30,10 +30,6 @@ proof fn inherits(motions: [Motion], weights: [Int], target: Motion) {
   require spans(motions, weights.size, target)
   require every motion in motions { weigh(weights, motion) == 0 }
   claim weigh(weights, target) == 0
-
-  unfold spans(motions, weights.size, target)
-  equation = Equation { weights }
-  prove weigh(equation.weights, target) == 0
 }
 
 spec fn scaled(weights: [Int], factor: Int) -> [Int] {
@@ -103,7 +99,6 @@ proof fn lone_motions_span(motions: [Motion], target: Motion) {
   require every shaft, motion in motions { turns_alone(motion, shaft) }
   claim spans(motions, motions.size, target)
 
-  unfold spans(motions, motions.size, target)
   prove every equation: Equation {
     if equation.weights.size == motions.size
         and (every motion in motions { weigh(equation.weights, motion) == 0 }) {
@@ -142,7 +137,6 @@ proof fn step_keeps_span(
   require spans(before, shaft_count, target)
   claim spans(after, shaft_count, target)
 
-  unfold spans(after, shaft_count, target)
   pivot = residual(before[at], constraint)
   prove every equation: Equation {
     if equation.weights.size == shaft_count
@@ -160,6 +154,7 @@ proof fn step_keeps_span(
       }
     }
 
+    // So the target satisfies `reduced`, which for it is just `pivot` times the equation.
     inherits(before, reduced, target)
   }
 }
