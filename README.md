@@ -81,24 +81,47 @@ The limits are 6 gear sets, 250 teeth, 12 clutches, ratings of 20,000 N·m, 10,0
 whole. A connection is closed after 30 idle minutes.
 
 ## What's proved, and what's tested
-Proved, of every call that returns:
-- A combination's ratio is exactly that of a motion in which no tooth skips and no applied clutch
-  slips. That no other ratio is possible, and that it's in lowest terms, is only tested.
-- With the clutches that are set to any pressure all holding, the input and the output can each still
-  turn. That a combination is only called locked when it is, is only tested.
-- New pressures are refused exactly when they're found to lock the gearbox, or when they raise a
-  pressure while selecting reverse with the output turning forward, or while applying an overheated
-  clutch. A refusal leaves the stand as it was.
-- The step that warms a clutch marks it overheated at 200 °C, and keeps it so until it's down to 120 °C.
-  A change of pressures never gives a marked clutch more.
-- The suspects are exactly the wears that would have flared and slipped in the same runs as your
-  gearbox, however the time was divided, and the verdict follows from what fits. So the real wear is
-  never ruled out, and neither is a sound gearbox called worn nor a worn one sound. That only `build`
-  and `wear` start the diagnosis again, and that it goes by the same flares and slips as the replies
-  show, is only tested.
+The proofs cover every call that returns. They start from a command that has been parsed, and from the
+gearbox as it was recorded, and end at the session's reply. Parsing a line, recording a description
+and sending a reply are only tested.
 
-Checked at run time: the arithmetic for ratios never overflows or leaves a remainder.
+Proved:
+- **Ratios.** Of all the ways to turn in which no tooth skips and no applied clutch slips, a combination
+  is called `locked` exactly when none turns the input, or none turns the output. It's `neutral`
+  exactly when two of them have different ratios. Otherwise they all have the ratio that's given,
+  which is in lowest terms. `ratio` answers with this for the clutches that it names. How that's
+  written, and the ratio in other replies, are only tested.
+- **The interlocks.** The clutches that are set to any pressure never lock the gearbox. A command is
+  refused exactly when its pressures would lock it, or when they raise a pressure while selecting
+  reverse with the output at 0.5 rpm or more, or while applying an overheated clutch. The reply gives
+  the first of those reasons that applies. Any other pressures for the gearbox's clutches, each named
+  once, are applied. The exception is a `shift` or `run` that's canceled, which gets an `error`.
+- Letting pressure off is never refused, and no change of pressures, even a release, selects reverse
+  anew while the output turns forward. That 0.5 rpm is where a speed is first shown as 1 is only tested.
+- A command that's answered with `refused` or `error` leaves the whole session as it was.
+- **Overheating.** A clutch is marked overheated exactly if it has reached its limit and hasn't cooled
+  in any millisecond since. That holds through every command, including whole runs and `wear`, and a
+  marked clutch is never set to a higher pressure. That the two temperatures are 200 °C and 120 °C is
+  only tested.
+- **The diagnosis.** `diagnose` lists exactly the wears that would have flared and slipped in the same
+  runs as your gearbox, however the time was divided, and its verdict follows from what fits. So the
+  real wear is never ruled out, and neither is a sound gearbox called worn nor a worn one sound. Each
+  run counts once, and after `build` only `wear` starts the diagnosis again. That it goes by the same
+  flares and slips as the replies show, and that `wear` wears the clutch you name, is only tested.
+- The diagnosis never follows more gearboxes than three for each clutch and a sound one.
 
-Only tested: the speeds, fill delays and heat (against hand calculations and the conservation of
-energy), finding flares and slips, the chart, reading commands and writing replies, and that callers
-don't affect each other. The physical constants are plausible, but weren't measured on a real gearbox.
+Checked by the compiler: answering a command uses only random numbers and tasks, and no port that
+holds state for several callers.
+
+Checked at run time: the arithmetic for ratios never overflows or leaves a remainder, and each reading
+in a reply is finite. A failed check would end that connection.
+
+Only tested:
+- The speeds, fill delays and heat, against hand calculations and the conservation of energy. The
+  physical constants are plausible, but weren't measured on a real gearbox.
+- Finding flares and slips, the limits, and the wording of the other replies.
+- The chart, against a separate model of random gearboxes. That model also checks the ratios and
+  refusals in random sessions, on those gearboxes and both examples.
+- That callers who work at the same time don't affect each other.
+- That a session doesn't slow down: after 20,000 runs, `run 1` and `diagnose` have to take at most 1.5
+  times as long as in a new session.
