@@ -258,6 +258,29 @@ test "a clutch that holds makes no heat" {
   expect not session.answer("run 2000").contains("heat")
 }
 
+// These are four reductions of 5 to 1. The last band takes four fifths of the load, or 4000 N·m.
+test "clutches that are strong enough for a sudden load don't flare or make heat" {
+  var session = built("""
+    gearset single sun input 20 ring ring1 80 carrier a
+    gearset single sun a 20 ring ring2 80 carrier b
+    gearset single sun b 20 ring ring3 80 carrier c
+    gearset single sun c 20 ring ring4 80 carrier output
+    clutch A holds ring1 10000
+    clutch B holds ring2 10000
+    clutch C holds ring3 10000
+    clutch D holds ring4 10000
+
+    """)
+  session.given("shift A B C D; motor 2500; load 5000")
+  expect session.answer("run 500") == "ok ratio=625/1 input_rpm=2464 output_rpm=4\n"
+}
+
+test "the eight-speed's direct gear turns as one piece while it speeds up" {
+  var session = built(eight_speed)
+  session.given("shift C=2000 D=2000 E=2000; motor 4000; load 400")
+  expect session.answer("run 500") == "ok ratio=1/1 input_rpm=586 output_rpm=586\n"
+}
+
 // The load stalls the output, and the band passes 20 N·m at this pressure.
 test "a slipping clutch's heat is its torque times the angle that it slips through" {
   var session = built(three_speed)
