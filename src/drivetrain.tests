@@ -1,4 +1,8 @@
+import random
+import ./gear_model { random_description }
 import ./gearbox { ClutchPlan, GearSetPlan }
+import ./helpers { eight_speed, pick, three_speed }
+import ./session { Session }
 
 const sun: Shaft = 3
 
@@ -80,4 +84,47 @@ test "the motor's work all goes into motion, the clutch's heat, the load and the
 
   expect heat_j > 1000.0
   expect (unaccounted_j - heat_j).abs() < 1.0
+}
+
+// Takes a step, and checks it against Coulomb's law, which leaves only one answer for the speeds.
+fn Drivetrain.checked_step(edit self, motor_rpm: F64, load_nm: F64, capacities: [F64]) {
+  var frictionless = copy self
+  frictionless.step(motor_rpm, -bearing_drag_nm, capacities.map(_ => 0.0))
+  @step(motor_rpm, load_nm, capacities)
+
+  var amounts = copy frictionless.amounts
+  for id, contact in @contacts {
+    limit = (capacities.get(id) else (load_nm + bearing_drag_nm)) * step_seconds
+    slip = dot(contact.slip, @amounts)
+    expect contact.impulse.abs() <= limit
+    if slip > 1e-6 { expect contact.impulse == -limit }
+    if slip < -1e-6 { expect contact.impulse == limit }
+    add_multiple(edit amounts, contact.impulse, contact.slip)
+  }
+
+  for i, amount in amounts { expect (amount - @amounts[i]).abs() < 1e-6 }
+}
+
+// Any clutches may grip together, as they do when the old ones are still draining.
+test "in any gearbox, friction stops each slip, or else resists it with all its strength" (
+  seed: u64,
+) {
+  set_time_limit(120s)
+  var rng = random.new(seed), session = Session()
+  examples: List<Text> = [three_speed, eight_speed]
+  description = examples.get(rng.below(8)) else random_description(edit rng)
+  for line in description.lines() { _ = session.answer(line) }
+  :describing(box) = session else panic("the gearbox hasn't been built")
+
+  var train = Drivetrain(box), capacities = List.filled(box.clutches.size, 0.0)
+  for _ in 0..20 {
+    motor_rpm = pick(edit rng, [0.0, 1000.0, 2500.0, 10_000.0])
+    load_nm = pick(edit rng, [0.0, 400.0, 10_000.0])
+    targets = box.clutches.map(clutch => F64(clutch.rating) * pick(edit rng, [0.0, 0.0, 0.1, 2.5]))
+    pace = pick(edit rng, [0.02, 1.0])
+    for _ in 0..rng.below(200) {
+      for id, edit capacity in capacities { capacity += pace * (targets[id] - capacity) }
+      train.checked_step(motor_rpm, load_nm, capacities)
+    }
+  }
 }
