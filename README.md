@@ -119,6 +119,7 @@ in a reply is finite. A failed check would end that connection.
 Only tested:
 - The speeds, fill delays and heat, against hand calculations and the conservation of energy. The
   physical constants are plausible, but weren't measured on a real gearbox.
+- That a clutch only slips while it's passing all the torque that it can, in random gearboxes.
 - Finding flares and slips, the limits, and the wording of the other replies.
 - The chart, against a separate model of random gearboxes. That model also checks the ratios and
   refusals in random sessions, on those gearboxes and both examples.

@@ -22,10 +22,13 @@ const coupling_nm_per_rpm = 0.25
 const oil_drag_nm_per_rpm = 0.0004  // on every shaft
 const bearing_drag_nm = 5.0         // on the output, so that it comes to a full stop
 
-// The friction solver stops when a sweep changes no slip by more than this, in radians a second.
-// What it leaves undone is corrected in the next steps.
-const slip_tolerance = 0.001
-const max_sweeps = 40
+// A slip below this, in radians a second, is rounding error. It has to be tiny, since the gears
+// between a clutch and the input can multiply it by thousands.
+const slip_tolerance = 1e-8
+
+// A step takes a round for each contact that sticks. This only stops rounding errors from making
+// contacts stick and break loose in turn for ever.
+const max_rounds = 100
 
 // A speed in radians a second, as the weight that it gives to each free motion.
 type Row = List<F64>
@@ -34,16 +37,23 @@ pub type Drivetrain {
   shafts: List<Row>,        // indexed by Shaft
   contacts: List<Contact>,  // the clutches by ClutchId, and then the load's brake
   amounts: List<F64>,       // how much there is of each free motion
+  stuck: List<Stuck> = [],  // no more contacts than it takes to stop all those that aren't slipping
 }
 
 // Two surfaces that rub.
 type Contact {
   slip: Row,
-  mobility: F64,       // how much a unit of impulse changes the slip
   impulse: F64 = 0.0,  // what friction passed in the latest step
   limit: F64 = 0.0,    // the most that it could have passed
   speed: F64 = 0.0,    // the slip after that step
   heat_j: F64 = 0.0,   // the work that friction did in that step
+}
+
+// A contact that isn't slipping, by its index in `contacts`.
+type Stuck {
+  id: Int,
+  own_slip: Row,  // the part of its slip that's independent of those before it in `stuck`
+  mobility: F64,  // how much a unit of its impulse changes that part
 }
 
 pub fn Drivetrain.new(box: Gearbox) -> Drivetrain {
@@ -55,8 +65,12 @@ pub fn Drivetrain.new(box: Gearbox) -> Drivetrain {
 }
 
 fn Contact.new(from: Row, to: Row) -> Contact {
-  slip = List.filled_by(from.size, i => from[i] - to[i])
-  Contact { mobility: dot(slip, slip), slip }
+  Contact { slip: List.filled_by(from.size, i => from[i] - to[i]) }
+}
+
+// Returns all the impulse that it can pass, in the direction that opposes this slip.
+fn Contact.full_impulse(self, speed: F64) -> F64 {
+  if speed > 0.0 { -@limit } else { @limit }
 }
 
 // This is the Gram-Schmidt process, weighted by inertia.
@@ -120,27 +134,100 @@ fn Drivetrain.twist(edit self, shaft: Shaft, torque: F64) {
   add_multiple(edit @amounts, torque * step_seconds, @shafts[shaft])
 }
 
-// Finds the friction at each contact: what stops its slip, or else all that it can pass. This is
-// projected Gauss-Seidel, starting from the previous step's answer.
+// Finds the friction at each contact: what stops its slip, or else all that it can pass. This is an
+// active-set method, starting from the previous step's answer. The stuck contacts are solved for
+// together, since correcting one at a time takes thousands of passes where they're closely geared.
 fn Drivetrain.rub(edit self) {
   for edit contact in @contacts {
-    contact.impulse = contact.impulse.clamp(-contact.limit, contact.limit)
+    contact.impulse = if contact.speed.abs() > slip_tolerance {
+      contact.full_impulse(contact.speed)
+    } else {
+      flush(contact.impulse.clamp(-contact.limit, contact.limit))
+    }
+
     add_multiple(edit @amounts, contact.impulse, contact.slip)
   }
 
-  for _ in 0..max_sweeps {
-    var largest_change = 0.0
-    for edit contact in @contacts {
-      if contact.limit == 0.0 or contact.mobility == 0.0 { continue }
-      to_stop = contact.impulse - dot(contact.slip, @amounts) / contact.mobility
-      impulse = flush(to_stop.clamp(-contact.limit, contact.limit))
-      add_multiple(edit @amounts, impulse - contact.impulse, contact.slip)
-      largest_change = max(largest_change, (impulse - contact.impulse).abs() * contact.mobility)
-      contact.impulse = impulse
+  for _ in 0..max_rounds {
+    while @hold_stuck() is some(at) { @break_loose(at) }
+    @stuck.push(@next_to_stick() else return)
+  }
+}
+
+// Changes the stuck contacts' impulses toward those that stop them. If one reaches its limit on the
+// way, this goes no further, and returns its position in `stuck`.
+fn Drivetrain.hold_stuck(edit self) -> Int? {
+  changes = @stopping_impulses()
+  var share = 1.0, weakest: Int? = none
+  for at, change in changes {
+    contact = @contacts[@stuck[at].id]
+    if (contact.impulse + change).abs() <= contact.limit { continue }
+    room = (contact.full_impulse(-change) - contact.impulse) / change
+    if room <= share { (share, weakest) = (room, at) }
+  }
+
+  for at, change in changes {
+    edit contact = @contacts[@stuck[at].id]
+    impulse = if at == weakest {
+      contact.full_impulse(-change)
+    } else {
+      (contact.impulse + share * change).clamp(-contact.limit, contact.limit)
     }
 
-    if largest_change < slip_tolerance { break }
+    add_multiple(edit @amounts, impulse - contact.impulse, contact.slip)
+    contact.impulse = impulse
   }
+
+  weakest
+}
+
+// Returns the further impulse that each stuck contact would need for all of them to stop. It works
+// from the last, because an earlier one's impulse doesn't change a later one's own slip.
+fn Drivetrain.stopping_impulses(self) -> List<F64> {
+  var amounts = copy @amounts, impulses = List.filled(@stuck.size, 0.0)
+  for at, stuck in reverse @stuck {
+    impulses[at] = -dot(stuck.own_slip, amounts) / stuck.mobility
+    add_multiple(edit amounts, impulses[at], @contacts[stuck.id].slip)
+  }
+
+  impulses
+}
+
+fn Drivetrain.break_loose(edit self, at: Int) {
+  later = @stuck.split_off(at + 1)
+  @stuck.truncate(at)
+  for stuck in later {
+    if @as_stuck(stuck.id) is some(renewed) { @stuck.push(renewed) }
+  }
+}
+
+// Finds a contact that's slipping, and isn't yet doing all that it can to stop.
+fn Drivetrain.next_to_stick(self) -> Stuck? {
+  for id, contact in @contacts {
+    if contact.limit == 0.0 { continue }
+    speed = dot(contact.slip, @amounts)
+    if speed.abs() <= slip_tolerance or contact.impulse == contact.full_impulse(speed) { continue }
+    if @as_stuck(id) is some(stuck) { return stuck }
+  }
+
+  none
+}
+
+// Returns none if the contacts that are stuck already leave this one no way to slip.
+fn Drivetrain.as_stuck(self, id: Int) -> Stuck? {
+  slip = @contacts[id].slip
+  var own_slip = copy slip
+
+  // The second pass takes out the first one's rounding errors.
+  for _ in 0..2 {
+    for earlier in @stuck {
+      overlap = dot(own_slip, earlier.own_slip) / earlier.mobility
+      add_multiple(edit own_slip, -overlap, earlier.own_slip)
+    }
+  }
+
+  mobility = dot(own_slip, own_slip)
+  if mobility > 1e-26 * dot(slip, slip) { Stuck { id, own_slip, mobility } } else { none }
 }
 
 // Motion dies away exponentially, and would end in subnormal floats, which are ten times slower.
