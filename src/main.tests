@@ -45,6 +45,14 @@ test "a connection is closed after 30 idle minutes" with scenarios {
   })
 }
 
+test "a caller who pauses partway through a line keeps their stand" with scenarios {
+  with_server(() => {
+    expect send("a", three_speed + "build\nratio for").ends_with("ok\n")
+    expect not write_bytes("a", "", 2m).is_closed()
+    expect send("a", "ward low\n") == "ok ratio=59/24\n"
+  })
+}
+
 test "a shutdown doesn't wait for an idle client" with scenarios {
   with_server(() => {
     expect send("a", "gearset single sun a 30 ring input 70 carrier output\n") == "ok\n"
