@@ -1,6 +1,6 @@
 // These tests run the real main on a simulated network and clock.
 import tasks
-import server/scenarios { checkpoint, send_sigterm, write_bytes }
+import server/scenarios { checkpoint, send_sigterm, wait, write_bytes, write_bytes_until }
 import ./helpers { three_speed }
 
 fn with_server(scenario: fn()) {
@@ -50,6 +50,22 @@ test "a caller who pauses partway through a line keeps their stand" with scenari
     expect send("a", three_speed + "build\nratio for").ends_with("ok\n")
     expect not write_bytes("a", "", 2m).is_closed()
     expect send("a", "ward low\n") == "ok ratio=59/24\n"
+  })
+}
+
+// The traces are more than the network holds, so the server has to wait for them to be read.
+test "a caller has 30 minutes, whatever the server is waiting for" with scenarios {
+  (before, after, reply_end) = each(
+    ("", "ratio low\n", "ok ratio=neutral\n"),
+    ("ratio l", "ow\n", "ok ratio=neutral\n"),
+    ("trace\n".repeat(20) + "inspect\n", "", "ok wear=none\n"),
+  )
+  (pause, is_kept) = each((29m, true), (31m, false))
+  with_server(() => {
+    _ = send("a", three_speed + "build\nrun 100\n")
+    _ = write_bytes_until("a", before, 0s, _ => true)
+    wait(pause)
+    expect send("a", after).ends_with(reply_end) == is_kept
   })
 }
 
