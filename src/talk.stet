@@ -7,9 +7,13 @@ import ./session { Session }
 
 const max_line_size = 1024
 
+// A stand is lost with its connection, and a person may be typing at it, or paging through replies.
+const longest_pause = 30m
+
 pub const options: listener.Options = listener.Options {
-  idle_timeout: 30m,  // A stand is lost with its connection, and a person may be typing at it.
-  read_timeout: 60s,
+  idle_timeout: longest_pause,
+  read_timeout: longest_pause,
+  write_timeout: longest_pause,
   shutdown_timeout: 4s,
   files_per_connection: 0,
   memory_per_connection: 512 << 10,
