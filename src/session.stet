@@ -222,6 +222,11 @@ fn run(edit bench: Stand, pressures: List<Kpa>, duration_ms: RunMs) -> Text {
 
 // Returns the pressure that each clutch will have if the operation is accepted.
 fn wanted_pressures(bench: Stand, operation: Operation) -> List<Kpa> {
+  claim succeeds == match operation {
+    :pressure(settings) | :shift(settings) => names_clutches_once(bench.box, settings)
+    else => true
+  }
+
   claim if succeeds { result.size == bench.box.clutches.size }
   claim if succeeds {
     every id, clutch in bench.box.clutches {
@@ -243,16 +248,20 @@ fn wanted_pressures(bench: Stand, operation: Operation) -> List<Kpa> {
   }
 }
 
+spec fn names_clutches_once(box: Gearbox, settings: [Setting]) -> Bool {
+  every at, setting in settings {
+    (any clutch in box.clutches { clutch.name == setting.clutch })
+      and every earlier in settings[..at] { earlier.clutch != setting.clutch }
+  }
+}
+
 spec fn named_kpa(settings: [Setting], clutch: Name) -> Kpa? {
   settings.first_where(setting => setting.clutch == clutch)?.kpa
 }
 
 fn with_settings(box: Gearbox, take pressures: List<Kpa>, settings: [Setting]) -> List<Kpa> {
   require pressures.size == box.clutches.size
-  claim succeeds == every at, setting in settings {
-    (any clutch in box.clutches { clutch.name == setting.clutch })
-      and every earlier in settings[..at] { earlier.clutch != setting.clutch }
-  }
+  claim succeeds == names_clutches_once(box, settings)
 
   for at, setting in settings {
     invariant pressures.size == box.clutches.size
