@@ -107,7 +107,9 @@ Proved:
   runs as your gearbox, however the time was divided, and its verdict follows from what fits. So the
   real wear is never ruled out, and neither is a sound gearbox called worn nor a worn one sound. Each
   run counts once, and after `build` only `wear` starts the diagnosis again. That it goes by the same
-  flares and slips as the replies show, and that `wear` wears the clutch you name, is only tested.
+  flares and slips as the replies show is only tested.
+- A `wear` that's accepted gives the clutch that you name the grade that you name. `wear secret` wears
+  some clutch, and `wear none` leaves the gearbox sound.
 - The diagnosis never follows more gearboxes than three for each clutch and a sound one.
 
 Checked by the compiler: answering a command uses only random numbers and tasks, and no port that

@@ -120,6 +120,8 @@ fn Gearbox.find_shaft(self, name: Name) -> Shaft {
 }
 
 pub fn Gearbox.find_clutch(self, name: Name) -> ClutchId {
+  claim if succeeds { result < @clutches.size and @clutches[result].name == name }
+
   @clutches.find_where(clutch => clutch.name == name)
     else fail DescriptionError.unknown_clutch(name)
 }

@@ -93,7 +93,12 @@ spec fn is_carried_out(operation: Operation, before: Stand, after: Stand) -> Boo
     and match operation {
       :shift(_) => after.has_run(before, shift_ms)
       :run(duration_ms) => after.has_run(before, duration_ms)
-      :wear(_, _) | :wear_secretly | :repair => after.has_new_diagnosis(before)
+      :wear(name, grade) => after.has_new_diagnosis(before)
+        and after.condition is :worn(id, given)
+        and after.box.clutches[id].name == name
+        and given == grade
+      :wear_secretly => after.has_new_diagnosis(before) and after.condition is :worn(_, _)
+      :repair => after.has_new_diagnosis(before) and after.condition is :sound
       :motor(_) | :load(_) | :pressure(_) => after.has_same_history(before)
       :trace | :status | :diagnose | :inspect => identical(after, before)
     }

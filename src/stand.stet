@@ -82,6 +82,7 @@ pub fn Stand.gearing(self) -> Gearing { @box.gearing(applied(@controls.pressures
 // stay as they are.
 pub fn Stand.set_condition(edit self, condition: Condition) {
   require wear.fits(condition, @box)
+  claim @condition == condition
   claim identical(@evidence.start, old @state) and @evidence.runs.is_empty()
 
   @condition = condition
