@@ -1,7 +1,20 @@
 # Notes
 
 ## Open questions
-None.
+- **Should a clutch that's still draining count for the interlocks?** It doesn't, so switching two
+  clutches on and off in turn gets past them. In the three-speed's top gear at `motor 2500` and
+  `load 100`, repeat `pressure direct=2000 band=0`, `run 5`, `pressure direct=0 band=2000`, `run 5`.
+  All three clutches of a locked combination then have 800 kPa or more, and nothing is refused until
+  the band overheats, half a second later. Doing that with `direct` and `low` applies reverse while the
+  output turns forward at over 1000 rpm. Counting every draining clutch would refuse ordinary shifts.
+  The alternative is to refuse only the reapplying of one, while another that it would fight drains.
+- **Should callers get equal shares of the processor?** Runs wait in one line, with no quota. They
+  don't change anyone else's answers, but they delay them: on four cores, a `shift` waited 9 s behind
+  40 callers' `run 60000`, and 48 s behind 700. The alternatives are to take turns within a run, or to
+  limit the connections from one address.
+- **Should a last line with no newline be carried out?** It gets no reply when the caller closes their
+  side, since it may have been cut short. So a script that's saved without a final newline loses its
+  last command.
 
 ## Rules that must always hold
 1. A ratio is the exact fraction that the tooth counts give.
@@ -38,4 +51,6 @@ None.
   by fill delays. A clutch stays a suspect until a run is hard enough to have shown its wear.
 - No flare or slip is reported in neutral.
 - There are no one-way clutches.
-- A bad command keeps the connection open. A line that's too long closes it.
+- A bad command keeps the connection open. A line that's too long closes it, and so does a first line
+  that looks like a web browser's request.
+- The 30 idle minutes also apply partway through a line, and while replies are waiting to be read.
