@@ -21,7 +21,7 @@ pub fn fits(condition: Condition, box: Gearbox) -> Bool {
 // Lists every condition in which one of the gearbox's clutches is worn.
 pub fn faults(box: Gearbox) -> List<Condition> {
   claim result.size == Wear.all.size * box.clutches.size
-  claim every condition in result { fits(condition, box) }
+  claim every condition in result { condition is :worn(_, _) and fits(condition, box) }
   claim every id: ClutchId {
     every grade: Wear {
       if id < box.clutches.size { result.has(:worn(id, grade)) }
