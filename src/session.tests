@@ -216,6 +216,59 @@ test "a forward gear that's draining can carry the output forward before reverse
   expect session.reading("ok", "output_rpm") < 0
 }
 
+fn in_top_gear() -> Session {
+  var session = built(three_speed)
+  session.given("motor 2500; load 100; shift forward low; shift forward band; shift forward direct")
+  session
+}
+
+fn Session.plates_kpa(edit self, clutches: [Str]) -> List<Int> {
+  clutches.map(name => @reading("clutch {name}", "kpa"))
+}
+
+const draining_lock_refusal =
+  "refused locked: a clutch is still draining, and the overlap would lock the gearbox\n"
+
+const draining_reverse_refusal =
+  "refused reverse: a clutch is still draining, and the output is still turning forward\n"
+
+test "a draining clutch can't be reapplied against the one that took over, until it has drained" {
+  var session = in_top_gear()
+  session.given("pressure direct=0 band=2000; run 100")
+  expect session.plates_kpa(["direct", "band"]) == [190, 908]
+
+  before = session.answer("status")
+  expect session.answer(each("pressure direct=2000 band=0", "shift forward direct"))
+    == draining_lock_refusal
+  expect session.answer("status") == before
+
+  session.given("run 300")
+  expect session.plates_kpa(["direct"]) == [0]
+  expect session.answer("pressure direct=2000 band=0") == "ok ratio=1/1\n"
+}
+
+test "a draining clutch can't be reapplied into reverse while the output turns forward" {
+  var session = in_top_gear()
+  session.given("pressure forward=0; run 500; pressure direct=0 low=2000; run 100")
+  expect session.reading("ok", "output_rpm") == 1742
+  expect session.plates_kpa(["direct", "low"]) == [190, 908]
+  expect session.answer("pressure direct=2000 low=0") == draining_reverse_refusal
+  expect session.answer("pressure low=0") == "ok ratio=neutral\n"
+}
+
+test "a draining clutch can be reapplied before its rival has filled" {
+  var session = in_top_gear()
+  session.given("pressure direct=0 band=2000; run 20")
+  expect session.plates_kpa(["band"]) == [0]
+  expect session.answer("pressure direct=800 band=0") == "ok ratio=1/1\n"
+}
+
+test "a draining clutch can be reapplied if nothing fights it" {
+  var session = in_top_gear()
+  session.given("pressure direct=0; run 50")
+  expect session.answer("pressure direct=800") == "ok ratio=1/1\n"
+}
+
 // The band has too little pressure for the load, so it slips until it's too hot.
 fn with_overheated_band() -> Session {
   var session = built(three_speed)
