@@ -1,7 +1,7 @@
 // A gearbox on the stand. Every change of pressure goes through the interlocks here.
 import ./controls { Controls, Kpa, LoadNm, MotorRpm, applied, raises_any }
 import ./diagnosis { Diagnosis, Observation, replay, symptoms }
-import ./gearbox { Gearbox, Name }
+import ./gearbox { ClutchId, Gearbox, Name }
 import ./kinematics { Gearing, input, output }
 import ./pack { cooled_c }
 import ./rig { Report, Rig, RunMs, Sample }
@@ -50,6 +50,11 @@ pub spec fn Stand.has_run(self, before: Stand, duration_ms: RunMs) -> Bool {
     and @evidence.runs == before.evidence.runs + [latest]
     and latest.settings == @controls
     and latest.duration_ms == duration_ms
+}
+
+// Whether the clutch is set to 0, and its plates are still shown with 1 kPa or more.
+spec fn Stand.is_draining(self, id: Int) -> Bool {
+  @controls.pressures.get(id) is some(0) and @state.packs.get(id) is some(pack) and pack.kpa >= 0.5
 }
 
 pub type Refusal = locked | reverse | overheated(Name)
@@ -111,6 +116,18 @@ pub fn Stand.set_pressures(edit self, pressures: List<Kpa>) {
   // An overheated clutch never gets more pressure.
   claim every id, kpa in @controls.pressures {
     if @state.packs[id].is_overheated { kpa <= (old @controls.pressures)[id] }
+  }
+
+  // Pulsing can't keep clutches fighting. A draining clutch only gets its pressure back if none of
+  // the clutches that could then grip would together lock the gearbox, or reverse a forward output.
+  claim if any id, kpa in @controls.pressures { kpa > 0 and (old self).is_draining(id) } {
+    every ids: List<ClutchId> {
+      if every id in ids {
+        id < pressures.size and (pressures[id] > 0 or @state.packs[id].kpa >= 0.5)
+      } {
+        not @box.is_locked(ids) and not (@box.is_reverse(ids) and @state.train.rpm(output) >= 0.5)
+      }
+    }
   }
 
   proof if every id, kpa in pressures { kpa <= @controls.pressures[id] } {

@@ -26,17 +26,42 @@ fn Trial.new(description: Str) -> Trial? {
   if is_built { Trial { session, model } } else { none }
 }
 
-fn Trial.expected_answer(self, status: Str, wanted_kpa: [Int], gearing: ModelGearing) -> Text {
-  if gearing is :locked { return "refused locked" }
+// Returns each clutch's number of this name.
+fn clutch_fields(status: Str, name: Str) -> List<Int> {
+  status.lines()
+    .filter(line => line.starts_with("clutch "))
+    .map(line => field(line, "", name) else panic("a clutch has no {name}"))
+}
 
-  var is_raised = false, uses_hot_clutch = false
+fn with_pressure(pressures: [Int]) -> List<Int> {
+  List.filled_by(pressures.size, id => id).filter(id => pressures[id] >= 1)
+}
+
+fn is_turning_forward(status: Str) -> Bool {
+  (field(status, "ok", "output_rpm") else panic("no speed")) > 0
+}
+
+const still_draining = ": a clutch is still draining"
+
+fn Trial.expected_answer(self, status: Str, wanted_kpa: [Int], gearing: ModelGearing) -> Text {
+  (set_kpa, plates_kpa) = (clutch_fields(status, "set_kpa"), clutch_fields(status, "kpa"))
+  var is_raised = false, uses_hot_clutch = false, uses_draining_clutch = false
   for id, line in status.lines().filter(line => line.starts_with("clutch ")) {
-    if wanted_kpa[id] > (field(line, "", "set_kpa") else panic("no pressure")) { is_raised = true }
+    if wanted_kpa[id] > set_kpa[id] { is_raised = true }
     if wanted_kpa[id] > 0 and line.ends_with("overheated=true") { uses_hot_clutch = true }
+    if wanted_kpa[id] > 0 and set_kpa[id] == 0 and plates_kpa[id] >= 1 {
+      uses_draining_clutch = true
+    }
   }
 
-  output_rpm = field(status, "ok", "output_rpm") else panic("no speed")
-  if is_raised and gearing.is_reverse() and output_rpm > 0 { return "refused reverse" }
+  second = @model.gearing(with_pressure(wanted_kpa) + with_pressure(plates_kpa))
+  if gearing is :locked { return "refused locked" }
+  if uses_draining_clutch and second is :locked { return "refused locked{still_draining}" }
+  if is_turning_forward(status) {
+    if is_raised and gearing.is_reverse() { return "refused reverse" }
+    if uses_draining_clutch and second.is_reverse() { return "refused reverse{still_draining}" }
+  }
+
   if is_raised and uses_hot_clutch { "refused overheated" } else { "ok" }
 }
 
@@ -69,9 +94,8 @@ fn Trial.choose_clutches(self, edit rng: random.Rng) -> List<Int> {
   chosen
 }
 
-// Tries random pressures, and returns how the stand answered.
-fn Trial.try_pressures(edit self, edit rng: random.Rng) -> Text {
-  chosen = @choose_clutches(edit rng)
+// Tries random pressures on just the chosen clutches, and returns how the stand answered.
+fn Trial.try_pressures(edit self, edit rng: random.Rng, verb: Str, chosen: [Int]) -> Text {
   gearing = @model.gearing(chosen)
   names = @model.clutches.map(clutch => clutch.name)
   expect shows(@session.answer("ratio {chosen.map(id => names[id]).join(" ")}"), gearing)
@@ -80,11 +104,12 @@ fn Trial.try_pressures(edit self, edit rng: random.Rng) -> Text {
   var wanted_kpa = List.filled(names.size, 0)
   for id in chosen { wanted_kpa[id] = pick(edit rng, [60, 800, 800, 2000]) }
   settings = List.filled_by(names.size, id => "{names[id]}={wanted_kpa[id]}").join(" ")
-  reply = @session.answer("{pick(edit rng, ["pressure", "shift", "shift"])} {settings}")
+  reply = @session.answer("{verb} {settings}")
 
   expected = @expected_answer(before, wanted_kpa, gearing)
   final_line = reply.lines().last() else ""
   expect final_line.starts_with(expected)
+  expect final_line.contains("draining") == expected.contains("draining")
   if expected == "ok" {
     expect shows(final_line, gearing)
   } else {
@@ -127,7 +152,9 @@ fn random_session(description: Str, edit rng: random.Rng) -> Set<Text> {
   for _ in 0..15 {
     expect trial.session.answer("motor {1000 * pick(edit rng, [0, 1, 2, 3, 4, 10])}") == "ok\n"
     expect trial.session.answer("load {100 * pick(edit rng, [0, 1, 2, 3, 4, 100])}") == "ok\n"
-    answers.add(trial.try_pressures(edit rng))
+    chosen = trial.choose_clutches(edit rng)
+    verb = pick(edit rng, ["pressure", "shift", "shift"])
+    answers.add(trial.try_pressures(edit rng, verb, chosen))
     expect trial.session.answer("run {1 + rng.below(300)}").contains("ok ratio=")
     trial.check_meshes()
   }
@@ -145,13 +172,71 @@ test "random sessions keep the interlocks, and never lose the worn clutch" {
     answers.add_all(random_session(description, edit rng))
   }
 
-  expect answers.size == 4
+  expect answers.has_all(Set<Text>.of([
+    "ok", "refused locked", "refused reverse", "refused overheated",
+  ]))
 }
 
 test "any gearbox keeps the interlocks, and never loses the worn clutch" (seed: u64) {
   set_time_limit(120s)
   var rng = random.new(seed)
   _ = random_session(random_description(edit rng), edit rng)
+}
+
+// Switches among a few combinations, mostly faster than their clutches drain.
+fn pulsed_session(description: Str, edit rng: random.Rng) -> Set<Text> {
+  var answers = Set<Text>()
+  var trial = Trial(description) else return answers
+  expect trial.session.answer("motor 2500") == "ok\n"
+  combinations = List.filled_by(4, _ => trial.choose_clutches(edit rng))
+  for _ in 0..40 {
+    chosen = pick(edit rng, combinations)
+    answers.add(trial.try_pressures(edit rng, "pressure", chosen))
+    expect trial.session.answer("run {pick(edit rng, [1, 5, 50, 150])}").contains("ok ratio=")
+  }
+
+  answers
+}
+
+test "pulsed clutches are refused exactly when the interlocks rule them out" {
+  set_time_limit(120s)
+  example: Str? = each(three_speed, eight_speed, none)
+  var rng = random.new(1), answers = Set<Text>()
+  for _ in 0..40 {
+    description = if example is some(text) { Text(text) } else { random_description(edit rng) }
+    answers.add_all(pulsed_session(description, edit rng))
+  }
+
+  expect answers.has("refused locked{still_draining}")
+  expect answers.has("refused reverse{still_draining}")
+}
+
+// This doesn't ask what's refused. An ordinary shift overlaps for as long as a clutch takes to
+// drain, which is 420 ms from the highest pressure.
+test "switching any two combinations in turn holds no lock or reverse for half a second" {
+  set_time_limit(120s)
+  var trial = Trial(three_speed) else panic("the three-speed can be built")
+  for line in ["motor 2500", "pressure forward=800 direct=800", "run 300"] {
+    expect trial.session.answer(line).contains("ok")
+  }
+
+  first = each(0..16)
+  masks = [first, each(0..=first)]
+  names = trial.model.clutches.map(clutch => clutch.name)
+  var held = List<Int>(), held_ms = 0
+  for pulse in 0..100 {
+    settings = List.filled_by(4, id => "{names[id]}={2000 * ((masks[pulse % 2] >> id) & 1)}")
+    expect not trial.session.answer("pressure {settings.join(" ")}").starts_with("error")
+    expect trial.session.answer("run 10").contains("ok ratio=")
+
+    status = trial.session.answer("status")
+    gripping = with_pressure(clutch_fields(status, "kpa"))
+    gearing = trial.model.gearing(gripping)
+    is_harmful = gearing is :locked or (gearing.is_reverse() and is_turning_forward(status))
+    held_ms = if is_harmful and gripping == held { held_ms + 10 } else { 0 }
+    held = gripping
+    expect held_ms < 500
+  }
 }
 
 test "any gearbox's chart has just the model's gears that have no clutch to spare" (seed: u64) {
