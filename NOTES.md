@@ -1,13 +1,10 @@
 # Notes
 
 ## Open questions
-- **Should a clutch that's still draining count for the interlocks?** It doesn't, so switching two
-  clutches on and off in turn gets past them. In the three-speed's top gear at `motor 2500` and
-  `load 100`, repeat `pressure direct=2000 band=0`, `run 5`, `pressure direct=0 band=2000`, `run 5`.
-  All three clutches of a locked combination then have 800 kPa or more, and nothing is refused until
-  the band overheats, half a second later. Doing that with `direct` and `low` applies reverse while the
-  output turns forward at over 1000 rpm. Counting every draining clutch would refuse ordinary shifts.
-  The alternative is to refuse only the reapplying of one, while another that it would fight drains.
+- **Should slow pulsing be refused too?** Once a clutch has drained, applying it is an ordinary shift,
+  and each shift's overlap makes heat. In the three-speed's top gear at `motor 2500` and `load 100`,
+  switching `direct` and `band` at 2000 kPa every 430 ms overheats the band within six rounds. Only then
+  is anything refused. Stopping that sooner would mean refusing some ordinary shifts.
 - **Should callers get equal shares of the processor?** Runs wait in one line, with no quota. They
   don't change anyone else's answers, but they delay them: on four cores, a `shift` waited 9 s behind
   40 callers' `run 60000`, and 48 s behind 700. The alternatives are to take turns within a run, or to
@@ -18,7 +15,8 @@
 
 ## Rules that must always hold
 1. A ratio is the exact fraction that the tooth counts give.
-2. The stand never applies a combination of clutches that locks the gearbox.
+2. The stand never applies a combination of clutches that locks the gearbox. It refuses exactly the
+   pressures that the interlocks rule out, including those for a draining clutch.
 3. Reverse is refused if the output is turning forward at the moment it's asked for.
 4. No shift uses an overheated clutch until it has cooled.
 5. A refused command changes nothing, and I can always let pressure off.
@@ -33,9 +31,10 @@
 - A forward gear is allowed while the output turns backward.
 - A combination that stops only the input, or only the output, is locked. So there's no park or
   transbrake.
-- A clutch counts as applied at any pressure above 0. One that's draining doesn't, so a shift's old
-  and new clutches overlap for a moment, and the overlap shows as heat.
-- If several refusals apply, `locked` comes first, then `reverse`, then `overheated`.
+- A clutch counts as applied at any pressure above 0. A shift's overlap shows as heat.
+- If several refusals apply, `locked` comes first, then `reverse`, then `overheated`, whichever
+  combination gives them. The explanation is about that reason alone, so one can follow another: after
+  I've waited out a `locked` that mentions draining, the same command may be refused as `reverse`.
 - A shift uses an overheated clutch that stays applied through it. So while one is applied, no
   pressure can be raised unless that clutch is released too.
 - Overheating doesn't cut the pressure. A clutch that's left to slip goes on heating, and takes no

@@ -69,6 +69,13 @@ by a colon and an explanation. Reverse is judged only at the moment it's asked f
 that's still draining can carry the output forward before reverse bites. After `shift forward low`,
 `motor 2500`, `shift direct low` on the three-speed, the output reaches about 200 rpm forward.
 
+A clutch is *draining* when it's set to 0 and `status` still shows 1 kPa or more on its plates. A command
+that gives pressure to one is also judged on a second combination: the clutches that it would leave
+applied, with every clutch whose plates show 1 kPa or more, even one that it releases. It's refused if
+that's locked, or is reverse while the output turns forward. Where only that combination gives the
+reason, the explanation says that a clutch is still draining, and `run` lets it finish. No other command
+is judged that way, so an ordinary shift overlaps its old and new clutches for a moment.
+
 A wear fits if a gearbox that had it, and was given the same motor speeds, loads, pressures and runs,
 would have reported a flare in just the same runs, and a slip in just the same runs. The same goes for
 a sound gearbox. Each starts from the stand as it was at the latest `wear`, or else at `build`. A
@@ -93,9 +100,14 @@ Proved:
   written, and the ratio in other replies, are only tested.
 - **The interlocks.** The clutches that are set to any pressure never lock the gearbox. A command is
   refused exactly when its pressures would lock it, or when they raise a pressure while selecting
-  reverse with the output at 0.5 rpm or more, or while applying an overheated clutch. The reply gives
-  the first of those reasons that applies. Any other pressures for the gearbox's clutches, each named
-  once, are applied. The exception is a `shift` or `run` that's canceled, which gets an `error`.
+  reverse with the output at 0.5 rpm or more, or while applying an overheated clutch, or when they give
+  pressure to a draining clutch and the second combination is locked, or is reverse at that speed. The
+  reply gives the first reason that applies, of `locked`, `reverse` and `overheated`, and blames draining
+  exactly when only the second combination gives it. Any other pressures for the gearbox's clutches,
+  each named once, are applied. The exception is a `shift` or `run` that's canceled, which gets an `error`.
+- When a draining clutch gets its pressure back, no set of the clutches that are applied or have 0.5 kPa
+  or more on their plates locks the gearbox, or is reverse while the output turns forward. That 0.5 kPa
+  is where a pressure is first shown as 1 is only tested.
 - Letting pressure off is never refused, and no change of pressures, even a release, selects reverse
   anew while the output turns forward. That 0.5 rpm is where a speed is first shown as 1 is only tested.
 - A command that's answered with `refused` or `error` leaves the whole session as it was.
@@ -124,7 +136,9 @@ Only tested:
 - That a clutch only slips while it's passing all the torque that it can, in random gearboxes.
 - Finding flares and slips, the limits, and the wording of the other replies.
 - The chart, against a separate model of random gearboxes. That model also checks the ratios and
-  refusals in random sessions, on those gearboxes and both examples.
+  refusals in random sessions, some of which pulse the clutches, on those gearboxes and both examples.
+- That switching any two of the three-speed's combinations every 10 ms holds no lock, and no reverse
+  against a forward output, for half a second.
 - That callers who work at the same time don't affect each other.
 - That a session doesn't slow down: after 20,000 runs, `run 1` and `diagnose` have to take at most 1.5
   times as long as in a new session.

@@ -82,6 +82,8 @@ pub spec fn speak_for(motions: [Motion], other: Motion) -> Bool {
 // What a set of constraints does to the input and the output. They're locked if either can't turn.
 pub type Gearing = locked | neutral | gear(Ratio)
 
+pub fn Gearing.is_reverse(self) -> Bool { self is :gear(exact) and exact.is_reverse() }
+
 // The ways that the shafts can turn. Every possible motion is a weighted sum of `motions`.
 pub type Freedom { pub readonly motions: List<Motion>, last_pivot: Int = 1 }
 

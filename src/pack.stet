@@ -46,6 +46,9 @@ pub fn Pack.new() -> Pack { Pack {} }
 
 pub fn Pack.is_filled(self) -> Bool { @stroke >= 1.0 }
 
+// The plates count as pressed exactly when their pressure is shown as 1 kPa or more.
+pub fn Pack.is_pressed(self) -> Bool { @kpa >= 0.5 }
+
 // Oil has to push the piston up to the plates before it can press on them. It flows through an
 // orifice, so its rate goes with the square root of the pressure.
 pub fn Pack.feed(edit self, set_kpa: Kpa, grade: Wear?) {

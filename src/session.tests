@@ -269,6 +269,44 @@ test "a draining clutch can be reapplied if nothing fights it" {
   expect session.answer("pressure direct=800") == "ok ratio=1/1\n"
 }
 
+test "switching direct and the band every 5 ms is refused, and overheats neither" {
+  var session = in_top_gear(), replies = Set<Text>()
+  for _ in 0..40 {
+    for line in ["pressure direct=2000 band=0", "pressure direct=0 band=2000"] {
+      replies.add(session.answer(line))
+      session.given("run 5")
+    }
+  }
+
+  expect replies.has(draining_lock_refusal)
+  expect session.plates_kpa(["direct", "band"]) == [50, 1944]
+  expect not session.answer("status").contains("overheated=true")
+}
+
+// At 1 kPa, the band's plates are slow to be shown with any pressure. It has all but filled by the
+// time that it's turned down, so `low` is still draining when they are.
+test "plates count for the interlocks exactly when they're shown with 1 kPa or more" {
+  var session = built(three_speed), shown = Set<Int>()
+  session.given("pressure low=2000; run 500; pressure low=0 band=2000; run 63; pressure band=1")
+  for _ in 0..100 {
+    session.given("run 1")
+    kpa = session.reading("clutch band", "kpa")
+    shown.add(kpa)
+
+    var trial = copy session
+    expect trial.answer("pressure band=0 low=800")
+      == if kpa >= 1 { draining_lock_refusal } else { "ok ratio=neutral\n" }
+  }
+
+  expect shown == Set.of([0, 1])
+}
+
+test "a lock with a draining clutch comes before reverse" {
+  var session = in_top_gear()
+  session.given("pressure direct=0; run 50")
+  expect session.answer("pressure forward=0 direct=800 low=800") == draining_lock_refusal
+}
+
 // The band has too little pressure for the load, so it slips until it's too hot.
 fn with_overheated_band() -> Session {
   var session = built(three_speed)
@@ -290,10 +328,27 @@ test "an overheated clutch is refused until it has cooled" {
   session.given("run 1000; pressure band=800")
 }
 
+test "a lock with a draining clutch comes before overheated" {
+  var session = with_overheated_band()
+  session.given("pressure band=0 low=2000; run 100")
+  expect session.answer("pressure band=800 low=0") == draining_lock_refusal
+}
+
+test "reverse with a draining clutch comes before overheated" {
+  var session = built(three_speed)
+  session.given("motor 4000; load 50; pressure forward=800 direct=30; run 10000")
+  session.given("pressure forward=0; load 0; run 450; pressure direct=0 low=2000; run 80")
+  expect session.answer("pressure direct=800 low=0") == draining_reverse_refusal
+  session.given("run 200")
+  expect session.answer("pressure direct=800 low=0").starts_with("refused overheated")
+}
+
 test "an overheated clutch can be let off, and the others used, but it can't be kept for a shift" {
   var session = with_overheated_band()
   expect session.answer(each("pressure band=800", "pressure forward=900")) == band_refusal
-  session.given("pressure band=40; pressure forward=0; pressure band=0 forward=800 low=800")
+  session.given("pressure band=40; pressure forward=0")
+  expect session.answer("pressure band=0 forward=800 low=800") == draining_lock_refusal
+  session.given("run 500; pressure band=0 forward=800 low=800")
 }
 
 test "neither `wear` nor a run that's too short to cool it frees an overheated clutch" {

@@ -57,13 +57,22 @@ spec fn Stand.is_draining(self, id: Int) -> Bool {
   @controls.pressures.get(id) is some(0) and @state.packs.get(id) is some(pack) and pack.kpa >= 0.5
 }
 
-pub type Refusal = locked | reverse | overheated(Name)
+pub type Refusal =
+  | locked
+  | locked_while_draining
+  | reverse
+  | reverse_while_draining
+  | overheated(Name)
 
 Refusal is Shown {
   fn text(self) -> Text {
     match self {
       :locked => "locked: those clutches would lock the gearbox"
+      :locked_while_draining =>
+        "locked: a clutch is still draining, and the overlap would lock the gearbox"
       :reverse => "reverse: the output is still turning forward"
+      :reverse_while_draining =>
+        "reverse: a clutch is still draining, and the output is still turning forward"
       :overheated(name) => "overheated: clutch {name} has to cool to {cooled_c} C"
     }
   }
@@ -130,6 +139,15 @@ pub fn Stand.set_pressures(edit self, pressures: List<Kpa>) {
     }
   }
 
+  spec overlap = @overlapping(pressures)
+  prove every ids: List<ClutchId> {
+    if not @box.is_locked(overlap) and every id in ids { overlap.has(id) } {
+      if @box.is_reverse(ids) { @box.is_reverse(overlap) }
+    }
+  } by {
+    gearbox.releasing_is_safe(@box, overlap, ids)
+  }
+
   proof if every id, kpa in pressures { kpa <= @controls.pressures[id] } {
     gearbox.releasing_is_safe(@box, applied(@controls.pressures), applied(pressures))
   }
@@ -143,10 +161,16 @@ pub fn Stand.refusal(self, pressures: [Kpa]) -> Refusal? {
 
   spec is_raised = any id, kpa in pressures { kpa > @controls.pressures[id] }
   spec uses_hot_clutch = any id, kpa in pressures { kpa > 0 and @state.packs[id].is_overheated }
+  spec uses_draining_clutch = any id, kpa in pressures { kpa > 0 and @is_draining(id) }
+  spec overlap = @overlapping(pressures)
   claim if @box.is_locked(applied(pressures)) {
     result is some(:locked)
+  } else if uses_draining_clutch and @box.is_locked(overlap) {
+    result is some(:locked_while_draining)
   } else if is_raised and @box.is_reverse(applied(pressures)) and @state.train.rpm(output) >= 0.5 {
     result is some(:reverse)
+  } else if uses_draining_clutch and @box.is_reverse(overlap) and @state.train.rpm(output) >= 0.5 {
+    result is some(:reverse_while_draining)
   } else if is_raised and uses_hot_clutch {
     result is some(:overheated(name)) and any id, clutch in @box.clutches {
       clutch.name == name and pressures[id] > 0 and @state.packs[id].is_overheated
@@ -160,12 +184,44 @@ pub fn Stand.refusal(self, pressures: [Kpa]) -> Refusal? {
 
   // Letting pressure off is how the caller gets out of trouble, so it's always allowed.
   if not raises_any(@controls.pressures, pressures) { return none }
-  if gearing is :gear(ratio) and ratio.is_reverse() and @is_turning_forward() { return :reverse }
+
+  // Every shift overlaps its old and new clutches, but only reapplying one can make that last.
+  overlap_gearing = if @reapplies_draining(pressures) {
+    @box.gearing(@overlapping(pressures))
+  } else {
+    gearing
+  }
+
+  if overlap_gearing is :locked { return :locked_while_draining }
+  if @is_turning_forward() {
+    if gearing.is_reverse() { return :reverse }
+    if overlap_gearing.is_reverse() { return :reverse_while_draining }
+  }
+
   for id, kpa in pressures {
     if kpa > 0 and @state.packs[id].is_overheated { return :overheated(@box.clutches[id].name) }
   }
 
   none
+}
+
+fn Stand.reapplies_draining(self, pressures: [Kpa]) -> Bool {
+  applied(pressures).any(id => @controls.pressures[id] == 0 and @state.packs[id].is_pressed())
+}
+
+// Returns the clutches that these pressures apply, and those whose plates are still pressed.
+fn Stand.overlapping(self, pressures: [Kpa]) -> List<ClutchId> {
+  require pressures.size == @box.clutches.size
+  claim every id: ClutchId {
+    result.has(id) == (id < pressures.size and (pressures[id] > 0 or @state.packs[id].kpa >= 0.5))
+  }
+
+  var ids = List<ClutchId>()
+  for id, kpa in pressures {
+    if kpa > 0 or @state.packs[id].is_pressed() { ids.push(id) }
+  }
+
+  ids
 }
 
 // The output counts as stopped exactly when its speed is shown as 0.

@@ -183,12 +183,17 @@ test "any gearbox keeps the interlocks, and never loses the worn clutch" (seed: 
   _ = random_session(random_description(edit rng), edit rng)
 }
 
-// Switches among a few combinations, mostly faster than their clutches drain.
+// Sets the output coasting, and then switches among a few combinations, mostly faster than their
+// clutches drain. If the gearbox has a reverse, most of them are that with a clutch left out.
 fn pulsed_session(description: Str, edit rng: random.Rng) -> Set<Text> {
   var answers = Set<Text>()
   var trial = Trial(description) else return answers
   expect trial.session.answer("motor 2500") == "ok\n"
-  combinations = List.filled_by(4, _ => trial.choose_clutches(edit rng))
+  choices = List.filled_by(20, _ => trial.choose_clutches(edit rng))
+  for chosen in [choices[0], List<Int>()] { _ = trial.try_pressures(edit rng, "shift", chosen) }
+
+  gear = choices.first_where(ids => trial.model.gearing(ids).is_reverse()) else choices[1]
+  combinations = gear.map(spare => gear.filter(id => id != spare)) + choices[2..4]
   for _ in 0..40 {
     chosen = pick(edit rng, combinations)
     answers.add(trial.try_pressures(edit rng, "pressure", chosen))
@@ -202,7 +207,7 @@ test "pulsed clutches are refused exactly when the interlocks rule them out" {
   set_time_limit(120s)
   example: Str? = each(three_speed, eight_speed, none)
   var rng = random.new(1), answers = Set<Text>()
-  for _ in 0..40 {
+  for _ in 0..if example is none { 120 } else { 20 } {  // Most random gearboxes have no reverse.
     description = if example is some(text) { Text(text) } else { random_description(edit rng) }
     answers.add_all(pulsed_session(description, edit rng))
   }
