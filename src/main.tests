@@ -1,4 +1,5 @@
 // These tests run the real main on a simulated network and clock.
+import net
 import tasks
 import server/scenarios { checkpoint, send_sigterm, wait, write_bytes, write_bytes_until }
 import ./helpers { three_speed }
@@ -35,6 +36,32 @@ test "a line can have 1024 bytes, and no more" with scenarios {
     expect send("a", "ratio".pad_end(1024) + each("\n", "\r\n")) == "ok ratio=neutral\n"
     expect write_bytes("a", "ratio".pad_end(1025) + "\n", 1s).is_closed()
   })
+}
+
+// Sends the pieces a moment apart on a new connection, closes its sending side, and returns all
+// that arrives. It fails if the connection is reset, or is still open after a minute.
+fn send_and_close(pieces: [Str]) -> Text {
+  client = net.connect("127.0.0.1", 8090)
+  for piece in pieces {
+    client.add(piece)
+    wait(10ms)
+  }
+
+  Net.shutdown(client)
+  var replies = List<u8>()
+  while tasks.limit_waits(1m, () => client.next()) is some(bytes) { replies.append(bytes) }
+  replies.utf8_lossy()
+}
+
+test "a last line with no newline is answered once the caller closes their side" with scenarios {
+  with_server(() => {
+    expect send_and_close([three_speed + "ratio forward low"])
+      == "ok\n".repeat(6) + "ok ratio=59/24\n"
+  })
+}
+
+test "a last comment with no newline gets no reply" with scenarios {
+  with_server(() => { expect send_and_close(["# done"]) == "" })
 }
 
 test "a connection is closed after 30 idle minutes" with scenarios {
