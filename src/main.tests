@@ -1,8 +1,10 @@
 // These tests run the real main on a simulated network and clock.
 import net
+import random
 import tasks
 import server/scenarios { checkpoint, send_sigterm, wait, write_bytes, write_bytes_until }
-import ./helpers { three_speed }
+import ./helpers { pick, three_speed }
+import ./session { Session }
 
 fn with_server(scenario: fn()) {
   scenarios.run(main, settings: ["--listen", "127.0.0.1:8090"], scenario)
@@ -62,6 +64,106 @@ test "a last line with no newline is answered once the caller closes their side"
 
 test "a last comment with no newline gets no reply" with scenarios {
   with_server(() => { expect send_and_close(["# done"]) == "" })
+}
+
+// What a script is owed, going by README.md: a reply to each line, until one ends the connection.
+fn replies_to(script: Str) -> Text {
+  var session = Session(), replies = ""
+  for line in script.split('\n') {
+    if line.trim_suffix("\r").size > 1024 {
+      return replies + "error a line can have at most 1024 bytes\n"
+    }
+
+    if line.trim() == "quit" { return replies + "ok\n" }
+    replies.add(session.answer(line))
+  }
+
+  replies
+}
+
+fn random_script(edit rng: random.Rng) -> Text {
+  lines = List.filled_by(1 + rng.below(5), _ => {
+    line = pick(edit rng, ["", "# é", "ratio low", "shift low", "run 100", "trace", "oops", "quit"])
+    Text(line).pad_end(pick(edit rng, [0, 0, 0, 0, 1023, 1024, 1025, 1026]))
+      + pick(edit rng, ["\n", "\r\n"])
+  })
+
+  script = three_speed + "build\n" + lines.join("")
+  script.first_bytes(script.size - pick(edit rng, [0, 1, 1, 2, rng.below(script.size)]))
+}
+
+test "every command before the close is answered, wherever the script stops or pauses"
+    with scenarios {
+  with_server(() => {
+    var rng = random.new(1)
+    for _ in 0..300 {
+      script = random_script(edit rng)
+      first = script.first_bytes(script.size - pick(edit rng, [0, 1, rng.below(script.size + 1)]))
+      expect send_and_close([first, script.trim_prefix(first)]) == replies_to(script)
+    }
+  })
+}
+
+test "a last line can have 1024 bytes, and no more" with scenarios {
+  with_server(() => {
+    expect send_and_close(["ratio".pad_end(1024) + each("", "\r")]) == "ok ratio=neutral\n"
+    expect send_and_close(["ratio".pad_end(each(1025, 1026))])
+      == "error a line can have at most 1024 bytes\n"
+  })
+}
+
+test "no part of a web browser's request is taken as a last line" with scenarios {
+  with_server(() => {
+    request = "POST / HTTP/1.1\r\n" + each("", "\r\nratio", "\r\nratio\n")
+    expect send_and_close([request]) == ""
+  })
+}
+
+test "half a line isn't carried out at a timeout or a shutdown" with scenarios {
+  with_server(() => {
+    expect send("a", "ratio") == ""
+    if each(false, true) { send_sigterm() }
+    reply = write_bytes("a", "", 31m)
+    expect reply.is_closed() and reply.bytes().is_empty()
+  })
+}
+
+const find_the_wear: Str = embed "../examples/find-the-wear.txt"
+
+test "the example finds its wear" with scenarios {
+  with_server(() => {
+    expect send_and_close([three_speed, find_the_wear]) == "ok\n".repeat(10) + """
+      fill clutch=forward delay_ms=100
+      heat clutch=forward joules=6756 peak_c=104
+      fill clutch=band delay_ms=100
+      engaged at_ms=260
+      ok ratio=35/24 input_rpm=1231 output_rpm=844
+      fill clutch=direct delay_ms=150
+      heat clutch=direct joules=1427 peak_c=87
+      heat clutch=band joules=343 peak_c=82
+      flare rise_rpm=343 at_ms=157
+      engaged at_ms=225
+      ok ratio=1/1 input_rpm=859 output_rpm=859
+      suspect clutch=direct wear=light,medium
+      suspect clutch=band wear=light
+      ok verdict=worn
+      heat clutch=direct joules=1329 peak_c=93
+      fill clutch=low delay_ms=100
+      heat clutch=low joules=858 peak_c=82
+      engaged at_ms=165
+      ok ratio=59/24 input_rpm=1832 output_rpm=745
+      fill clutch=band delay_ms=100
+      heat clutch=band joules=1954 peak_c=94
+      heat clutch=low joules=286 peak_c=83
+      engaged at_ms=196
+      ok ratio=35/24 input_rpm=1348 output_rpm=925
+      suspect clutch=direct wear=light,medium
+      ok verdict=worn
+      refused reverse: the output is still turning forward
+      ok
+
+      """
+  })
 }
 
 test "a connection is closed after 30 idle minutes" with scenarios {
