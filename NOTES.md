@@ -9,9 +9,6 @@
   don't change anyone else's answers, but they delay them: on four cores, a `shift` waited 9 s behind
   40 callers' `run 60000`, and 48 s behind 700. The alternatives are to take turns within a run, or to
   limit the connections from one address.
-- **Should a last line with no newline be carried out?** It gets no reply when the caller closes their
-  side, since it may have been cut short. So a script that's saved without a final newline loses its
-  last command.
 
 ## Rules that must always hold
 1. A ratio is the exact fraction that the tooth counts give.
@@ -25,6 +22,8 @@
    I divide the time into runs.
 8. Neither a run nor `diagnose` gets slower as a session gets longer.
 9. Nobody else's commands affect my stand.
+10. Every command that I send before closing my side gets its reply, unless the connection was ended
+    earlier, as by `quit`.
 
 ## Other rules
 - The output is turning forward if its speed is shown as 1 rpm or more.
@@ -52,4 +51,6 @@
 - There are no one-way clutches.
 - A bad command keeps the connection open. A line that's too long closes it, and so does a first line
   that looks like a web browser's request.
+- A carriage return at the end of a line doesn't count toward its length, even with no newline after it.
+- Half a line isn't carried out when the connection times out or the server shuts down.
 - The 30 idle minutes also apply partway through a line, and while replies are waiting to be read.

@@ -32,6 +32,9 @@ Each connection has a stand of its own, which lasts until it closes. Send one co
 `#` begins a comment, and a line with no command gets no reply. The last line of a reply, and no
 other, begins with `ok`, `error` or `refused`. Time is simulated, and only passes in `shift` and `run`.
 
+When you close your sending side, whatever follows your last newline is a line like any other. It gets
+its reply, and then the connection closes. A pause partway through a line just waits.
+
 | To describe a gearbox | |
 |-|-|
 | `gearset single\|double sun SHAFT TEETH ring SHAFT TEETH carrier SHAFT` | Adds a single- or double-pinion gear set. Members that name the same shaft are joined for good. `input`, `output` and the fixed `case` already exist, and any other name makes a shaft. |
@@ -139,6 +142,7 @@ Only tested:
   refusals in random sessions, some of which pulse the clutches, on those gearboxes and both examples.
 - That switching any two of the three-speed's combinations every 10 ms holds no lock, and no reverse
   against a forward output, for half a second.
+- That every command before you close your side gets its reply, with or without a last newline.
 - That callers who work at the same time don't affect each other.
 - That a session doesn't slow down: after 20,000 runs, `run 1` and `diagnose` have to take at most 1.5
   times as long as in a new session.

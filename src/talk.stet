@@ -26,10 +26,21 @@ pub fn handle_connection(edit connection: listener.Connection) {
   var session = Session()
   loop {
     connection.mark_idle()  // A shutdown doesn't wait for a connection that is between requests.
-    line = connection.read_line(max_line_size).utf8_lossy()
+    line = next_line(edit connection).utf8_lossy()
     if command.is_quit(line) { return connection.send("ok\n") }
     connection.flush()  // Earlier replies shouldn't wait for a long run.
     connection.send(session.answer(line))
+  }
+}
+
+// When the caller closes their side, what follows their last newline is a line too.
+fn next_line(edit connection: listener.Connection) -> List<u8> {
+  connection.read_line(max_line_size) catch :closed {
+    // This fails with :closed again if nothing is left, or if the caller is a web browser.
+    rest = connection.read_some(max_line_size + "\r\n".size)
+    line = rest.strip_suffix("\r") else rest
+    if line.size > max_line_size { fail listener.EndReason.too_long }
+    line
   }
 }
 

@@ -54,6 +54,15 @@ fn check_largest_commands(port: net.Port) {
   if ask(client, "trace").lines().size != 100 + 1 { panic("the trace should have 100 samples") }
 }
 
+// The last line is as long as a line can be, and its run goes on after the sending side has closed.
+fn check_last_line(port: net.Port) {
+  client = connect_and_build(port)
+  client.add("run 60000".pad_end(1024))
+  Net.shutdown(client)
+  if not read_reply(client).starts_with("ok ratio=neutral ") { panic("the last line should run") }
+  if client.next() is not none { panic("the connection should close after the last line") }
+}
+
 fn time_to_answer(client: net.Conn, line: Str) -> Duration {
   start = Clock.monotonic()
   _ = ask(client, line)
@@ -106,6 +115,7 @@ fn main() {
   if Exec.stream(server, :output)?.next() is none { panic("the server didn't start") }
 
   check_largest_commands(port)
+  check_last_line(port)
   check_long_session(port)
   check_many_callers(port)
 
