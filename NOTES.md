@@ -5,10 +5,6 @@
   and each shift's overlap makes heat. In the three-speed's top gear at `motor 2500` and `load 100`,
   switching `direct` and `band` at 2000 kPa every 430 ms overheats the band within six rounds. Only then
   is anything refused. Stopping that sooner would mean refusing some ordinary shifts.
-- **Should callers get equal shares of the processor?** Runs wait in one line, with no quota. They
-  don't change anyone else's answers, but they delay them: on four cores, a `shift` waited 9 s behind
-  40 callers' `run 60000`, and 48 s behind 700. The alternatives are to take turns within a run, or to
-  limit the connections from one address.
 
 ## Rules that must always hold
 1. A ratio is the exact fraction that the tooth counts give.

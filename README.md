@@ -35,6 +35,8 @@ other, begins with `ok`, `error` or `refused`. Time is simulated, and only passe
 When you close your sending side, whatever follows your last newline is a line like any other. It gets
 its reply, and then the connection closes. A pause partway through a line just waits.
 
+Callers share the processor, so other callers' long runs can delay your reply, but never change it.
+
 | To describe a gearbox | |
 |-|-|
 | `gearset single\|double sun SHAFT TEETH ring SHAFT TEETH carrier SHAFT` | Adds a single- or double-pinion gear set. Members that name the same shaft are joined for good. `input`, `output` and the fixed `case` already exist, and any other name makes a shaft. |
