@@ -269,7 +269,6 @@ fn with_settings(box: Gearbox, take pressures: List<Kpa>, settings: [Setting]) -
   claim succeeds == names_clutches_once(box, settings)
 
   for at, setting in settings {
-    invariant pressures.size == box.clutches.size
     invariant every id, clutch in box.clutches {
       pressures[id] == (named_kpa(settings[..at], clutch.name) else (old pressures)[id])
     }

@@ -139,6 +139,7 @@ pub fn Stand.set_pressures(edit self, pressures: List<Kpa>) {
     }
   }
 
+  // Only the whole overlap is judged, since no part of it can be worse.
   spec overlap = @overlapping(pressures)
   prove every ids: List<ClutchId> {
     if not @box.is_locked(overlap) and every id in ids { overlap.has(id) } {
