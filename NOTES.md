@@ -1,10 +1,7 @@
 # Notes
 
 ## Open questions
-- **Should slow pulsing be refused too?** Once a clutch has drained, applying it is an ordinary shift,
-  and each shift's overlap makes heat. In the three-speed's top gear at `motor 2500` and `load 100`,
-  switching `direct` and `band` at 2000 kPa every 430 ms overheats the band within six rounds. Only then
-  is anything refused. Stopping that sooner would mean refusing some ordinary shifts.
+None.
 
 ## Rules that must always hold
 1. A ratio is the exact fraction that the tooth counts give.
@@ -13,13 +10,22 @@
 3. Reverse is refused if the output is turning forward at the moment it's asked for.
 4. No shift uses an overheated clutch until it has cooled.
 5. A refused command changes nothing, and I can always let pressure off.
-6. The worn clutch is always among the suspects, and a sound gearbox is never called worn.
+6. The worn clutch is always among the suspects, a sound gearbox is never called worn, and a gearbox is
+   only passed as sound if it is.
 7. The suspects are exactly the wears that would have given the flares and slips that I saw, however
    I divide the time into runs.
 8. Neither a run nor `diagnose` gets slower as a session gets longer.
 9. Nobody else's commands affect my stand.
 10. Every command that I send before closing my side gets its reply, unless the connection was ended
     earlier, as by `quit`.
+11. A test never overheats a clutch, and never runs above the speed or the load that I gave it.
+12. A test is exactly the steps that it lists. Sending them by hand instead gives the same reports, none
+    is refused, and `status`, `trace` and `diagnose` then answer the same.
+13. A test starts and ends at rest, puts the load back, and takes at most ten simulated minutes.
+14. A test can't see the real wear. Its steps depend only on the description, my numbers and the
+    diagnosis so far. Once only one possibility fits, it just brings the stand to rest.
+15. With the default numbers, from a fresh `wear`, a test settles both examples fully, each within about
+    two seconds.
 
 ## Other rules
 - The output is turning forward if its speed is shown as 1 rpm or more.
@@ -27,6 +33,8 @@
 - A combination that stops only the input, or only the output, is locked. So there's no park or
   transbrake.
 - A clutch counts as applied at any pressure above 0. A shift's overlap shows as heat.
+- Slow pulsing isn't refused, though it can overheat a clutch: once a clutch has drained, applying it is
+  an ordinary shift. The owner has settled this.
 - If several refusals apply, `locked` comes first, then `reverse`, then `overheated`, whichever
   combination gives them. The explanation is about that reason alone, so one can follow another: after
   I've waited out a `locked` that mentions draining, the same command may be refused as `reverse`.
