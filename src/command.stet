@@ -1,9 +1,13 @@
 // Parses the lines that callers send. Every number's range is checked here.
-import ./controls { Kpa, LoadNm, MotorRpm, max_kpa, max_load_nm, max_motor_rpm, standard_kpa }
+import ./controls {
+  Kpa, Limits, LoadNm, MotorRpm, max_kpa, max_load_nm, max_motor_rpm, standard_kpa,
+}
 import ./gearbox { ClutchPlan, GearSetPlan, Name, max_name_size, max_rating }
 import ./kinematics { Pinions, max_teeth }
 import ./rig { RunMs, max_run_ms }
 import ./wear { Wear }
+
+const default_limits: Limits = Limits { motor_rpm: 2000, load_nm: 150 }
 
 pub type Command =
   | gear_set(GearSetPlan)
@@ -12,9 +16,10 @@ pub type Command =
   | chart
   | build
   | operate(Operation)
+  | test(Limits)
   | help
 
-// A command that needs a built gearbox.
+// A command that does one thing to a built gearbox.
 pub type Operation =
   | motor(MotorRpm)
   | load(LoadNm)
@@ -46,6 +51,7 @@ table Verb | usage: Str {
   status   | "status"
   wear     | "wear CLUTCH light|medium|heavy, or wear secret, or wear none"
   diagnose | "diagnose"
+  test     | "test [RPM NM]"
   inspect  | "inspect"
   help     | "help"
   quit     | "quit"
@@ -102,8 +108,8 @@ fn parse_arguments(verb: Verb, words: [Str]) -> Command? {
     (:ratio, _) => :ratio(words.map(word => parse_name(word)))
     (:chart, []) => :chart
     (:build, []) => :build
-    (:motor, [rpm]) => :operate(:motor(parse_number(rpm, "a speed", 0, max_motor_rpm)))
-    (:load, [nm]) => :operate(:load(parse_number(nm, "a load", 0, max_load_nm)))
+    (:motor, [rpm]) => :operate(:motor(parse_speed(rpm)))
+    (:load, [nm]) => :operate(:load(parse_load(nm)))
     (:pressure, [_, ..]) if words.all(word => word.has('=')) =>
       :operate(:pressure(words.map(word => parse_setting(word))))
     (:shift, _) => :operate(:shift(words.map(word => parse_setting(word))))
@@ -114,6 +120,8 @@ fn parse_arguments(verb: Verb, words: [Str]) -> Command? {
     (:wear, ["secret"]) => :operate(:wear_secretly)
     (:wear, ["none"]) => :operate(:repair)
     (:diagnose, []) => :operate(:diagnose)
+    (:test, []) => :test(default_limits)
+    (:test, [rpm, nm]) => :test(Limits { motor_rpm: parse_speed(rpm), load_nm: parse_load(nm) })
     (:inspect, []) => :operate(:inspect)
     (:help, []) => :help
     else => none
@@ -139,6 +147,10 @@ fn parse_setting(word: Str) -> Setting {
 
   Setting { clutch: parse_name(name), kpa }
 }
+
+fn parse_speed(word: Str) -> MotorRpm { parse_number(word, "a speed", 0, max_motor_rpm) }
+
+fn parse_load(word: Str) -> LoadNm { parse_number(word, "a load", 0, max_load_nm) }
 
 fn parse_name(word: Str) -> Name { Name.of(word) else fail SyntaxError.bad_name }
 

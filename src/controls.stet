@@ -16,6 +16,9 @@ pub data Controls {
   pressures: List<Kpa>,  // indexed by ClutchId
 }
 
+// The highest speed and load at which a test may let time pass.
+pub data Limits { motor_rpm: MotorRpm, load_nm: LoadNm }
+
 // A clutch counts as applied at any pressure, however low.
 pub fn applied(pressures: [Kpa]) -> List<ClutchId> {
   require pressures.size <= max_clutches

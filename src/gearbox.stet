@@ -228,6 +228,17 @@ pub fn Gearbox.chart(self) -> List<Gear> {
   gears.sorted_by(gear => (gear.ratio.is_reverse(), -gear.ratio.to_float().abs()))
 }
 
+// Lists the clutches that no gear in the chart uses.
+pub fn Gearbox.unused_clutches(self) -> List<Clutch> {
+  gears = @chart()
+  var unused = List<Clutch>()
+  for id, clutch in @clutches {
+    if not gears.any(gear => gear.clutches.has(id)) { unused.push(clutch) }
+  }
+
+  unused
+}
+
 fn combinations(clutch_count: Int) -> List<List<ClutchId>> {
   var found: List<List<ClutchId>> = [[]]
   for id in 0..clutch_count { found += found.map(others => others + [ClutchId(id)]) }

@@ -131,6 +131,12 @@ pub fn suspects(box: Gearbox, evidence: Diagnosis) -> Text {
   reply + "ok verdict={evidence.verdict().name}\n"
 }
 
+// How the reply to `test` ends.
+pub fn test_result(bench: Stand) -> Text {
+  unused = bench.box.unused_clutches().map(clutch => "unused clutch={clutch.name}\n")
+  unused.join("") + suspects(bench.box, bench.evidence)
+}
+
 pub fn inspection(bench: Stand) -> Text {
   match bench.condition {
     :sound => "ok wear=none\n"

@@ -46,6 +46,14 @@ pub spec fn Rig.follows(self, earlier: Rig, elapsed_ms: Int) -> Bool {
     and every id, pack in @packs { pack.follows(earlier.packs[id], elapsed_ms) }
 }
 
+// Whether `status` would show the motor, the output and every pressure at 0.
+pub fn Rig.is_at_rest(self, settings: Controls) -> Bool {
+  settings.motor_rpm == 0
+    and settings.pressures.all(kpa => kpa == 0)
+    and @packs.all(pack => not pack.is_pressed())
+    and @train.rpm(output).abs() < 0.5
+}
+
 // Runs the rig in steps of a millisecond, and returns how it ends up and what happened.
 pub fn run(
   start: Rig,

@@ -135,6 +135,11 @@ fn Session.perform(edit self, request: Command) -> Text {
       :built(bench) = edit self else fail SessionError.not_built
       operate(edit bench, operation)
     }
+    :test(_) => {
+      :built(bench) = self else fail SessionError.not_built
+      if not bench.is_at_rest() { fail Refusal.running }
+      replies.test_result(bench)
+    }
     :ratio(names) => replies.ratio(@box().gearing(@box().find_clutches(names)))
     :chart => replies.chart(@box())
     :help => replies.help(command.usages())

@@ -695,3 +695,63 @@ test "any line gets exactly one final line" (words: List<Text>, verb: u8) {
   )
   expect is_final.find(true) == lines.size - 1
 }
+
+const running_refusal =
+  "refused running: a test needs the motor at 0, the output stopped and every clutch drained\n"
+
+test "a test needs a built gearbox, and both of its numbers or neither" {
+  var session = described(three_speed)
+  expect session.answer("test") == "error describe a gearbox and build it first\n"
+  session.given("build")
+  expect session.answer(each("test 2000", "test 2000 150 1")) == "error usage: test [RPM NM]\n"
+  expect session.answer(each("test 10001 150", "test 2000 -1")).starts_with("error ")
+  expect session.answer("help").contains("usage test [RPM NM]\n")
+}
+
+test "a test is refused while a clutch drains or the motor is on" {
+  var session = built(three_speed)
+  session.given("pressure forward=800; run 500; pressure forward=0; run 100")
+  expect session.plates_kpa(["forward"]) == [190]
+  before = session.answer("status")
+  expect session.answer("test") == running_refusal
+  expect session.answer("status") == before
+  session.given("run 1000; motor 1")
+  expect session.answer("test") == running_refusal
+  session.given("motor 0; test")
+}
+
+test "a test is refused while a clutch is set to any pressure" {
+  var session = built(three_speed)
+  session.given("pressure low=1")
+  expect session.answer("test") == running_refusal
+}
+
+test "a test is refused exactly until the output is shown as stopped, in either direction" {
+  var session = built(three_speed)
+  session.given("motor 100; shift {each("forward low", "direct low")}; shift; motor 0")
+  expect session.reading("ok", "output_rpm") != 0
+  while session.reading("ok", "output_rpm") != 0 {
+    expect session.answer("test 0 0") == running_refusal
+    session.given("run 1")
+  }
+
+  session.given("test 0 0")
+}
+
+test "a test with no speed learns nothing" {
+  var session = built(three_speed)
+  expect session.answer("test 0 150") == """
+    suspect clutch=forward wear=light,medium,heavy
+    suspect clutch=direct wear=light,medium,heavy
+    suspect clutch=band wear=light,medium,heavy
+    suspect clutch=low wear=light,medium,heavy
+    ok verdict=undecided
+
+    """
+}
+
+test "a test names the clutches that no gear uses, in the order described" {
+  var session = built("clutch park holds output 500\n{three_speed}clutch brake holds input 500\n")
+  reply = session.answer("test 0 0")
+  expect reply == "unused clutch=park\nunused clutch=brake\n" + session.answer("diagnose")
+}

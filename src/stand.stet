@@ -63,6 +63,7 @@ pub type Refusal =
   | reverse
   | reverse_while_draining
   | overheated(Name)
+  | running  // only for a test
 
 Refusal is Shown {
   fn text(self) -> Text {
@@ -74,6 +75,8 @@ Refusal is Shown {
       :reverse_while_draining =>
         "reverse: a clutch is still draining, and the output is still turning forward"
       :overheated(name) => "overheated: clutch {name} has to cool to {cooled_c} C"
+      :running =>
+        "running: a test needs the motor at 0, the output stopped and every clutch drained"
     }
   }
 }
@@ -91,6 +94,8 @@ pub fn Stand.new(take box: Gearbox) -> Stand {
 
 // Returns what the applied clutches give once they hold.
 pub fn Stand.gearing(self) -> Gearing { @box.gearing(applied(@controls.pressures)) }
+
+pub fn Stand.is_at_rest(self) -> Bool { @state.is_at_rest(@controls) }
 
 // Replaces any earlier wear, and starts the diagnosis again. Speeds, pressures and temperatures
 // stay as they are.
