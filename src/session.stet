@@ -3,9 +3,10 @@ import cores
 import ./command { Command, Operation, Setting }
 import ./controls { Controls, Kpa }
 import ./gearbox { DescriptionError, Gearbox, Name }
+import ./interlocks { Refusal }
 import ./replies
 import ./rig { RunMs }
-import ./stand { Refusal, Stand }
+import ./stand { Stand }
 import ./wear
 
 const shift_ms = 2000

@@ -1,9 +1,9 @@
 // A gearbox on the stand. Every change of pressure goes through the interlocks here.
-import ./controls { Controls, Kpa, LoadNm, MotorRpm, applied, raises_any }
+import ./controls { Controls, Kpa, LoadNm, MotorRpm, applied }
 import ./diagnosis { Diagnosis, Observation, replay, symptoms }
-import ./gearbox { ClutchId, Gearbox, Name }
+import ./gearbox { ClutchId, Gearbox }
+import ./interlocks { Refusal, is_draining }
 import ./kinematics { Gearing, input, output }
-import ./pack { cooled_c }
 import ./rig { Report, Rig, RunMs, Sample }
 import ./wear { Condition }
 
@@ -50,35 +50,6 @@ pub spec fn Stand.has_run(self, before: Stand, duration_ms: RunMs) -> Bool {
     and @evidence.runs == before.evidence.runs + [latest]
     and latest.settings == @controls
     and latest.duration_ms == duration_ms
-}
-
-// Whether the clutch is set to 0, and its plates are still shown with 1 kPa or more.
-spec fn Stand.is_draining(self, id: Int) -> Bool {
-  @controls.pressures.get(id) is some(0) and @state.packs.get(id) is some(pack) and pack.kpa >= 0.5
-}
-
-pub type Refusal =
-  | locked
-  | locked_while_draining
-  | reverse
-  | reverse_while_draining
-  | overheated(Name)
-  | running  // only for a test
-
-Refusal is Shown {
-  fn text(self) -> Text {
-    match self {
-      :locked => "locked: those clutches would lock the gearbox"
-      :locked_while_draining =>
-        "locked: a clutch is still draining, and the overlap would lock the gearbox"
-      :reverse => "reverse: the output is still turning forward"
-      :reverse_while_draining =>
-        "reverse: a clutch is still draining, and the output is still turning forward"
-      :overheated(name) => "overheated: clutch {name} has to cool to {cooled_c} C"
-      :running =>
-        "running: a test needs the motor at 0, the output stopped and every clutch drained"
-    }
-  }
 }
 
 pub fn Stand.new(take box: Gearbox) -> Stand {
@@ -134,7 +105,9 @@ pub fn Stand.set_pressures(edit self, pressures: List<Kpa>) {
 
   // Pulsing can't keep clutches fighting. A draining clutch only gets its pressure back if none of
   // the clutches that could then grip would together lock the gearbox, or reverse a forward output.
-  claim if any id, kpa in @controls.pressures { kpa > 0 and (old self).is_draining(id) } {
+  claim if any id, kpa in @controls.pressures {
+    kpa > 0 and is_draining(old @controls, @state, id)
+  } {
     every ids: List<ClutchId> {
       if every id in ids {
         id < pressures.size and (pressures[id] > 0 or @state.packs[id].kpa >= 0.5)
@@ -145,7 +118,7 @@ pub fn Stand.set_pressures(edit self, pressures: List<Kpa>) {
   }
 
   // Only the whole overlap is judged, since no part of it can be worse.
-  spec overlap = @overlapping(pressures)
+  spec overlap = interlocks.overlapping(@state, pressures)
   prove every ids: List<ClutchId> {
     if not @box.is_locked(overlap) and every id in ids { overlap.has(id) } {
       if @box.is_reverse(ids) { @box.is_reverse(overlap) }
@@ -165,73 +138,8 @@ pub fn Stand.set_pressures(edit self, pressures: List<Kpa>) {
 pub fn Stand.refusal(self, pressures: [Kpa]) -> Refusal? {
   require pressures.size == @box.clutches.size
 
-  spec is_raised = any id, kpa in pressures { kpa > @controls.pressures[id] }
-  spec uses_hot_clutch = any id, kpa in pressures { kpa > 0 and @state.packs[id].is_overheated }
-  spec uses_draining_clutch = any id, kpa in pressures { kpa > 0 and @is_draining(id) }
-  spec overlap = @overlapping(pressures)
-  claim if @box.is_locked(applied(pressures)) {
-    result is some(:locked)
-  } else if uses_draining_clutch and @box.is_locked(overlap) {
-    result is some(:locked_while_draining)
-  } else if is_raised and @box.is_reverse(applied(pressures)) and @state.train.rpm(output) >= 0.5 {
-    result is some(:reverse)
-  } else if uses_draining_clutch and @box.is_reverse(overlap) and @state.train.rpm(output) >= 0.5 {
-    result is some(:reverse_while_draining)
-  } else if is_raised and uses_hot_clutch {
-    result is some(:overheated(name)) and any id, clutch in @box.clutches {
-      clutch.name == name and pressures[id] > 0 and @state.packs[id].is_overheated
-    }
-  } else {
-    result is none
-  }
-
-  gearing = @box.gearing(applied(pressures))
-  if gearing is :locked { return :locked }
-
-  // Letting pressure off is how the caller gets out of trouble, so it's always allowed.
-  if not raises_any(@controls.pressures, pressures) { return none }
-
-  // Every shift overlaps its old and new clutches, but only reapplying one can make that last.
-  overlap_gearing = if @reapplies_draining(pressures) {
-    @box.gearing(@overlapping(pressures))
-  } else {
-    gearing
-  }
-
-  if overlap_gearing is :locked { return :locked_while_draining }
-  if @is_turning_forward() {
-    if gearing.is_reverse() { return :reverse }
-    if overlap_gearing.is_reverse() { return :reverse_while_draining }
-  }
-
-  for id, kpa in pressures {
-    if kpa > 0 and @state.packs[id].is_overheated { return :overheated(@box.clutches[id].name) }
-  }
-
-  none
+  interlocks.refusal(@box, @controls, @state, pressures)
 }
-
-fn Stand.reapplies_draining(self, pressures: [Kpa]) -> Bool {
-  applied(pressures).any(id => @controls.pressures[id] == 0 and @state.packs[id].is_pressed())
-}
-
-// Returns the clutches that these pressures apply, and those whose plates are still pressed.
-fn Stand.overlapping(self, pressures: [Kpa]) -> List<ClutchId> {
-  require pressures.size == @box.clutches.size
-  claim every id: ClutchId {
-    result.has(id) == (id < pressures.size and (pressures[id] > 0 or @state.packs[id].kpa >= 0.5))
-  }
-
-  var ids = List<ClutchId>()
-  for id, kpa in pressures {
-    if kpa > 0 or @state.packs[id].is_pressed() { ids.push(id) }
-  }
-
-  ids
-}
-
-// The output counts as stopped exactly when its speed is shown as 0.
-fn Stand.is_turning_forward(self) -> Bool { @state.train.rpm(output) >= 0.5 }
 
 pub fn Stand.run(edit self, duration_ms: RunMs) -> Report {
   claim @state.follows(old @state, duration_ms)
