@@ -32,10 +32,10 @@ pub spec fn replay(start: Rig, box: Gearbox, condition: Condition, runs: [Observ
 
 // A condition that fits so far, and the state that a gearbox in that condition would be in by now.
 // The state is frozen because each run copies the stand.
-data Candidate { condition: Condition, state: Frozen<Rig> }
+pub data Candidate { condition: Condition, state: Frozen<Rig> }
 
 pub type Diagnosis {
-  candidates: List<Candidate>,
+  pub readonly candidates: List<Candidate>,
   pub readonly box: ProofOnly<Gearbox>,
   pub readonly start: ProofOnly<Rig>,
   pub readonly runs: ProofOnly<List<Observation>> = proof_only([]),

@@ -28,6 +28,7 @@ pub type Pack {
   pub readonly kpa: F64 = 0.0,    // the pressure on the plates
   pub readonly temperature_c: F64 = oil_c,
   pub readonly is_overheated: Bool = false,
+  pub readonly overheatings: Int = 0,  // how many times it has become overheated
   pub readonly history_c: ProofOnly<List<F64>> = proof_only([]),  // its temperature after each step
 }
   claim identical(@temperature_c, @history_c.last() else oil_c)
@@ -82,6 +83,7 @@ pub fn Pack.warm(edit self, heat_j: F64, rating: Rating) {
 
   @temperature_c += heat_j / (joules_per_degree_per_nm * F64(rating))
   @temperature_c -= (@temperature_c - oil_c) / cooling_ms
+  if @temperature_c >= overheated_c and not @is_overheated { @overheatings += 1 }
   @is_overheated = @temperature_c >= overheated_c or (@is_overheated and @temperature_c > cooled_c)
   @history_c = proof_only(@history_c + [@temperature_c])
 }

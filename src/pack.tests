@@ -58,6 +58,15 @@ test "a pack is overheated from 200 C until it's down to 120 C" {
   expect not pack.is_overheated
 }
 
+test "a pack counts an overheating each time that it's marked, and not while it stays hot" {
+  var pack = Pack()
+  for count in 1..=2 {
+    for _ in 0..2 { pack.warm(400.0 * 130.0, 1000) }
+    while pack.is_overheated { pack.warm(0.0, 1000) }
+    expect pack.overheatings == count
+  }
+}
+
 test "light, medium and heavy wear leave 70%, 45% and 20% of the grip" {
   grips: List<(Wear?, F64)> = [(none, 1000.0), (:light, 700.0), (:medium, 450.0), (:heavy, 200.0)]
   ((grade, standard_nm), kpa) = (each(grips), each(400, 800))

@@ -46,6 +46,8 @@ pub spec fn Rig.follows(self, earlier: Rig, elapsed_ms: Int) -> Bool {
     and every id, pack in @packs { pack.follows(earlier.packs[id], elapsed_ms) }
 }
 
+pub fn Rig.overheatings(self) -> List<Int> { @packs.map(pack => pack.overheatings) }
+
 // Whether `status` would show the motor, the output and every pressure at 0.
 pub fn Rig.is_at_rest(self, settings: Controls) -> Bool {
   settings.motor_rpm == 0

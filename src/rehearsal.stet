@@ -1,0 +1,56 @@
+// Decides whether a test may take some steps, by trying them on every gearbox that could be the one
+// on the stand. It isn't told which one that is.
+import ./controls { Controls, Kpa, Limits, LoadNm, MotorRpm }
+import ./diagnosis { Diagnosis }
+import ./gearbox { Gearbox }
+import ./interlocks
+import ./rig { Rig, RunMs }
+import ./wear { Condition }
+
+// An ordinary command. `pressure` has a pressure for every clutch.
+pub type Step = motor(MotorRpm) | load(LoadNm) | pressure(List<Kpa>) | run(RunMs)
+
+// The stand as it would be if its gearbox were in this condition.
+pub data Model { condition: Condition, settings: Controls, state: Rig }
+
+// Returns a model for each condition that fits the diagnosis.
+pub fn models(evidence: Diagnosis, settings: Controls) -> List<Model> {
+  evidence.candidates.map(candidate => {
+    Model { condition: candidate.condition, settings, state: candidate.state.value }
+  })
+}
+
+pub fn Model.is_at_rest(self) -> Bool { @state.is_at_rest(@settings) }
+
+// Returns none if the step would be refused, go beyond the limits or overheat a clutch.
+fn Model.after(self, box: Gearbox, limits: Limits, step: Step) -> Model? {
+  match step {
+    :motor(motor_rpm) => Model { ..self, settings: Controls { ..@settings, motor_rpm } }
+    :load(load_nm) => Model { ..self, settings: Controls { ..@settings, load_nm } }
+    :pressure(pressures) => {
+      if interlocks.refusal(box, @settings, @state, pressures) is not none { return none }
+      Model { ..self, settings: Controls { ..@settings, pressures } }
+    }
+    :run(duration_ms) => {
+      if @settings.motor_rpm > limits.motor_rpm or @settings.load_nm > limits.load_nm {
+        return none
+      }
+
+      state = rig.run(@state, box, @condition, @settings, duration_ms).rig
+      if state.overheatings() != @state.overheatings() { return none }
+      Model { ..self, state }
+    }
+  }
+}
+
+fn Model.comes_through(self, box: Gearbox, limits: Limits, steps: [Step]) -> Bool {
+  var model = self
+  for step in steps { model = model.after(box, limits, step) else return false }
+  model.is_at_rest()
+}
+
+// Whether the steps take the stand from rest to rest with no harm, whatever its wear. A model that
+// isn't at rest to begin with can't be the real one, so what happens to it doesn't matter.
+pub fn is_safe(box: Gearbox, possible: [Model], limits: Limits, steps: [Step]) -> Bool {
+  possible.all(model => not model.is_at_rest() or model.comes_through(box, limits, steps))
+}

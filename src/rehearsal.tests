@@ -1,0 +1,49 @@
+import ./helpers { three_speed }
+import ./session { Session }
+
+const usual: Limits = Limits { motor_rpm: 2000, load_nm: 150 }
+const stop: List<Step> = [:motor(0), :pressure([0, 0, 0, 0]), :run(60_000)]
+
+// The pressures are those of forward, direct, band and low.
+fn is_safe_after(commands: Str, limits: Limits, steps: [Step]) -> Bool {
+  var session = Session()
+  for line in "{three_speed}build;{commands}".replace(";", "\n").lines() {
+    expect not session.answer(line).starts_with("error")
+  }
+
+  :built(bench) = session else panic("the gearbox isn't built")
+  is_safe(bench.box, models(bench.evidence, bench.controls), limits, steps)
+}
+
+test "time can pass at the limits, but not above them" {
+  (rpm, nm) = (each(2000, 2001), each(150, 151))
+  expect is_safe_after("", usual, [:motor(rpm), :load(nm), :run(1), :motor(0)])
+    == (rpm == 2000 and nm == 150)
+}
+
+test "the steps have to end at rest" {
+  drive: List<Step> = [:load(150), :motor(500), :pressure([800, 0, 0, 800]), :run(1000)]
+  expect is_safe_after("", usual, drive + stop)
+  expect not is_safe_after("", usual, drive + stop[..each(0..3)])
+}
+
+test "a step that would be refused isn't safe" {
+  drive: List<Step> = [:load(150), :motor(500), :pressure([800, 0, 0, 800]), :run(1000)]
+  refused: Step = each(:pressure([0, 0, 800, 800]), :pressure([0, 800, 0, 800]))
+  expect not is_safe_after("", usual, drive + [refused] + stop)
+}
+
+// At this pressure, only a worn `low` keeps slipping. It has cooled again by the end of `stop`.
+test "steps aren't safe if any wear that fits would overheat, even though the gearbox is sound" {
+  drive: List<Step> = [:load(150), :motor(1000), :pressure([2000, 0, 0, 200]), :run(30_000)]
+  expect not is_safe_after("", usual, drive + stop)
+
+  clear_low = "load 150; motor 100; shift forward low=90; run 1000; motor 0; shift; run 5000"
+  expect is_safe_after(clear_low, usual, drive + stop)
+}
+
+test "a clutch that's already overheated can be left to cool, but not used" {
+  overheat = "motor 3000; load 2000; shift forward=200 direct; run 3000; motor 0; shift; load 0"
+  expect is_safe_after(overheat, usual, [:run(1000)])
+  expect not is_safe_after(overheat, usual, [:pressure([800, 0, 0, 0])] + stop)
+}
