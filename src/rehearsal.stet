@@ -10,6 +10,19 @@ import ./wear { Condition }
 // An ordinary command. `pressure` has a pressure for every clutch.
 pub type Step = motor(MotorRpm) | load(LoadNm) | pressure(List<Kpa>) | run(RunMs)
 
+pub fn Step.applied_to(self, take settings: Controls) -> Controls {
+  match self {
+    :motor(motor_rpm) => Controls { ..settings, motor_rpm }
+    :load(load_nm) => Controls { ..settings, load_nm }
+    :pressure(pressures) => Controls { ..settings, pressures }
+    :run(_) => settings
+  }
+}
+
+pub fn duration_ms(steps: [Step]) -> Int {
+  steps.sum(step => if step is :run(ms) { Int(ms) } else { 0 })
+}
+
 // The stand as it would be if its gearbox were in this condition.
 pub data Model { condition: Condition, settings: Controls, state: Rig }
 
@@ -23,24 +36,16 @@ pub fn models(evidence: Diagnosis, settings: Controls) -> List<Model> {
 pub fn Model.is_at_rest(self) -> Bool { @state.is_at_rest(@settings) }
 
 // Returns none if the step would be refused, go beyond the limits or overheat a clutch.
-fn Model.after(self, box: Gearbox, limits: Limits, step: Step) -> Model? {
-  match step {
-    :motor(motor_rpm) => Model { ..self, settings: Controls { ..@settings, motor_rpm } }
-    :load(load_nm) => Model { ..self, settings: Controls { ..@settings, load_nm } }
-    :pressure(pressures) => {
-      if interlocks.refusal(box, @settings, @state, pressures) is not none { return none }
-      Model { ..self, settings: Controls { ..@settings, pressures } }
-    }
-    :run(duration_ms) => {
-      if @settings.motor_rpm > limits.motor_rpm or @settings.load_nm > limits.load_nm {
-        return none
-      }
-
-      state = rig.run(@state, box, @condition, @settings, duration_ms).rig
-      if state.overheatings() != @state.overheatings() { return none }
-      Model { ..self, state }
-    }
+fn Model.after(take self, box: Gearbox, limits: Limits, step: Step) -> Model? {
+  if step is :pressure(pressures)
+      and interlocks.refusal(box, @settings, @state, pressures) is not none {
+    return none
   }
+
+  :run(ms) = step else return Model { ..self, settings: step.applied_to(@settings) }
+  if @settings.motor_rpm > limits.motor_rpm or @settings.load_nm > limits.load_nm { return none }
+  state = rig.run(@state, box, @condition, @settings, ms).rig
+  if state.overheatings() == @state.overheatings() { Model { ..self, state } } else { none }
 }
 
 fn Model.comes_through(self, box: Gearbox, limits: Limits, steps: [Step]) -> Bool {

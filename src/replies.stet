@@ -2,6 +2,7 @@
 import ./diagnosis { Diagnosis }
 import ./gearbox { Gearbox }
 import ./kinematics { Gearing, input, output }
+import ./rehearsal { Step }
 import ./rig { Report }
 import ./stand { Stand }
 import ./wear { Wear }
@@ -64,6 +65,13 @@ pub fn status(bench: Stand) -> Text {
 pub fn run(bench: Stand, report: Report) -> Text {
   claim is_success(result)
 
+  run_findings(bench, report) + summary(bench)
+}
+
+// All but the last line of a run's reply.
+pub fn run_findings(bench: Stand, report: Report) -> Text {
+  claim is_success(result)
+
   var reply = ""
   for id, record in report.clutches {
     clutch = "clutch={bench.box.clutches[id].name}"
@@ -82,7 +90,7 @@ pub fn run(bench: Stand, report: Report) -> Text {
 
   if findings.slip_rpm is some(rpm) { reply.add("slip rpm={whole(rpm)}\n") }
   if findings.engaged_at_ms is some(ms) { reply.add("engaged at_ms={ms}\n") }
-  reply + summary(bench)
+  reply
 }
 
 pub fn trace_of(bench: Stand) -> Text {
@@ -129,6 +137,23 @@ pub fn suspects(box: Gearbox, evidence: Diagnosis) -> Text {
   }
 
   reply + "ok verdict={evidence.verdict().name}\n"
+}
+
+// Gives the command for a step that's about to be taken. It only names pressures that change.
+pub fn step(bench: Stand, next: Step) -> Text {
+  match next {
+    :motor(rpm) => "step motor {rpm}\n"
+    :load(nm) => "step load {nm}\n"
+    :run(ms) => "step run {ms}\n"
+    :pressure(pressures) => {
+      var line = "step pressure"
+      for id, kpa in pressures {
+        if kpa != bench.controls.pressures[id] { line.add(" {bench.box.clutches[id].name}={kpa}") }
+      }
+
+      line + "\n"
+    }
+  }
 }
 
 // How the reply to `test` ends.

@@ -1,12 +1,13 @@
 // One caller's session, which turns each line into its reply without using the network.
 import cores
 import ./command { Command, Operation, Setting }
-import ./controls { Controls, Kpa }
+import ./controls { Controls, Kpa, Limits }
 import ./gearbox { DescriptionError, Gearbox, Name }
 import ./interlocks { Refusal }
 import ./replies
 import ./rig { RunMs }
 import ./stand { Stand }
+import ./tester { Tester }
 import ./wear
 
 const shift_ms = 2000
@@ -136,10 +137,9 @@ fn Session.perform(edit self, request: Command) -> Text {
       :built(bench) = edit self else fail SessionError.not_built
       operate(edit bench, operation)
     }
-    :test(_) => {
-      :built(bench) = self else fail SessionError.not_built
-      if not bench.is_at_rest() { fail Refusal.running }
-      replies.test_result(bench)
+    :test(limits) => {
+      :built(bench) = edit self else fail SessionError.not_built
+      run_test(edit bench, limits)
     }
     :ratio(names) => replies.ratio(@box().gearing(@box().find_clutches(names)))
     :chart => replies.chart(@box())
@@ -229,6 +229,26 @@ fn run(edit bench: Stand, pressures: List<Kpa>, duration_ms: RunMs) -> Text {
   (next, report) = finished else fail SessionError.canceled
   bench = next
   replies.run(bench, report)
+}
+
+// Like a run, a test works on a copy and on another thread. Other callers' work gets a turn there
+// after each round.
+fn run_test(edit bench: Stand, limits: Limits) -> Text {
+  if not bench.is_at_rest() { fail Refusal.running }
+
+  var job = Tester(copy bench, limits)
+  while not job.is_finished {
+    advanced = cores.compute(() => {
+      var next = copy job
+      next.advance()
+      next
+    })
+
+    job = advanced else fail SessionError.canceled
+  }
+
+  bench = job.bench
+  job.record + replies.test_result(bench)
 }
 
 // Returns the pressure that each clutch will have if the operation is accepted.

@@ -738,6 +738,13 @@ test "a test is refused exactly until the output is shown as stopped, in either 
   session.given("test 0 0")
 }
 
+test "a canceled test changes nothing" {
+  var session = built(three_speed)
+  before = session.answer("status") + session.answer("diagnose")
+  expect tasks.limit_waits(0s, () => session.answer("test")) == "error the run was canceled\n"
+  expect session.answer("status") + session.answer("diagnose") == before
+}
+
 test "a test with no speed learns nothing" {
   var session = built(three_speed)
   expect session.answer("test 0 150") == """

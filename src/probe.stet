@@ -1,0 +1,96 @@
+// Works out the steps that test one clutch. It only proposes them, and `rehearsal` decides.
+//
+// A probe is a stall test. The motor turns just fast enough for a slip to be reported, and a gear
+// is selected with one clutch held back, so it slips. Then that clutch gets full pressure. The more
+// worn it is, the longer it takes to stop the slip. So a short run at the right moment slips with
+// some wears and not with others. At such a low speed, it makes hardly any heat.
+import ./controls { Kpa, MotorRpm, max_kpa }
+import ./diagnosis { Symptoms, symptoms }
+import ./gearbox { ClutchId, Gearbox }
+import ./rehearsal { Model, Step }
+import ./rig { RunMs, max_run_ms }
+
+// A slip is only reported after a second. At this pressure, a clutch takes nearly three to fill.
+const held_back_kpa = 1
+const held_back_ms = 1200
+
+// At full pressure, each grade of wear fills at least 30 ms later than the one before.
+const glance_ms = 10
+const longest_watch_ms = 2000
+
+// This is long enough for a clutch to drain from full pressure, and for its piston to return.
+const pause_ms = 1000
+
+pub data Probe { clutch: ClutchId, gear: List<ClutchId>, motor_rpm: MotorRpm }
+
+// Returns steps that end at rest, and rule out some of the models whichever is the real one.
+// Returns none if this probe can't tell any of them apart.
+pub fn Probe.steps(self, box: Gearbox, possible: [Model]) -> List<Step>? {
+  var draft = Draft { models: possible }
+  draft.set(:motor(@motor_rpm))
+  draft.set(:pressure(@pressures(box, held_back_kpa)))
+
+  // The stand is stopped after the first run that tells anything, since that may settle it.
+  if not differ(draft.run(box, held_back_ms)) {
+    draft.set(:pressure(@pressures(box, max_kpa)))
+    alike_ms = try time_alike(box, draft.models)
+    if alike_ms > 0 { _ = draft.run(box, alike_ms) }
+    _ = draft.run(box, glance_ms)
+  }
+
+  draft.set(:motor(0))
+  draft.set(:pressure(List.filled(box.clutches.size, Kpa(0))))
+  draft.steps + [:run(try time_to_rest(box, draft.models))]
+}
+
+fn Probe.pressures(self, box: Gearbox, kpa: Kpa) -> List<Kpa> {
+  List.filled_by(box.clutches.size, id => {
+    if id == @clutch { kpa } else if @gear.has(id) { Kpa(max_kpa) } else { Kpa(0) }
+  })
+}
+
+// The steps so far, and where they'd leave each model.
+type Draft { models: List<Model>, steps: List<Step> = [] }
+
+fn Draft.set(edit self, step: Step) {
+  for edit model in @models { model.settings = step.applied_to(model.settings) }
+  @steps.push(step)
+}
+
+fn Draft.run(edit self, box: Gearbox, duration_ms: RunMs) -> List<Symptoms> {
+  @steps.push(:run(duration_ms))
+  run_all(edit @models, box, duration_ms)
+}
+
+fn run_all(edit models: [Model], box: Gearbox, duration_ms: RunMs) -> List<Symptoms> {
+  var seen = List<Symptoms>()
+  for edit model in models {
+    finished = rig.run(model.state, box, model.condition, model.settings, duration_ms)
+    seen.push(symptoms(finished.report))
+    model.state = finished.rig
+  }
+
+  seen
+}
+
+fn differ(seen: [Symptoms]) -> Bool { seen.any(other => other != seen[0]) }
+
+// Returns how long the models would all show the same symptoms, or none if they go on doing so.
+fn time_alike(box: Gearbox, take models: List<Model>) -> Int? {
+  for elapsed_ms in 0..longest_watch_ms by glance_ms {
+    seen = run_all(edit models, box, glance_ms)
+    if differ(seen) { return elapsed_ms }
+    if not seen[0].has_slipped { break }
+  }
+
+  none
+}
+
+fn time_to_rest(box: Gearbox, take models: List<Model>) -> RunMs? {
+  for elapsed_ms in pause_ms..=max_run_ms by pause_ms {
+    _ = run_all(edit models, box, pause_ms)
+    if models.all(model => model.is_at_rest()) { return elapsed_ms }
+  }
+
+  none
+}

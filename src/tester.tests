@@ -1,0 +1,142 @@
+// Tests `test` through its replies.
+import ./helpers { eight_speed, field, three_speed }
+import ./session { Session }
+
+const shuttle = """
+  gearset double sun input 30 ring ring 78 carrier output
+  clutch ahead joins input output 400
+  clutch astern holds ring 600
+
+  """
+
+// Sends commands that have to succeed, with `;` or a newline between them.
+fn given(commands: Str) -> Session {
+  var session = Session()
+  for line in commands.replace(";", "\n").lines() {
+    expect (session.answer(line).lines().last() else "ok").starts_with("ok")
+  }
+
+  session
+}
+
+fn lines_of(reply: Str, start: Str) -> List<Text> {
+  reply.lines().filter(line => line.starts_with(start)).map(line => Text(line))
+}
+
+fn number(reply: Str, start: Str, name: Str) -> Int {
+  field(reply, start, name) else panic("the reply has no {name}")
+}
+
+fn is_at_rest(status: Str) -> Bool {
+  number(status, "stand", "motor_rpm") == 0
+    and number(status, "ok", "output_rpm") == 0
+    and lines_of(status, "clutch ").all(line => line.contains(" set_kpa=0 kpa=0 "))
+}
+
+fn is_settled(diagnosis: Str) -> Bool {
+  diagnosis == "ok verdict=sound\n"
+    or (diagnosis.lines().size == 2 and diagnosis.ends_with("worn\n") and not diagnosis.has(','))
+}
+
+// Runs a test, and sends its steps by hand to a copy of the session, checking each rule of a test
+// that shows in the replies. Returns what follows the steps.
+fn checked_test(edit session: Session, rpm: Int, nm: Int) -> Text {
+  var by_hand = copy session
+  first_load_nm = number(session.answer("status"), "stand", "load_nm")
+  reply = session.answer("test {rpm} {nm}")
+
+  var record = "", spent_ms = 0
+  for line in lines_of(reply, "step ") {
+    step = line.trim_prefix("step ")
+    before = by_hand.answer("status")
+    if is_settled(by_hand.answer("diagnose")) { expect record != "" and is_stopping(step) }
+
+    answer = by_hand.answer(step).lines().map(each_line => "{each_line}\n")
+    expect answer[answer.size - 1].starts_with("ok")
+    record.add("{line}\n" + answer[..answer.size - 1].join(""))
+    if step.strip_prefix("run ") is some(ms) {
+      spent_ms += ms.to_int() else panic("a run has a time")
+      expect number(before, "stand", "motor_rpm") <= rpm
+      expect number(before, "stand", "load_nm") <= nm
+      check_heat(before, answer.join(""))
+    }
+  }
+
+  expect spent_ms <= 600_000
+  for query in ["status", "trace", "diagnose"] {
+    expect session.answer(query) == by_hand.answer(query)
+  }
+
+  status = session.answer("status")
+  expect is_at_rest(status) and number(status, "stand", "load_nm") == first_load_nm
+  result = reply.strip_prefix(record) else panic("the record isn't what the steps answer by hand")
+  unused = lines_of(result, "unused clutch=").map(line => "{line}\n").join("")
+  expect result == unused + session.answer("diagnose")
+  result
+}
+
+fn is_stopping(step: Str) -> Bool {
+  match step.words().list() {
+    ["motor", "0"] | ["load", _] | ["run", _] => true
+    ["pressure", ..] => step.count("=") == step.count("=0")
+    else => false
+  }
+}
+
+// Only a clutch that was already overheated may be hot in a run.
+fn check_heat(status_before: Str, report: Str) {
+  for line in lines_of(status_before, "clutch ") {
+    [_, name, .., "overheated=false"] = line.words().list() else continue
+    expect not report.contains("overheated clutch={name}\n")
+    expect (field(report, "heat clutch={name} ", "peak_c") else 0) <= 200
+  }
+}
+
+fn blames(clutch: Str, grade: Str) -> Text {
+  "suspect clutch={clutch} wear={grade}\nok verdict=worn\n"
+}
+
+test "a sound gearbox is passed, with the load put back, and a second test has no steps" {
+  var session = given("{each(three_speed, eight_speed)}build; load 900")
+  var other = copy session
+  expect checked_test(edit session, 2000, 150) == "ok verdict=sound\n"
+  expect not other.answer("test").contains("overheated")
+  expect other.answer("status") == session.answer("status")
+  expect session.answer("test") == "ok verdict=sound\n"
+}
+
+test "each wear of the three-speed is named" {
+  (clutch, grade) = (each("forward", "direct", "band", "low"), each("light", "medium", "heavy"))
+  var session = given("{three_speed}build; wear {clutch} {grade}")
+  expect checked_test(edit session, 2000, 150) == blames(clutch, grade)
+}
+
+test "each wear of the eight-speed is named" {
+  (clutch, grade) = (each("A", "B", "C", "D", "E"), each("light", "medium", "heavy"))
+  var session = given("{eight_speed}build; wear {clutch} {grade}")
+  expect checked_test(edit session, 2000, 150) == blames(clutch, grade)
+}
+
+test "a new wear is named by the next test" {
+  var session = given("{eight_speed}build; wear D light; test; wear B heavy")
+  expect checked_test(edit session, 2000, 150) == blames("B", "heavy")
+}
+
+test "a test keeps to lower numbers" {
+  var session = given("{three_speed}build; wear band medium")
+  (rpm, nm) = each((1200, 80), (2000, 0), (30, 1))
+  expect checked_test(edit session, rpm, nm) == blames("band", "medium")
+}
+
+test "a clutch that only reverse uses is tested, and one that no gear uses stays a suspect" {
+  var session = given("{shuttle}clutch park holds output 500; build; wear astern medium")
+  expect checked_test(edit session, 2000, 150)
+    == "unused clutch=park\n" + blames("astern", "medium")
+  expect session.answer("wear none") == "ok\n"
+  expect checked_test(edit session, 2000, 150) == """
+    unused clutch=park
+    suspect clutch=park wear=light,medium,heavy
+    ok verdict=undecided
+
+    """
+}
