@@ -45,6 +45,8 @@ pub spec fn Pack.follows(self, earlier: Pack, elapsed_ms: Int) -> Bool {
 
 pub fn Pack.new() -> Pack { Pack {} }
 
+pub fn Pack.is_empty(self) -> Bool { @stroke == 0.0 }
+
 pub fn Pack.is_filled(self) -> Bool { @stroke >= 1.0 }
 
 // The plates count as pressed exactly when their pressure is shown as 1 kPa or more.

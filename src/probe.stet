@@ -7,8 +7,9 @@
 import ./controls { Kpa, MotorRpm, max_kpa }
 import ./diagnosis { Symptoms, symptoms }
 import ./gearbox { ClutchId, Gearbox }
+import ./pack { cooled_c }
 import ./rehearsal { Model, Step }
-import ./rig { RunMs, max_run_ms }
+import ./rig { Rig, RunMs, max_run_ms }
 
 // A slip is only reported after a second. At this pressure, a clutch takes nearly three to fill.
 const held_back_kpa = 1
@@ -21,11 +22,20 @@ const longest_watch_ms = 2000
 // This is long enough for a clutch to drain from full pressure, and for its piston to return.
 const pause_ms = 1000
 
+// Shafts can still be spinning while the output is at rest. Below this, it's easy to stop them.
+const idle_rpm = 100.0
+
 pub data Probe { clutch: ClutchId, gear: List<ClutchId>, motor_rpm: MotorRpm }
 
-// Returns steps that end at rest, and rule out some of the models whichever is the real one.
-// Returns none if this probe can't tell any of them apart.
+// Returns steps that end at rest, and rule out some of the models whichever is the real one, or a
+// wait if the stand isn't ready for those. Returns none if this probe can't tell the models apart.
 pub fn Probe.steps(self, box: Gearbox, possible: [Model]) -> List<Step>? {
+  // The real stand is at rest, so there's no need to wait for a model that isn't.
+  resting = possible.filter(model => model.is_at_rest())
+  if not resting.all(model => @is_ready(box, model)) {
+    return [:run(time_until(box, resting, model => @is_ready(box, model)))]
+  }
+
   var draft = Draft { models: possible }
   draft.set(:motor(@motor_rpm))
   draft.set(:pressure(@pressures(box, held_back_kpa)))
@@ -40,7 +50,18 @@ pub fn Probe.steps(self, box: Gearbox, possible: [Model]) -> List<Step>? {
 
   draft.set(:motor(0))
   draft.set(:pressure(List.filled(box.clutches.size, Kpa(0))))
-  draft.steps + [:run(try time_to_rest(box, draft.models))]
+  stopping = draft.models.filter(model => resting.any(other => other.condition == model.condition))
+  draft.steps + [:run(time_until(box, stopping, model => model.is_at_rest()))]
+}
+
+fn Probe.is_ready(self, box: Gearbox, model: Model) -> Bool {
+  Rig { packs, train, .. } = model.state
+  for shaft in 0..box.shafts.size {
+    if train.rpm(shaft).abs() > idle_rpm { return false }
+  }
+
+  model.is_at_rest()
+    and @gear.all(id => packs[id].is_empty() and packs[id].temperature_c <= cooled_c)
 }
 
 fn Probe.pressures(self, box: Gearbox, kpa: Kpa) -> List<Kpa> {
@@ -86,11 +107,12 @@ fn time_alike(box: Gearbox, take models: List<Model>) -> Int? {
   none
 }
 
-fn time_to_rest(box: Gearbox, take models: List<Model>) -> RunMs? {
-  for elapsed_ms in pause_ms..=max_run_ms by pause_ms {
+// Returns how long it would be until every model is done, or else the time of the longest run.
+fn time_until(box: Gearbox, take models: List<Model>, is_done: fn(Model) -> Bool) -> RunMs {
+  for elapsed_ms in pause_ms..max_run_ms by pause_ms {
     _ = run_all(edit models, box, pause_ms)
-    if models.all(model => model.is_at_rest()) { return elapsed_ms }
+    if models.all(is_done) { return elapsed_ms }
   }
 
-  none
+  max_run_ms
 }

@@ -1,5 +1,6 @@
 // Tests `test` through its replies.
 import ./helpers { eight_speed, field, three_speed }
+import ./rehearsal
 import ./session { Session }
 
 const shuttle = """
@@ -139,4 +140,38 @@ test "a clutch that only reverse uses is tested, and one that no gear uses stays
     ok verdict=undecided
 
     """
+}
+
+const overheat_forward = "motor 3000; load 2000; shift forward=200 direct; run 3000; motor 0; shift"
+
+test "a test waits for a clutch that's overheated when it starts" {
+  var session = given("{three_speed}build; {overheat_forward}; wear direct light")
+  expect session.answer("status").contains(" temperature_c=861 overheated=true\n")
+  var other = copy session
+  expect checked_test(edit session, 2000, 150) == blames("direct", "light")
+
+  (cooling, rest) = other.answer("test").cut_text("step pressure ")
+  expect lines_of(cooling, "overheated") == ["overheated clutch=forward"]
+  expect rest is some(later) and not later.contains("overheated")
+}
+
+test "a test waits for shafts that still spin, and for pistons that haven't returned" {
+  unready = each(
+    "motor 10000; run 1000; motor 0",
+    "motor 10000; shift direct; shift; motor 0",
+    "shift forward low; pressure forward=0 low=0; run 360",
+  )
+  var session = given("{three_speed}build; load 500; {unready}; wear forward medium")
+  expect checked_test(edit session, 2000, 150) == blames("forward", "medium")
+}
+
+// Each gearbox slips, but only one with a heavily worn `forward` fails to move its output.
+test "a test goes on from a diagnosis in which other gearboxes would still be turning" {
+  var session = given("""
+    {three_speed}build; wear forward heavy; load 100; motor 2000
+    pressure forward=100 low=2000; run 1500; pressure forward=0 low=0; load 0; motor 0; run 500
+    """)
+  :built(bench) = session else panic("the gearbox isn't built")
+  expect rehearsal.models(bench.evidence, bench.controls).any(model => not model.is_at_rest())
+  expect checked_test(edit session, 2000, 0) == blames("forward", "heavy")
 }
