@@ -233,7 +233,7 @@ pub fn Gearbox.unused_clutches(self) -> List<Clutch> {
   gears = @chart()
   var unused = List<Clutch>()
   for id, clutch in @clutches {
-    if not gears.any(gear => gear.clutches.has(id)) { unused.push(clutch) }
+    if not gears.any(gear => gear.clutches.has(ClutchId(id))) { unused.push(clutch) }
   }
 
   unused

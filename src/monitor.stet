@@ -2,7 +2,7 @@
 import ./kinematics { Gearing }
 
 // how far the input can be from the gear's speed while it counts as holding
-const holding_rpm = 20.0
+pub const holding_rpm = 20.0
 const flare_rpm = 100.0
 const settling_ms = 1000  // how long a gear gets to take hold
 

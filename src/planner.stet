@@ -1,15 +1,31 @@
 // Chooses a test's steps, a round at a time. It's given the description, the controls and the
 // diagnosis, and never the stand, so it can't see the real wear.
-import ./controls { Controls, Limits }
+import ./controls { Controls, Limits, LoadNm, MotorRpm, max_load_nm, max_motor_rpm }
 import ./diagnosis { Diagnosis }
-import ./gearbox { ClutchId, Gearbox }
+import ./gearbox { ClutchId, Gearbox, max_rating }
+import ./monitor { holding_rpm }
 import ./probe { Probe }
 import ./rehearsal { Step, duration_ms }
 
 const max_test_ms = 600_000
 
-// This is twice the speed at which a gear that's stalled counts as slipping.
-const stall_rpm = 40
+// The speeds and loads to try, as far as the caller's limits allow. A load holds the output still,
+// and stops it afterward.
+const efforts: List<(MotorRpm, LoadNm)> = [
+  (40, max_load_nm),  // This settles most gearboxes.
+  // A weak clutch needs less to work against.
+  (25, 0),
+  (22, 0),
+  (21, 0),
+  // Inner shafts that are geared far up hold the input back, so it takes more to make it slip.
+  (160, max_load_nm),
+  (640, max_load_nm),
+  (2560, max_load_nm),
+  (max_motor_rpm, max_load_nm),
+]
+
+// A chart can have hundreds of gears, and each probe takes time to work out, even if it's no use.
+const gears_per_clutch = 3
 
 pub type Planner {
   pub readonly limits: Limits,
@@ -18,52 +34,53 @@ pub type Planner {
 }
 
 pub fn Planner.new(box: Gearbox, limits: Limits) -> Planner {
-  gears = box.chart()
+  gears = box.chart().map(gear => gear.clutches)
   var probes = List<Probe>()
-  for id in 0..box.clutches.size {
-    gear = gears.first_where(gear => gear.clutches.has(id)) else continue
-    probes.push(Probe {
-      clutch: id,
-      gear: gear.clutches,
-      motor_rpm: min(stall_rpm, limits.motor_rpm),
-    })
+  for (rpm, nm) in efforts {
+    (motor_rpm, load_nm) = (min(rpm, limits.motor_rpm), min(nm, limits.load_nm))
+
+    // Even a stalled gear wouldn't count as slipping.
+    if F64(motor_rpm) <= holding_rpm { continue }
+    for clutch in 0..box.clutches.size {
+      for gear in best_gears(box, gears, clutch) {
+        probes.push_unique(Probe { clutch, gear, motor_rpm, load_nm })
+      }
+    }
   }
 
   Planner { limits, probes }
 }
 
-// Returns steps that take the stand from rest to rest, or none when there's no more to learn.
+// A weak clutch would hide the one that's tested, so this prefers gears whose others are strong.
+fn best_gears(box: Gearbox, gears: [List<ClutchId>], clutch: ClutchId) -> List<List<ClutchId>> {
+  ranked = gears.filter(gear => gear.has(clutch)).sorted_by(gear => {
+    ratings = gear.filter(id => id != clutch).map(id => box.clutches[id].rating)
+    -(ratings.min() else max_rating)
+  })
+
+  ranked.first_items(gears_per_clutch)
+}
+
+// Returns steps that take the stand from rest to rest, or none when there's no more to learn. A
+// probe is repeated for as long as it's useful and safe. The round that drops it has no steps.
 pub fn Planner.next_round(
   edit self,
   box: Gearbox,
   evidence: Diagnosis,
   settings: Controls,
 ) -> List<Step>? {
-  while @probes.first() is some(next) and evidence.candidates.size > 1 {
-    if propose(next, box, evidence, settings, @limits) is some(steps)
-        and duration_ms(steps) <= max_test_ms - @spent_ms
-        and rehearsal.is_safe(box, rehearsal.models(evidence, settings), @limits, steps) {
-      @spent_ms += duration_ms(steps)
-      return steps
-    }
+  if evidence.candidates.size == 1 { return none }
 
-    _ = @probes.remove(0)
+  next = try @probes.first()
+  possible = rehearsal.models(evidence, settings)
+  if not evidence.grades(next.clutch).is_empty()
+      and next.steps(box, possible) is some(steps)
+      and duration_ms(steps) <= max_test_ms - @spent_ms
+      and rehearsal.is_safe(box, possible, @limits, steps) {
+    @spent_ms += duration_ms(steps)
+    return steps
   }
 
-  none
-}
-
-fn propose(
-  next: Probe,
-  box: Gearbox,
-  evidence: Diagnosis,
-  settings: Controls,
-  limits: Limits,
-) -> List<Step>? {
-  if evidence.grades(next.clutch).is_empty() { return none }
-
-  // The full load does most to hold the output still, and to stop it afterward.
-  loaded = Controls { ..settings, load_nm: limits.load_nm }
-  steps = try next.steps(box, rehearsal.models(evidence, loaded))
-  if settings == loaded { steps } else { [:load(limits.load_nm)] + steps }
+  _ = @probes.remove(0)
+  []
 }

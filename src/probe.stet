@@ -4,16 +4,18 @@
 // is selected with one clutch held back, so it slips. Then that clutch gets full pressure. The more
 // worn it is, the longer it takes to stop the slip. So a short run at the right moment slips with
 // some wears and not with others. At such a low speed, it makes hardly any heat.
-import ./controls { Kpa, MotorRpm, max_kpa }
+import ./controls { Kpa, LoadNm, MotorRpm, max_kpa }
 import ./diagnosis { Symptoms, symptoms }
 import ./gearbox { ClutchId, Gearbox }
 import ./pack { cooled_c }
 import ./rehearsal { Model, Step }
 import ./rig { Rig, RunMs, max_run_ms }
+import ./wear { Condition }
 
 // A slip is only reported after a second. At this pressure, a clutch takes nearly three to fill.
+// Using most of that time lets a heavy gear train come up to speed.
 const held_back_kpa = 1
-const held_back_ms = 1200
+const held_back_ms = 2500
 
 // At full pressure, each grade of wear fills at least 30 ms later than the one before.
 const glance_ms = 10
@@ -25,18 +27,20 @@ const pause_ms = 1000
 // Shafts can still be spinning while the output is at rest. Below this, it's easy to stop them.
 const idle_rpm = 100.0
 
-pub data Probe { clutch: ClutchId, gear: List<ClutchId>, motor_rpm: MotorRpm }
+pub data Probe { clutch: ClutchId, gear: List<ClutchId>, motor_rpm: MotorRpm, load_nm: LoadNm }
 
 // Returns steps that end at rest, and rule out some of the models whichever is the real one, or a
 // wait if the stand isn't ready for those. Returns none if this probe can't tell the models apart.
 pub fn Probe.steps(self, box: Gearbox, possible: [Model]) -> List<Step>? {
   // The real stand is at rest, so there's no need to wait for a model that isn't.
-  resting = possible.filter(model => model.is_at_rest())
-  if not resting.all(model => @is_ready(box, model)) {
-    return [:run(time_until(box, resting, model => @is_ready(box, model)))]
+  resting = possible.filter(model => model.is_at_rest()).map(model => model.condition)
+  var draft = Draft { models: possible }
+  if possible.any(model => model.settings.load_nm != @load_nm) { draft.set(:load(@load_nm)) }
+  if not draft.models_of(resting).all(model => @is_ready(box, model)) {
+    wait_ms = time_until(box, draft.models_of(resting), model => @is_ready(box, model))
+    return draft.steps + [:run(wait_ms)]
   }
 
-  var draft = Draft { models: possible }
   draft.set(:motor(@motor_rpm))
   draft.set(:pressure(@pressures(box, held_back_kpa)))
 
@@ -50,8 +54,8 @@ pub fn Probe.steps(self, box: Gearbox, possible: [Model]) -> List<Step>? {
 
   draft.set(:motor(0))
   draft.set(:pressure(List.filled(box.clutches.size, Kpa(0))))
-  stopping = draft.models.filter(model => resting.any(other => other.condition == model.condition))
-  draft.steps + [:run(time_until(box, stopping, model => model.is_at_rest()))]
+  stop_ms = time_until(box, draft.models_of(resting), model => model.is_at_rest())
+  draft.steps + [:run(stop_ms)]
 }
 
 fn Probe.is_ready(self, box: Gearbox, model: Model) -> Bool {
@@ -66,12 +70,16 @@ fn Probe.is_ready(self, box: Gearbox, model: Model) -> Bool {
 
 fn Probe.pressures(self, box: Gearbox, kpa: Kpa) -> List<Kpa> {
   List.filled_by(box.clutches.size, id => {
-    if id == @clutch { kpa } else if @gear.has(id) { Kpa(max_kpa) } else { Kpa(0) }
+    if id == @clutch { kpa } else if @gear.has(ClutchId(id)) { Kpa(max_kpa) } else { Kpa(0) }
   })
 }
 
 // The steps so far, and where they'd leave each model.
 type Draft { models: List<Model>, steps: List<Step> = [] }
+
+fn Draft.models_of(self, conditions: [Condition]) -> List<Model> {
+  @models.filter(model => conditions.has(model.condition))
+}
 
 fn Draft.set(edit self, step: Step) {
   for edit model in @models { model.settings = step.applied_to(model.settings) }

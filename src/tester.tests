@@ -1,5 +1,8 @@
 // Tests `test` through its replies.
-import ./helpers { eight_speed, field, three_speed }
+import arrays
+import random
+import ./gear_model { random_description }
+import ./helpers { eight_speed, field, pick, three_speed }
 import ./rehearsal
 import ./session { Session }
 
@@ -174,4 +177,109 @@ test "a test goes on from a diagnosis in which other gearboxes would still be tu
   :built(bench) = session else panic("the gearbox isn't built")
   expect rehearsal.models(bench.evidence, bench.controls).any(model => not model.is_at_rest())
   expect checked_test(edit session, 2000, 0) == blames("forward", "heavy")
+}
+
+test "a weak clutch is tested at a lower speed, and a heavy gear train at a higher one" {
+  description = each(
+    "clutch c joins input output 1",
+    """
+      gearset single sun a 20 ring output 100 carrier b
+      gearset single sun b 25 ring output 100 carrier input
+      clutch c joins b output 1200
+      """,
+  )
+  grade = each("light", "medium", "heavy")
+  var session = given("{description}; build; wear c {grade}")
+  expect checked_test(edit session, 2000, 150) == blames("c", grade)
+}
+
+test "a weak clutch is tested with no load, if it can't hold the one that's allowed" {
+  var session = given("""
+    gearset single sun input 10 ring ring 250 carrier output
+    clutch c holds ring 2; build
+    """)
+  expect checked_test(edit session, 2000, 150) == "ok verdict=sound\n"
+}
+
+test "a test that's too slow for any slip takes no steps, even to cool a clutch" {
+  var session = given("{three_speed}build; {overheat_forward}; wear none")
+  expect session.answer("test 20 150") == session.answer("diagnose")
+}
+
+// Returns none if the gear sets lock each other.
+fn random_session(edit rng: random.Rng) -> Session? {
+  description = pick(edit rng, [Text(three_speed), Text(shuttle), random_description(edit rng, 4)])
+  var session = given(description)
+  if session.answer("build") == "ok\n" { session } else { none }
+}
+
+fn wear_commands(session: Session) -> List<Text> {
+  :built(bench) = session else panic("the gearbox isn't built")
+  bench.box.clutches.flat_map(clutch => {
+    ["light", "medium", "heavy"].map(grade => "wear {clutch.name} {grade}")
+  }) + ["wear none"]
+}
+
+// Works the stand hard, which may overheat a clutch and rule out some wears, and then stops it.
+fn abuse(edit session: Session, edit rng: random.Rng) {
+  gears = lines_of(session.answer("chart"), "gear ")
+  if gears.is_empty() { return }
+
+  (_, clutches) = pick(edit rng, gears).cut_text("clutches=")
+  names = (clutches else panic("a gear lists its clutches")).split(',').filter(name => name != "")
+  settings = names.map(name => "{name}={pick(edit rng, [50, 200, 800])}").join(" ")
+  for line in [
+    "motor {pick(edit rng, [500, 3000])}",
+    "load {pick(edit rng, [100, 2000])}",
+    "shift {settings}",
+    "motor 0",
+    "load 10000",
+    "shift",
+  ] {
+    _ = session.answer(line)
+  }
+}
+
+test "on any gearbox, a test keeps its rules, and never clears the real wear" (seed: u64) {
+  set_time_limit(120s)
+  var rng = random.new(seed)
+  var session = random_session(edit rng) else return
+  wear = pick(edit rng, wear_commands(session))
+  _ = session.answer(wear)
+  if rng.below(3) == 0 { abuse(edit session, edit rng) }
+  if not is_at_rest(session.answer("status")) {
+    expect session.answer("test").starts_with("refused running: ")
+    return
+  }
+
+  (rpm, nm) = (pick(edit rng, [0, 21, 100, 2000, 10_000]), pick(edit rng, [0, 10, 150, 10_000]))
+  result = checked_test(edit session, rpm, nm)
+  if wear.words().list() is [_, clutch, grade] {
+    expect lines_of(result, "suspect clutch={clutch} ").any(line => line.contains(grade))
+    expect not result.ends_with("verdict=sound\n")
+  } else {
+    expect not result.ends_with("verdict=worn\n")
+  }
+}
+
+// Returns the steps, with a line after each run for any flare and any slip.
+fn steps_and_symptoms(take session: Session, wear: Str) -> List<Text> {
+  _ = session.answer(wear)
+  session.answer("test").lines().filter_map(line => {
+    (kind, _) = line.cut(' ')
+    if kind == "step" { Text(line) } else if kind is "flare" | "slip" { Text(kind) } else { none }
+  })
+}
+
+test "two wears get the same steps until their symptoms differ" (seed: u64) {
+  set_time_limit(120s)
+  var rng = random.new(seed)
+  session = random_session(edit rng) else return
+  [a, b] = arrays.map([0, 1], _ => {
+    steps_and_symptoms(session, pick(edit rng, wear_commands(session)))
+  })
+
+  var at = 0
+  while at < a.size and a.get(at) == b.get(at) { at += 1 }
+  expect a == b or [a.get(at), b.get(at)].any(line => line is some("flare") | some("slip"))
 }
