@@ -41,6 +41,8 @@ pub type Pack {
 pub spec fn Pack.follows(self, earlier: Pack, elapsed_ms: Int) -> Bool {
   earlier.history_c.is_prefix_of(@history_c)
     and @history_c.size == earlier.history_c.size + elapsed_ms
+    and @overheatings >= earlier.overheatings
+    and if @is_overheated and not earlier.is_overheated { @overheatings > earlier.overheatings }
 }
 
 pub fn Pack.new() -> Pack { Pack {} }
@@ -56,6 +58,7 @@ pub fn Pack.is_pressed(self) -> Bool { @kpa >= 0.5 }
 // orifice, so its rate goes with the square root of the pressure.
 pub fn Pack.feed(edit self, set_kpa: Kpa, grade: Wear?) {
   claim identical(@history_c, old @history_c)
+  claim @is_overheated == old @is_overheated and @overheatings == old @overheatings
 
   target = F64(set_kpa)
   if set_kpa == 0 and @kpa < released_kpa {
@@ -82,6 +85,8 @@ pub fn Pack.warm(edit self, heat_j: F64, rating: Rating) {
   claim @follows(old self, 1)
   claim if @temperature_c >= overheated_c { @is_overheated }
   claim if old @is_overheated { @is_overheated == (@temperature_c > cooled_c) }
+  claim @overheatings
+    == old @overheatings + if @is_overheated and not old @is_overheated { 1 } else { 0 }
 
   @temperature_c += heat_j / (joules_per_degree_per_nm * F64(rating))
   @temperature_c -= (@temperature_c - oil_c) / cooling_ms

@@ -5,7 +5,7 @@ import ./diagnosis { Diagnosis }
 import ./gearbox { ClutchId, Gearbox, max_rating }
 import ./monitor { holding_rpm }
 import ./probe { Probe }
-import ./rehearsal { Step, duration_ms }
+import ./rehearsal { Model, Step, total_ms }
 
 const max_test_ms = 600_000
 
@@ -32,6 +32,7 @@ pub type Planner {
   probes: List<Probe>,  // those that may still tell something, in the order that they're tried
   pub readonly spent_ms: Int = 0,
 }
+  claim @spent_ms <= max_test_ms
 
 pub fn Planner.new(box: Gearbox, limits: Limits) -> Planner {
   gears = box.chart().map(gear => gear.clutches)
@@ -69,16 +70,25 @@ pub fn Planner.next_round(
   evidence: Diagnosis,
   settings: Controls,
 ) -> List<Step>? {
+  claim @limits == old @limits
+  claim @spent_ms == old @spent_ms + total_ms(result else [])
+  claim if result is some(steps) {
+    every candidate in evidence.candidates {
+      model = Model { condition: candidate.condition, settings, state: candidate.state.value }
+      if model.is_at_rest() { model.allows(box, @limits, steps) }
+    }
+  }
+
   if evidence.candidates.size == 1 { return none }
 
   next = try @probes.first()
   possible = rehearsal.models(evidence, settings)
-  if not evidence.grades(next.clutch).is_empty()
-      and next.steps(box, possible) is some(steps)
-      and duration_ms(steps) <= max_test_ms - @spent_ms
-      and rehearsal.is_safe(box, possible, @limits, steps) {
-    @spent_ms += duration_ms(steps)
-    return steps
+  if not evidence.grades(next.clutch).is_empty() and next.steps(box, possible) is some(steps) {
+    end_ms = @spent_ms + steps.sum(step => step.duration_ms())
+    if end_ms <= max_test_ms and rehearsal.is_safe(box, possible, @limits, steps) {
+      @spent_ms = end_ms
+      return steps
+    }
   }
 
   _ = @probes.remove(0)

@@ -19,9 +19,11 @@ pub fn Step.applied_to(self, take settings: Controls) -> Controls {
   }
 }
 
-pub fn duration_ms(steps: [Step]) -> Int {
-  steps.sum(step => if step is :run(ms) { Int(ms) } else { 0 })
+pub fn Step.duration_ms(self) -> Int {
+  if self is :run(ms) { ms } else { 0 }
 }
+
+pub spec fn total_ms(steps: [Step]) -> Int { steps.sum(step => step.duration_ms()) }
 
 // The stand as it would be if its gearbox were in this condition.
 pub data Model { condition: Condition, settings: Controls, state: Rig }
@@ -36,7 +38,7 @@ pub fn models(evidence: Diagnosis, settings: Controls) -> List<Model> {
 pub fn Model.is_at_rest(self) -> Bool { @state.is_at_rest(@settings) }
 
 // Returns none if the step would be refused, go beyond the limits or overheat a clutch.
-fn Model.after(take self, box: Gearbox, limits: Limits, step: Step) -> Model? {
+pub fn Model.after(take self, box: Gearbox, limits: Limits, step: Step) -> Model? {
   if step is :pressure(pressures)
       and interlocks.refusal(box, @settings, @state, pressures) is not none {
     return none
@@ -48,14 +50,31 @@ fn Model.after(take self, box: Gearbox, limits: Limits, step: Step) -> Model? {
   if state.overheatings() == @state.overheatings() { Model { ..self, state } } else { none }
 }
 
+// Whether every step can be taken in turn, and the last leaves the model at rest.
+pub spec fn Model.allows(self, box: Gearbox, limits: Limits, steps: [Step]) -> Bool {
+  first = steps.first() else return @is_at_rest()
+  @after(box, limits, first) is some(next) and next.allows(box, limits, steps[1..])
+}
+
 fn Model.comes_through(self, box: Gearbox, limits: Limits, steps: [Step]) -> Bool {
+  claim if result { @allows(box, limits, steps) }
+
   var model = self
-  for step in steps { model = model.after(box, limits, step) else return false }
+  for at, step in steps {
+    invariant if model.allows(box, limits, steps[at..]) { @allows(box, limits, steps) }
+
+    model = model.after(box, limits, step) else return false
+  }
+
   model.is_at_rest()
 }
 
 // Whether the steps take the stand from rest to rest with no harm, whatever its wear. A model that
 // isn't at rest to begin with can't be the real one, so what happens to it doesn't matter.
 pub fn is_safe(box: Gearbox, possible: [Model], limits: Limits, steps: [Step]) -> Bool {
+  claim every model in possible {
+    if result and model.is_at_rest() { model.allows(box, limits, steps) }
+  }
+
   possible.all(model => not model.is_at_rest() or model.comes_through(box, limits, steps))
 }

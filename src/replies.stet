@@ -158,6 +158,9 @@ pub fn step(bench: Stand, next: Step) -> Text {
 
 // How the reply to `test` ends.
 pub fn test_result(bench: Stand) -> Text {
+  claim is_success(result)
+  claim result.ends_with(suspects(bench.box, bench.evidence))
+
   unused = bench.box.unused_clutches().map(clutch => "unused clutch={clutch.name}\n")
   unused.join("") + suspects(bench.box, bench.evidence)
 }

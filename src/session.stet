@@ -36,12 +36,17 @@ pub fn Session.answer(edit self, line: Str) -> Text uses Random, tasks {
     identical(self, old self)
   }
 
-  // A command is refused only by the interlocks, and the reply gives their reason.
+  // A command is refused only by the interlocks, and the reply gives their reason, or else because
+  // it's a test and the stand isn't at rest.
   claim if old self is :built(bench)
       and command.parse(line) returns some(:operate(operation))
       and wanted_pressures(bench, operation) returns pressures
       and bench.refusal(pressures) is some(reason) {
     result == "refused {reason}\n" or result == "error the run was canceled\n"
+  } else if old self is :built(bench)
+      and command.parse(line) returns some(:test(_))
+      and not bench.is_at_rest() {
+    result == "refused {Refusal.running}\n"
   } else {
     not result.starts_with("refused")
   }
@@ -56,10 +61,22 @@ pub fn Session.answer(edit self, line: Str) -> Text uses Random, tasks {
       or result == "error the run was canceled\n"
   }
 
-  // Only a run moves the stand on or adds to the diagnosis, and only `wear` starts that again.
+  // A stand that's at rest is tested.
+  claim if old self is :built(bench)
+      and command.parse(line) returns some(:test(_))
+      and bench.is_at_rest() {
+    replies.is_success(result) or result == "error the run was canceled\n"
+  }
+
+  // Only a run or a test moves the stand on or adds to the diagnosis, and only `wear` starts that
+  // again.
   claim if old self is :built(before) {
     if command.parse(line) returns some(:operate(operation)) and replies.is_success(result) {
       self is :built(after) and is_carried_out(operation, before, after)
+    } else if command.parse(line) returns some(:test(limits)) and replies.is_success(result) {
+      self is :built(after)
+        and is_tested(before, after, limits)
+        and result.ends_with(replies.suspects(after.box, after.evidence))
     } else {
       identical(self, old self)
     }
@@ -104,6 +121,14 @@ spec fn is_carried_out(operation: Operation, before: Stand, after: Stand) -> Boo
       :motor(_) | :load(_) | :pressure(_) => after.has_same_history(before)
       :trace | :status | :diagnose | :inspect => identical(after, before)
     }
+}
+
+// What a test that succeeds does to the stand, and what it leaves alone.
+spec fn is_tested(before: Stand, after: Stand, limits: Limits) -> Bool {
+  tester.is_unharmed(after, before, limits)
+    and tester.run_ms(after) - tester.run_ms(before) <= 10 * 60 * 1000
+    and after.is_at_rest()
+    and after.controls.load_nm == before.controls.load_nm
 }
 
 fn Session.perform(edit self, request: Command) -> Text {
@@ -234,21 +259,44 @@ fn run(edit bench: Stand, pressures: List<Kpa>, duration_ms: RunMs) -> Text {
 // Like a run, a test works on a copy and on another thread. Other callers' work gets a turn there
 // after each round.
 fn run_test(edit bench: Stand, limits: Limits) -> Text {
+  claim if succeeds { is_tested(old bench, bench, limits) }
+  claim if succeeds {
+    result.ends_with(replies.suspects(bench.box, bench.evidence))
+  }
+
+  claim if fails { identical(bench, old bench) } else { replies.is_success(result) }
+  claim if (old bench).is_at_rest() {
+    succeeds or fails :canceled
+  } else {
+    fails Refusal(given) and given == :running
+  }
+
   if not bench.is_at_rest() { fail Refusal.running }
 
   var job = Tester(copy bench, limits)
   while not job.is_finished {
-    advanced = cores.compute(() => {
-      var next = copy job
-      next.advance()
-      next
-    })
+    invariant identical(job.start, bench) and job.plan.limits == limits
 
-    job = advanced else fail SessionError.canceled
+    job = advanced(job)
   }
 
   bench = job.bench
   job.record + replies.test_result(bench)
+}
+
+fn advanced(job: Tester) -> Tester {
+  claim succeeds or fails :canceled
+  claim if succeeds {
+    identical(result.start, job.start) and result.plan.limits == job.plan.limits
+  }
+
+  finished = cores.compute(() => {
+    var next = copy job
+    next.advance()
+    next
+  })
+
+  finished else fail SessionError.canceled
 }
 
 // Returns the pressure that each clutch will have if the operation is accepted.

@@ -142,6 +142,7 @@ pub fn Stand.refusal(self, pressures: [Kpa]) -> Refusal? {
 }
 
 pub fn Stand.run(edit self, duration_ms: RunMs) -> Report {
+  claim identical(@state, rig.run(old @state, @box, @condition, @controls, duration_ms).rig)
   claim @state.follows(old @state, duration_ms)
   claim identical(@evidence.start, old @evidence.start)
   claim @evidence.runs

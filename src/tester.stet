@@ -1,47 +1,114 @@
 // A test in progress. It carries out the planner's steps on the stand, and keeps their record.
 import ./controls { Limits, LoadNm }
 import ./planner { Planner }
-import ./rehearsal { Step }
+import ./rehearsal { Model, Step, total_ms }
 import ./replies
 import ./stand { Stand }
 
 pub type Tester {
   pub readonly bench: Stand,
-  plan: Planner,
+  pub readonly plan: Planner,
   first_load_nm: LoadNm,
   pub readonly record: Text = "",
   pub readonly is_finished: Bool = false,
+  pub readonly start: ProofOnly<Stand>,
+}
+  claim @bench.is_at_rest() and is_unharmed(@bench, @start, @plan.limits)
+  claim run_ms(@bench) == run_ms(@start) + @plan.spent_ms
+  claim is_record(@record)
+  claim @first_load_nm == @start.controls.load_nm
+  claim if @is_finished { @bench.controls.load_nm == @first_load_nm }
+
+// Whether this is the same gearbox with the same diagnosis going on, and since `before` no run has
+// been above the limits, and no clutch has become overheated, even for a moment.
+pub spec fn is_unharmed(after: Stand, before: Stand, limits: Limits) -> Bool {
+  identical(after.box, before.box)
+    and after.condition == before.condition
+    and identical(after.evidence.start, before.evidence.start)
+    and before.evidence.runs.is_prefix_of(after.evidence.runs)
+    and (every at in before.evidence.runs.size..after.evidence.runs.size {
+      settings = after.evidence.runs[at].settings
+      settings.motor_rpm <= limits.motor_rpm and settings.load_nm <= limits.load_nm
+    })
+    and every id, pack in after.state.packs {
+      pack.overheatings == before.state.packs[id].overheatings
+        and if pack.is_overheated { before.state.packs[id].is_overheated }
+    }
+}
+
+// The time that has passed since the diagnosis began.
+pub spec fn run_ms(bench: Stand) -> Int { bench.evidence.runs.sum(run => Int(run.duration_ms)) }
+
+// A record begins with a step, so it can't be mistaken for a refusal or an error.
+pub spec fn is_record(lines: [u8]) -> Bool { lines is [] | ['s', ..] }
+
+spec fn model_of(bench: Stand) -> Model {
+  Model { condition: bench.condition, settings: bench.controls, state: bench.state }
 }
 
 pub fn Tester.new(take bench: Stand, limits: Limits) -> Tester {
-  Tester { plan: Planner(bench.box, limits), first_load_nm: bench.controls.load_nm, bench }
+  proved require bench.is_at_rest()
+  claim identical(result.start, bench) and result.plan.limits == limits
+
+  Tester {
+    plan: Planner(bench.box, limits),
+    first_load_nm: bench.controls.load_nm,
+    start: proof_only(bench),
+    bench,
+  }
 }
 
 // Carries out the next round of steps, or else finishes.
 pub fn Tester.advance(edit self) {
+  require not @is_finished
+  claim succeeds  // No step is refused.
+  claim identical(@start, old @start) and @plan.limits == old @plan.limits
+
   if @plan.next_round(@bench.box, @bench.evidence, @bench.controls) is some(steps) {
-    for step in steps { @record.add(carry_out(edit @bench, step)) }
+    @record.add(carry_out_round(edit @bench, @plan.limits, steps))
     return
   }
 
   if @bench.controls.load_nm != @first_load_nm {
-    @record.add(carry_out(edit @bench, :load(@first_load_nm)))
+    @record.add(carry_out(edit @bench, @plan.limits, :load(@first_load_nm)))
   }
 
   @is_finished = true
 }
 
-// Returns the step's lines in the record.
-fn carry_out(edit bench: Stand, step: Step) -> Text {
+fn carry_out_round(edit bench: Stand, limits: Limits, steps: [Step]) -> Text {
+  proved require model_of(bench).allows(bench.box, limits, steps)
+  claim succeeds and is_record(result)
+  claim bench.is_at_rest() and is_unharmed(bench, old bench, limits)
+  claim run_ms(bench) == run_ms(old bench) + total_ms(steps)
+
+  var lines = ""
+  for at, step in steps {
+    invariant model_of(bench).allows(bench.box, limits, steps[at..])
+    invariant is_record(lines) and is_unharmed(bench, old bench, limits)
+    invariant run_ms(bench) == run_ms(old bench) + total_ms(steps[..at])
+
+    lines.add(carry_out(edit bench, limits, step))
+  }
+
+  lines
+}
+
+// Returns the step's lines in the record. The stand does just what its model did in the rehearsal.
+fn carry_out(edit bench: Stand, limits: Limits, step: Step) -> Text {
+  proved require model_of(bench).after(bench.box, limits, step) is not none
+  claim identical(some(model_of(bench)), model_of(old bench).after(bench.box, limits, step))
+  claim succeeds and is_record(result)
+  claim is_unharmed(bench, old bench, limits)
+  claim run_ms(bench) == run_ms(old bench) + step.duration_ms()
+
   heading = replies.step(bench, step)
   match step {
     :motor(rpm) => bench.set_motor(rpm)
     :load(nm) => bench.set_load(nm)
-    :pressure(pressures) => {
-      bench.set_pressures(pressures) catch _ { panic("a step that was rehearsed is refused") }
-    }
-    :run(duration_ms) => {
-      report = bench.run(duration_ms)
+    :pressure(pressures) => bench.set_pressures(pressures)
+    :run(ms) => {
+      report = bench.run(ms)
       return heading + replies.run_findings(bench, report)
     }
   }
