@@ -238,6 +238,17 @@ test "shifts that run at once go as they do alone" with scenarios {
   })
 }
 
+test "tests that run at once go as they do alone" with scenarios {
+  with_server(() => {
+    scripts = ["wear none", "wear band light", "wear low heavy"].map(wear => {
+      "{three_speed}build\n{wear}\ntest\nstatus"
+    })
+
+    expect tasks.map(scripts, script => send_and_close([script]))
+      == scripts.map(script => replies_to(script))
+  })
+}
+
 test "one caller's wear, refusals and mistakes don't reach another's stand" with scenarios {
   with_server(() => {
     for caller in ["a", "b"] { _ = send(caller, three_speed + "build\nmotor 2000\n") }

@@ -5,6 +5,8 @@ import net
 import settings
 import unix
 
+const eight_speed: Str = embed "../examples/eight-speed.txt"
+
 // Six gear sets in a row, each of which is either a reduction or direct.
 fn largest_gearbox() -> List<Text> {
   shafts = ["input", "a", "b", "c", "d", "e", "output"]
@@ -106,6 +108,27 @@ fn check_many_callers(port: net.Port) {
   }
 }
 
+// A test has the most to do when the last clutch is the worn one.
+fn check_largest_test(port: net.Port) {
+  client = connect_and_build(port)
+  _ = ask(client, "wear high5 heavy")
+  start = Clock.monotonic()
+  reply = ask(client, "test 10000 10000")
+  Console.line("testing the largest gearbox takes {Clock.monotonic() - start}")
+  if reply.count("suspect") != 1 or not reply.contains("suspect clutch=high5 wear=heavy\n") {
+    panic("the test should name the worn clutch")
+  }
+}
+
+fn check_test_time(port: net.Port) {
+  client = net.connect("127.0.0.1", port)
+  for line in "{eight_speed}build\nwear E heavy".lines() {
+    if not line.starts_with("#") { _ = ask(client, line) }
+  }
+
+  if time_to_answer(client, "test") > 2s { panic("testing the eight-speed is too slow") }
+}
+
 fn main() {
   program = Env.get("PROGRAM") else panic("PROGRAM isn't set")
   port = settings.port("PORT") else panic("PORT isn't set")
@@ -118,6 +141,8 @@ fn main() {
   check_last_line(port)
   check_long_session(port)
   check_many_callers(port)
+  check_largest_test(port)
+  check_test_time(port)
 
   // On Windows, :term is a kill.
   stopped = exec.stop(server, :term, 10s)
