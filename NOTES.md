@@ -51,6 +51,11 @@ None.
   cool them.
 - The diagnosis goes only by whether each run flared and whether it slipped, and not by how much, or
   by fill delays. A clutch stays a suspect until a run is hard enough to have shown its wear.
+- Before a test uses a clutch, it waits until that's down to 120 °C, even if it wasn't overheated. It also
+  waits for the gear's pistons to return, and for every shaft to slow to 100 rpm. A clutch that it doesn't
+  use may still be overheated when it ends.
+- A test that has nothing to try has no steps, even if several possibilities still fit.
+- A test that's canceled, as by a shutdown, changes nothing.
 - No flare or slip is reported in neutral.
 - There are no one-way clutches.
 - A bad command keeps the connection open. A line that's too long closes it, and so does a first line

@@ -2,7 +2,8 @@
 
 A TCP server that simulates a test stand. Describe a gearbox's planetary gear sets and clutches, and
 it derives the exact ratios. Then spin it, load it and work its clutches. It reports speeds, fill
-delays, heat and flares, and names the clutches whose wear would explain them.
+delays, heat and flares, and names the clutches whose wear would explain them. Or send `test`, and it
+looks for the worn clutch by itself.
 
     stet build
     tmp/main --listen 127.0.0.1:9000
@@ -30,7 +31,8 @@ Here's part of that session, with each command shown before its reply:
 ## Protocol
 Each connection has a stand of its own, which lasts until it closes. Send one command on each line.
 `#` begins a comment, and a line with no command gets no reply. The last line of a reply, and no
-other, begins with `ok`, `error` or `refused`. Time is simulated, and only passes in `shift` and `run`.
+other, begins with `ok`, `error` or `refused`. Time is simulated, and only passes in `shift`, `run`
+and `test`.
 
 When you close your sending side, whatever follows your last newline is a line like any other. It gets
 its reply, and then the connection closes. A pause partway through a line just waits.
@@ -57,6 +59,7 @@ Callers share the processor, so other callers' long runs can delay your reply, b
 | `status` | Gives the present state of every shaft and clutch. |
 | `wear CLUTCH light\|medium\|heavy`, `wear secret`, `wear none` | Wears one clutch, a random one or none, and starts the diagnosis again. |
 | `diagnose` | Lists the wear that fits every run so far. The verdict is `worn` if a sound gearbox doesn't fit, `sound` if nothing else does, and otherwise `undecided`. |
+| `test [RPM NM]` | Chooses and carries out the commands that find the wear, at up to this speed and load, or else 2000 rpm and 150 N·m. See below. |
 | `inspect` | Tells you the real wear. |
 | `help`, `quit` | |
 
@@ -92,6 +95,55 @@ The limits are 6 gear sets, 250 teeth, 12 clutches, ratings of 20,000 N·m, 10,0
 10,000 N·m, 2000 kPa, 60,000 ms in a run, 32 bytes in a name and 1024 in a line. All numbers are
 whole. A connection is closed after 30 idle minutes.
 
+## Letting the stand test a gearbox
+`test` needs the stand at rest: `status` has to show the motor set to 0, the output at 0 rpm, and every
+clutch set to 0 with 0 kPa on its plates. Otherwise it's `refused running`. It goes on from the diagnosis
+so far, takes at most ten simulated minutes, and leaves the stand at rest with your load put back.
+
+The reply lists each step with what it reported, then an `unused clutch=NAME` for each clutch that no gear
+in `chart` uses, and then what `diagnose` now says. Here's the three-speed after `wear forward light`:
+
+    > test
+    step load 150
+    step motor 40
+    step pressure forward=1 low=2000
+    step run 2500
+    fill clutch=low delay_ms=64
+    slip rpm=40
+    step pressure forward=2000
+    step run 20
+    slip rpm=40
+    step run 10
+    slip rpm=40
+    step motor 0
+    step pressure forward=0 low=0
+    step run 1000
+    ...
+    step load 0
+    suspect clutch=forward wear=light
+    ok verdict=worn
+
+Each round is a stall test of one clutch. The motor turns slowly, and a gear is selected with that clutch
+held back, so it slips whether or not it's worn. Then the clutch gets full pressure. The more worn it is,
+the longer it takes to stop the slip, so what counts is the `run 10`. Here a sound `forward` would have
+held by then, and a second round finds the grade. Your numbers are only limits: the test starts at 40 rpm,
+and tries other gears, speeds and loads where that tells nothing. Before each round, it rehearses the steps
+on every gearbox that still fits the diagnosis, and leaves them out if any would come to harm.
+
+A test may leave these unsettled, and then they stay suspects:
+- A clutch that's `unused`. A gearbox that has one is never passed as sound.
+- Every clutch, if RPM is 20 or less, since that's too slow for a slip to be reported.
+- A clutch that can't stall even a slow motor, or that's only in gears with such a clutch. That takes a
+  rating of a few N·m, or very poor leverage.
+- The clutches of a gearbox whose inner shafts are geared so far up that RPM can't get the input past
+  20 rpm in a second or so, as with a sun of one tooth.
+- A clutch that only a fourth gear would show, since three are tried for each.
+- Whatever is left when the ten minutes are up, which takes long waits for cooling or coasting.
+
+Either example takes under 0.2 s. The largest gearbox, with 6 gear sets and 12 clutches, takes about
+1.5 s, or 6 s if it first has to cool for three minutes. If most of its clutches can't be settled, trying
+everything takes longer: the slowest found, with every clutch rated at 1 N·m, took 35 s.
+
 ## What's proved, and what's tested
 The proofs cover every call that returns. They start from a command that has been parsed, and from the
 gearbox as it was recorded, and end at the session's reply. Parsing a line, recording a description
@@ -103,8 +155,8 @@ Proved:
   exactly when two of them have different ratios. Otherwise they all have the ratio that's given,
   which is in lowest terms. `ratio` answers with this for the clutches that it names. How that's
   written, and the ratio in other replies, are only tested.
-- **The interlocks.** The clutches that are set to any pressure never lock the gearbox. A command is
-  refused exactly when its pressures would lock it, or when they raise a pressure while selecting
+- **The interlocks.** The clutches that are set to any pressure never lock the gearbox. A command other than
+  `test` is refused exactly when its pressures would lock it, or when they raise a pressure while selecting
   reverse with the output at 0.5 rpm or more, or while applying an overheated clutch, or when they give
   pressure to a draining clutch and the second combination is locked, or is reverse at that speed. The
   reply gives the first reason that applies, of `locked`, `reverse` and `overheated`, and blames draining
@@ -125,12 +177,18 @@ Proved:
   real wear is never ruled out, and neither is a sound gearbox called worn nor a worn one sound. Each
   run counts once, and after `build` only `wear` starts the diagnosis again. That it goes by the same
   flares and slips as the replies show is only tested.
+- **A test** is refused exactly when the stand isn't at rest. Otherwise, unless it's canceled, none of its
+  steps is refused, no clutch becomes overheated even for a moment, and none of its runs has the motor or
+  the load above your numbers. It takes at most ten simulated minutes, and ends at rest with the load as it
+  was. Its runs count in the diagnosis like yours, and its reply ends with what `diagnose` would say. That
+  being at rest is what `status` shows is only tested. So is that a test finds anything out.
 - A `wear` that's accepted gives the clutch that you name the grade that you name. `wear secret` wears
   some clutch, and `wear none` leaves the gearbox sound.
 - The diagnosis never follows more gearboxes than three for each clutch and a sound one.
 
 Checked by the compiler: answering a command uses only random numbers and tasks, and no port that
-holds state for several callers.
+holds state for several callers. The code that chooses a test's steps isn't given the stand, but only the
+description, the controls and the diagnosis.
 
 Checked at run time: the arithmetic for ratios never overflows or leaves a remainder, and each reading
 in a reply is finite. A failed check would end that connection.
@@ -144,6 +202,10 @@ Only tested:
   refusals in random sessions, some of which pulse the clutches, on those gearboxes and both examples.
 - That switching any two of the three-speed's combinations every 10 ms holds no lock, and no reverse
   against a forward output, for half a second.
+- That `test` settles every wear of both examples, and passes them when they're sound.
+- That a test's listed steps, sent by hand, give the same reports, `status`, `trace` and `diagnose`, and
+  that it only stops the stand once one possibility is left. That's checked on random gearboxes too, as is
+  that two wears get the same steps until their flares or slips differ.
 - That every command before you close your side gets its reply, with or without a last newline.
 - That callers who work at the same time don't affect each other.
 - That a session doesn't slow down: after 20,000 runs, `run 1` and `diagnose` have to take at most 1.5
