@@ -131,7 +131,7 @@ and tries other gears, speeds and loads where that tells nothing. Before each ro
 on every gearbox that still fits the diagnosis, and leaves them out if any would come to harm.
 
 A test may leave these unsettled, and then they stay suspects:
-- A clutch that's `unused`. A gearbox that has one is never passed as sound.
+- A clutch that's `unused`. So a test alone never passes a gearbox that has one.
 - Every clutch, if RPM is 20 or less, since that's too slow for a slip to be reported.
 - A clutch that can't stall even a slow motor, or that's only in gears with such a clutch. That takes a
   rating of a few N·m, or very poor leverage.
@@ -155,8 +155,8 @@ Proved:
   exactly when two of them have different ratios. Otherwise they all have the ratio that's given,
   which is in lowest terms. `ratio` answers with this for the clutches that it names. How that's
   written, and the ratio in other replies, are only tested.
-- **The interlocks.** The clutches that are set to any pressure never lock the gearbox. A command other than
-  `test` is refused exactly when its pressures would lock it, or when they raise a pressure while selecting
+- **The interlocks.** The clutches that are set to any pressure never lock the gearbox. Apart from `test`,
+  a command is refused exactly when its pressures would lock it, or when they raise one while selecting
   reverse with the output at 0.5 rpm or more, or while applying an overheated clutch, or when they give
   pressure to a draining clutch and the second combination is locked, or is reverse at that speed. The
   reply gives the first reason that applies, of `locked`, `reverse` and `overheated`, and blames draining

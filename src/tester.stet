@@ -84,9 +84,9 @@ fn carry_out_round(edit bench: Stand, limits: Limits, steps: [Step]) -> Text {
 
   var lines = ""
   for at, step in steps {
+    // The stand keeps to its rehearsal, so the steps that are left stay safe.
     invariant model_of(bench).allows(bench.box, limits, steps[at..])
     invariant is_record(lines) and is_unharmed(bench, old bench, limits)
-    invariant run_ms(bench) == run_ms(old bench) + total_ms(steps[..at])
 
     lines.add(carry_out(edit bench, limits, step))
   }
