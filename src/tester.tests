@@ -1,5 +1,4 @@
 // Tests `test` through its replies.
-import arrays
 import random
 import ./gear_model { random_description }
 import ./helpers { eight_speed, field, pick, three_speed }
@@ -220,7 +219,8 @@ fn wear_commands(session: Session) -> List<Text> {
   }) + ["wear none"]
 }
 
-// Works the stand hard, which may overheat a clutch and rule out some wears, and then stops it.
+// Works the stand hard, which may overheat a clutch and rule out some wears, and then lets it
+// slow down, which usually brings it to rest.
 fn abuse(edit session: Session, edit rng: random.Rng) {
   gears = lines_of(session.answer("chart"), "gear ")
   if gears.is_empty() { return }
@@ -233,7 +233,7 @@ fn abuse(edit session: Session, edit rng: random.Rng) {
     "load {pick(edit rng, [100, 2000])}",
     "shift {settings}",
     "motor 0",
-    "load 10000",
+    "load {pick(edit rng, [0, 10_000, 10_000])}",
     "shift",
   ] {
     _ = session.answer(line)
@@ -275,9 +275,8 @@ test "two wears get the same steps until their symptoms differ" (seed: u64) {
   set_time_limit(120s)
   var rng = random.new(seed)
   session = random_session(edit rng) else return
-  [a, b] = arrays.map([0, 1], _ => {
-    steps_and_symptoms(session, pick(edit rng, wear_commands(session)))
-  })
+  a = steps_and_symptoms(session, pick(edit rng, wear_commands(session)))
+  b = steps_and_symptoms(session, pick(edit rng, wear_commands(session)))
 
   var at = 0
   while at < a.size and a.get(at) == b.get(at) { at += 1 }
