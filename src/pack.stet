@@ -54,6 +54,12 @@ pub fn Pack.is_filled(self) -> Bool { @stroke >= 1.0 }
 // The plates count as pressed exactly when their pressure is shown as 1 kPa or more.
 pub fn Pack.is_pressed(self) -> Bool { @kpa >= 0.5 }
 
+// Returns how long the plates would take to cool to `cooled_c`, if they made no more heat.
+pub fn Pack.time_to_cool_ms(self) -> F64 {
+  if @temperature_c <= cooled_c { return 0.0 }
+  cooling_ms * ((@temperature_c - oil_c) / (cooled_c - oil_c)).ln()
+}
+
 // Oil has to push the piston up to the plates before it can press on them. It flows through an
 // orifice, so its rate goes with the square root of the pressure.
 pub fn Pack.feed(edit self, set_kpa: Kpa, grade: Wear?) {

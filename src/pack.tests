@@ -58,6 +58,19 @@ test "a pack is overheated from 200 C until it's down to 120 C" {
   expect not pack.is_overheated
 }
 
+test "a pack cools in the time that it predicts" {
+  var pack = Pack()
+  pack.warm(400.0 * each(0.0, 41.0, 781.0, 1e6), 1000)
+  predicted_ms = pack.time_to_cool_ms()
+  var elapsed_ms = 0.0
+  while pack.temperature_c > 120.0 {
+    pack.warm(0.0, 1000)
+    elapsed_ms += 1.0
+  }
+
+  expect (predicted_ms - elapsed_ms).abs() < 10.0
+}
+
 test "a pack counts an overheating each time that it's marked, and not while it stays hot" {
   var pack = Pack()
   for count in 1..=2 {

@@ -7,7 +7,6 @@
 import ./controls { Kpa, LoadNm, MotorRpm, max_kpa }
 import ./diagnosis { Symptoms, symptoms }
 import ./gearbox { ClutchId, Gearbox }
-import ./pack { cooled_c }
 import ./rehearsal { Model, Step }
 import ./rig { Rig, RunMs, max_run_ms }
 import ./wear { Condition }
@@ -36,10 +35,7 @@ pub fn Probe.steps(self, box: Gearbox, possible: [Model]) -> List<Step>? {
   resting = possible.filter(model => model.is_at_rest()).map(model => model.condition)
   var draft = Draft { models: possible }
   if possible.any(model => model.settings.load_nm != @load_nm) { draft.set(:load(@load_nm)) }
-  if not draft.models_of(resting).all(model => @is_ready(box, model)) {
-    wait_ms = time_until(box, draft.models_of(resting), model => @is_ready(box, model))
-    return draft.steps + [:run(wait_ms)]
-  }
+  if @wait_ms(box, draft.models_of(resting)) is some(ms) { return draft.steps + [:run(ms)] }
 
   draft.set(:motor(@motor_rpm))
   draft.set(:pressure(@pressures(box, held_back_kpa)))
@@ -58,14 +54,31 @@ pub fn Probe.steps(self, box: Gearbox, possible: [Model]) -> List<Step>? {
   draft.steps + [:run(stop_ms)]
 }
 
+// Returns how long to wait before looking again, or none if the probe can start.
+fn Probe.wait_ms(self, box: Gearbox, models: [Model]) -> RunMs? {
+  // Cooling can take minutes, which would be slow to simulate.
+  var cooling_ms = 0.0
+  for model in models {
+    for id in @gear {
+      cooling_ms = max(cooling_ms, model.state.packs[id].time_to_cool_ms())
+    }
+  }
+
+  if cooling_ms > 0.0 {
+    return cooling_ms.ceil().to_int_clamped(1, max_run_ms).round_up(pause_ms)
+  }
+
+  if models.all(model => @is_ready(box, model)) { return none }
+  time_until(box, models, model => @is_ready(box, model))
+}
+
 fn Probe.is_ready(self, box: Gearbox, model: Model) -> Bool {
   Rig { packs, train, .. } = model.state
   for shaft in 0..box.shafts.size {
     if train.rpm(shaft).abs() > idle_rpm { return false }
   }
 
-  model.is_at_rest()
-    and @gear.all(id => packs[id].is_empty() and packs[id].temperature_c <= cooled_c)
+  model.is_at_rest() and @gear.all(id => packs[id].is_empty())
 }
 
 fn Probe.pressures(self, box: Gearbox, kpa: Kpa) -> List<Kpa> {
