@@ -1,7 +1,9 @@
 # Notes
 
 ## Open questions
-None.
+- May a test turn the oil down to cool an overheated clutch? With the oil at 120 °C or more, such a clutch
+  never cools to 120 °C, so rule 4 keeps a test from using it, and even an example may stay unsettled. For
+  now a test leaves the oil where I set it, and tests what it can without that clutch.
 
 ## Rules that must always hold
 1. A ratio is the exact fraction that the tooth counts give.
@@ -21,11 +23,16 @@ None.
 11. A test never overheats a clutch, and never runs above the speed or the load that I gave it.
 12. A test is exactly the steps that it lists. Sending them by hand instead gives the same reports, none
     is refused, and `status`, `trace` and `diagnose` then answer the same.
-13. A test starts and ends at rest, puts the load back, and takes at most ten simulated minutes.
-14. A test can't see the real wear. Its steps depend only on the description, my numbers and the
-    diagnosis so far. Once only one possibility fits, it just brings the stand to rest.
+13. A test starts and ends at rest, puts the load back, leaves the oil alone, and takes at most ten
+    simulated minutes.
+14. A test can't see the real wear. Its steps depend only on the description, my numbers, the oil and
+    the diagnosis so far. Once only one possibility fits, it just brings the stand to rest.
 15. With the default numbers, from a fresh `wear`, a test settles both examples fully, each within about
-    two seconds.
+    two seconds. That's at any oil temperature, unless the oil keeps a clutch overheated (see above).
+16. While the oil has never left 80 °C, every reply is as it was before there was an `oil` command, apart
+    from `oil_c` in `status` and the line in `help`.
+17. Setting the oil changes no speed, no pressure and no clutch's temperature until time passes.
+18. From empty, at a steady pressure, colder oil never gives a shorter fill.
 
 ## Other rules
 - The output is turning forward if its speed is shown as 1 rpm or more.
@@ -42,18 +49,22 @@ None.
   pressure can be raised unless that clutch is released too.
 - Overheating doesn't cut the pressure. A clutch that's left to slip goes on heating, and takes no
   lasting damage.
-- A sound clutch fills in 100 ms at 800 kPa, and takes twice as long at a quarter of the pressure.
+- With the oil at 80 °C, a sound clutch fills in 100 ms at 800 kPa, and takes twice as long at a quarter
+  of the pressure. Oil at C °C multiplies that by 120 / (C + 40), for whatever is left of the stroke.
 - One clutch is worn at a time.
 - Light, medium and heavy wear leave 70%, 45% and 20% of a clutch's grip, and make its fill 1.5, 2
   and 3 times as long.
 - From empty, at a steady pressure, a fill delay is the exact time, rounded up to a whole millisecond.
-- Clutches start at the oil's 80 °C, and cool toward it with a time constant of 30 s. `wear` doesn't
-  cool them.
+- The oil and the clutches start at 80 °C. Each clutch cools or warms toward the oil with a time constant
+  of 30 s. `wear` changes neither.
+- An overheated clutch has to cool to 120 °C whatever the oil, so it stays overheated for as long as the
+  oil is at 120 °C or more.
 - The diagnosis goes only by whether each run flared and whether it slipped, and not by how much, or
   by fill delays. A clutch stays a suspect until a run is hard enough to have shown its wear.
-- Before a test uses a clutch, it waits until that's down to 120 °C, even if it wasn't overheated. It also
-  waits for the gear's pistons to return, and for every shaft to slow to 100 rpm. A clutch that it doesn't
-  use may still be overheated when it ends.
+- Before a test uses a clutch, it waits until that's down to 120 °C, even if it wasn't overheated. With
+  the oil at 120 °C or more, it waits until that's at most 10 °C above the oil, and doesn't wait for one that's
+  overheated. It also waits for the gear's pistons to return, and for every shaft to slow to 100 rpm. A clutch
+  that it doesn't use may still be overheated when it ends.
 - A test that has nothing to try has no steps, even if several possibilities still fit.
 - A test that's canceled, as by a shutdown, changes nothing.
 - No flare or slip is reported in neutral.
