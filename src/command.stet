@@ -1,6 +1,6 @@
 // Parses the lines that callers send. Every number's range is checked here.
 import ./controls {
-  Kpa, Limits, LoadNm, MotorRpm, max_kpa, max_load_nm, max_motor_rpm, standard_kpa,
+  Kpa, Limits, LoadNm, MotorRpm, OilC, max_kpa, max_load_nm, max_motor_rpm, max_oil_c, standard_kpa,
 }
 import ./gearbox { ClutchPlan, GearSetPlan, Name, max_name_size, max_rating }
 import ./kinematics { Pinions, max_teeth }
@@ -23,6 +23,7 @@ pub type Command =
 pub type Operation =
   | motor(MotorRpm)
   | load(LoadNm)
+  | oil(OilC)
   | pressure(List<Setting>)
   | shift(List<Setting>)
   | run(RunMs)
@@ -44,6 +45,7 @@ table Verb | usage: Str {
   build    | "build"
   motor    | "motor RPM"
   load     | "load NM"
+  oil      | "oil C"
   pressure | "pressure CLUTCH=KPA ..."
   shift    | "shift [CLUTCH[=KPA] ...]"
   run      | "run MS"
@@ -110,6 +112,7 @@ fn parse_arguments(verb: Verb, words: [Str]) -> Command? {
     (:build, []) => :build
     (:motor, [rpm]) => :operate(:motor(parse_speed(rpm)))
     (:load, [nm]) => :operate(:load(parse_load(nm)))
+    (:oil, [degrees]) => :operate(:oil(parse_number(degrees, "a temperature", 0, max_oil_c)))
     (:pressure, [_, ..]) if words.all(word => word.has('=')) =>
       :operate(:pressure(words.map(word => parse_setting(word))))
     (:shift, _) => :operate(:shift(words.map(word => parse_setting(word))))

@@ -6,6 +6,7 @@ test "each number is accepted up to README.md's limit, and no further" {
     ("clutch x joins a b ", "", "a rating", 1, 20_000),
     ("motor ", "", "a speed", 0, 10_000),
     ("load ", "", "a load", 0, 10_000),
+    ("oil ", "", "a temperature", 0, 150),
     ("test ", " 150", "a speed", 0, 10_000),
     ("test 2000 ", "", "a load", 0, 10_000),
     ("pressure x=", "", "a pressure", 0, 2000),

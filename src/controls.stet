@@ -5,14 +5,18 @@ pub const standard_kpa = 800
 pub const max_kpa = 2000
 pub const max_motor_rpm = 10_000
 pub const max_load_nm = 10_000
+pub const standard_oil_c = 80
+pub const max_oil_c = 150
 
 pub type Kpa = Int where 0 <= it <= max_kpa
 pub type MotorRpm = Int where 0 <= it <= max_motor_rpm
 pub type LoadNm = Int where 0 <= it <= max_load_nm
+pub type OilC = Int where 0 <= it <= max_oil_c
 
 pub data Controls {
   motor_rpm: MotorRpm = 0,
   load_nm: LoadNm = 0,
+  oil_c: OilC = standard_oil_c,
   pressures: List<Kpa>,  // indexed by ClutchId
 }
 

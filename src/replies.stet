@@ -1,4 +1,5 @@
 // The text of each successful reply.
+import ./controls { Controls }
 import ./diagnosis { Diagnosis }
 import ./gearbox { Gearbox }
 import ./kinematics { Gearing, input, output }
@@ -45,7 +46,8 @@ pub fn chart(box: Gearbox) -> Text {
 pub fn status(bench: Stand) -> Text {
   claim is_success(result)
 
-  var reply = "stand motor_rpm={bench.controls.motor_rpm} load_nm={bench.controls.load_nm}\n"
+  Controls { motor_rpm, load_nm, oil_c, .. } = bench.controls
+  var reply = "stand motor_rpm={motor_rpm} load_nm={load_nm} oil_c={oil_c}\n"
   for shaft, name in bench.box.shafts {
     if shaft != kinematics.case {
       reply.add("shaft {name} rpm={whole(bench.state.train.rpm(shaft))}\n")

@@ -104,9 +104,11 @@ pub fn Session.answer(edit self, line: Str) -> Text uses Random, tasks {
 spec fn is_carried_out(operation: Operation, before: Stand, after: Stand) -> Bool {
   motor_rpm = if operation is :motor(rpm) { rpm } else { before.controls.motor_rpm }
   load_nm = if operation is :load(nm) { nm } else { before.controls.load_nm }
+  oil_c = if operation is :oil(degrees) { degrees } else { before.controls.oil_c }
   identical(after.box, before.box)
     and after.controls.motor_rpm == motor_rpm
     and after.controls.load_nm == load_nm
+    and after.controls.oil_c == oil_c
     and (operation is :pressure(_) | :shift(_)
       or after.controls.pressures == before.controls.pressures)
     and match operation {
@@ -118,7 +120,7 @@ spec fn is_carried_out(operation: Operation, before: Stand, after: Stand) -> Boo
         and given == grade
       :wear_secretly => after.has_new_diagnosis(before) and after.condition is :worn(_, _)
       :repair => after.has_new_diagnosis(before) and after.condition is :sound
-      :motor(_) | :load(_) | :pressure(_) => after.has_same_history(before)
+      :motor(_) | :load(_) | :oil(_) | :pressure(_) => after.has_same_history(before)
       :trace | :status | :diagnose | :inspect => identical(after, before)
     }
 }
@@ -205,6 +207,7 @@ fn operate(edit bench: Stand, operation: Operation) -> Text {
   match operation {
     :motor(rpm) => bench.set_motor(rpm)
     :load(nm) => bench.set_load(nm)
+    :oil(oil_c) => bench.set_oil(oil_c)
     :pressure(_) => {
       bench.set_pressures(wanted_pressures(bench, operation))
       return replies.ratio(bench.gearing())

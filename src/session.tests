@@ -393,7 +393,7 @@ test "the eight-speed's direct gear turns as one piece while it speeds up" {
 test "a slipping clutch's heat is its torque times the angle that it slips through" {
   var session = built(three_speed)
   session.given("motor 1000; load 500; shift forward band=40")
-  expect session.answer("status").starts_with("stand motor_rpm=1000 load_nm=500\n")
+  expect session.answer("status").starts_with("stand motor_rpm=1000 load_nm=500 oil_c=80\n")
 
   radians = F64(session.reading("shaft sun", "rpm").abs()) * math.tau / 60.0
   expect field(session.answer("run 1000"), "heat clutch=band", "joules") is some(joules)
@@ -761,4 +761,24 @@ test "a test names the clutches that no gear uses, in the order described" {
   var session = built("clutch park holds output 500\n{three_speed}clutch brake holds input 500\n")
   reply = session.answer("test 0 0")
   expect reply == "unused clutch=park\nunused clutch=brake\n" + session.answer("diagnose")
+}
+
+test "`oil` needs a built gearbox, and one whole number from 0 to 150" {
+  var session = described(three_speed)
+  expect session.answer("oil 20") == "error describe a gearbox and build it first\n"
+  session.given("build")
+  expect session.answer(each("oil", "oil -1", "oil 151", "oil 20.5", "oil 20 30"))
+    .starts_with("error ")
+  expect session.answer("status").starts_with("stand motor_rpm=0 load_nm=0 oil_c=80\n")
+  expect session.answer("help").contains("\nusage oil C\n")
+}
+
+test "setting the oil changes nothing else until time passes, even in the middle of a shift" {
+  var session = in_top_gear()
+  session.given("pressure direct=0 band=800; run 50")
+  before = ["status", "trace", "diagnose"].map(query => session.answer(query))
+  oil_c = each(0, 20, 150)
+  expect session.answer("oil {oil_c}") == "ok\n"
+  expect ["status", "trace", "diagnose"].map(query => session.answer(query))
+    == before.map(reply => reply.replace("oil_c=80", "oil_c={oil_c}"))
 }

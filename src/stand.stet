@@ -1,5 +1,5 @@
 // A gearbox on the stand. Every change of pressure goes through the interlocks here.
-import ./controls { Controls, Kpa, LoadNm, MotorRpm, applied }
+import ./controls { Controls, Kpa, LoadNm, MotorRpm, OilC, applied }
 import ./diagnosis { Diagnosis, Observation, replay, symptoms }
 import ./gearbox { ClutchId, Gearbox }
 import ./interlocks { Refusal, is_draining }
@@ -82,6 +82,8 @@ pub fn Stand.set_condition(edit self, condition: Condition) {
 pub fn Stand.set_motor(edit self, rpm: MotorRpm) { @controls.motor_rpm = rpm }
 
 pub fn Stand.set_load(edit self, nm: LoadNm) { @controls.load_nm = nm }
+
+pub fn Stand.set_oil(edit self, oil_c: OilC) { @controls.oil_c = oil_c }
 
 // Sets every clutch's pressure at once, or else none of them.
 pub fn Stand.set_pressures(edit self, pressures: List<Kpa>) {
