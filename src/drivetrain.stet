@@ -230,8 +230,8 @@ fn Drivetrain.as_stuck(self, id: Int) -> Stuck? {
   if mobility > 1e-26 * dot(slip, slip) { Stuck { id, own_slip, mobility } } else { none }
 }
 
-// Motion dies away exponentially, and would end in subnormal floats, which are ten times slower.
-fn flush(value: F64) -> F64 {
+// What dies away exponentially would end in subnormal floats, which are ten times slower.
+pub fn flush(value: F64) -> F64 {
   if value.abs() < 1e-30 { 0.0 } else { value }
 }
 

@@ -1,5 +1,6 @@
 // The state of one clutch pack. Each step is a millisecond.
-import ./controls { Kpa, standard_kpa }
+import ./controls { Kpa, OilC, standard_kpa }
+import ./drivetrain { flush }
 import ./gearbox { Rating }
 import ./wear { Wear }
 
@@ -16,22 +17,22 @@ const drain_ms = 70.0
 
 const released_kpa = 5.0  // Below this, a draining pack's plates part.
 
-const oil_c = 80.0
+const start_c = 80.0
 pub const overheated_c = 200.0
 pub const cooled_c = 120.0
-const cooling_ms = 30_000.0           // the time constant with which the oil cools the plates
+const cooling_ms = 30_000.0           // the time constant with which the plates follow the oil
 const joules_per_degree_per_nm = 0.4  // A clutch with a higher rating has more steel to warm.
 
 pub type Pack {
   stroke: F64 = 0.0,              // how far the piston has moved toward the plates, from 0 to 1
   pub readonly fill_ms: Int = 0,  // how long its latest fill took, or has taken so far
   pub readonly kpa: F64 = 0.0,    // the pressure on the plates
-  pub readonly temperature_c: F64 = oil_c,
+  pub readonly temperature_c: F64 = start_c,
   pub readonly is_overheated: Bool = false,
   pub readonly overheatings: Int = 0,  // how many times it has become overheated
   pub readonly history_c: ProofOnly<List<F64>> = proof_only([]),  // its temperature after each step
 }
-  claim identical(@temperature_c, @history_c.last() else oil_c)
+  claim identical(@temperature_c, @history_c.last() else start_c)
   // It's marked exactly if it has been too hot, and hasn't cooled at any time since.
   claim @is_overheated == any hot_at, hot_c in @history_c {
     hot_c >= overheated_c and every at in hot_at..@history_c.size { @history_c[at] > cooled_c }
@@ -54,10 +55,17 @@ pub fn Pack.is_filled(self) -> Bool { @stroke >= 1.0 }
 // The plates count as pressed exactly when their pressure is shown as 1 kPa or more.
 pub fn Pack.is_pressed(self) -> Bool { @kpa >= 0.5 }
 
-// Returns how long the plates would take to cool to `cooled_c`, if they made no more heat.
-pub fn Pack.time_to_cool_ms(self) -> F64 {
-  if @temperature_c <= cooled_c { return 0.0 }
-  cooling_ms * ((@temperature_c - oil_c) / (cooled_c - oil_c)).ln()
+// The plates only approach the oil's temperature, so they never get down to it.
+pub fn Pack.stays_overheated(self, oil_c: OilC) -> Bool {
+  @is_overheated and F64(oil_c) >= cooled_c
+}
+
+// Returns how long the plates would take to cool to `goal_c`, if they made no more heat.
+pub fn Pack.time_to_cool_ms(self, goal_c: F64, oil_c: OilC) -> F64 {
+  require goal_c > F64(oil_c)
+
+  if @temperature_c <= goal_c { return 0.0 }
+  cooling_ms * ((@temperature_c - F64(oil_c)) / (goal_c - F64(oil_c))).ln()
 }
 
 // Oil has to push the piston up to the plates before it can press on them. It flows through an
@@ -86,8 +94,8 @@ pub fn Pack.capacity(self, rating: Rating, grade: Wear?) -> F64 {
   F64(rating) * (grade?.grip else 1.0) * @kpa / F64(standard_kpa)
 }
 
-// Adds a step's friction heat, and takes away what the oil carries off.
-pub fn Pack.warm(edit self, heat_j: F64, rating: Rating) {
+// Adds a step's friction heat, and moves the temperature toward the oil's.
+pub fn Pack.warm(edit self, heat_j: F64, rating: Rating, oil_c: OilC) {
   claim @follows(old self, 1)
   claim if @temperature_c >= overheated_c { @is_overheated }
   claim if old @is_overheated { @is_overheated == (@temperature_c > cooled_c) }
@@ -95,7 +103,7 @@ pub fn Pack.warm(edit self, heat_j: F64, rating: Rating) {
     == old @overheatings + if @is_overheated and not old @is_overheated { 1 } else { 0 }
 
   @temperature_c += heat_j / (joules_per_degree_per_nm * F64(rating))
-  @temperature_c -= (@temperature_c - oil_c) / cooling_ms
+  @temperature_c -= flush(@temperature_c - F64(oil_c)) / cooling_ms
   if @temperature_c >= overheated_c and not @is_overheated { @overheatings += 1 }
   @is_overheated = @temperature_c >= overheated_c or (@is_overheated and @temperature_c > cooled_c)
   @history_c = proof_only(@history_c + [@temperature_c])

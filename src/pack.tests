@@ -41,41 +41,58 @@ test "at every pressure and wear, a fill from empty takes the exact time, rounde
 // A pack that's rated at 1000 N·m takes 400 J to warm by a degree.
 test "a pack is overheated from 200 C until it's down to 120 C" {
   var pack = Pack()
-  pack.warm(400.0 * 119.9, 1000)
+  pack.warm(400.0 * 119.9, 1000, 80)
   expect not pack.is_overheated
-  pack.warm(400.0 * 0.2, 1000)
+  pack.warm(400.0 * 0.2, 1000, 80)
   expect pack.is_overheated
 
   var cooling_time_ms = 0
   while pack.is_overheated {
-    pack.warm(0.0, 1000)
+    pack.warm(0.0, 1000, 80)
     cooling_time_ms += 1
   }
 
   // It goes from 120.1 to 40 degrees above the oil, with a time constant of 30 s.
   expect (F64(cooling_time_ms) - 30_000.0 * (120.1 / 40.0).ln()).abs() < 5.0
-  pack.warm(400.0 * 79.9, 1000)
+  pack.warm(400.0 * 79.9, 1000, 80)
   expect not pack.is_overheated
 }
 
 test "a pack cools in the time that it predicts" {
+  (goal_c, oil_c) = each((120.0, 80), (120.0, 0), (120.0, 119), (160.0, 150))
   var pack = Pack()
-  pack.warm(400.0 * each(0.0, 41.0, 781.0, 1e6), 1000)
-  predicted_ms = pack.time_to_cool_ms()
+  pack.warm(400.0 * each(0.0, 41.0, 781.0, 1e6), 1000, oil_c)
+  predicted_ms = pack.time_to_cool_ms(goal_c, oil_c)
   var elapsed_ms = 0.0
-  while pack.temperature_c > 120.0 {
-    pack.warm(0.0, 1000)
+  while pack.temperature_c > goal_c {
+    pack.warm(0.0, 1000, oil_c)
     elapsed_ms += 1.0
   }
 
   expect (predicted_ms - elapsed_ms).abs() < 10.0
 }
 
+test "an overheated pack only stays so in oil at 120 C or more" {
+  oil_c = each(0, 119, 120, 150)
+  var pack = Pack()
+  pack.warm(400.0 * 130.0, 1000, oil_c)
+  expect pack.stays_overheated(oil_c) == (oil_c >= 120)
+  for _ in 0..30 * 60_000 { pack.warm(0.0, 1000, oil_c) }
+  expect pack.is_overheated == (oil_c >= 120)
+}
+
+// Subnormal floats would slow every later run. Left alone, a temperature reaches them in six hours.
+test "hours in oil at 0 C don't leave a subnormal temperature" {
+  var pack = Pack()
+  for _ in 0..7 * 3_600_000 { pack.warm(0.0, 1000, 0) }
+  expect 1e-100 < pack.temperature_c < 1e-9
+}
+
 test "a pack counts an overheating each time that it's marked, and not while it stays hot" {
   var pack = Pack()
   for count in 1..=2 {
-    for _ in 0..2 { pack.warm(400.0 * 130.0, 1000) }
-    while pack.is_overheated { pack.warm(0.0, 1000) }
+    for _ in 0..2 { pack.warm(400.0 * 130.0, 1000, 80) }
+    while pack.is_overheated { pack.warm(0.0, 1000, 80) }
     expect pack.overheatings == count
   }
 }

@@ -4,9 +4,10 @@
 // is selected with one clutch held back, so it slips. Then that clutch gets full pressure. The more
 // worn it is, the longer it takes to stop the slip. So a short run at the right moment slips with
 // some wears and not with others. At such a low speed, it makes hardly any heat.
-import ./controls { Kpa, LoadNm, MotorRpm, max_kpa }
+import ./controls { Kpa, LoadNm, MotorRpm, OilC, max_kpa }
 import ./diagnosis { Symptoms, symptoms }
 import ./gearbox { ClutchId, Gearbox }
+import ./pack { cooled_c }
 import ./rehearsal { Model, Step }
 import ./rig { Rig, RunMs, max_run_ms }
 import ./wear { Condition }
@@ -26,14 +27,19 @@ const pause_ms = 1000
 // Shafts can still be spinning while the output is at rest. Below this, it's easy to stop them.
 const idle_rpm = 100.0
 
+// Where the oil is too hot for a clutch to reach `cooled_c`, it only has to come this near the oil.
+const near_oil_c = 10.0
+
 pub data Probe { clutch: ClutchId, gear: List<ClutchId>, motor_rpm: MotorRpm, load_nm: LoadNm }
 
 // Returns steps that end at rest, and rule out some of the models whichever is the real one, or a
-// wait if the stand isn't ready for those. Returns none if this probe can't tell the models apart.
+// wait if the stand isn't ready for those. Returns none if this probe can't tell the models apart,
+// or if no wait would let it use its gear.
 pub fn Probe.steps(self, box: Gearbox, possible: [Model]) -> List<Step>? {
   // The real stand is at rest, so there's no need to wait for a model that isn't.
   resting = possible.filter(model => model.is_at_rest()).map(model => model.condition)
   var draft = Draft { models: possible }
+  if draft.models_of(resting).any(model => model.is_barred(@gear)) { return none }
   if possible.any(model => model.settings.load_nm != @load_nm) { draft.set(:load(@load_nm)) }
   if @wait_ms(box, draft.models_of(resting)) is some(ms) { return draft.steps + [:run(ms)] }
 
@@ -59,8 +65,9 @@ fn Probe.wait_ms(self, box: Gearbox, models: [Model]) -> RunMs? {
   // Cooling can take minutes, which would be slow to simulate.
   var cooling_ms = 0.0
   for model in models {
+    oil_c = model.settings.oil_c
     for id in @gear {
-      cooling_ms = max(cooling_ms, model.state.packs[id].time_to_cool_ms())
+      cooling_ms = max(cooling_ms, model.state.packs[id].time_to_cool_ms(ready_c(oil_c), oil_c))
     }
   }
 
@@ -70,6 +77,11 @@ fn Probe.wait_ms(self, box: Gearbox, models: [Model]) -> RunMs? {
 
   if models.all(model => @is_ready(box, model)) { return none }
   time_until(box, models, model => @is_ready(box, model))
+}
+
+// Returns the temperature to which a clutch has to cool before a probe uses it.
+fn ready_c(oil_c: OilC) -> F64 {
+  if F64(oil_c) < cooled_c { cooled_c } else { F64(oil_c) + near_oil_c }
 }
 
 fn Probe.is_ready(self, box: Gearbox, model: Model) -> Bool {

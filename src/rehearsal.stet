@@ -2,7 +2,7 @@
 // on the stand. It isn't told which one that is.
 import ./controls { Controls, Kpa, Limits, LoadNm, MotorRpm }
 import ./diagnosis { Diagnosis }
-import ./gearbox { Gearbox }
+import ./gearbox { ClutchId, Gearbox }
 import ./interlocks
 import ./rig { Rig, RunMs }
 import ./wear { Condition }
@@ -36,6 +36,11 @@ pub fn models(evidence: Diagnosis, settings: Controls) -> List<Model> {
 }
 
 pub fn Model.is_at_rest(self) -> Bool { @state.is_at_rest(@settings) }
+
+// Whether the gear needs a clutch that the oil keeps overheated, however long a test waits.
+pub fn Model.is_barred(self, gear: [ClutchId]) -> Bool {
+  gear.any(id => @state.packs[id].stays_overheated(@settings.oil_c))
+}
 
 // Returns none if the step would be refused, go beyond the limits or overheat a clutch.
 pub fn Model.after(take self, box: Gearbox, limits: Limits, step: Step) -> Model? {

@@ -92,7 +92,7 @@ pub fn run(
       }
 
       edit record = report.clutches[id]
-      pack.warm(rig.train.heat_j(id), box.clutches[id].rating)
+      pack.warm(rig.train.heat_j(id), box.clutches[id].rating, settings.oil_c)
       record.heat_j += rig.train.heat_j(id)
       record.peak_c = max(record.peak_c, pack.temperature_c)
     }

@@ -782,3 +782,43 @@ test "setting the oil changes nothing else until time passes, even in the middle
   expect ["status", "trace", "diagnose"].map(query => session.answer(query))
     == before.map(reply => reply.replace("oil_c=80", "oil_c={oil_c}"))
 }
+
+fn Session.temperatures(edit self) -> List<Int> {
+  ["forward", "direct", "band", "low"].map(name => @reading("clutch {name}", "temperature_c"))
+}
+
+test "clutches cool toward cold oil" {
+  var session = built(three_speed)
+  session.given("oil 20")
+  expect session.reading("stand", "oil_c") == 20
+  for temperature_c in [80, 42, 28] {
+    expect session.temperatures() == [temperature_c; 4]
+    session.given("run 30000")
+  }
+}
+
+test "clutches warm toward hot oil, and `wear` leaves the oil alone" {
+  var session = built(three_speed)
+  session.given("oil 110; run 30000")
+  expect session.temperatures() == [99; 4]
+  session.given(each("wear band light", "wear secret", "wear none"))
+  expect session.reading("stand", "oil_c") == 110
+}
+
+test "a slipping clutch warms neither the oil nor the other clutches" {
+  var session = built(three_speed)
+  session.given("oil 20; motor 3000; load 150; pressure forward=800 band=80")
+  expect session.answer("run 30000").contains("overheated clutch=band\n")
+  expect session.reading("stand", "oil_c") == 20
+  expect session.reading("clutch low", "temperature_c") == 42
+}
+
+test "hot oil keeps an overheated clutch refused, until the oil is turned down" {
+  var session = with_overheated_band()
+  session.given("motor 0; pressure band=0; oil {each(120, 150)}")
+  for _ in 0..5 { session.given("run 60000") }
+  expect session.answer("pressure band=800") == band_refusal
+  session.given("oil 80")
+  expect session.answer("pressure band=800") == band_refusal
+  session.given("run 20000; pressure band=800")
+}

@@ -46,6 +46,7 @@ fn is_settled(diagnosis: Str) -> Bool {
 fn checked_test(edit session: Session, rpm: Int, nm: Int) -> Text {
   var by_hand = copy session
   first_load_nm = number(session.answer("status"), "stand", "load_nm")
+  oil_c = number(session.answer("status"), "stand", "oil_c")
   reply = session.answer("test {rpm} {nm}")
 
   var record = "", spent_ms = 0
@@ -61,6 +62,7 @@ fn checked_test(edit session: Session, rpm: Int, nm: Int) -> Text {
       spent_ms += ms.to_int() else panic("a run has a time")
       expect number(before, "stand", "motor_rpm") <= rpm
       expect number(before, "stand", "load_nm") <= nm
+      expect number(before, "stand", "oil_c") == oil_c
       check_heat(before, answer.join(""))
     }
   }
@@ -72,6 +74,7 @@ fn checked_test(edit session: Session, rpm: Int, nm: Int) -> Text {
 
   status = session.answer("status")
   expect is_at_rest(status) and number(status, "stand", "load_nm") == first_load_nm
+  expect number(status, "stand", "oil_c") == oil_c
   result = reply.strip_prefix(record) else panic("the record isn't what the steps answer by hand")
   unused = lines_of(result, "unused clutch=").map(line => "{line}\n").join("")
   expect result == unused + session.answer("diagnose")
@@ -155,6 +158,32 @@ test "a test waits for a clutch that's overheated when it starts" {
   (cooling, rest) = other.answer("test").cut_text("step pressure ")
   expect lines_of(cooling, "overheated") == ["overheated clutch=forward"]
   expect rest is some(later) and not later.contains("overheated")
+}
+
+test "a test waits for an overheated clutch in any oil that can cool it" {
+  set_time_limit(120s)
+  var session = given("{three_speed}build; {overheat_forward}; oil {each(0, 119)}; wear band light")
+  expect checked_test(edit session, 2000, 150) == blames("band", "light")
+}
+
+test "a test doesn't wait for a clutch to get cooler than the oil" {
+  var session = given("{three_speed}build; oil 150; run 60000; oil 120; run 60000; wear low light")
+  var other = copy session
+  expect checked_test(edit session, 2000, 150) == blames("low", "light")
+  expect other.answer("test").starts_with("step load 150\nstep motor 40\n")
+}
+
+// Reverse is the only gear without `forward`.
+test "a test does without a clutch that the oil keeps overheated, and doesn't wait for it" {
+  var session = given("{three_speed}build; {overheat_forward}; oil {each(120, 150)}; wear none")
+  var other = copy session
+  expect checked_test(edit session, 2000, 150) == """
+    suspect clutch=forward wear=light,medium,heavy
+    suspect clutch=band wear=light,medium,heavy
+    ok verdict=undecided
+
+    """
+  expect not other.answer("test").contains("step run 60000")
 }
 
 test "a test waits for shafts that still spin, and for pistons that haven't returned" {
