@@ -8,7 +8,7 @@ const standard_fill_ms = 100.0
 const return_ms = 200.0  // how long the spring takes to push the piston all the way back
 
 // A fill's steps are rounded, so those that make exactly a stroke can add up to 1e-12 less. At a
-// steady pressure, a piston that really has further to go is short by about 1e-6 or more.
+// steady pressure, a piston that really has further to go is short by 6e-10 or more, in any oil.
 const stroke_tolerance = 1e-10
 
 // The time constants of the pressure on the plates.
@@ -68,9 +68,12 @@ pub fn Pack.time_to_cool_ms(self, goal_c: F64, oil_c: OilC) -> F64 {
   cooling_ms * ((@temperature_c - F64(oil_c)) / (goal_c - F64(oil_c))).ln()
 }
 
+// Returns how many times as long a fill takes as it does at 80 °C. Cold oil is thick.
+pub fn fill_factor(oil_c: OilC) -> F64 { 120.0 / F64(oil_c + 40) }
+
 // Oil has to push the piston up to the plates before it can press on them. It flows through an
 // orifice, so its rate goes with the square root of the pressure.
-pub fn Pack.feed(edit self, set_kpa: Kpa, grade: Wear?) {
+pub fn Pack.feed(edit self, set_kpa: Kpa, grade: Wear?, oil_c: OilC) {
   claim identical(@history_c, old @history_c)
   claim @is_overheated == old @is_overheated and @overheatings == old @overheatings
 
@@ -80,7 +83,7 @@ pub fn Pack.feed(edit self, set_kpa: Kpa, grade: Wear?) {
     @stroke = max(@stroke - 1.0 / return_ms, 0.0)
     @fill_ms = 0
   } else if not @is_filled() {
-    flow = (target / F64(standard_kpa)).sqrt()
+    flow = (target / F64(standard_kpa)).sqrt() / fill_factor(oil_c)
     @stroke += flow / (standard_fill_ms * (grade?.travel else 1.0))
     if @stroke >= 1.0 - stroke_tolerance { @stroke = 1.0 }
     @fill_ms += 1

@@ -1,18 +1,24 @@
-import ./controls { max_kpa }
+import ./controls { max_kpa, max_oil_c }
 
 // Each grade of wear, with the time that it takes to fill at 800 kPa.
 const book_ms: List<(Wear?, Int)> = [(none, 100), (:light, 150), (:medium, 200), (:heavy, 300)]
 
-// The exact time is `standard_ms * sqrt(800 / kpa)`. Squaring it keeps this to whole numbers.
-fn is_long_enough(ms: Int, standard_ms: Int, kpa: Kpa) -> Bool {
-  ms * ms * kpa >= standard_ms * standard_ms * 800
+// The exact time is `standard_ms * sqrt(800 / kpa) * 120 / (oil_c + 40)`. Squaring it keeps this to
+// whole numbers.
+fn is_long_enough(ms: Int, standard_ms: Int, kpa: Kpa, oil_c: OilC) -> Bool {
+  (ms * (oil_c + 40)).pow(2) * kpa >= (standard_ms * 120).pow(2) * 800
+}
+
+fn is_rounded_up(ms: Int, standard_ms: Int, kpa: Kpa, oil_c: OilC) -> Bool {
+  is_long_enough(ms, standard_ms, kpa, oil_c)
+    and not is_long_enough(ms - 1, standard_ms, kpa, oil_c)
 }
 
 // Returns the delay that the pack reports, which has to be the time that it really took.
-fn fill_delay_ms(take pack: Pack, kpa: Kpa, grade: Wear?) -> Int {
+fn fill_delay_ms(take pack: Pack, kpa: Kpa, grade: Wear?, oil_c: OilC) -> Int {
   var ms = 0
   while not pack.is_filled() {
-    pack.feed(kpa, grade)
+    pack.feed(kpa, grade, oil_c)
     ms += 1
   }
 
@@ -23,19 +29,54 @@ fn fill_delay_ms(take pack: Pack, kpa: Kpa, grade: Wear?) -> Int {
 test "at every pressure and wear, a fill from empty takes the exact time, rounded up" {
   (grade, standard_ms) = each(book_ms)
   var drained = Pack()
-  for _ in 0..1000 { drained.feed(800, grade) }
-  for _ in 0..1000 { drained.feed(0, grade) }
+  for _ in 0..1000 { drained.feed(800, grade, 80) }
+  for _ in 0..1000 { drained.feed(0, grade, 80) }
   empty = each(Pack(), drained)
 
   var wrong_kpa = List<Kpa>()
   for kpa in 1..=max_kpa {
-    ms = fill_delay_ms(empty, kpa, grade)
-    if not is_long_enough(ms, standard_ms, kpa) or is_long_enough(ms - 1, standard_ms, kpa) {
-      wrong_kpa.push(kpa)
-    }
+    ms = fill_delay_ms(empty, kpa, grade, 80)
+    if not is_rounded_up(ms, standard_ms, kpa, 80) { wrong_kpa.push(kpa) }
   }
 
   expect wrong_kpa == []
+}
+
+test "in every oil, a fill takes the exact time, rounded up, and is no shorter than in warmer oil" {
+  set_time_limit(120s)
+  (grade, standard_ms) = each(book_ms)
+  var wrong = List<(Kpa, OilC)>()
+  for kpa in 1..=max_kpa {
+    var warmer_ms = 0
+    for oil_c in reverse 0..max_oil_c + 1 {
+      ms = fill_delay_ms(Pack(), kpa, grade, oil_c)
+      if ms < warmer_ms or not is_rounded_up(ms, standard_ms, kpa, oil_c) {
+        wrong.push((kpa, oil_c))
+      }
+
+      warmer_ms = ms
+    }
+  }
+
+  expect wrong == []
+}
+
+test "the oil has no effect on grip, on the plates' pressure or on the piston's return" {
+  oil_c = each(0, 150)
+  var usual = Pack()
+  while not usual.is_filled() { usual.feed(800, none, 80) }
+
+  var other = copy usual
+  for kpa in [800, 200, 0] {
+    for _ in 0..500 {
+      usual.feed(kpa, none, 80)
+      other.feed(kpa, none, oil_c)
+      expect other.capacity(1000, none) == usual.capacity(1000, none)
+      expect other.kpa == usual.kpa and other.stroke == usual.stroke
+    }
+  }
+
+  expect other.is_empty()
 }
 
 // A pack that's rated at 1000 N·m takes 400 J to warm by a degree.
@@ -101,6 +142,6 @@ test "light, medium and heavy wear leave 70%, 45% and 20% of the grip" {
   grips: List<(Wear?, F64)> = [(none, 1000.0), (:light, 700.0), (:medium, 450.0), (:heavy, 200.0)]
   ((grade, standard_nm), kpa) = (each(grips), each(400, 800))
   var pack = Pack()
-  for _ in 0..2000 { pack.feed(kpa, grade) }
+  for _ in 0..2000 { pack.feed(kpa, grade, 80) }
   expect (pack.capacity(1000, grade) - standard_nm * F64(kpa) / 800.0).abs() < 0.001
 }

@@ -83,7 +83,8 @@ pub fn Planner.next_round(
 
   next = try @probes.first()
   possible = rehearsal.models(evidence, settings)
-  if not evidence.grades(next.clutch).is_empty() and next.steps(box, possible) is some(steps) {
+  if not evidence.grades(next.clutch).is_empty()
+      and next.steps(box, possible, settings.oil_c) is some(steps) {
     end_ms = @spent_ms + steps.sum(step => step.duration_ms())
     if end_ms <= max_test_ms and rehearsal.is_safe(box, possible, @limits, steps) {
       @spent_ms = end_ms

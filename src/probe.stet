@@ -7,17 +7,17 @@
 import ./controls { Kpa, LoadNm, MotorRpm, OilC, max_kpa }
 import ./diagnosis { Symptoms, symptoms }
 import ./gearbox { ClutchId, Gearbox }
-import ./pack { cooled_c }
+import ./pack { cooled_c, fill_factor }
 import ./rehearsal { Model, Step }
 import ./rig { Rig, RunMs, max_run_ms }
 import ./wear { Condition }
 
-// A slip is only reported after a second. At this pressure, a clutch takes nearly three to fill.
-// Using most of that time lets a heavy gear train come up to speed.
+// A slip is only reported after a second. At this pressure, a clutch takes nearly three to fill at
+// 80 °C. Using most of that time lets a heavy gear train come up to speed.
 const held_back_kpa = 1
-const held_back_ms = 2500
+const longest_held_back_ms = 2500
 
-// At full pressure, each grade of wear fills at least 30 ms later than the one before.
+// At full pressure, each grade of wear fills at least 20 ms later than the one before, in any oil.
 const glance_ms = 10
 const longest_watch_ms = 2000
 
@@ -35,19 +35,19 @@ pub data Probe { clutch: ClutchId, gear: List<ClutchId>, motor_rpm: MotorRpm, lo
 // Returns steps that end at rest, and rule out some of the models whichever is the real one, or a
 // wait if the stand isn't ready for those. Returns none if this probe can't tell the models apart,
 // or if no wait would let it use its gear.
-pub fn Probe.steps(self, box: Gearbox, possible: [Model]) -> List<Step>? {
+pub fn Probe.steps(self, box: Gearbox, possible: [Model], oil_c: OilC) -> List<Step>? {
   // The real stand is at rest, so there's no need to wait for a model that isn't.
   resting = possible.filter(model => model.is_at_rest()).map(model => model.condition)
   var draft = Draft { models: possible }
   if draft.models_of(resting).any(model => model.is_barred(@gear)) { return none }
   if possible.any(model => model.settings.load_nm != @load_nm) { draft.set(:load(@load_nm)) }
-  if @wait_ms(box, draft.models_of(resting)) is some(ms) { return draft.steps + [:run(ms)] }
+  if @wait_ms(box, draft.models_of(resting), oil_c) is some(ms) { return draft.steps + [:run(ms)] }
 
   draft.set(:motor(@motor_rpm))
   draft.set(:pressure(@pressures(box, held_back_kpa)))
 
   // The stand is stopped after the first run that tells anything, since that may settle it.
-  if not differ(draft.run(box, held_back_ms)) {
+  if not differ(draft.run(box, held_back_ms(oil_c))) {
     draft.set(:pressure(@pressures(box, max_kpa)))
     alike_ms = try time_alike(box, draft.models)
     if alike_ms > 0 { _ = draft.run(box, alike_ms) }
@@ -60,12 +60,17 @@ pub fn Probe.steps(self, box: Gearbox, possible: [Model]) -> List<Step>? {
   draft.steps + [:run(stop_ms)]
 }
 
+// Hot oil fills the clutch sooner, so it can't be held back for as long.
+fn held_back_ms(oil_c: OilC) -> RunMs {
+  scaled_ms = (F64(longest_held_back_ms) * fill_factor(oil_c)).floor()
+  min(scaled_ms.to_int() else panic("a fill takes a finite time"), longest_held_back_ms)
+}
+
 // Returns how long to wait before looking again, or none if the probe can start.
-fn Probe.wait_ms(self, box: Gearbox, models: [Model]) -> RunMs? {
+fn Probe.wait_ms(self, box: Gearbox, models: [Model], oil_c: OilC) -> RunMs? {
   // Cooling can take minutes, which would be slow to simulate.
   var cooling_ms = 0.0
   for model in models {
-    oil_c = model.settings.oil_c
     for id in @gear {
       cooling_ms = max(cooling_ms, model.state.packs[id].time_to_cool_ms(ready_c(oil_c), oil_c))
     }

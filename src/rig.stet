@@ -79,7 +79,7 @@ pub fn run(
   for at_ms in 1..=duration_ms {
     for id, edit pack in rig.packs {
       was_filled = pack.is_filled()
-      pack.feed(settings.pressures[id], condition.wear_of(id))
+      pack.feed(settings.pressures[id], condition.wear_of(id), settings.oil_c)
       if pack.is_filled() and not was_filled { report.clutches[id].fill_ms = pack.fill_ms }
       capacities[id] = pack.capacity(box.clutches[id].rating, condition.wear_of(id))
     }

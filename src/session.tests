@@ -822,3 +822,36 @@ test "hot oil keeps an overheated clutch refused, until the oil is turned down" 
   expect session.answer("pressure band=800") == band_refusal
   session.given("run 20000; pressure band=800")
 }
+
+test "cold oil fills a clutch slowly, and hot oil quickly" {
+  (oil_c, delay_ms) = each((20, 200), (0, 300), (50, 134), (80, 100), (110, 80))
+  var session = built(three_speed)
+  session.given("oil {oil_c}; pressure forward=800")
+  expect field(session.answer("run 1000"), "fill clutch=forward", "delay_ms") == delay_ms
+}
+
+test "the oil multiplies the effects of pressure and wear, and only the whole delay is rounded" {
+  (oil_c, delay_ms) = each((20, 800), (50, 534))
+  var session = built(three_speed)
+  session.given("wear band medium; oil {oil_c}; pressure band=200")
+  expect field(session.answer("run 1000"), "fill clutch=band", "delay_ms") == delay_ms
+}
+
+test "if the oil changes partway through a fill, the rest of the stroke goes at the new rate" {
+  var session = built(three_speed)
+  session.given("pressure forward=800; run 50; oil 20")
+  expect field(session.answer("run 500"), "fill clutch=forward", "delay_ms") == 150
+}
+
+test "a clutch drains as fast in cold oil" {
+  var session = built(three_speed)
+  session.given("oil {each(20, 80)}; pressure forward=800; run 2000; pressure forward=0; run 100")
+  expect session.plates_kpa(["forward"]) == [190]
+}
+
+test "a flare that cold oil causes isn't blamed on wear" {
+  var session = built(three_speed)
+  session.given("{second_gear}; oil 0")
+  expect session.answer("shift forward direct").contains("flare")
+  expect session.answer("diagnose").ends_with("ok verdict=undecided\n")
+}

@@ -123,6 +123,17 @@ test "each wear of the eight-speed is named" {
   expect checked_test(edit session, 2000, 150) == blames(clutch, grade)
 }
 
+test "both examples are settled in the coldest oil and in the hottest" {
+  set_time_limit(120s)
+  var session = given("{each(three_speed, eight_speed)}build; oil {each(0, 150)}")
+  wear = each(wear_commands(session))
+  expect session.answer(wear) == "ok\n"
+  expect checked_test(edit session, 2000, 150) == match wear.words().list() {
+    [_, clutch, grade] => blames(clutch, grade)
+    else => "ok verdict=sound\n"
+  }
+}
+
 test "a new wear is named by the next test" {
   var session = given("{eight_speed}build; wear D light; test; wear B heavy")
   expect checked_test(edit session, 2000, 150) == blames("B", "heavy")
