@@ -34,7 +34,7 @@ pub type Planner {
 }
   claim @spent_ms <= max_test_ms
 
-pub fn Planner.new(box: Gearbox, limits: Limits) -> Planner {
+pub fn Planner.new(box: Gearbox, possible: [Model], limits: Limits) -> Planner {
   gears = box.chart().map(gear => gear.clutches)
   var probes = List<Probe>()
   for (rpm, nm) in efforts {
@@ -43,7 +43,7 @@ pub fn Planner.new(box: Gearbox, limits: Limits) -> Planner {
     // Even a stalled gear wouldn't count as slipping.
     if F64(motor_rpm) <= holding_rpm { continue }
     for clutch in 0..box.clutches.size {
-      for gear in best_gears(box, gears, clutch) {
+      for gear in best_gears(box, possible, gears, clutch) {
         probes.push_unique(Probe { clutch, gear, motor_rpm, load_nm })
       }
     }
@@ -53,10 +53,16 @@ pub fn Planner.new(box: Gearbox, limits: Limits) -> Planner {
 }
 
 // A weak clutch would hide the one that's tested, so this prefers gears whose others are strong.
-fn best_gears(box: Gearbox, gears: [List<ClutchId>], clutch: ClutchId) -> List<List<ClutchId>> {
+// Gears that the oil may bar come last.
+fn best_gears(
+  box: Gearbox,
+  possible: [Model],
+  gears: [List<ClutchId>],
+  clutch: ClutchId,
+) -> List<List<ClutchId>> {
   ranked = gears.filter(gear => gear.has(clutch)).sorted_by(gear => {
     ratings = gear.filter(id => id != clutch).map(id => box.clutches[id].rating)
-    -(ratings.min() else max_rating)
+    (possible.any(model => model.is_barred(gear)), -(ratings.min() else max_rating))
   })
 
   ranked.first_items(gears_per_clutch)

@@ -197,6 +197,17 @@ test "a test does without a clutch that the oil keeps overheated, and doesn't wa
   expect not other.answer("test").contains("step run 60000")
 }
 
+// Otherwise, the three gears that are tried for `C` would all need `B`.
+test "a test chooses gears that don't need a clutch that the oil keeps overheated" {
+  var session = given("""
+    {eight_speed}build; motor 3000; load 2000; shift A=2000 B=100 C=2000; run 3000; motor 0; shift
+    oil 150; wear none
+    """)
+  expect session.answer("status").count("overheated=true") == 1
+  expect checked_test(edit session, 2000, 150)
+    == "suspect clutch=B wear=light,medium,heavy\nok verdict=undecided\n"
+}
+
 test "a test waits for shafts that still spin, and for pistons that haven't returned" {
   unready = each(
     "motor 10000; run 1000; motor 0",
