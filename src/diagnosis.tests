@@ -115,12 +115,13 @@ test "any session lists exactly the wears that fit, however its time is divided"
   if rng.below(4) > 0 { book.send(pick(edit rng, book.wear_commands())) }
   book.send("motor 2500")
   for _ in 0..12 {
-    match rng.below(12) {
+    match rng.below(14) {
       0 => book.send(pick(edit rng, book.wear_commands()))
       1 => book.send("motor {1000 * rng.below(6)}")
       2 | 3 => book.send("load {100 * rng.below(6)}")
       4 => book.send("pressure {pick(edit rng, book.clutch_names())}={pick(edit rng, [0, 800])}")
       5 | 6 => book.send("shift {pick(edit rng, gears)}")
+      7 | 8 => book.send("oil {rng.below(151)}")
       else => book.select(pick(edit rng, gears), pick(edit rng, [60, 150, 800, 800, 2000]))
     }
 

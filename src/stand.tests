@@ -152,6 +152,7 @@ fn random_session(description: Str, edit rng: random.Rng) -> Set<Text> {
   for _ in 0..15 {
     expect trial.session.answer("motor {1000 * pick(edit rng, [0, 1, 2, 3, 4, 10])}") == "ok\n"
     expect trial.session.answer("load {100 * pick(edit rng, [0, 1, 2, 3, 4, 100])}") == "ok\n"
+    expect trial.session.answer("oil {pick(edit rng, [0, 80, 80, 150])}") == "ok\n"
     chosen = trial.choose_clutches(edit rng)
     verb = pick(edit rng, ["pressure", "shift", "shift"])
     answers.add(trial.try_pressures(edit rng, verb, chosen))

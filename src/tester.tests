@@ -260,7 +260,9 @@ test "a test that's too slow for any slip takes no steps, even to cool a clutch"
 fn random_session(edit rng: random.Rng) -> Session? {
   description = pick(edit rng, [Text(three_speed), Text(shuttle), random_description(edit rng, 4)])
   var session = given(description)
-  if session.answer("build") == "ok\n" { session } else { none }
+  if session.answer("build") != "ok\n" { return none }
+  expect session.answer("oil {pick(edit rng, [80, 80, 120, rng.below(151)])}") == "ok\n"
+  session
 }
 
 fn wear_commands(session: Session) -> List<Text> {
