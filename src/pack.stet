@@ -105,6 +105,11 @@ pub fn Pack.warm(edit self, heat_j: F64, rating: Rating, oil_c: OilC) {
   claim @overheatings
     == old @overheatings + if @is_overheated and not old @is_overheated { 1 } else { 0 }
 
+  // However hot the oil is, only friction can overheat a clutch.
+  claim if heat_j == 0.0 and 0.0 <= old @temperature_c < overheated_c {
+    0.0 <= @temperature_c < overheated_c
+  }
+
   @temperature_c += heat_j / (joules_per_degree_per_nm * F64(rating))
   @temperature_c -= flush(@temperature_c - F64(oil_c)) / cooling_ms
   if @temperature_c >= overheated_c and not @is_overheated { @overheatings += 1 }

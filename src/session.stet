@@ -82,6 +82,11 @@ pub fn Session.answer(edit self, line: Str) -> Text uses Random, tasks {
     }
   }
 
+  // The oil can be set at any time once the gearbox is built.
+  claim if old self is :built(_) and command.parse(line) returns some(:operate(:oil(_))) {
+    result == replies.ok
+  }
+
   // `ratio` reports the gearing of the clutches that it names.
   claim if command.parse(line) returns some(:ratio(names))
       and (old self).box().find_clutches(names) returns ids {
@@ -192,6 +197,7 @@ fn operate(edit bench: Stand, operation: Operation) -> Text {
     succeeds or fails Refusal or fails :canceled
   }
 
+  claim if operation is :oil(_) { succeeds and result == replies.ok }
   claim if operation is :diagnose {
     succeeds and result == replies.suspects(bench.box, bench.evidence)
   }

@@ -20,15 +20,18 @@ pub type Tester {
   claim if @is_finished { @bench.controls.load_nm == @first_load_nm }
 
 // Whether this is the same gearbox with the same diagnosis going on, and since `before` no run has
-// been above the limits, and no clutch has become overheated, even for a moment.
+// been above the limits or in other oil, and no clutch has become overheated, even for a moment.
 pub spec fn is_unharmed(after: Stand, before: Stand, limits: Limits) -> Bool {
   identical(after.box, before.box)
     and after.condition == before.condition
+    and after.controls.oil_c == before.controls.oil_c
     and identical(after.evidence.start, before.evidence.start)
     and before.evidence.runs.is_prefix_of(after.evidence.runs)
     and (every at in before.evidence.runs.size..after.evidence.runs.size {
       settings = after.evidence.runs[at].settings
-      settings.motor_rpm <= limits.motor_rpm and settings.load_nm <= limits.load_nm
+      settings.motor_rpm <= limits.motor_rpm
+        and settings.load_nm <= limits.load_nm
+        and settings.oil_c == before.controls.oil_c
     })
     and every id, pack in after.state.packs {
       pack.overheatings == before.state.packs[id].overheatings
