@@ -109,12 +109,12 @@ fn check_many_callers(port: net.Port) {
 }
 
 // A test has the most to do when the last clutch is the worn one.
-fn check_largest_test(port: net.Port) {
+fn check_largest_test(port: net.Port, oil_c: Int) {
   client = connect_and_build(port)
-  _ = ask(client, "wear high5 heavy")
+  for line in ["wear high5 heavy", "oil {oil_c}"] { _ = ask(client, line) }
   start = Clock.monotonic()
   reply = ask(client, "test 10000 10000")
-  Console.line("testing the largest gearbox takes {Clock.monotonic() - start}")
+  Console.line("testing the largest gearbox at {oil_c} C takes {Clock.monotonic() - start}")
   if reply.count("suspect") != 1 or not reply.contains("suspect clutch=high5 wear=heavy\n") {
     panic("the test should name the worn clutch")
   }
@@ -141,7 +141,7 @@ fn main() {
   check_last_line(port)
   check_long_session(port)
   check_many_callers(port)
-  check_largest_test(port)
+  for oil_c in [0, 80, 150] { check_largest_test(port, oil_c) }
   check_test_time(port)
 
   // On Windows, :term is a kill.
