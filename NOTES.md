@@ -28,7 +28,8 @@
 14. A test can't see the real wear. Its steps depend only on the description, my numbers, the oil and
     the diagnosis so far. Once only one possibility fits, it just brings the stand to rest.
 15. With the default numbers, from a fresh `wear`, a test settles both examples fully, each within about
-    two seconds. That's at any oil temperature, unless the oil keeps a clutch overheated (see above).
+    two seconds. That's at any oil temperature, unless the oil keeps a clutch overheated (see above). Oil
+    just under 120 °C can add a second, where a hot clutch has to be waited for.
 16. While the oil has never left 80 °C, every reply is as it was before there was an `oil` command, apart
     from `oil_c` in `status` and the line in `help`.
 17. Setting the oil changes no speed, no pressure and no clutch's temperature until time passes.

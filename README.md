@@ -1,9 +1,9 @@
 # Automatic transmission test stand
 
 A TCP server that simulates a test stand. Describe a gearbox's planetary gear sets and clutches, and
-it derives the exact ratios. Then spin it, load it and work its clutches. It reports speeds, fill
-delays, heat and flares, and names the clutches whose wear would explain them. Or send `test`, and it
-looks for the worn clutch by itself.
+it derives the exact ratios. Then spin it, load it and work its clutches, in cold oil or hot. It reports
+speeds, fill delays, heat and flares, and names the clutches whose wear would explain them. Or send
+`test`, and it looks for the worn clutch by itself.
 
     stet build
     tmp/main --listen 127.0.0.1:9000
@@ -52,11 +52,12 @@ Callers share the processor, so other callers' long runs can delay your reply, b
 |-|-|
 | `motor RPM` | Sets the motor's speed. It drives the input through a fluid coupling. |
 | `load NM` | Sets the brake on the output's flywheel. |
+| `oil C` | Sets the oil's temperature, which starts at 80 °C. See below. |
 | `pressure CLUTCH=KPA ...` | Changes these pressures together, and leaves the others. |
 | `run MS` | Lets time pass, and reports what happened. |
 | `shift [CLUTCH[=KPA] ...]` | Applies these clutches, at 800 kPa by default, releases the rest, and runs for 2000 ms. |
 | `trace` | Gives up to 100 samples of the speeds, pressures and temperatures through the latest run or shift. |
-| `status` | Gives the present state of every shaft and clutch. |
+| `status` | Gives the motor, load and oil settings, and the present state of every shaft and clutch. |
 | `wear CLUTCH light\|medium\|heavy`, `wear secret`, `wear none` | Wears one clutch, a random one or none, and starts the diagnosis again. |
 | `diagnose` | Lists the wear that fits every run so far. The verdict is `worn` if a sound gearbox doesn't fit, `sound` if nothing else does, and otherwise `undecided`. |
 | `test [RPM NM]` | Chooses and carries out the commands that find the wear, at up to this speed and load, or else 2000 rpm and 150 N·m. See below. |
@@ -84,7 +85,13 @@ that's locked, or is reverse while the output turns forward. Where only that com
 reason, the explanation says that a clutch is still draining, and `run` lets it finish. No other command
 is judged that way, so an ordinary shift overlaps its old and new clutches for a moment.
 
-A wear fits if a gearbox that had it, and was given the same motor speeds, loads, pressures and runs,
+The oil stays where you set it, however much the clutches slip. Each clutch starts at 80 °C, and cools or
+warms toward the oil with a time constant of 30 s. So an overheated clutch can't cool until the oil is
+below 120 °C. Cold oil is thick: a piston takes 120 / (C + 40) times as long to reach its plates, which is
+twice as long at 20 °C. If you change the oil partway through a fill, the rest of the stroke goes at the
+new rate. The oil doesn't affect grip, the pressure on the plates, the piston's return or the coupling.
+
+A wear fits if a gearbox that had it, and was given the same motor speeds, loads, oil, pressures and runs,
 would have reported a flare in just the same runs, and a slip in just the same runs. The same goes for
 a sound gearbox. Each starts from the stand as it was at the latest `wear`, or else at `build`. A
 `shift` is one run, so watching it in shorter runs can tell more. Pressures that your stand accepted
@@ -92,13 +99,14 @@ count as given to each gearbox, even one that would have had them refused, and a
 counts for nothing.
 
 The limits are 6 gear sets, 250 teeth, 12 clutches, ratings of 20,000 N·m, 10,000 rpm, a load of
-10,000 N·m, 2000 kPa, 60,000 ms in a run, 32 bytes in a name and 1024 in a line. All numbers are
-whole. A connection is closed after 30 idle minutes.
+10,000 N·m, oil from 0 to 150 °C, 2000 kPa, 60,000 ms in a run, 32 bytes in a name and 1024 in a line. All
+numbers are whole. A connection is closed after 30 idle minutes.
 
 ## Letting the stand test a gearbox
 `test` needs the stand at rest: `status` has to show the motor set to 0, the output at 0 rpm, and every
 clutch set to 0 with 0 kPa on its plates. Otherwise it's `refused running`. It goes on from the diagnosis
-so far, takes at most ten simulated minutes, and leaves the stand at rest with your load put back.
+so far, takes at most ten simulated minutes, and leaves the stand at rest with your load put back. It
+runs in the oil as you set it, and never changes that.
 
 The reply lists each step with what it reported, then an `unused clutch=NAME` for each clutch that no gear
 in `chart` uses, and then what `diagnose` now says. Here's the three-speed after `wear forward light`:
@@ -136,14 +144,17 @@ A test may leave these unsettled, and then they stay suspects:
 - A clutch that can't stall even a slow motor, or that's only in gears with such a clutch. That takes a
   rating of a few N·m, or very poor leverage.
 - The clutches of a gearbox whose inner shafts are geared so far up that RPM can't get the input past
-  20 rpm in a second or so, as with a sun of one tooth.
+  20 rpm in a second or so, as with a sun of one tooth. Hot oil leaves a little less time for that.
+- With the oil at 120 °C or more, a clutch that's overheated, or would be with some wear that still fits,
+  and any that's only in gears with it. Turn the oil down, and test again.
 - A clutch that only a fourth gear would show, since three are tried for each.
 - Whatever is left when the ten minutes are up, which takes long waits for cooling or coasting.
 
-Either example takes about 0.2 s, or up to 2 s if it first has to cool for three minutes. The largest
-gearbox, with 6 gear sets and 12 clutches, takes about 1.5 s, or 5.5 s with that wait. If most of its
-clutches can't be settled, trying everything takes longer: the slowest found, with every clutch rated at
-1 N·m, took 35 s.
+Either example takes about 0.2 s, or up to 2 s if it first has to cool for three minutes. Oil just under
+120 °C adds up to two minutes to such a wait, and a second to the reply. The largest gearbox, with 6 gear
+sets and 12 clutches, takes about 1.5 s, or 5.5 s with three minutes of cooling. If most of its clutches
+can't be settled, trying everything takes longer: the slowest found, with every clutch rated at 1 N·m,
+took 35 s.
 
 ## What's proved, and what's tested
 The proofs cover every call that returns. They start from a command that has been parsed, and from the
@@ -173,6 +184,10 @@ Proved:
   in any millisecond since. That holds through every command, including whole runs and `wear`, and a
   marked clutch is never set to a higher pressure. That the two temperatures are 200 °C and 120 °C is
   only tested.
+- **The oil.** After `build`, `oil` is always accepted, and no other command changes the setting. Until time
+  passes, it changes no speed, no pressure, no clutch's temperature and nothing in the diagnosis. In any
+  oil, a clutch that's between 0 °C and its limit stays there in a millisecond with no friction. What the
+  oil does to temperatures and fills is otherwise only tested.
 - **The diagnosis.** `diagnose` lists exactly the wears that would have flared and slipped in the same
   runs as your gearbox, however the time was divided, and its verdict follows from what fits. So the
   real wear is never ruled out, and neither is a sound gearbox called worn nor a worn one sound. Each
@@ -180,9 +195,10 @@ Proved:
   flares and slips as the replies show is only tested.
 - **A test** is refused exactly when the stand isn't at rest. Otherwise, unless it's canceled, none of its
   steps is refused, no clutch becomes overheated even for a moment, and none of its runs has the motor or
-  the load above your numbers. It takes at most ten simulated minutes, and ends at rest with the load as it
-  was. Its runs count in the diagnosis like yours, and its reply ends with what `diagnose` would say. That
-  being at rest is what `status` shows is only tested. So is that a test finds anything out.
+  the load above your numbers. All of them are in the oil as you set it. It takes at most ten simulated
+  minutes, and ends at rest with the load as it was. Its runs count in the diagnosis like yours, and its
+  reply ends with what `diagnose` would say. That being at rest is what `status` shows is only tested. So is
+  that a test finds anything out.
 - A `wear` that's accepted gives the clutch that you name the grade that you name. `wear secret` wears
   some clutch, and `wear none` leaves the gearbox sound.
 - The diagnosis never follows more gearboxes than three for each clutch and a sound one.
@@ -197,13 +213,16 @@ in a reply is finite. A failed check would end that connection.
 Only tested:
 - The speeds, fill delays and heat, against hand calculations and the conservation of energy. The
   physical constants are plausible, but weren't measured on a real gearbox.
+- That a fill from empty takes the exact time, rounded up, and is never shorter in colder oil. That's tried
+  at every pressure, wear and oil temperature.
 - That a clutch only slips while it's passing all the torque that it can, in random gearboxes.
 - Finding flares and slips, the limits, and the wording of the other replies.
 - The chart, against a separate model of random gearboxes. That model also checks the ratios and
   refusals in random sessions, some of which pulse the clutches, on those gearboxes and both examples.
 - That switching any two of the three-speed's combinations every 10 ms holds no lock, and no reverse
   against a forward output, for half a second.
-- That `test` settles every wear of both examples, and passes them when they're sound.
+- That `test` settles every wear of both examples, and passes them when they're sound, with the oil at
+  0, 80 and 150 °C.
 - That a test's listed steps, sent by hand, give the same reports, `status`, `trace` and `diagnose`, and
   that it only stops the stand once one possibility is left. That's checked on random gearboxes too, as is
   that two wears get the same steps until their flares or slips differ.
