@@ -157,55 +157,66 @@ can't be settled, trying everything takes longer: the slowest found, with every 
 took 35 s.
 
 ## What's proved, and what's tested
-The proofs cover every call that returns. They start from a command that has been parsed, and from the
-gearbox as it was recorded, and end at the session's reply. Parsing a line, recording a description
-and sending a reply are only tested.
+The proofs start from a command that has been parsed, and from the gearbox as it was recorded, and end at
+the session's reply. They share these gaps:
+- Parsing a line, recording a description and sending a reply are only tested.
+- They say what a command does if it finishes, and not that it will. They also let any `pressure`, `shift`,
+  `run` or `test` be canceled, which answers `error` and changes nothing. That this doesn't happen in
+  ordinary use is only tested.
+- They're about the simulation's own state. That the replies show it correctly is only tested, apart from
+  the suspects that `diagnose` lists. That includes how a ratio or a refusal is worded, and that 0.5 rpm and
+  0.5 kPa are where a reading is first shown as 1.
 
 Proved:
-- **Ratios.** Of all the ways to turn in which no tooth skips and no applied clutch slips, a combination
-  is called `locked` exactly when none turns the input, or none turns the output. It's `neutral`
-  exactly when two of them have different ratios. Otherwise they all have the ratio that's given,
-  which is in lowest terms. `ratio` answers with this for the clutches that it names. How that's
-  written, and the ratio in other replies, are only tested.
-- **The interlocks.** The clutches that are set to any pressure never lock the gearbox. Apart from `test`,
-  a command is refused exactly when its pressures would lock it, or when they raise one while selecting
-  reverse with the output at 0.5 rpm or more, or while applying an overheated clutch, or when they give
-  pressure to a draining clutch and the second combination is locked, or is reverse at that speed. The
-  reply gives the first reason that applies, of `locked`, `reverse` and `overheated`, and blames draining
-  exactly when only the second combination gives it. Any other pressures for the gearbox's clutches,
-  each named once, are applied. The exception is a `shift` or `run` that's canceled, which gets an `error`.
-- When a draining clutch gets its pressure back, no set of the clutches that are applied or have 0.5 kPa
-  or more on their plates locks the gearbox, or is reverse while the output turns forward. That 0.5 kPa
-  is where a pressure is first shown as 1 is only tested.
-- Letting pressure off is never refused, and no change of pressures, even a release, selects reverse
-  anew while the output turns forward. That 0.5 rpm is where a speed is first shown as 1 is only tested.
+- **Ratios.** Take all the ways to turn in which no tooth skips and no applied clutch slips. A combination
+  is `locked` exactly when none of them turns the input, or none turns the output. It's `neutral`
+  exactly when two of them have different ratios. Otherwise they all have the same ratio, which is given
+  in lowest terms. `ratio` answers with this for the clutches that it names. The ratios in other replies
+  are only tested.
+- **The interlocks.** The clutches that are set to any pressure never lock the gearbox. A `pressure` or
+  `shift` that names the gearbox's clutches, each at most once, is refused for the first of these reasons that
+  applies, and is otherwise carried out. Here the output *turns forward* at 0.5 rpm or more, and the *overlap*
+  is the clutches that the command would leave applied, with all that have 0.5 kPa or more on their plates.
+  1. `locked`: the clutches that it would leave applied lock the gearbox.
+  2. `locked`, blaming draining: it gives pressure to a draining clutch, and the overlap is locked.
+  3. `reverse`: it raises a pressure and leaves reverse selected, while the output turns forward.
+  4. `reverse`, blaming draining: it gives pressure to a draining clutch, and the overlap is reverse, while
+     the output turns forward.
+  5. `overheated`: it raises a pressure and leaves an overheated clutch applied.
+
+  No other command is ever refused, apart from `test`.
+- When a draining clutch gets its pressure back, no part of the overlap locks the gearbox, or is reverse
+  while the output turns forward. An ordinary shift's overlap may do either for a moment.
+- Letting pressure off is never refused. No change of pressures, even a release, goes into reverse while
+  the output turns forward. The output may still turn forward after reverse has been selected.
 - A command that's answered with `refused` or `error` leaves the whole session as it was.
-- **Overheating.** A clutch is marked overheated exactly if it has reached its limit and hasn't cooled
-  in any millisecond since. That holds through every command, including whole runs and `wear`, and a
-  marked clutch is never set to a higher pressure. That the two temperatures are 200 °C and 120 °C is
+- **Overheating.** A clutch is overheated from the millisecond that it reaches one temperature until it has
+  cooled to another, and at no other time. That holds through every command, including `wear`, and an
+  overheated clutch is never set to a higher pressure. That the two temperatures are 200 °C and 120 °C is
   only tested.
 - **The oil.** After `build`, `oil` is always accepted, and no other command changes the setting. Until time
   passes, it changes no speed, no pressure, no clutch's temperature and nothing in the diagnosis. In any
-  oil, a clutch that's between 0 °C and its limit stays there in a millisecond with no friction. What the
-  oil does to temperatures and fills is otherwise only tested.
+  oil, a millisecond with no friction never overheats a clutch that's at 0 °C or more. What the oil does to
+  temperatures and fills is otherwise only tested.
 - **The diagnosis.** `diagnose` lists exactly the wears that would have flared and slipped in the same
-  runs as your gearbox, however the time was divided, and its verdict follows from what fits. So the
-  real wear is never ruled out, and neither is a sound gearbox called worn nor a worn one sound. Each
-  run counts once, and after `build` only `wear` starts the diagnosis again. That it goes by the same
+  runs as your gearbox, however long or short those runs were. Its verdict follows from what fits. So the
+  real wear is never ruled out, a sound gearbox is never called worn, and a worn one is never called sound.
+  Each run counts once, and after `build` only `wear` starts the diagnosis again. That it goes by the same
   flares and slips as the replies show is only tested.
-- **A test** is refused exactly when the stand isn't at rest. Otherwise, unless it's canceled, none of its
-  steps is refused, no clutch becomes overheated even for a moment, and none of its runs has the motor or
-  the load above your numbers. All of them are in the oil as you set it. It takes at most ten simulated
-  minutes, and ends at rest with the load as it was. Its runs count in the diagnosis like yours, and its
-  reply ends with what `diagnose` would say. That being at rest is what `status` shows is only tested. So is
-  that a test finds anything out.
+- **A test** is refused exactly when the stand isn't at rest. Otherwise none of its steps is refused, no
+  clutch becomes overheated even for a moment, and none of its runs has the motor or the load above your
+  numbers. All of them are in the oil as you set it. It takes at most ten simulated minutes, and ends at
+  rest with the load as it was. Its runs count in the diagnosis like yours, and its reply ends with what
+  `diagnose` would say. That being at rest is what `status` shows is only tested. So is that a test finds
+  anything out.
 - A `wear` that's accepted gives the clutch that you name the grade that you name. `wear secret` wears
   some clutch, and `wear none` leaves the gearbox sound.
-- The diagnosis never follows more gearboxes than three for each clutch and a sound one.
+- However long the session, the diagnosis simulates at most three worn gearboxes for each clutch, and a
+  sound one.
 
-Checked by the compiler: answering a command uses only random numbers and tasks, and no port that
-holds state for several callers. The code that chooses a test's steps isn't given the stand, but only the
-description, the controls and the diagnosis.
+Checked by the compiler: answering a command uses nothing outside your own session but random numbers and
+background tasks. The code that chooses a test's steps isn't given the stand, but only the description, the
+controls and the diagnosis.
 
 Checked at run time: the arithmetic for ratios never overflows or leaves a remainder, and each reading
 in a reply is finite. A failed check would end that connection.
