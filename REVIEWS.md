@@ -14,8 +14,10 @@ All of it was on the built server.
 - **The diagnosis.** 31 sessions, replayed with every wear. The suspects were just the wears whose replies
   showed the same flares and slips.
 - **`test`.** It settled every wear of the seven gearboxes, with ten mixes of oil and limits. After 1,769
-  hard sessions, it left only the suspects of the first gap below. The slowest on a large, weak gearbox took
-  30 s. An example took up to 2.6 s, cooling from 45,000 °C in oil at 119 °C.
+  hard sessions, it left extra suspects only where oil at 120 °C or more kept a clutch overheated, really or
+  with some wear that still fit. It could tell nothing about one random gearbox with a shaft geared up 108
+  times, as README.md warns. The slowest on a large, weak gearbox took 30 s. An example took up to 2.6 s,
+  cooling from 45,000 °C in oil at 119 °C.
 - **Callers.** 200 at once got the same replies as one alone. A shutdown during a test canceled it.
 
 ### Gaps for the owner to decide
