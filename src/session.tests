@@ -256,6 +256,34 @@ test "a draining clutch can't be reapplied into reverse while the output turns f
   expect session.answer("pressure low=0") == "ok ratio=neutral\n"
 }
 
+test "a clutch can't be applied while another's plates would make it reverse a forward output" {
+  var session = built(three_speed)
+  session.given("motor 2500; shift forward direct; run 20000; shift direct=2000")
+  before = session.answer("status")
+  expect session.answer("shift low=2000") == draining_reverse_refusal
+  expect session.answer("status") == before
+
+  session.given("pressure direct=0; run 10")
+  expect session.answer("pressure low=800") == draining_reverse_refusal
+
+  session.given("run 2000; shift low=2000")
+  expect session.reading("ok", "output_rpm") > 0
+}
+
+test "an overlap that's locked doesn't stop a shift between forward gears" {
+  var session = built(three_speed)
+  session.given("motor 2500; shift forward direct; run 20000")
+  expect session.answer("shift forward low")
+    .ends_with("\nok ratio=59/24 input_rpm=2495 output_rpm=1015\n")
+}
+
+test "an overlap that's reverse is allowed while the output is stopped" {
+  var session = built(three_speed)
+  session.given("motor 2500; load 100; shift direct=2000")
+  expect session.reading("ok", "output_rpm") == 0
+  session.given("shift low=2000")
+}
+
 test "a draining clutch can be reapplied before its rival has filled" {
   var session = in_top_gear()
   session.given("pressure direct=0 band=2000; run 20")
