@@ -100,6 +100,19 @@ pub fn Stand.set_pressures(edit self, pressures: List<Kpa>) {
     @box.is_reverse(applied(old @controls.pressures))
   }
 
+  // While the output turns forward, no pressure is raised if some of the clutches that could then
+  // grip make reverse, unless all of them together are locked, as in a shift between two gears.
+  claim if @state.train.rpm(output) >= 0.5
+      and any id, kpa in @controls.pressures { kpa > (old @controls.pressures)[id] } {
+    every ids: List<ClutchId> {
+      if @box.is_reverse(ids) and every id in ids {
+        id < pressures.size and (pressures[id] > 0 or @state.packs[id].kpa >= 0.5)
+      } {
+        @box.is_locked(interlocks.overlapping(@state, pressures))
+      }
+    }
+  }
+
   // An overheated clutch never gets more pressure.
   claim every id, kpa in @controls.pressures {
     if @state.packs[id].is_overheated { kpa <= (old @controls.pressures)[id] }
