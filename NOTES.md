@@ -1,6 +1,10 @@
 # Notes
 
 ## Open questions
+- Should an overlap that's locked be refused when it can drain into reverse? It's accepted, as the owner
+  asked, but a trace of pressure on a third clutch is enough to lock it. On the three-speed, after `motor 2500`,
+  `shift forward direct`, `run 20000`, `pressure forward=0 direct=2000` and `run 300`, `forward` still shows
+  11 kPa. So `shift low=2000` is accepted at 2460 rpm, and `direct` and `low` take 27 kJ.
 - May a test turn the oil down to cool an overheated clutch? With the oil at 120 °C or more, such a clutch
   never cools to 120 °C, so rule 4 keeps a test from using it, and even an example may stay unsettled. For
   now a test leaves the oil where I set it, and tests what it can without that clutch.
@@ -9,7 +13,8 @@
 1. A ratio is the exact fraction that the tooth counts give.
 2. The stand never applies a combination of clutches that locks the gearbox. It refuses exactly the
    pressures that the interlocks rule out, including those for a draining clutch.
-3. Reverse is refused if the output is turning forward at the moment it's asked for.
+3. Reverse is refused if the output is turning forward at the moment it's asked for. While it turns
+   forward, no pressure is raised when the overlap is reverse. A forward gear is never refused for this.
 4. No shift uses an overheated clutch until it has cooled.
 5. A refused command changes nothing, and I can always let pressure off.
 6. The worn clutch is always among the suspects, a sound gearbox is never called worn, and a gearbox is
@@ -41,6 +46,7 @@
 - A combination that stops only the input, or only the output, is locked. So there's no park or
   transbrake.
 - A clutch counts as applied at any pressure above 0. A shift's overlap shows as heat.
+- An overlap that's locked doesn't count as reverse, even if some of its clutches alone would be.
 - Slow pulsing isn't refused, though it can overheat a clutch: once a clutch has drained, applying it is
   an ordinary shift. The owner has settled this.
 - If several refusals apply, `locked` comes first, then `reverse`, then `overheated`, whichever

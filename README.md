@@ -78,12 +78,14 @@ by a colon and an explanation. Reverse is judged only at the moment it's asked f
 that's still draining can carry the output forward before reverse bites. After `shift forward low`,
 `motor 2500`, `shift direct low` on the three-speed, the output reaches about 200 rpm forward.
 
-A clutch is *draining* when it's set to 0 and `status` still shows 1 kPa or more on its plates. A command
-that gives pressure to one is also judged on a second combination: the clutches that it would leave
+A command that raises a pressure is also judged on its *overlap*: the clutches that it would leave
 applied, with every clutch whose plates show 1 kPa or more, even one that it releases. It's refused if
-that's locked, or is reverse while the output turns forward. Where only that combination gives the
-reason, the explanation says that a clutch is still draining, and `run` lets it finish. No other command
-is judged that way, so an ordinary shift overlaps its old and new clutches for a moment.
+that's reverse while the output turns forward. Where only the overlap gives that reason, the explanation
+says that a clutch has to drain first: release it, and `run` lets it finish.
+
+A clutch is *draining* when it's set to 0 and `status` still shows 1 kPa or more on its plates. An overlap
+that's locked is only refused if the command gives pressure to a draining clutch, and then the explanation
+says that a clutch is still draining. So an ordinary shift overlaps its old and new clutches for a moment.
 
 The oil stays where you set it, however much the clutches slip. Each clutch starts at 80 °C, and cools or
 warms toward the oil with a time constant of 30 s. So an overheated clutch can't cool until the oil is
@@ -180,13 +182,15 @@ Proved:
   1. `locked`: the clutches that it would leave applied lock the gearbox.
   2. `locked`, blaming draining: it gives pressure to a draining clutch, and the overlap is locked.
   3. `reverse`: it raises a pressure and leaves reverse selected, while the output turns forward.
-  4. `reverse`, blaming draining: it gives pressure to a draining clutch, and the overlap is reverse, while
-     the output turns forward.
+  4. `reverse`, blaming draining: it raises a pressure and the overlap is reverse, while the output turns
+     forward.
   5. `overheated`: it raises a pressure and leaves an overheated clutch applied.
 
   No other command is ever refused, apart from `test`.
 - When a draining clutch gets its pressure back, no part of the overlap locks the gearbox, or is reverse
-  while the output turns forward. An ordinary shift's overlap may do either for a moment.
+  while the output turns forward. When any other pressure is raised while the output turns forward, part
+  of the overlap can only be reverse if the whole of it is locked.
+- A forward gear is never refused as reverse.
 - Letting pressure off is never refused. No change of pressures, even a release, goes into reverse while
   the output turns forward. The output may still turn forward after reverse has been selected.
 - A command that's answered with `refused` or `error` leaves the whole session as it was.

@@ -183,6 +183,12 @@ pub proof fn releasing_is_safe(box: Gearbox, applied: [ClutchId], kept: [ClutchI
   claim if box.is_reverse(kept) { box.is_reverse(applied) }
 }
 
+// Adding clutches to a forward gear can't make it reverse.
+pub proof fn forward_stays_forward(box: Gearbox, gear: [ClutchId], exact: Ratio, more: [ClutchId]) {
+  require box.has_ratio(gear, exact), exact.numerator > 0, every id in gear { more.has(id) }
+  claim not box.is_reverse(more)
+}
+
 // Returns how the shafts can turn while the clutches in `applied` hold.
 pub fn Gearbox.freedom(self, applied: [ClutchId]) -> Freedom {
   claim every motion in result.motions { @allows(applied, motion) }

@@ -21,7 +21,8 @@ Refusal is Shown {
         "locked: a clutch is still draining, and the overlap would lock the gearbox"
       :reverse => "reverse: the output is still turning forward"
       :reverse_while_draining =>
-        "reverse: a clutch is still draining, and the output is still turning forward"
+        "reverse: a clutch has to drain first, as the output is still turning forward, and the "
+          + "overlap is reverse while that clutch is still draining"
       :overheated(name) => "overheated: clutch {name} has to cool to {cooled_c} C"
       :running =>
         "running: a test needs the motor at 0, the output stopped and every clutch drained"
@@ -50,7 +51,7 @@ pub fn refusal(box: Gearbox, settings: Controls, state: Rig, pressures: [Kpa]) -
     result is some(:locked_while_draining)
   } else if is_raised and box.is_reverse(applied(pressures)) and state.train.rpm(output) >= 0.5 {
     result is some(:reverse)
-  } else if uses_draining_clutch and box.is_reverse(overlap) and state.train.rpm(output) >= 0.5 {
+  } else if is_raised and box.is_reverse(overlap) and state.train.rpm(output) >= 0.5 {
     result is some(:reverse_while_draining)
   } else if is_raised and uses_hot_clutch {
     result is some(:overheated(name)) and any id, clutch in box.clutches {
@@ -66,14 +67,12 @@ pub fn refusal(box: Gearbox, settings: Controls, state: Rig, pressures: [Kpa]) -
   // Letting pressure off is how the caller gets out of trouble, so it's always allowed.
   if not raises_any(settings.pressures, pressures) { return none }
 
-  // Every shift overlaps its old and new clutches, but only reapplying one can make that last.
-  overlap_gearing = if reapplies_draining(settings, state, pressures) {
-    box.gearing(overlapping(state, pressures))
-  } else {
-    gearing
+  // A shift between two gears has a locked overlap, but only reapplying a clutch can make it last.
+  overlap_gearing = box.gearing(overlapping(state, pressures))
+  if overlap_gearing is :locked and reapplies_draining(settings, state, pressures) {
+    return :locked_while_draining
   }
 
-  if overlap_gearing is :locked { return :locked_while_draining }
   if is_turning_forward(state) {
     if gearing.is_reverse() { return :reverse }
     if overlap_gearing.is_reverse() { return :reverse_while_draining }

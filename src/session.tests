@@ -230,7 +230,8 @@ const draining_lock_refusal =
   "refused locked: a clutch is still draining, and the overlap would lock the gearbox\n"
 
 const draining_reverse_refusal =
-  "refused reverse: a clutch is still draining, and the output is still turning forward\n"
+  "refused reverse: a clutch has to drain first, as the output is still turning forward, and the "
+    + "overlap is reverse while that clutch is still draining\n"
 
 test "a draining clutch can't be reapplied against the one that took over, until it has drained" {
   var session = in_top_gear()
@@ -247,10 +248,11 @@ test "a draining clutch can't be reapplied against the one that took over, until
   expect session.answer("pressure direct=2000 band=0") == "ok ratio=1/1\n"
 }
 
+// `low` is only accepted because `forward` hasn't quite drained, which makes the overlap locked.
 test "a draining clutch can't be reapplied into reverse while the output turns forward" {
   var session = in_top_gear()
-  session.given("pressure forward=0; run 500; pressure direct=0 low=2000; run 100")
-  expect session.reading("ok", "output_rpm") == 1742
+  session.given("pressure forward=0; run 300; pressure direct=0 low=2000; run 100")
+  expect session.reading("ok", "output_rpm") == 1792
   expect session.plates_kpa(["direct", "low"]) == [190, 908]
   expect session.answer("pressure direct=2000 low=0") == draining_reverse_refusal
   expect session.answer("pressure low=0") == "ok ratio=neutral\n"
@@ -365,9 +367,9 @@ test "a lock with a draining clutch comes before overheated" {
 test "reverse with a draining clutch comes before overheated" {
   var session = built(three_speed)
   session.given("motor 4000; load 50; pressure forward=800 direct=30; run 10000")
-  session.given("pressure forward=0; load 0; run 450; pressure direct=0 low=2000; run 80")
+  session.given("pressure forward=0; load 0; run 300; pressure direct=0 low=2000; run 80")
   expect session.answer("pressure direct=800 low=0") == draining_reverse_refusal
-  session.given("run 200")
+  session.given("pressure low=0; run 500")
   expect session.answer("pressure direct=800 low=0").starts_with("refused overheated")
 }
 

@@ -113,6 +113,11 @@ pub fn Stand.set_pressures(edit self, pressures: List<Kpa>) {
     }
   }
 
+  // A forward gear is never refused as reverse.
+  claim if @box.gearing(applied(pressures)) is :gear(exact) and exact.numerator > 0 {
+    not fails :reverse and not fails :reverse_while_draining
+  }
+
   // An overheated clutch never gets more pressure.
   claim every id, kpa in @controls.pressures {
     if @state.packs[id].is_overheated { kpa <= (old @controls.pressures)[id] }
@@ -144,6 +149,11 @@ pub fn Stand.set_pressures(edit self, pressures: List<Kpa>) {
 
   proof if every id, kpa in pressures { kpa <= @controls.pressures[id] } {
     gearbox.releasing_is_safe(@box, applied(@controls.pressures), applied(pressures))
+  }
+
+  proof if @box.gearing(applied(pressures)) is :gear(exact) and exact.numerator > 0 {
+    gearbox.forward_stays_forward(@box, applied(pressures), exact, applied(pressures))
+    gearbox.forward_stays_forward(@box, applied(pressures), exact, overlap)
   }
 
   if @refusal(pressures) is some(reason) { fail reason }

@@ -42,6 +42,7 @@ fn is_turning_forward(status: Str) -> Bool {
 }
 
 const still_draining = ": a clutch is still draining"
+const drain_first = ": a clutch has to drain first"
 
 fn Trial.expected_answer(self, status: Str, wanted_kpa: [Int], gearing: ModelGearing) -> Text {
   (set_kpa, plates_kpa) = (clutch_fields(status, "set_kpa"), clutch_fields(status, "kpa"))
@@ -59,7 +60,7 @@ fn Trial.expected_answer(self, status: Str, wanted_kpa: [Int], gearing: ModelGea
   if uses_draining_clutch and second is :locked { return "refused locked{still_draining}" }
   if is_turning_forward(status) {
     if is_raised and gearing.is_reverse() { return "refused reverse" }
-    if uses_draining_clutch and second.is_reverse() { return "refused reverse{still_draining}" }
+    if is_raised and second.is_reverse() { return "refused reverse{drain_first}" }
   }
 
   if is_raised and uses_hot_clutch { "refused overheated" } else { "ok" }
@@ -109,7 +110,7 @@ fn Trial.try_pressures(edit self, edit rng: random.Rng, verb: Str, chosen: [Int]
   expected = @expected_answer(before, wanted_kpa, gearing)
   final_line = reply.lines().last() else ""
   expect final_line.starts_with(expected)
-  expect final_line.contains("draining") == expected.contains("draining")
+  expect final_line.contains("drain") == expected.contains("drain")
   if expected == "ok" {
     expect shows(final_line, gearing)
   } else {
@@ -214,7 +215,7 @@ test "pulsed clutches are refused exactly when the interlocks rule them out" {
   }
 
   expect answers.has("refused locked{still_draining}")
-  expect answers.has("refused reverse{still_draining}")
+  expect answers.has("refused reverse{drain_first}")
 }
 
 // This doesn't ask what's refused. An ordinary shift overlaps for as long as a clutch takes to
