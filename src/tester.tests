@@ -184,6 +184,29 @@ test "a test doesn't wait for a clutch to get cooler than the oil" {
   expect other.answer("test").starts_with("step load 150\nstep motor 40\n")
 }
 
+test "a test in hot oil cools a clutch that would be overheated with another wear" {
+  var session = given("""
+    {three_speed}build; wear band medium; oil 135; motor 4000; load 20; shift forward direct
+    shift forward low; load 1000; motor 0; shift; run 2000
+    """)
+  expect not session.answer("status").contains("overheated=true")
+  expect checked_test(edit session, 2000, 150) == blames("band", "medium")
+  expect session.answer("status").starts_with("stand motor_rpm=0 load_nm=1000 oil_c=135\n")
+}
+
+test "a test turns hot oil down to cool an overheated clutch, and then puts it back" {
+  var session = given("{three_speed}build; {overheat_forward}; oil 130; wear band light")
+  var other = copy session
+  expect checked_test(edit session, 2000, 150) == blames("band", "light")
+  expect lines_of(other.answer("test"), "step oil") == ["step oil 80", "step oil 130"]
+}
+
+test "a test leaves hot oil alone if nothing has to cool" {
+  var session = given("{three_speed}build; oil 150; wear band light")
+  reply = session.answer("test")
+  expect reply.ends_with(blames("band", "light")) and not reply.contains("step oil")
+}
+
 // Reverse is the only gear without `forward`.
 test "a test does without a clutch that the oil keeps overheated, and doesn't wait for it" {
   var session = given("{three_speed}build; {overheat_forward}; oil {each(120, 150)}; wear none")
