@@ -62,9 +62,11 @@ fn checked_test(edit session: Session, rpm: Int, nm: Int) -> Text {
       spent_ms += ms.to_int() else panic("a run has a time")
       expect number(before, "stand", "motor_rpm") <= rpm
       expect number(before, "stand", "load_nm") <= nm
-      expect number(before, "stand", "oil_c") == oil_c
       check_heat(before, answer.join(""))
     }
+
+    if step.starts_with("oil ") { expect oil_c > 80 }
+    check_oil(by_hand.answer("status"), oil_c)
   }
 
   expect spent_ms <= 600_000
@@ -83,10 +85,16 @@ fn checked_test(edit session: Session, rpm: Int, nm: Int) -> Text {
 
 fn is_stopping(step: Str) -> Bool {
   match step.words().list() {
-    ["motor", "0"] | ["load", _] | ["run", _] => true
+    ["motor", "0"] | ["load", _] | ["oil", _] | ["run", _] => true
     ["pressure", ..] => step.count("=") == step.count("=0")
     else => false
   }
+}
+
+// The oil is never above the caller's, and only below it while the stand is at rest.
+fn check_oil(status: Str, callers_c: Int) {
+  oil_c = number(status, "stand", "oil_c")
+  expect oil_c == callers_c or (oil_c < callers_c and is_at_rest(status))
 }
 
 // Only a clutch that was already overheated may be hot in a run.
@@ -100,6 +108,15 @@ fn check_heat(status_before: Str, report: Str) {
 
 fn blames(clutch: Str, grade: Str) -> Text {
   "suspect clutch={clutch} wear={grade}\nok verdict=worn\n"
+}
+
+// What a test should find after this `wear` command.
+fn settled_as(wear: Str) -> Text {
+  if wear.words().list() is [_, clutch, grade] {
+    blames(clutch, grade)
+  } else {
+    "ok verdict=sound\n"
+  }
 }
 
 test "a sound gearbox is passed, with the load put back, and a second test has no steps" {
@@ -128,10 +145,7 @@ test "both examples are settled in the coldest oil and in the hottest" {
   var session = given("{each(three_speed, eight_speed)}build; oil {each(0, 150)}")
   wear = each(wear_commands(session))
   expect session.answer(wear) == "ok\n"
-  expect checked_test(edit session, 2000, 150) == match wear.words().list() {
-    [_, clutch, grade] => blames(clutch, grade)
-    else => "ok verdict=sound\n"
-  }
+  expect checked_test(edit session, 2000, 150) == settled_as(wear)
 }
 
 test "a new wear is named by the next test" {
@@ -336,6 +350,31 @@ test "on any gearbox, a test keeps its rules, and never clears the real wear" (s
   } else {
     expect not result.ends_with("verdict=worn\n")
   }
+}
+
+// Leaves an example at rest in any oil, with clutches that are warm or overheated, or that would be
+// with another wear. Returns the latest `wear`.
+fn work_example(edit session: Session, edit rng: random.Rng) -> Text {
+  wear = pick(edit rng, wear_commands(session))
+  _ = session.answer(wear)
+  _ = session.answer("oil {pick(edit rng, [80, 150])}")
+  for _ in 0..rng.below(3) {
+    abuse(edit session, edit rng)
+    _ = session.answer("load 10000")
+    _ = session.answer("run 1000")
+  }
+
+  _ = session.answer("oil {pick(edit rng, [119, 120, 150, rng.below(151)])}")
+  if rng.below(2) == 0 { _ = session.answer(wear) }
+  wear
+}
+
+test "either example is settled, whatever the oil and the heat" {
+  set_time_limit(120s)
+  var rng = random.new(u64(each(0..24)))
+  var session = given("{pick(edit rng, [three_speed, eight_speed])}build")
+  wear = work_example(edit session, edit rng)
+  expect checked_test(edit session, 2000, 150) == settled_as(wear)
 }
 
 // Returns the steps, with a line after each run for any flare and any slip.
