@@ -5,9 +5,6 @@
   asked, but a trace of pressure on a third clutch is enough to lock it. On the three-speed, after `motor 2500`,
   `shift forward direct`, `run 20000`, `pressure forward=0 direct=2000` and `run 300`, `forward` still shows
   11 kPa. So `shift low=2000` is accepted at 2460 rpm, and `direct` and `low` take 27 kJ.
-- May a test turn the oil down to cool an overheated clutch? With the oil at 120 °C or more, such a clutch
-  never cools to 120 °C, so rule 4 keeps a test from using it, and even an example may stay unsettled. For
-  now a test leaves the oil where I set it, and tests what it can without that clutch.
 
 ## Rules that must always hold
 1. A ratio is the exact fraction that the tooth counts give.
@@ -28,14 +25,14 @@
 11. A test never overheats a clutch, and never runs above the speed or the load that I gave it.
 12. A test is exactly the steps that it lists. Sending them by hand instead gives the same reports, none
     is refused, and `status`, `trace` and `diagnose` then answer the same.
-13. A test starts and ends at rest, puts the load back, leaves the oil alone, and takes at most ten
-    simulated minutes.
+13. A test starts and ends at rest, puts the load and the oil back, and takes at most ten simulated
+    minutes, waits included. It turns the motor and applies clutches only in my oil, and never sets the oil
+    above mine. With my oil at 80 °C or less, or when nothing has to cool, it leaves the oil alone.
 14. A test can't see the real wear. Its steps depend only on the description, my numbers, the oil and
     the diagnosis so far. Once only one possibility fits, it just brings the stand to rest.
 15. With the default numbers, from a fresh `wear`, a test settles both examples fully, each within about
-    two seconds. That's at any oil temperature, unless the oil keeps a clutch overheated (see above). Oil
-    just under 120 °C can add a second, where a hot clutch has to be waited for.
-16. While the oil has never left 80 °C, every reply is as it was before there was an `oil` command, apart
+    two seconds, at any oil temperature.
+16. While the oil has never left 80 °C, every reply is as it would be if there were no `oil` command, apart
     from `oil_c` in `status` and the line in `help`.
 17. Setting the oil changes no speed, no pressure and no clutch's temperature until time passes.
 18. From empty, at a steady pressure, colder oil never gives a shorter fill.
@@ -69,9 +66,9 @@
 - The diagnosis goes only by whether each run flared and whether it slipped, and not by how much, or
   by fill delays. A clutch stays a suspect until a run is hard enough to have shown its wear.
 - Before a test uses a clutch, it waits until that's down to 120 °C, even if it wasn't overheated. With
-  the oil at 120 °C or more, it waits until that's at most 10 °C above the oil, and doesn't wait for one that's
-  overheated. It also waits for the gear's pistons to return, and for every shaft to slow to 100 rpm. A clutch
-  that it doesn't use may still be overheated when it ends.
+  the oil above 110 °C, one that isn't overheated only has to be within 10 °C of the oil, and the oil isn't
+  turned down for it. A test also waits for the gear's pistons to return, and for every shaft to slow to
+  100 rpm. A clutch that it doesn't use may still be overheated when it ends.
 - A test that has nothing to try has no steps, even if several possibilities still fit.
 - A test that's canceled, as by a shutdown, changes nothing.
 - No flare or slip is reported in neutral.

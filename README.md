@@ -107,8 +107,11 @@ numbers are whole. A connection is closed after 30 idle minutes.
 ## Letting the stand test a gearbox
 `test` needs the stand at rest: `status` has to show the motor set to 0, the output at 0 rpm, and every
 clutch set to 0 with 0 kPa on its plates. Otherwise it's `refused running`. It goes on from the diagnosis
-so far, takes at most ten simulated minutes, and leaves the stand at rest with your load put back. It
-runs in the oil as you set it, and never changes that.
+so far, takes at most ten simulated minutes, and leaves the stand at rest with your load put back.
+
+It tries the gearbox in the oil as you set it. If it needs a clutch that's overheated, or would be with some
+wear that still fits, it waits for that to cool. Oil above 80 °C is turned down for the wait, with
+`step oil 80`, and put back before the motor starts, a clutch is applied or the test ends.
 
 The reply lists each step with what it reported, then an `unused clutch=NAME` for each clutch that no gear
 in `chart` uses, and then what `diagnose` now says. Here's the three-speed after `wear forward light`:
@@ -147,13 +150,11 @@ A test may leave these unsettled, and then they stay suspects:
   rating of a few N·m, or very poor leverage.
 - The clutches of a gearbox whose inner shafts are geared so far up that RPM can't get the input past
   20 rpm in a second or so, as with a sun of one tooth. Hot oil leaves a little less time for that.
-- With the oil at 120 °C or more, a clutch that's overheated, or would be with some wear that still fits,
-  and any that's only in gears with it. Turn the oil down, and test again.
 - A clutch that only a fourth gear would show, since three are tried for each.
 - Whatever is left when the ten minutes are up, which takes long waits for cooling or coasting.
 
-Either example takes about 0.2 s, or up to 2 s if it first has to cool for three minutes. Oil just under
-120 °C adds up to two minutes to such a wait, and a second to the reply. The largest gearbox, with 6 gear
+Either example takes about 0.2 s, or about 2 s if it first has to cool for nearly four minutes, which is
+no slower in hot oil. The largest gearbox, with 6 gear
 sets and 12 clutches, takes about 1.5 s, or 5.5 s with three minutes of cooling. If most of its clutches
 can't be settled, trying everything takes longer: the slowest found, with every clutch rated at 1 N·m,
 took 35 s.
@@ -198,7 +199,7 @@ Proved:
   cooled to another, and at no other time. That holds through every command, including `wear`, and an
   overheated clutch is never set to a higher pressure. That the two temperatures are 200 °C and 120 °C is
   only tested.
-- **The oil.** After `build`, `oil` is always accepted, and no other command changes the setting. Until time
+- **The oil.** After `build`, `oil` is always accepted, and no other command leaves it changed. Until time
   passes, it changes no speed, no pressure, no clutch's temperature and nothing in the diagnosis. In any
   oil, a millisecond with no friction never overheats a clutch that's at 0 °C or more. What the oil does to
   temperatures and fills is otherwise only tested.
@@ -209,10 +210,11 @@ Proved:
   flares and slips as the replies show is only tested.
 - **A test** is refused exactly when the stand isn't at rest. Otherwise none of its steps is refused, no
   clutch becomes overheated even for a moment, and none of its runs has the motor or the load above your
-  numbers. All of them are in the oil as you set it. It takes at most ten simulated minutes, and ends at
-  rest with the load as it was. Its runs count in the diagnosis like yours, and its reply ends with what
+  numbers. No step leaves the oil above yours. It's only lower if yours is above 80 °C, and then the motor is
+  set to 0 and no clutch is applied. A test takes at most ten simulated minutes, and ends at rest with the
+  load and the oil as they were. Its runs count in the diagnosis like yours, and its reply ends with what
   `diagnose` would say. That being at rest is what `status` shows is only tested. So is that a test finds
-  anything out.
+  anything out, and that it leaves the oil alone when nothing has to cool.
 - A `wear` that's accepted gives the clutch that you name the grade that you name. `wear secret` wears
   some clutch, and `wear none` leaves the gearbox sound.
 - However long the session, the diagnosis simulates at most three worn gearboxes for each clutch, and a
@@ -237,7 +239,7 @@ Only tested:
 - That switching any two of the three-speed's combinations every 10 ms holds no lock, and no reverse
   against a forward output, for half a second.
 - That `test` settles every wear of both examples, and passes them when they're sound, with the oil at
-  0, 80 and 150 °C.
+  0, 80 and 150 °C. Also that it settles them after random hard work, in any oil.
 - That a test's listed steps, sent by hand, give the same reports, `status`, `trace` and `diagnose`, and
   that it only stops the stand once one possibility is left. That's checked on random gearboxes too, as is
   that two wears get the same steps until their flares or slips differ.

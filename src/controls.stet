@@ -20,8 +20,11 @@ pub data Controls {
   pressures: List<Kpa>,  // indexed by ClutchId
 }
 
-// The highest speed and load at which a test may let time pass.
-pub data Limits { motor_rpm: MotorRpm, load_nm: LoadNm }
+// The highest speed and load at which a test may let time pass, and the oil as the caller set it.
+pub data Limits { motor_rpm: MotorRpm, load_nm: LoadNm, oil_c: OilC }
+
+// Whether the motor is off and no clutch is applied.
+pub fn Controls.is_idle(self) -> Bool { @motor_rpm == 0 and @pressures.all(kpa => kpa == 0) }
 
 // A clutch counts as applied at any pressure, however low.
 pub fn applied(pressures: [Kpa]) -> List<ClutchId> {

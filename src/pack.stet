@@ -55,11 +55,6 @@ pub fn Pack.is_filled(self) -> Bool { @stroke >= 1.0 }
 // The plates count as pressed exactly when their pressure is shown as 1 kPa or more.
 pub fn Pack.is_pressed(self) -> Bool { @kpa >= 0.5 }
 
-// The plates only approach the oil's temperature, so they never get down to it.
-pub fn Pack.stays_overheated(self, oil_c: OilC) -> Bool {
-  @is_overheated and F64(oil_c) >= cooled_c
-}
-
 // Returns how long the plates would take to cool to `goal_c`, if they made no more heat.
 pub fn Pack.time_to_cool_ms(self, goal_c: F64, oil_c: OilC) -> F64 {
   require goal_c > F64(oil_c)

@@ -117,7 +117,6 @@ test "an overheated pack only stays so in oil at 120 C or more" {
   oil_c = each(0, 119, 120, 150)
   var pack = Pack()
   pack.warm(400.0 * 130.0, 1000, oil_c)
-  expect pack.stays_overheated(oil_c) == (oil_c >= 120)
   for _ in 0..30 * 60_000 { pack.warm(0.0, 1000, oil_c) }
   expect pack.is_overheated == (oil_c >= 120)
 }

@@ -34,7 +34,7 @@ pub type Planner {
 }
   claim @spent_ms <= max_test_ms
 
-pub fn Planner.new(box: Gearbox, possible: [Model], limits: Limits) -> Planner {
+pub fn Planner.new(box: Gearbox, limits: Limits) -> Planner {
   gears = box.chart().map(gear => gear.clutches)
   var probes = List<Probe>()
   for (rpm, nm) in efforts {
@@ -43,7 +43,7 @@ pub fn Planner.new(box: Gearbox, possible: [Model], limits: Limits) -> Planner {
     // Even a stalled gear wouldn't count as slipping.
     if F64(motor_rpm) <= holding_rpm { continue }
     for clutch in 0..box.clutches.size {
-      for gear in best_gears(box, possible, gears, clutch) {
+      for gear in best_gears(box, gears, clutch) {
         probes.push_unique(Probe { clutch, gear, motor_rpm, load_nm })
       }
     }
@@ -53,16 +53,10 @@ pub fn Planner.new(box: Gearbox, possible: [Model], limits: Limits) -> Planner {
 }
 
 // A weak clutch would hide the one that's tested, so this prefers gears whose others are strong.
-// Gears that the oil may bar come last.
-fn best_gears(
-  box: Gearbox,
-  possible: [Model],
-  gears: [List<ClutchId>],
-  clutch: ClutchId,
-) -> List<List<ClutchId>> {
+fn best_gears(box: Gearbox, gears: [List<ClutchId>], clutch: ClutchId) -> List<List<ClutchId>> {
   ranked = gears.filter(gear => gear.has(clutch)).sorted_by(gear => {
     ratings = gear.filter(id => id != clutch).map(id => box.clutches[id].rating)
-    (possible.any(model => model.is_barred(gear)), -(ratings.min() else max_rating))
+    -(ratings.min() else max_rating)
   })
 
   ranked.first_items(gears_per_clutch)
@@ -90,7 +84,7 @@ pub fn Planner.next_round(
   next = try @probes.first()
   possible = rehearsal.models(evidence, settings)
   if not evidence.grades(next.clutch).is_empty()
-      and next.steps(box, possible, settings.oil_c) is some(steps) {
+      and next.steps(box, possible, @limits.oil_c) is some(steps) {
     end_ms = @spent_ms + steps.sum(step => step.duration_ms())
     if end_ms <= max_test_ms and rehearsal.is_safe(box, possible, @limits, steps) {
       @spent_ms = end_ms

@@ -4,7 +4,7 @@
 // is selected with one clutch held back, so it slips. Then that clutch gets full pressure. The more
 // worn it is, the longer it takes to stop the slip. So a short run at the right moment slips with
 // some wears and not with others. At such a low speed, it makes hardly any heat.
-import ./controls { Kpa, LoadNm, MotorRpm, OilC, max_kpa }
+import ./controls { Kpa, LoadNm, MotorRpm, OilC, max_kpa, standard_oil_c }
 import ./diagnosis { Symptoms, symptoms }
 import ./gearbox { ClutchId, Gearbox }
 import ./pack { cooled_c, fill_factor }
@@ -27,20 +27,23 @@ const pause_ms = 1000
 // Shafts can still be spinning while the output is at rest. Below this, it's easy to stop them.
 const idle_rpm = 100.0
 
-// Where the oil is too hot for a clutch to reach `cooled_c`, it only has to come this near the oil.
+// In hot oil, a clutch that isn't overheated only has to come this near the oil.
 const near_oil_c = 10.0
 
 pub data Probe { clutch: ClutchId, gear: List<ClutchId>, motor_rpm: MotorRpm, load_nm: LoadNm }
 
 // Returns steps that end at rest, and rule out some of the models whichever is the real one, or a
-// wait if the stand isn't ready for those. Returns none if this probe can't tell the models apart,
-// or if no wait would let it use its gear.
-pub fn Probe.steps(self, box: Gearbox, possible: [Model], oil_c: OilC) -> List<Step>? {
+// wait if the stand isn't ready for those. Returns none if this probe can't tell the models apart.
+pub fn Probe.steps(self, box: Gearbox, possible: [Model], callers_c: OilC) -> List<Step>? {
   // The real stand is at rest, so there's no need to wait for a model that isn't.
   resting = possible.filter(model => model.is_at_rest()).map(model => model.condition)
   var draft = Draft { models: possible }
-  if draft.models_of(resting).any(model => model.is_barred(@gear)) { return none }
   if possible.any(model => model.settings.load_nm != @load_nm) { draft.set(:load(@load_nm)) }
+
+  // An overheated clutch would cool slowly in hot oil, or never.
+  is_overheated = draft.models_of(resting).any(model => @uses_overheated_clutch(model))
+  oil_c = if is_overheated { min(callers_c, standard_oil_c) } else { callers_c }
+  if possible.any(model => model.settings.oil_c != oil_c) { draft.set(:oil(oil_c)) }
   if @wait_ms(box, draft.models_of(resting), oil_c) is some(ms) { return draft.steps + [:run(ms)] }
 
   draft.set(:motor(@motor_rpm))
@@ -58,6 +61,10 @@ pub fn Probe.steps(self, box: Gearbox, possible: [Model], oil_c: OilC) -> List<S
   draft.set(:pressure(List.filled(box.clutches.size, Kpa(0))))
   stop_ms = time_until(box, draft.models_of(resting), model => model.is_at_rest())
   draft.steps + [:run(stop_ms)]
+}
+
+fn Probe.uses_overheated_clutch(self, model: Model) -> Bool {
+  @gear.any(id => model.state.packs[id].is_overheated)
 }
 
 // Hot oil fills the clutch sooner, so it can't be held back for as long.
@@ -85,9 +92,7 @@ fn Probe.wait_ms(self, box: Gearbox, models: [Model], oil_c: OilC) -> RunMs? {
 }
 
 // Returns the temperature to which a clutch has to cool before a probe uses it.
-fn ready_c(oil_c: OilC) -> F64 {
-  if F64(oil_c) < cooled_c { cooled_c } else { F64(oil_c) + near_oil_c }
-}
+fn ready_c(oil_c: OilC) -> F64 { max(cooled_c, F64(oil_c) + near_oil_c) }
 
 fn Probe.is_ready(self, box: Gearbox, model: Model) -> Bool {
   Rig { packs, train, .. } = model.state

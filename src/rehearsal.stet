@@ -1,19 +1,20 @@
 // Decides whether a test may take some steps, by trying them on every gearbox that could be the one
 // on the stand. It isn't told which one that is.
-import ./controls { Controls, Kpa, Limits, LoadNm, MotorRpm }
+import ./controls { Controls, Kpa, Limits, LoadNm, MotorRpm, OilC, standard_oil_c }
 import ./diagnosis { Diagnosis }
-import ./gearbox { ClutchId, Gearbox }
+import ./gearbox { Gearbox }
 import ./interlocks
 import ./rig { Rig, RunMs }
 import ./wear { Condition }
 
 // An ordinary command. `pressure` has a pressure for every clutch.
-pub type Step = motor(MotorRpm) | load(LoadNm) | pressure(List<Kpa>) | run(RunMs)
+pub type Step = motor(MotorRpm) | load(LoadNm) | oil(OilC) | pressure(List<Kpa>) | run(RunMs)
 
 pub fn Step.applied_to(self, take settings: Controls) -> Controls {
   match self {
     :motor(motor_rpm) => Controls { ..settings, motor_rpm }
     :load(load_nm) => Controls { ..settings, load_nm }
+    :oil(oil_c) => Controls { ..settings, oil_c }
     :pressure(pressures) => Controls { ..settings, pressures }
     :run(_) => settings
   }
@@ -37,9 +38,10 @@ pub fn models(evidence: Diagnosis, settings: Controls) -> List<Model> {
 
 pub fn Model.is_at_rest(self) -> Bool { @state.is_at_rest(@settings) }
 
-// Whether the gear needs a clutch that the oil keeps overheated, however long a test waits.
-pub fn Model.is_barred(self, gear: [ClutchId]) -> Bool {
-  gear.any(id => @state.packs[id].stays_overheated(@settings.oil_c))
+// The gearbox is only tried in the caller's oil, but hot oil may be turned down in between.
+fn is_oil_allowed(settings: Controls, callers_c: OilC) -> Bool {
+  settings.oil_c == callers_c
+    or (settings.oil_c < callers_c and callers_c > standard_oil_c and settings.is_idle())
 }
 
 // Returns none if the step would be refused, go beyond the limits or overheat a clutch.
@@ -49,7 +51,9 @@ pub fn Model.after(take self, box: Gearbox, limits: Limits, step: Step) -> Model
     return none
   }
 
-  :run(ms) = step else return Model { ..self, settings: step.applied_to(@settings) }
+  settings = step.applied_to(@settings)
+  if not is_oil_allowed(settings, limits.oil_c) { return none }
+  :run(ms) = step else return Model { ..self, settings }
   if @settings.motor_rpm > limits.motor_rpm or @settings.load_nm > limits.load_nm { return none }
   state = rig.run(@state, box, @condition, @settings, ms).rig
   if state.overheatings() == @state.overheatings() { Model { ..self, state } } else { none }

@@ -1,7 +1,7 @@
 import ./helpers { three_speed }
 import ./session { Session }
 
-const usual: Limits = Limits { motor_rpm: 2000, load_nm: 150 }
+const usual: Limits = Limits { motor_rpm: 2000, load_nm: 150, oil_c: 80 }
 const stop: List<Step> = [:motor(0), :pressure([0, 0, 0, 0]), :run(60_000)]
 
 // The pressures are those of forward, direct, band and low.
@@ -19,6 +19,19 @@ test "time can pass at the limits, but not above them" {
   (rpm, nm) = (each(2000, 2001), each(150, 151))
   expect is_safe_after("", usual, [:motor(rpm), :load(nm), :run(1), :motor(0)])
     == (rpm == 2000 and nm == 150)
+}
+
+test "only oil above 80 C can be turned down, and none can be turned up" {
+  (callers_c, oil_c) = (each(20, 80, 81, 150), each(0, 80, 81, 150))
+  expect is_safe_after("oil {callers_c}", Limits { ..usual, oil_c: callers_c }, [:oil(oil_c)])
+    == (oil_c == callers_c or (callers_c > 80 and oil_c < callers_c))
+}
+
+test "the oil has to be put back before the motor starts or a clutch is applied" {
+  limits = Limits { ..usual, oil_c: 130 }
+  start: Step = each(:motor(40), :pressure([800, 0, 0, 0]))
+  expect is_safe_after("oil 130", limits, [:oil(80), :run(1000), :oil(130), start] + stop)
+  expect not is_safe_after("oil 130", limits, [:oil(80), :run(1000), start, :oil(130)] + stop)
 }
 
 test "the steps have to end at rest" {

@@ -146,6 +146,7 @@ pub fn step(bench: Stand, next: Step) -> Text {
   match next {
     :motor(rpm) => "step motor {rpm}\n"
     :load(nm) => "step load {nm}\n"
+    :oil(oil_c) => "step oil {oil_c}\n"
     :run(ms) => "step run {ms}\n"
     :pressure(pressures) => {
       var line = "step pressure"

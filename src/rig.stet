@@ -50,8 +50,7 @@ pub fn Rig.overheatings(self) -> List<Int> { @packs.map(pack => pack.overheating
 
 // Whether `status` would show the motor, the output and every pressure at 0.
 pub fn Rig.is_at_rest(self, settings: Controls) -> Bool {
-  settings.motor_rpm == 0
-    and settings.pressures.all(kpa => kpa == 0)
+  settings.is_idle()
     and @packs.all(pack => not pack.is_pressed())
     and @train.rpm(output).abs() < 0.5
 }

@@ -1,5 +1,5 @@
 // A test in progress. It carries out the planner's steps on the stand, and keeps their record.
-import ./controls { Limits, LoadNm }
+import ./controls { Controls, Limits, LoadNm, OilC }
 import ./planner { Planner }
 import ./rehearsal { Model, Step, total_ms }
 import ./replies
@@ -17,25 +17,36 @@ pub type Tester {
   claim run_ms(@bench) == run_ms(@start) + @plan.spent_ms
   claim is_record(@record)
   claim @first_load_nm == @start.controls.load_nm
-  claim if @is_finished { @bench.controls.load_nm == @first_load_nm }
+  claim if @is_finished {
+    @bench.controls.load_nm == @first_load_nm and @bench.controls.oil_c == @plan.limits.oil_c
+  }
 
-// Whether this is the same gearbox with the same diagnosis going on, and since `before` no run has
-// been above the limits or in other oil, and no clutch has become overheated, even for a moment.
+// Whether this is the same gearbox with the same diagnosis going on, and since `before` every run
+// has kept to the limits, and no clutch has become overheated, even for a moment.
 pub spec fn is_unharmed(after: Stand, before: Stand, limits: Limits) -> Bool {
   identical(after.box, before.box)
     and after.condition == before.condition
-    and after.controls.oil_c == before.controls.oil_c
+    and respects_oil(after.controls, limits.oil_c)
     and identical(after.evidence.start, before.evidence.start)
     and before.evidence.runs.is_prefix_of(after.evidence.runs)
     and (every at in before.evidence.runs.size..after.evidence.runs.size {
       settings = after.evidence.runs[at].settings
       settings.motor_rpm <= limits.motor_rpm
         and settings.load_nm <= limits.load_nm
-        and settings.oil_c == before.controls.oil_c
+        and respects_oil(settings, limits.oil_c)
     })
     and every id, pack in after.state.packs {
       pack.overheatings == before.state.packs[id].overheatings
         and if pack.is_overheated { before.state.packs[id].is_overheated }
+    }
+}
+
+// The oil is never above the caller's. It's only lower if theirs is above 80 °C, and then the motor
+// is off and no clutch is applied.
+spec fn respects_oil(settings: Controls, callers_c: OilC) -> Bool {
+  settings.oil_c <= callers_c
+    and if settings.oil_c < callers_c {
+      callers_c > 80 and settings.motor_rpm == 0 and every kpa in settings.pressures { kpa == 0 }
     }
 }
 
@@ -50,11 +61,11 @@ spec fn model_of(bench: Stand) -> Model {
 }
 
 pub fn Tester.new(take bench: Stand, limits: Limits) -> Tester {
-  proved require bench.is_at_rest()
+  proved require bench.is_at_rest() and limits.oil_c == bench.controls.oil_c
   claim identical(result.start, bench) and result.plan.limits == limits
 
   Tester {
-    plan: Planner(bench.box, rehearsal.models(bench.evidence, bench.controls), limits),
+    plan: Planner(bench.box, limits),
     first_load_nm: bench.controls.load_nm,
     start: proof_only(bench),
     bench,
@@ -72,6 +83,10 @@ pub fn Tester.advance(edit self) {
     return
   }
 
+  if @bench.controls.oil_c != @plan.limits.oil_c {
+    @record.add(carry_out(edit @bench, @plan.limits, :oil(@plan.limits.oil_c)))
+  }
+
   if @bench.controls.load_nm != @first_load_nm {
     @record.add(carry_out(edit @bench, @plan.limits, :load(@first_load_nm)))
   }
@@ -81,6 +96,7 @@ pub fn Tester.advance(edit self) {
 
 fn carry_out_round(edit bench: Stand, limits: Limits, steps: [Step]) -> Text {
   proved require model_of(bench).allows(bench.box, limits, steps)
+  proved require respects_oil(bench.controls, limits.oil_c)
   claim succeeds and is_record(result)
   claim bench.is_at_rest() and is_unharmed(bench, old bench, limits)
   claim run_ms(bench) == run_ms(old bench) + total_ms(steps)
@@ -109,6 +125,7 @@ fn carry_out(edit bench: Stand, limits: Limits, step: Step) -> Text {
   match step {
     :motor(rpm) => bench.set_motor(rpm)
     :load(nm) => bench.set_load(nm)
+    :oil(oil_c) => bench.set_oil(oil_c)
     :pressure(pressures) => bench.set_pressures(pressures)
     :run(ms) => {
       report = bench.run(ms)

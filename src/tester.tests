@@ -185,10 +185,22 @@ test "a test waits for a clutch that's overheated when it starts" {
   expect rest is some(later) and not later.contains("overheated")
 }
 
-test "a test waits for an overheated clutch in any oil that can cool it" {
+test "a test waits for an overheated clutch in any oil" {
   set_time_limit(120s)
-  var session = given("{three_speed}build; {overheat_forward}; oil {each(0, 119)}; wear band light")
+  oil_c = each(0, 81, 119, 120, 150)
+  var session = given("{three_speed}build; {overheat_forward}; oil {oil_c}; wear band light")
   expect checked_test(edit session, 2000, 150) == blames("band", "light")
+}
+
+// The time to reply goes with the time that's simulated.
+test "a test takes no longer in oil just under 120 C than at 80 C" {
+  [usual_ms, hot_ms] = [80, 119].map(oil_c => {
+    var session = given("{three_speed}build; {overheat_forward}; oil {oil_c}; wear band light")
+    lines_of(session.answer("test"), "step run ")
+      .sum(line => line.trim_prefix("step run ").to_int() else panic("a run has a time"))
+  }) else panic("there are two oils")
+
+  expect hot_ms <= usual_ms
 }
 
 test "a test doesn't wait for a clutch to get cooler than the oil" {
@@ -215,34 +227,37 @@ test "a test turns hot oil down to cool an overheated clutch, and then puts it b
   expect lines_of(other.answer("test"), "step oil") == ["step oil 80", "step oil 130"]
 }
 
-test "a test leaves hot oil alone if nothing has to cool" {
-  var session = given("{three_speed}build; oil 150; wear band light")
+test "a test leaves hot oil alone if no clutch is overheated" {
+  before = each("oil 150", "oil 150; run 60000", "oil 150; run 60000; oil 119")
+  var session = given("{three_speed}build; {before}; wear band light")
   reply = session.answer("test")
   expect reply.ends_with(blames("band", "light")) and not reply.contains("step oil")
 }
 
-// Reverse is the only gear without `forward`.
-test "a test does without a clutch that the oil keeps overheated, and doesn't wait for it" {
-  var session = given("{three_speed}build; {overheat_forward}; oil {each(120, 150)}; wear none")
+// The clutch is too weak to tell anything, so the wait for it is the last thing that's done.
+test "a test that ends after a wait puts the oil back" {
+  var session = given("""
+    gearset single sun input 1 ring ring 250 carrier output
+    clutch c holds ring 1; build; motor 10000; load 100; shift c; run 60000; motor 0; shift
+    oil 130; wear none
+    """)
   var other = copy session
-  expect checked_test(edit session, 2000, 150) == """
-    suspect clutch=forward wear=light,medium,heavy
-    suspect clutch=band wear=light,medium,heavy
-    ok verdict=undecided
-
-    """
-  expect not other.answer("test").contains("step run 60000")
+  _ = checked_test(edit session, 21, 100)
+  expect lines_of(other.answer("test 21 100"), "step ").last() == "step oil 130"
 }
 
-// Otherwise, the three gears that are tried for `C` would all need `B`.
-test "a test chooses gears that don't need a clutch that the oil keeps overheated" {
+test "a sound three-speed is passed though the oil keeps a clutch overheated" {
+  var session = given("{three_speed}build; {overheat_forward}; oil {each(120, 150)}; wear none")
+  expect checked_test(edit session, 2000, 150) == "ok verdict=sound\n"
+}
+
+test "a sound eight-speed is passed though the oil keeps a clutch overheated" {
   var session = given("""
     {eight_speed}build; motor 3000; load 2000; shift A=2000 B=100 C=2000; run 3000; motor 0; shift
     oil 150; wear none
     """)
   expect session.answer("status").count("overheated=true") == 1
-  expect checked_test(edit session, 2000, 150)
-    == "suspect clutch=B wear=light,medium,heavy\nok verdict=undecided\n"
+  expect checked_test(edit session, 2000, 150) == "ok verdict=sound\n"
 }
 
 test "a test waits for shafts that still spin, and for pistons that haven't returned" {
