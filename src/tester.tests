@@ -270,6 +270,23 @@ test "a test waits for shafts that still spin, and for pistons that haven't retu
   expect checked_test(edit session, 2000, 150) == blames("forward", "medium")
 }
 
+test "with no load allowed, a test waits for a warm two-speed whose input still spins" {
+  var session = given("""
+    gearset single sun s 30 ring output 70 carrier input
+    clutch direct joins input s 300; clutch od holds s 300; build; wear od light
+    oil 125; run 60000; run 30000; oil 80; load 200; motor 3000; run 2000; motor 0
+    """)
+  expect checked_test(edit session, 2000, 0) == blames("od", "light")
+}
+
+test "with no load allowed, a test waits for a warm eight-speed whose input still spins" {
+  var session = given("""
+    {eight_speed}build; wear D medium; oil 135; run 60000; run 10000; oil 20; load 5000
+    motor 10000; shift B; pressure B=0; run 500; motor 0
+    """)
+  expect checked_test(edit session, 2000, 0) == blames("D", "medium")
+}
+
 // Each gearbox slips, but only one with a heavily worn `forward` fails to move its output.
 test "a test goes on from a diagnosis in which other gearboxes would still be turning" {
   var session = given("""
