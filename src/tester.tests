@@ -12,6 +12,16 @@ const shuttle = """
 
   """
 
+// The smaller its sun, the faster that spins, and the harder it throws the output as it slows.
+fn overdrive(sun_teeth: Int) -> Text {
+  """
+    gearset single sun s {sun_teeth} ring output 70 carrier input
+    clutch direct joins input s 300
+    clutch od holds s 300
+
+    """
+}
+
 // Sends commands that have to succeed, with `;` or a newline between them.
 fn given(commands: Str) -> Session {
   var session = Session()
@@ -272,8 +282,7 @@ test "a test waits for shafts that still spin, and for pistons that haven't retu
 
 test "with no load allowed, a test waits for a warm two-speed whose input still spins" {
   var session = given("""
-    gearset single sun s 30 ring output 70 carrier input
-    clutch direct joins input s 300; clutch od holds s 300; build; wear od light
+    {overdrive(30)}build; wear od light
     oil 125; run 60000; run 30000; oil 80; load 200; motor 3000; run 2000; motor 0
     """)
   expect checked_test(edit session, 2000, 0) == blames("od", "light")
@@ -407,6 +416,37 @@ test "either example is settled, whatever the oil and the heat" {
   var session = given("{pick(edit rng, [three_speed, eight_speed])}build")
   wear = work_example(edit session, edit rng)
   expect checked_test(edit session, 2000, 150) == settled_as(wear)
+}
+
+// Leaves the input and the inner shafts spinning, while the load holds the output still. The
+// clutches may be a little too warm to use, so that they'd be ready before the shafts are.
+fn spin_up(edit session: Session, edit rng: random.Rng) {
+  :built(bench) = session else panic("the gearbox isn't built")
+  clutch = pick(edit rng, bench.box.clutches.map(each_clutch => each_clutch.name))
+  for line in [
+    "oil 150",
+    "run {pick(edit rng, [1, 23_500, 24_000, 26_000])}",
+    "load 10000",
+    "motor {pick(edit rng, [3000, 10_000])}",
+    "shift {pick(edit rng, [Text(clutch), "", ""])}",
+    "pressure {clutch}=0",
+    "run 500",
+    "motor 0",
+    "oil {pick(edit rng, [0, 80, rng.below(151)])}",
+  ] {
+    _ = session.answer(line)
+  }
+}
+
+test "a gearbox is settled, whatever the load limit and the spin" {
+  set_time_limit(120s)
+  description = each(Text(three_speed), Text(eight_speed), overdrive(30), overdrive(10))
+  var session = given("{description}build"), rng = random.new(u64(each(0..10)))
+  wear = pick(edit rng, wear_commands(session))
+  _ = session.answer(wear)
+  spin_up(edit session, edit rng)
+  nm = pick(edit rng, [0, 0, rng.below(20), 10_000])
+  expect checked_test(edit session, 2000, nm) == settled_as(wear)
 }
 
 // Returns the steps, with a line after each run for any flare and any slip.
