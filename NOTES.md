@@ -31,7 +31,8 @@
 14. A test can't see the real wear. Its steps depend only on the description, my numbers, the oil and
     the diagnosis so far. Once only one possibility fits, it just brings the stand to rest.
 15. With the default numbers, from a fresh `wear`, a test settles both examples fully, each within about
-    two seconds, at any oil temperature.
+    two seconds, at any oil temperature. At the default speed, a test that's accepted settles either example
+    whatever the oil, the load limit, the heat or the spin, unless its ten minutes run out.
 16. While the oil has never left 80 °C, every reply is as it would be if there were no `oil` command, apart
     from `oil_c` in `status` and the line in `help`.
 17. Setting the oil changes no speed, no pressure and no clutch's temperature until time passes.
@@ -68,7 +69,8 @@
 - Before a test uses a clutch, it waits until that's down to 120 °C, even if it wasn't overheated. With
   the oil above 110 °C, one that isn't overheated only has to be within 10 °C of the oil, and the oil isn't
   turned down for it. A test also waits for the gear's pistons to return, and for every shaft to slow to
-  100 rpm. A clutch that it doesn't use may still be overheated when it ends.
+  100 rpm. If they set the output turning as they slow, it waits for that to stop. A clutch that it doesn't use
+  may still be overheated when it ends.
 - A test that has nothing to try has no steps, even if several possibilities still fit.
 - A test that's canceled, as by a shutdown, changes nothing.
 - No flare or slip is reported in neutral.

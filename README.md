@@ -239,7 +239,8 @@ Only tested:
 - That switching any two of the three-speed's combinations every 10 ms holds no lock, and no reverse
   against a forward output, for half a second.
 - That `test` settles every wear of both examples, and passes them when they're sound, with the oil at
-  0, 80 and 150 °C. Also that it settles them after random hard work, in any oil.
+  0, 80 and 150 °C. Also that it settles them after random hard work in any oil, and with their shafts
+  still spinning at any load limit.
 - That a test's listed steps, sent by hand, give the same reports, `status`, `trace` and `diagnose`, and
   that it only stops the stand once one possibility is left. That's checked on random gearboxes too, as is
   that two wears get the same steps until their flares or slips differ.

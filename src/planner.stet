@@ -5,9 +5,7 @@ import ./diagnosis { Diagnosis }
 import ./gearbox { ClutchId, Gearbox, max_rating }
 import ./monitor { holding_rpm }
 import ./probe { Probe }
-import ./rehearsal { Model, Step, total_ms }
-
-const max_test_ms = 600_000
+import ./rehearsal { Model, Step, max_test_ms, total_ms }
 
 // The speeds and loads to try, as far as the caller's limits allow. A load holds the output still,
 // and stops it afterward.

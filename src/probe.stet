@@ -8,7 +8,7 @@ import ./controls { Kpa, LoadNm, MotorRpm, OilC, max_kpa, standard_oil_c }
 import ./diagnosis { Symptoms, symptoms }
 import ./gearbox { ClutchId, Gearbox }
 import ./pack { cooled_c, fill_factor }
-import ./rehearsal { Model, Step }
+import ./rehearsal { Model, Step, max_test_ms }
 import ./rig { Rig, RunMs, max_run_ms }
 import ./wear { Condition }
 
@@ -44,7 +44,7 @@ pub fn Probe.steps(self, box: Gearbox, possible: [Model], callers_c: OilC) -> Li
   is_overheated = draft.models_of(resting).any(model => @uses_overheated_clutch(model))
   oil_c = if is_overheated { min(callers_c, standard_oil_c) } else { callers_c }
   if possible.any(model => model.settings.oil_c != oil_c) { draft.set(:oil(oil_c)) }
-  if @wait_ms(box, draft.models_of(resting), oil_c) is some(ms) { return draft.steps + [:run(ms)] }
+  if @wait_ms(box, draft.models_of(resting), oil_c) is some(ms) { return draft.steps + runs(ms) }
 
   draft.set(:motor(@motor_rpm))
   draft.set(:pressure(@pressures(box, held_back_kpa)))
@@ -59,8 +59,18 @@ pub fn Probe.steps(self, box: Gearbox, possible: [Model], callers_c: OilC) -> Li
 
   draft.set(:motor(0))
   draft.set(:pressure(List.filled(box.clutches.size, Kpa(0))))
-  stop_ms = time_until(box, draft.models_of(resting), model => model.is_at_rest())
-  draft.steps + [:run(stop_ms)]
+  stop_ms = time_until(box, draft.models_of(resting), max_run_ms, model => model.is_at_rest())
+  draft.steps + runs(stop_ms)
+}
+
+// Returns the fewest runs that let this much time pass.
+fn runs(duration_ms: Int) -> List<Step> {
+  var steps = List<Step>()
+  for at_ms in 0..duration_ms by max_run_ms {
+    steps.push(:run(min(duration_ms - at_ms, max_run_ms)))
+  }
+
+  steps
 }
 
 fn Probe.uses_overheated_clutch(self, model: Model) -> Bool {
@@ -74,7 +84,7 @@ fn held_back_ms(oil_c: OilC) -> RunMs {
 }
 
 // Returns how long to wait before looking again, or none if the probe can start.
-fn Probe.wait_ms(self, box: Gearbox, models: [Model], oil_c: OilC) -> RunMs? {
+fn Probe.wait_ms(self, box: Gearbox, models: [Model], oil_c: OilC) -> Int? {
   // Cooling can take minutes, which would be slow to simulate.
   var cooling_ms = 0.0
   for model in models {
@@ -83,12 +93,12 @@ fn Probe.wait_ms(self, box: Gearbox, models: [Model], oil_c: OilC) -> RunMs? {
     }
   }
 
-  if cooling_ms > 0.0 {
-    return cooling_ms.ceil().to_int_clamped(1, max_run_ms).round_up(pause_ms)
-  }
+  if cooling_ms == 0.0 and models.all(model => @is_ready(box, model)) { return none }
 
-  if models.all(model => @is_ready(box, model)) { return none }
-  time_until(box, models, model => @is_ready(box, model))
+  // Like any round, a wait has to end at rest. Against a low load, shafts that are slowing down can
+  // set the output turning, and it may coast for longer than one run.
+  slowing_ms = time_until(box, models, max_test_ms, model => @is_ready(box, model))
+  max(slowing_ms, cooling_ms.ceil().to_int_clamped(0, max_run_ms).round_up(pause_ms))
 }
 
 // Returns the temperature to which a clutch has to cool before a probe uses it.
@@ -150,12 +160,17 @@ fn time_alike(box: Gearbox, take models: List<Model>) -> Int? {
   none
 }
 
-// Returns how long it would be until every model is done, or else the time of the longest run.
-fn time_until(box: Gearbox, take models: List<Model>, is_done: fn(Model) -> Bool) -> RunMs {
-  for elapsed_ms in pause_ms..max_run_ms by pause_ms {
+// Returns how long it would be until every model is done, or else `longest_ms`.
+fn time_until(
+  box: Gearbox,
+  take models: List<Model>,
+  longest_ms: Int,
+  is_done: fn(Model) -> Bool,
+) -> Int {
+  for elapsed_ms in pause_ms..longest_ms by pause_ms {
     _ = run_all(edit models, box, pause_ms)
     if models.all(is_done) { return elapsed_ms }
   }
 
-  max_run_ms
+  longest_ms
 }

@@ -7,6 +7,8 @@ import ./interlocks
 import ./rig { Rig, RunMs }
 import ./wear { Condition }
 
+pub const max_test_ms = 600_000
+
 // An ordinary command. `pressure` has a pressure for every clutch.
 pub type Step = motor(MotorRpm) | load(LoadNm) | oil(OilC) | pressure(List<Kpa>) | run(RunMs)
 

@@ -296,6 +296,18 @@ test "with no load allowed, a test waits for a warm eight-speed whose input stil
   expect checked_test(edit session, 2000, 0) == blames("D", "medium")
 }
 
+test "a test waits for an output that coasts for longer than the longest run" {
+  idlers = List.filled_by(3, i => "gearset single sun idler{i} 25 ring output 70 carrier input")
+  var session = given("""
+    {overdrive(25)}{idlers.join(";")}; build; wear od light
+    load 10000; motor 10000; run 10000; motor 0
+    """)
+  var coasting = copy session
+  _ = coasting.answer("load 0")
+  expect number(coasting.answer("run 60000"), "ok", "output_rpm") != 0
+  expect checked_test(edit session, 2000, 0) == blames("od", "light")
+}
+
 // Each gearbox slips, but only one with a heavily worn `forward` fails to move its output.
 test "a test goes on from a diagnosis in which other gearboxes would still be turning" {
   var session = given("""
