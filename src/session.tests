@@ -437,6 +437,30 @@ test "a run reports a clutch's peak temperature, though it has cooled since" {
   expect peak_c > session.reading("clutch forward", "temperature_c") + 5
 }
 
+// `forward` has to turn the output round, which just overheats it.
+fn leaving_reverse() -> Session {
+  var session = built(three_speed)
+  session.given("motor 2500; shift direct low; run 20000; pressure direct=0 forward=800")
+  session
+}
+
+test "a run reports a clutch that it overheated, though it has cooled since" {
+  var session = leaving_reverse()
+  reply = session.answer("run 60000")
+  expect reply.count("overheated") == 1
+  expect reply.contains(
+    "heat clutch=forward joules=34631 peak_c=203\noverheated clutch=forward cooled=true\n"
+  )
+  expect not session.answer("status").contains("overheated=true")
+}
+
+test "a run doesn't report a clutch that was already overheated, and only cools" {
+  var session = leaving_reverse()
+  reply = session.answer("run 1000")
+  expect reply.count("overheated") == 1 and reply.contains("overheated clutch=forward\n")
+  expect not session.answer("run 60000").contains("overheated")
+}
+
 test "a gear that's at rest engages when its last clutch has filled" {
   var session = built(three_speed)
   expect field(session.answer("shift forward low=200"), "engaged", "at_ms") == 200
