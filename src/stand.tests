@@ -246,6 +246,56 @@ test "switching any two combinations in turn holds no lock or reverse for half a
   }
 }
 
+fn overheated_marks(edit session: Session) -> List<Bool> {
+  session.answer("status")
+    .lines()
+    .filter(line => line.starts_with("clutch "))
+    .map(line => line.ends_with("overheated=true"))
+}
+
+// Returns the `overheated` lines that a run should have, by looking at `status` every second. No
+// clutch can overheat and cool again in so short a time.
+fn expected_overheating(take trial: Trial, seconds: Int) -> List<Text> {
+  var marks = overheated_marks(edit trial.session), newly_hot = Set<Int>()
+  for _ in 0..seconds {
+    _ = trial.session.answer("run 1000")
+    earlier = replace(edit marks, overheated_marks(edit trial.session))
+    for id, is_hot in marks {
+      if is_hot and not earlier[id] { newly_hot.add(id) }
+    }
+  }
+
+  var lines = List<Text>()
+  for id, clutch in trial.model.clutches {
+    if marks[id] {
+      lines.push("overheated clutch={clutch.name}")
+    } else if newly_hot.has(id) {
+      lines.push("overheated clutch={clutch.name} cooled=true")
+    }
+  }
+
+  lines
+}
+
+test "a run of any length reports just the clutches that it overheated, or left overheated" {
+  set_time_limit(120s)
+  var trial = Trial(each(three_speed, eight_speed)) else panic("the examples can be built")
+  var rng = random.new(1), reported = List<Text>()
+  for _ in 0..25 {
+    _ = trial.session.answer("motor {pick(edit rng, [2000, 5000, 8000])}")
+    _ = trial.session.answer("oil {pick(edit rng, [0, 0, 80, 150])}")
+    _ = trial.try_pressures(edit rng, "pressure", trial.choose_clutches(edit rng))
+    seconds = pick(edit rng, [1, 10, 60])
+    expected = expected_overheating(trial, seconds)
+    reply = trial.session.answer("run {1000 * seconds}")
+    expect reply.lines().filter(line => line.starts_with("overheated")).map(line => Text(line))
+      == expected
+    reported += expected
+  }
+
+  expect 0 < reported.count(line => line.ends_with("cooled=true")) < reported.size
+}
+
 test "any gearbox's chart has just the model's gears that have no clutch to spare" (seed: u64) {
   set_time_limit(120s)
   var rng = random.new(seed)
