@@ -37,6 +37,7 @@
     from `oil_c` in `status` and the line in `help`.
 17. Setting the oil changes no speed, no pressure and no clutch's temperature until time passes.
 18. From empty, at a steady pressure, colder oil never gives a shorter fill.
+19. Every run in which a clutch becomes overheated says so.
 
 ## Other rules
 - The output is turning forward if its speed is shown as 1 rpm or more.

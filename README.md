@@ -68,7 +68,7 @@ Callers share the processor, so other callers' long runs can delay your reply, b
 |-|-|
 | `fill` | A clutch's piston reached its plates. |
 | `heat` | A clutch slipped. |
-| `overheated` | A clutch has reached 200 °C, and hasn't yet cooled to 120 °C. |
+| `overheated` | A clutch has reached 200 °C, and hasn't yet cooled to 120 °C. If it became overheated in this run, and has cooled by the end, the line ends with `cooled=true`. |
 | `flare` | Within a second of a gear last holding, the input rose over 100 rpm above its speed at that moment, and above what the old and the new gear would give. |
 | `slip` | The input was over 20 rpm from the selected gear's speed for more than a second. |
 | `engaged` | The gear took hold. |
@@ -233,6 +233,8 @@ Only tested:
 - That a fill from empty takes the exact time, rounded up, and is never shorter in colder oil. That's tried
   at every pressure, wear and oil temperature.
 - That a clutch only slips while it's passing all the torque that it can, in random gearboxes.
+- That a run of any length reports just the clutches that it overheated or left overheated, against `status`
+  taken every second.
 - Finding flares and slips, the limits, and the wording of the other replies.
 - The chart, against a separate model of random gearboxes. That model also checks the ratios and
   refusals in random sessions, some of which pulse the clutches, on those gearboxes and both examples.

@@ -82,7 +82,11 @@ pub fn run_findings(bench: Stand, report: Report) -> Text {
       reply.add("heat {clutch} joules={whole(record.heat_j)} peak_c={whole(record.peak_c)}\n")
     }
 
-    if bench.state.packs[id].is_overheated { reply.add("overheated {clutch}\n") }
+    if bench.state.packs[id].is_overheated {
+      reply.add("overheated {clutch}\n")
+    } else if record.has_overheated {
+      reply.add("overheated {clutch} cooled=true\n")
+    }
   }
 
   findings = report.findings

@@ -23,6 +23,7 @@ pub data ClutchReport {
   fill_ms: Int? = none,  // its fill delay, if it finished filling in this run
   heat_j: F64 = 0.0,
   peak_c: F64,
+  has_overheated: Bool = false,  // whether it became overheated, even if it has cooled since
 }
 
 pub data Sample { at_ms: Int, input_rpm: F64, output_rpm: F64, packs: List<Pack> }
@@ -105,6 +106,10 @@ pub fn run(
     if at_ms % sample_ms == 0 or at_ms == duration_ms {
       report.samples.push(Sample { at_ms, input_rpm, output_rpm, packs: rig.packs })
     }
+  }
+
+  for id, edit record in report.clutches {
+    record.has_overheated = rig.packs[id].overheatings > start.packs[id].overheatings
   }
 
   Run { rig, report }

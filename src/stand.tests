@@ -282,10 +282,10 @@ test "a run of any length reports just the clutches that it overheated, or left 
   var trial = Trial(each(three_speed, eight_speed)) else panic("the examples can be built")
   var rng = random.new(1), reported = List<Text>()
   for _ in 0..25 {
-    _ = trial.session.answer("motor {pick(edit rng, [2000, 5000, 8000])}")
+    _ = trial.session.answer("motor {pick(edit rng, [2000, 4000, 6000])}")
     _ = trial.session.answer("oil {pick(edit rng, [0, 0, 80, 150])}")
     _ = trial.try_pressures(edit rng, "pressure", trial.choose_clutches(edit rng))
-    seconds = pick(edit rng, [1, 10, 60])
+    seconds = pick(edit rng, [1, 10, 60, 60])
     expected = expected_overheating(trial, seconds)
     reply = trial.session.answer("run {1000 * seconds}")
     expect reply.lines().filter(line => line.starts_with("overheated")).map(line => Text(line))

@@ -111,7 +111,7 @@ fn check_oil(status: Str, callers_c: Int) {
 fn check_heat(status_before: Str, report: Str) {
   for line in lines_of(status_before, "clutch ") {
     [_, name, .., "overheated=false"] = line.words().list() else continue
-    expect not report.contains("overheated clutch={name}\n")
+    expect not report.contains("overheated clutch={name}\n") and not report.contains("cooled=")
     expect (field(report, "heat clutch={name} ", "peak_c") else 0) <= 200
   }
 }
