@@ -167,7 +167,7 @@ the session's reply. They share these gaps:
   `run` or `test` be canceled, which answers `error` and changes nothing. That this doesn't happen in
   ordinary use is only tested.
 - They're about the simulation's own state. That the replies show it correctly is only tested, apart from
-  the suspects that `diagnose` lists. That includes how a ratio or a refusal is worded, and that 0.5 rpm and
+  the suspects that `diagnose` lists and the naming of an overheated clutch. That includes how a ratio or a refusal is worded, and that 0.5 rpm and
   0.5 kPa are where a reading is first shown as 1.
 
 Proved:
@@ -197,8 +197,9 @@ Proved:
 - A command that's answered with `refused` or `error` leaves the whole session as it was.
 - **Overheating.** A clutch is overheated from the millisecond that it reaches one temperature until it has
   cooled to another, and at no other time. That holds through every command, including `wear`, and an
-  overheated clutch is never set to a higher pressure. That the two temperatures are 200 °C and 120 °C is
-  only tested.
+  overheated clutch is never set to a higher pressure. If a clutch becomes overheated during a command, even
+  for a moment, the reply has `overheated clutch=` and its name. The rest of that line is only tested, and so
+  is that the two temperatures are 200 °C and 120 °C.
 - **The oil.** After `build`, `oil` is always accepted, and no other command leaves it changed. Until time
   passes, it changes no speed, no pressure, no clutch's temperature and nothing in the diagnosis. In any
   oil, a millisecond with no friction never overheats a clutch that's at 0 °C or more. What the oil does to

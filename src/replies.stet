@@ -73,6 +73,11 @@ pub fn run(bench: Stand, report: Report) -> Text {
 // All but the last line of a run's reply.
 pub fn run_findings(bench: Stand, report: Report) -> Text {
   claim is_success(result)
+  claim every id, record in report.clutches {
+    if record.has_overheated {
+      result.contains("overheated clutch={bench.box.clutches[id].name}")
+    }
+  }
 
   var reply = ""
   for id, record in report.clutches {

@@ -66,6 +66,10 @@ pub fn run(
 ) -> Run {
   claim result.rig.packs.size == start.packs.size
   claim result.rig.follows(start, duration_ms)
+  claim result.report.clutches.size == start.packs.size
+  claim every id, record in result.report.clutches {
+    record.has_overheated == (result.rig.packs[id].overheatings > start.packs[id].overheatings)
+  }
 
   var rig = start
   var report = Report {

@@ -82,6 +82,11 @@ pub fn Session.answer(edit self, line: Str) -> Text uses Random, tasks {
     }
   }
 
+  // No clutch becomes overheated, even for a moment, without the reply saying so.
+  claim if old self is :built(before) and self is :built(after) {
+    reports_overheating(result, before, after)
+  }
+
   // The oil can be set at any time once the gearbox is built.
   claim if old self is :built(_) and command.parse(line) returns some(:operate(:oil(_))) {
     result == replies.ok
@@ -137,6 +142,14 @@ spec fn is_tested(before: Stand, after: Stand, motor_rpm: MotorRpm, load_nm: Loa
     and after.is_at_rest()
     and after.controls.load_nm == before.controls.load_nm
     and after.controls.oil_c == before.controls.oil_c
+}
+
+spec fn reports_overheating(reply: [u8], before: Stand, after: Stand) -> Bool {
+  every id, clutch in after.box.clutches {
+    if after.state.packs[id].overheatings > before.state.packs[id].overheatings {
+      reply.contains("overheated clutch={clutch.name}")
+    }
+  }
 }
 
 fn Session.perform(edit self, request: Command) -> Text {
@@ -198,6 +211,7 @@ fn operate(edit bench: Stand, operation: Operation) -> Text {
     succeeds or fails Refusal or fails :canceled
   }
 
+  claim if succeeds { reports_overheating(result, old bench, bench) }
   claim if operation is :oil(_) { succeeds and result == replies.ok }
   claim if operation is :diagnose {
     succeeds and result == replies.suspects(bench.box, bench.evidence)
@@ -247,6 +261,7 @@ fn run(edit bench: Stand, pressures: List<Kpa>, duration_ms: RunMs) -> Text {
       and bench.controls == Controls { ..old bench.controls, pressures }
   }
 
+  claim if succeeds { reports_overheating(result, old bench, bench) }
   claim if fails { identical(bench, old bench) } else { replies.is_success(result) }
   claim if (old bench).refusal(pressures) is some(reason) {
     (fails Refusal(given) and given == reason) or fails :canceled
