@@ -111,7 +111,8 @@ so far, takes at most ten simulated minutes, and leaves the stand at rest with y
 
 It tries the gearbox in the oil as you set it. If it needs a clutch that's overheated, or would be with some
 wear that still fits, it waits for that to cool. Oil above 80 °C is turned down for the wait, with
-`step oil 80`, and put back before the motor starts, a clutch is applied or the test ends.
+`step oil 80`, and put back before the motor starts, a clutch is applied or the test ends. So in such oil,
+it tries the gears without that clutch first.
 
 The reply lists each step with what it reported, then an `unused clutch=NAME` for each clutch that no gear
 in `chart` uses, and then what `diagnose` now says. Here's the three-speed after `wear forward light`:

@@ -32,8 +32,9 @@ pub type Planner {
 }
   claim @spent_ms <= max_test_ms
 
-pub fn Planner.new(box: Gearbox, limits: Limits) -> Planner {
+pub fn Planner.new(box: Gearbox, possible: [Model], limits: Limits) -> Planner {
   gears = box.chart().map(gear => gear.clutches)
+  too_hot = gears.filter(gear => possible.any(model => model.needs_cooler_oil(gear, limits.oil_c)))
   var probes = List<Probe>()
   for (rpm, nm) in efforts {
     (motor_rpm, load_nm) = (min(rpm, limits.motor_rpm), min(nm, limits.load_nm))
@@ -41,20 +42,27 @@ pub fn Planner.new(box: Gearbox, limits: Limits) -> Planner {
     // Even a stalled gear wouldn't count as slipping.
     if F64(motor_rpm) <= holding_rpm { continue }
     for clutch in 0..box.clutches.size {
-      for gear in best_gears(box, gears, clutch) {
+      for gear in best_gears(box, gears, too_hot, clutch) {
         probes.push_unique(Probe { clutch, gear, motor_rpm, load_nm })
       }
     }
   }
 
-  Planner { limits, probes }
+  // The oil is only turned down if the other probes leave something unsettled.
+  Planner { limits, probes: probes.sorted_by(probe => too_hot.has(probe.gear)) }
 }
 
 // A weak clutch would hide the one that's tested, so this prefers gears whose others are strong.
-fn best_gears(box: Gearbox, gears: [List<ClutchId>], clutch: ClutchId) -> List<List<ClutchId>> {
+// Gears that need cooler oil come last.
+fn best_gears(
+  box: Gearbox,
+  gears: [List<ClutchId>],
+  too_hot: [List<ClutchId>],
+  clutch: ClutchId,
+) -> List<List<ClutchId>> {
   ranked = gears.filter(gear => gear.has(clutch)).sorted_by(gear => {
     ratings = gear.filter(id => id != clutch).map(id => box.clutches[id].rating)
-    -(ratings.min() else max_rating)
+    (too_hot.has(gear), -(ratings.min() else max_rating))
   })
 
   ranked.first_items(gears_per_clutch)

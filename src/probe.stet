@@ -40,9 +40,8 @@ pub fn Probe.steps(self, box: Gearbox, possible: [Model], callers_c: OilC) -> Li
   var draft = Draft { models: possible }
   if possible.any(model => model.settings.load_nm != @load_nm) { draft.set(:load(@load_nm)) }
 
-  // An overheated clutch would cool slowly in hot oil, or never.
-  is_overheated = draft.models_of(resting).any(model => @uses_overheated_clutch(model))
-  oil_c = if is_overheated { min(callers_c, standard_oil_c) } else { callers_c }
+  needs_cooler_oil = draft.models_of(resting).any(model => model.needs_cooler_oil(@gear, callers_c))
+  oil_c = if needs_cooler_oil { standard_oil_c } else { callers_c }
   if possible.any(model => model.settings.oil_c != oil_c) { draft.set(:oil(oil_c)) }
   if @wait_ms(box, draft.models_of(resting), oil_c) is some(ms) { return draft.steps + runs(ms) }
 
@@ -71,10 +70,6 @@ fn runs(duration_ms: Int) -> List<Step> {
   }
 
   steps
-}
-
-fn Probe.uses_overheated_clutch(self, model: Model) -> Bool {
-  @gear.any(id => model.state.packs[id].is_overheated)
 }
 
 // Hot oil fills the clutch sooner, so it can't be held back for as long.

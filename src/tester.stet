@@ -65,7 +65,7 @@ pub fn Tester.new(take bench: Stand, limits: Limits) -> Tester {
   claim identical(result.start, bench) and result.plan.limits == limits
 
   Tester {
-    plan: Planner(bench.box, limits),
+    plan: Planner(bench.box, rehearsal.models(bench.evidence, bench.controls), limits),
     first_load_nm: bench.controls.load_nm,
     start: proof_only(bench),
     bench,

@@ -261,13 +261,17 @@ test "a sound three-speed is passed though the oil keeps a clutch overheated" {
   expect checked_test(edit session, 2000, 150) == "ok verdict=sound\n"
 }
 
-test "a sound eight-speed is passed though the oil keeps a clutch overheated" {
+// Only `B` is overheated. The three strongest gears for `C` all need it.
+test "a test only turns the oil down if it can't do without the overheated clutch" {
+  wear = each("wear C light", "wear B light", "wear none")
   var session = given("""
     {eight_speed}build; motor 3000; load 2000; shift A=2000 B=100 C=2000; run 3000; motor 0; shift
-    oil 150; wear none
+    oil 150; {wear}
     """)
   expect session.answer("status").count("overheated=true") == 1
-  expect checked_test(edit session, 2000, 150) == "ok verdict=sound\n"
+  var other = copy session
+  expect checked_test(edit session, 2000, 150) == settled_as(wear)
+  expect other.answer("test").contains("step oil") == (wear != "wear C light")
 }
 
 test "a test waits for shafts that still spin, and for pistons that haven't returned" {
