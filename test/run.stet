@@ -120,6 +120,23 @@ fn check_largest_test(port: net.Port, oil_c: Int) {
   }
 }
 
+// `low5` slips until it's overheated, and the oil is then too hot to cool it.
+fn check_largest_cooling(port: net.Port) {
+  client = connect_and_build(port)
+  for line in ["motor 10000", "load 10000", "{lowest_gear}=100", "run 60000", "motor 0", "shift"] {
+    _ = ask(client, line)
+  }
+
+  for line in ["oil 150", "wear low5 light"] { _ = ask(client, line) }
+  start = Clock.monotonic()
+  reply = ask(client, "test 10000 10000")
+  Console.line("cooling and testing the largest gearbox takes {Clock.monotonic() - start}")
+  if not reply.contains("step oil 80\n") { panic("the test should turn the oil down") }
+  if reply.count("suspect") != 1 or not reply.contains("suspect clutch=low5 wear=light\n") {
+    panic("the test should name the clutch that had to cool")
+  }
+}
+
 fn check_test_time(port: net.Port) {
   client = net.connect("127.0.0.1", port)
   for line in "{eight_speed}build\nwear E heavy".lines() {
@@ -142,6 +159,7 @@ fn main() {
   check_long_session(port)
   check_many_callers(port)
   for oil_c in [0, 80, 150] { check_largest_test(port, oil_c) }
+  check_largest_cooling(port)
   check_test_time(port)
 
   // On Windows, :term is a kill.
