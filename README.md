@@ -154,11 +154,10 @@ A test may leave these unsettled, and then they stay suspects:
 - A clutch that only a fourth gear would show, since three are tried for each.
 - Whatever is left when the ten minutes are up, which takes long waits for cooling or coasting.
 
-Either example takes about 0.2 s, or about 2 s if it first has to cool for nearly four minutes, which is
-no slower in hot oil. The largest gearbox, with 6 gear
-sets and 12 clutches, takes about 1.5 s, or 5.5 s with three minutes of cooling. If most of its clutches
-can't be settled, trying everything takes longer: the slowest found, with every clutch rated at 1 N·m,
-took 35 s.
+Either example takes about 0.2 s in any oil, or about 2 s if it has to cool for nearly four minutes. The
+largest gearbox, with 6 gear sets and 12 clutches, takes about 1.5 s, or 5.5 s with three minutes of cooling.
+If most of its clutches can't be settled, trying everything takes longer: the slowest found, with every
+clutch rated at 1 N·m, took 35 s.
 
 ## What's proved, and what's tested
 The proofs start from a command that has been parsed, and from the gearbox as it was recorded, and end at
