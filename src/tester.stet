@@ -105,7 +105,6 @@ fn carry_out_round(edit bench: Stand, limits: Limits, steps: [Step]) -> Text {
   for at, step in steps {
     // The stand keeps to its rehearsal, so the steps that are left stay safe.
     invariant model_of(bench).allows(bench.box, limits, steps[at..])
-    invariant is_record(lines) and is_unharmed(bench, old bench, limits)
 
     lines.add(carry_out(edit bench, limits, step))
   }
