@@ -1,11 +1,5 @@
 # Notes
 
-## Open questions
-- Should an overlap that's locked be refused when it can drain into reverse? It's accepted, as the owner
-  asked, but a trace of pressure on a third clutch is enough to lock it. On the three-speed, after `motor 2500`,
-  `shift forward direct`, `run 20000`, `pressure forward=0 direct=2000` and `run 300`, `forward` still shows
-  11 kPa. So `shift low=2000` is accepted at 2460 rpm, and `direct` and `low` take 27 kJ.
-
 ## Rules that must always hold
 1. A ratio is the exact fraction that the tooth counts give.
 2. The stand never applies a combination of clutches that locks the gearbox. It refuses exactly the
@@ -45,7 +39,6 @@
 - A combination that stops only the input, or only the output, is locked. So there's no park or
   transbrake.
 - A clutch counts as applied at any pressure above 0. A shift's overlap shows as heat.
-- An overlap that's locked doesn't count as reverse, even if some of its clutches alone would be.
 - Slow pulsing isn't refused, though it can overheat a clutch: once a clutch has drained, applying it is
   an ordinary shift. The owner has settled this.
 - If several refusals apply, `locked` comes first, then `reverse`, then `overheated`, whichever

@@ -87,6 +87,10 @@ A clutch is *draining* when it's set to 0 and `status` still shows 1 kPa or more
 that's locked is only refused if the command gives pressure to a draining clutch, and then the explanation
 says that a clutch is still draining. So an ordinary shift overlaps its old and new clutches for a moment.
 
+A locked overlap doesn't count as reverse, even if it can drain into reverse, and a trace of pressure on a
+third clutch is enough to lock it. An ordinary downshift from the same speed has the same overlap, and makes
+more heat. To avoid it, let the old clutches drain before you apply the next.
+
 The oil stays where you set it, however much the clutches slip. Each clutch starts at 80 °C, and cools or
 warms toward the oil with a time constant of 30 s. So an overheated clutch can't cool until the oil is
 below 120 °C. Cold oil is thick: a piston takes 120 / (C + 40) times as long to reach its plates, which is
