@@ -2,8 +2,8 @@
 // them all for each condition.
 import random
 import ./helpers { eight_speed, pick, three_speed }
+import ./scenes { attempt, built, stand_of }
 import ./session { Session }
-import ./stand { Stand }
 
 // Each example's description, and its gears from the lowest, with reverse last.
 const gearboxes: List<(Text, List<Text>)> = [
@@ -16,20 +16,13 @@ data LoggedRun { settings: Controls, duration_ms: RunMs, reply: Text }
 // A session, and what its caller has written down since the latest `wear`.
 type Logbook { session: Session, start: Rig, runs: List<LoggedRun> = [] }
 
-fn stand_of(session: Session) -> read Stand {
-  :built(bench) = session else panic("the gearbox isn't built")
-  bench
-}
-
 fn Logbook.new(description: Str) -> Logbook {
-  var session = Session()
-  for line in (description + "build").lines() { _ = session.answer(line) }
+  session = built(description)
   Logbook { start: stand_of(session).state, session }
 }
 
 fn Logbook.send(edit self, line: Str) {
-  reply = @session.answer(line)
-  expect not reply.starts_with("error")
+  reply = attempt(edit @session, line)
   if reply.starts_with("refused") { return }
 
   bench = stand_of(@session)

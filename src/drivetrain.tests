@@ -2,7 +2,7 @@ import random
 import ./gear_model { random_description }
 import ./gearbox { ClutchPlan, GearSetPlan }
 import ./helpers { eight_speed, pick, three_speed }
-import ./session { Session }
+import ./scenes { described }
 
 const sun: Shaft = 3
 
@@ -110,11 +110,10 @@ test "in any gearbox, friction stops each slip, or else resists it with all its 
   seed: u64,
 ) {
   set_time_limit(120s)
-  var rng = random.new(seed), session = Session()
+  var rng = random.new(seed)
   examples: List<Text> = [three_speed, eight_speed]
   description = examples.get(rng.below(8)) else random_description(edit rng)
-  for line in description.lines() { _ = session.answer(line) }
-  :describing(box) = session else panic("the gearbox hasn't been built")
+  :describing(box) = described(description) else panic("the gearbox hasn't been built")
 
   var train = Drivetrain(box), capacities = List.filled(box.clutches.size, 0.0)
   for _ in 0..20 {

@@ -1,17 +1,13 @@
 import ./helpers { three_speed }
-import ./session { Session }
+import ./scenes { built, stand_of }
 
 const usual: Limits = Limits { motor_rpm: 2000, load_nm: 150, oil_c: 80 }
 const stop: List<Step> = [:motor(0), :pressure([0, 0, 0, 0]), :run(60_000)]
 
 // The pressures are those of forward, direct, band and low.
 fn is_safe_after(commands: Str, limits: Limits, steps: [Step]) -> Bool {
-  var session = Session()
-  for line in "{three_speed}build;{commands}".replace(";", "\n").lines() {
-    expect not session.answer(line).starts_with("error")
-  }
-
-  :built(bench) = session else panic("the gearbox isn't built")
+  session = built(three_speed, commands)
+  bench = stand_of(session)
   is_safe(bench.box, models(bench.evidence, bench.controls), limits, steps)
 }
 

@@ -1,27 +1,13 @@
 import math
 import tasks
 import ./helpers { eight_speed, field, three_speed }
+import ./scenes { built, described, given }
 
 const gear_set = "gearset single sun a 30 ring input 70 carrier output"
 
 fn first_reply(line: Str) -> Text {
   var session = Session()
   session.answer(line)
-}
-
-// Sends commands that have to succeed, with `;` or a newline between them.
-fn Session.given(edit self, commands: Str) {
-  for line in commands.replace(";", "\n").lines() {
-    expect @answer(line)
-      .lines()
-      .all(reply => not reply.starts_with("error") and not reply.starts_with("refused"))
-  }
-}
-
-fn described(description: Str) -> Session {
-  var session = Session()
-  session.given(description)
-  session
 }
 
 test "comments and blank lines get no reply" {
@@ -56,7 +42,7 @@ test "a bad clutch is explained" {
   expect session.answer("clutch x holds snu 100") == "error no gear set has a shaft named snu\n"
   expect session.answer("clutch x holds case 100") == "error each part needs a different shaft\n"
   expect session.answer("ratio forward x") == "error there is no clutch named x\n"
-  for i in 4..12 { session.given("clutch spare{i} holds sun 100") }
+  for i in 4..12 { given(edit session, "clutch spare{i} holds sun 100") }
   expect session.answer("clutch x holds sun 100")
     == "error a gearbox can have at most 12 clutches\n"
 }
@@ -98,12 +84,10 @@ test "the eight-speed's chart has its maker's ratios" {
     """
 }
 
-fn built(description: Str) -> Session { described(description + "build") }
-
 test "a gearbox is described, then built, then operated" {
   var session = described(three_speed)
   expect session.answer("pressure low=800") == "error describe a gearbox and build it first\n"
-  session.given("build")
+  given(edit session, "build")
   expect session.answer(each("build", gear_set, "clutch x holds sun 100"))
     == "error the gearbox is already built\n"
   expect session.answer("ratio direct low") == "ok ratio=-24/11\n"
@@ -129,8 +113,7 @@ test "pressures that would lock the gearbox are refused, all together" {
 }
 
 test "a quarter of the pressure takes twice as long to fill a clutch" {
-  var session = built(three_speed)
-  session.given("pressure forward=800 low=200")
+  var session = built(three_speed, "pressure forward=800 low=200")
   reply = session.answer("run 500")
   expect field(reply, "fill clutch=forward", "delay_ms") == 100
   expect field(reply, "fill clutch=low", "delay_ms") == 200
@@ -143,14 +126,12 @@ test "a fill that takes a whole number of milliseconds isn't rounded up to the n
     ("band medium", "band=200", 400),
     ("none", "band=2000", 64),
   )
-  var session = built(three_speed)
-  session.given("wear {wear_words}")
+  var session = built(three_speed, "wear {wear_words}")
   expect field(session.answer("shift {setting}"), "fill clutch=band", "delay_ms") == delay_ms
 }
 
 test "the plates feel no pressure until the clutch has filled" {
-  var session = built(three_speed)
-  session.given("pressure low=800; run 99")
+  var session = built(three_speed, "pressure low=800; run 99")
   expect field(session.answer("status"), "clutch low", "kpa") == 0
   expect field(session.answer("run 1000"), "fill clutch=low", "delay_ms") == 100
   expect field(session.answer("status"), "clutch low", "kpa") == 800
@@ -158,9 +139,9 @@ test "the plates feel no pressure until the clutch has filled" {
 
 test "a clutch has to fill again only once it has drained" {
   var session = built(three_speed)
-  session.given("pressure low=800; run 1000; pressure low=0; run 100; pressure low=800")
+  given(edit session, "pressure low=800; run 1000; pressure low=0; run 100; pressure low=800")
   expect field(session.answer("run 1000"), "fill", "delay_ms") is none
-  session.given("pressure low=0; run 1000; pressure low=800")
+  given(edit session, "pressure low=0; run 1000; pressure low=800")
   expect field(session.answer("run 1000"), "fill", "delay_ms") == 100
 }
 
@@ -172,10 +153,10 @@ test "each of the eight-speed's gears turns its shafts at its ratio" {
   var session = built(eight_speed)
   gear = session.box().chart()[each(0..9)]
   for id in gear.clutches {
-    session.given("pressure {session.box().clutches[id].name}=800")
+    given(edit session, "pressure {session.box().clutches[id].name}=800")
   }
 
-  session.given("motor 2000; load 100; run 20000")
+  given(edit session, "motor 2000; load 100; run 20000")
 
   (input_rpm, output_rpm) =
     (session.reading("shaft input", "rpm"), session.reading("shaft output", "rpm"))
@@ -186,40 +167,38 @@ test "each of the eight-speed's gears turns its shafts at its ratio" {
 const reverse_refusal = "refused reverse: the output is still turning forward\n"
 
 test "reverse is refused until the output has stopped" {
-  var session = built(three_speed)
-  session.given("motor 1500; load 50; pressure forward=800 low=800; run 2000")
+  var session = built(three_speed, "motor 1500; load 50; pressure forward=800 low=800; run 2000")
   expect session.answer("pressure forward=0 direct=800") == reverse_refusal
 
   // Coasting through neutral doesn't get around it.
-  session.given("pressure forward=0")
+  given(edit session, "pressure forward=0")
   while session.reading("ok", "output_rpm") > 0 {
     expect session.answer("pressure direct=1") == reverse_refusal
-    session.given("run 5")
+    given(edit session, "run 5")
   }
 
   expect session.answer("pressure direct=800") == "ok ratio=-24/11\n"
-  session.given("run 2000")
+  given(edit session, "run 2000")
   expect session.reading("ok", "output_rpm") < -500
 }
 
 test "while the output turns backward, reverse and forward are both allowed" {
-  var session = built(three_speed)
-  session.given("motor 1500; pressure direct=800 low=800; run 2000")
-  session.given("pressure direct=1000; pressure direct=0 forward=800")
+  var session = built(three_speed, "motor 1500; pressure direct=800 low=800; run 2000")
+  given(edit session, "pressure direct=1000; pressure direct=0 forward=800")
 }
 
 test "a forward gear that's draining can carry the output forward before reverse bites" {
-  var session = built(three_speed)
-  session.given("shift forward low; motor 2500; shift direct low")
+  var session = built(three_speed, "shift forward low; motor 2500; shift direct low")
   speeds = session.answer("trace").lines().filter_map(line => field(line, "sample", "output_rpm"))
   expect speeds.max() is some(rpm) and 190 < rpm < 210
   expect session.reading("ok", "output_rpm") < 0
 }
 
 fn in_top_gear() -> Session {
-  var session = built(three_speed)
-  session.given("motor 2500; load 100; shift forward low; shift forward band; shift forward direct")
-  session
+  built(
+    three_speed,
+    "motor 2500; load 100; shift forward low; shift forward band; shift forward direct",
+  )
 }
 
 fn Session.plates_kpa(edit self, clutches: [Str]) -> List<Int> {
@@ -235,7 +214,7 @@ const draining_reverse_refusal =
 
 test "a draining clutch can't be reapplied against the one that took over, until it has drained" {
   var session = in_top_gear()
-  session.given("pressure direct=0 band=2000; run 100")
+  given(edit session, "pressure direct=0 band=2000; run 100")
   expect session.plates_kpa(["direct", "band"]) == [190, 908]
 
   before = session.answer("status")
@@ -243,7 +222,7 @@ test "a draining clutch can't be reapplied against the one that took over, until
     == draining_lock_refusal
   expect session.answer("status") == before
 
-  session.given("run 300")
+  given(edit session, "run 300")
   expect session.plates_kpa(["direct"]) == [0]
   expect session.answer("pressure direct=2000 band=0") == "ok ratio=1/1\n"
 }
@@ -251,7 +230,7 @@ test "a draining clutch can't be reapplied against the one that took over, until
 // `low` is only accepted because `forward` hasn't quite drained, which makes the overlap locked.
 test "a draining clutch can't be reapplied into reverse while the output turns forward" {
   var session = in_top_gear()
-  session.given("pressure forward=0; run 300; pressure direct=0 low=2000; run 100")
+  given(edit session, "pressure forward=0; run 300; pressure direct=0 low=2000; run 100")
   expect session.reading("ok", "output_rpm") == 1792
   expect session.plates_kpa(["direct", "low"]) == [190, 908]
   expect session.answer("pressure direct=2000 low=0") == draining_reverse_refusal
@@ -259,43 +238,40 @@ test "a draining clutch can't be reapplied into reverse while the output turns f
 }
 
 test "a clutch can't be applied while another's plates would make it reverse a forward output" {
-  var session = built(three_speed)
-  session.given("motor 2500; shift forward direct; run 20000; shift direct=2000")
+  var session = built(three_speed, "motor 2500; shift forward direct; run 20000; shift direct=2000")
   before = session.answer("status")
   expect session.answer("shift low=2000") == draining_reverse_refusal
   expect session.answer("status") == before
 
-  session.given("pressure direct=0; run 10")
+  given(edit session, "pressure direct=0; run 10")
   expect session.answer("pressure low=800") == draining_reverse_refusal
 
-  session.given("run 2000; shift low=2000")
+  given(edit session, "run 2000; shift low=2000")
   expect session.reading("ok", "output_rpm") > 0
 }
 
 test "an overlap that's locked doesn't stop a shift between forward gears" {
-  var session = built(three_speed)
-  session.given("motor 2500; shift forward direct; run 20000")
+  var session = built(three_speed, "motor 2500; shift forward direct; run 20000")
   expect session.answer("shift forward low")
     .ends_with("\nok ratio=59/24 input_rpm=2495 output_rpm=1015\n")
 }
 
 test "an overlap that's reverse is allowed while the output is stopped" {
-  var session = built(three_speed)
-  session.given("motor 2500; load 100; shift direct=2000")
+  var session = built(three_speed, "motor 2500; load 100; shift direct=2000")
   expect session.reading("ok", "output_rpm") == 0
-  session.given("shift low=2000")
+  given(edit session, "shift low=2000")
 }
 
 test "a draining clutch can be reapplied before its rival has filled" {
   var session = in_top_gear()
-  session.given("pressure direct=0 band=2000; run 20")
+  given(edit session, "pressure direct=0 band=2000; run 20")
   expect session.plates_kpa(["band"]) == [0]
   expect session.answer("pressure direct=800 band=0") == "ok ratio=1/1\n"
 }
 
 test "a draining clutch can be reapplied if nothing fights it" {
   var session = in_top_gear()
-  session.given("pressure direct=0; run 50")
+  given(edit session, "pressure direct=0; run 50")
   expect session.answer("pressure direct=800") == "ok ratio=1/1\n"
 }
 
@@ -304,7 +280,7 @@ test "switching direct and the band every 5 ms is refused, and overheats neither
   for _ in 0..40 {
     for line in ["pressure direct=2000 band=0", "pressure direct=0 band=2000"] {
       replies.add(session.answer(line))
-      session.given("run 5")
+      given(edit session, "run 5")
     }
   }
 
@@ -317,9 +293,12 @@ test "switching direct and the band every 5 ms is refused, and overheats neither
 // time that it's turned down, so `low` is still draining when they are.
 test "plates count for the interlocks exactly when they're shown with 1 kPa or more" {
   var session = built(three_speed), shown = Set<Int>()
-  session.given("pressure low=2000; run 500; pressure low=0 band=2000; run 63; pressure band=1")
+  given(
+    edit session,
+    "pressure low=2000; run 500; pressure low=0 band=2000; run 63; pressure band=1",
+  )
   for _ in 0..100 {
-    session.given("run 1")
+    given(edit session, "run 1")
     kpa = session.reading("clutch band", "kpa")
     shown.add(kpa)
 
@@ -333,14 +312,13 @@ test "plates count for the interlocks exactly when they're shown with 1 kPa or m
 
 test "a lock with a draining clutch comes before reverse" {
   var session = in_top_gear()
-  session.given("pressure direct=0; run 50")
+  given(edit session, "pressure direct=0; run 50")
   expect session.answer("pressure forward=0 direct=800 low=800") == draining_lock_refusal
 }
 
 // The band has too little pressure for the load, so it slips until it's too hot.
 fn with_overheated_band() -> Session {
-  var session = built(three_speed)
-  session.given("motor 3000; load 150; pressure forward=800 band=80")
+  var session = built(three_speed, "motor 3000; load 150; pressure forward=800 band=80")
   expect session.answer("run 3000").contains("overheated clutch=band\n")
   session
 }
@@ -349,49 +327,47 @@ const band_refusal = "refused overheated: clutch band has to cool to 120 C\n"
 
 test "an overheated clutch is refused until it has cooled" {
   var session = with_overheated_band()
-  session.given("pressure band=0")
+  given(edit session, "pressure band=0")
   while session.reading("clutch band", "temperature_c") > 120 {
     expect session.answer("pressure band=800") == band_refusal
-    session.given("run 1000")
+    given(edit session, "run 1000")
   }
 
-  session.given("run 1000; pressure band=800")
+  given(edit session, "run 1000; pressure band=800")
 }
 
 test "a lock with a draining clutch comes before overheated" {
   var session = with_overheated_band()
-  session.given("pressure band=0 low=2000; run 100")
+  given(edit session, "pressure band=0 low=2000; run 100")
   expect session.answer("pressure band=800 low=0") == draining_lock_refusal
 }
 
 test "reverse with a draining clutch comes before overheated" {
-  var session = built(three_speed)
-  session.given("motor 4000; load 50; pressure forward=800 direct=30; run 10000")
-  session.given("pressure forward=0; load 0; run 300; pressure direct=0 low=2000; run 80")
+  var session = built(three_speed, "motor 4000; load 50; pressure forward=800 direct=30; run 10000")
+  given(edit session, "pressure forward=0; load 0; run 300; pressure direct=0 low=2000; run 80")
   expect session.answer("pressure direct=800 low=0") == draining_reverse_refusal
-  session.given("pressure low=0; run 500")
+  given(edit session, "pressure low=0; run 500")
   expect session.answer("pressure direct=800 low=0").starts_with("refused overheated")
 }
 
 test "an overheated clutch can be let off, and the others used, but it can't be kept for a shift" {
   var session = with_overheated_band()
   expect session.answer(each("pressure band=800", "pressure forward=900")) == band_refusal
-  session.given("pressure band=40; pressure forward=0")
+  given(edit session, "pressure band=40; pressure forward=0")
   expect session.answer("pressure band=0 forward=800 low=800") == draining_lock_refusal
-  session.given("run 500; pressure band=0 forward=800 low=800")
+  given(edit session, "run 500; pressure band=0 forward=800 low=800")
 }
 
 test "neither `wear` nor a run that's too short to cool it frees an overheated clutch" {
   var session = with_overheated_band()
-  session.given("motor 0; pressure band=0")
-  while session.reading("clutch band", "temperature_c") > 160 { session.given("run 1000") }
-  session.given(each("wear none", "wear band light", "wear secret", "run 15000", "shift low"))
+  given(edit session, "motor 0; pressure band=0")
+  while session.reading("clutch band", "temperature_c") > 160 { given(edit session, "run 1000") }
+  given(edit session, each("wear none", "wear band light", "wear secret", "run 15000", "shift low"))
   expect session.answer(each("pressure band=1 low=0", "shift band")) == band_refusal
 }
 
 test "a clutch that holds makes no heat" {
-  var session = built(three_speed)
-  session.given("motor 2000; load 200; pressure forward=800 low=800")
+  var session = built(three_speed, "motor 2000; load 200; pressure forward=800 low=800")
   expect field(session.answer("run 2000"), "heat", "joules") is some(joules) and joules > 1000
   expect not session.answer("run 2000").contains("heat")
 }
@@ -409,20 +385,18 @@ test "clutches that are strong enough for a sudden load don't flare or make heat
     clutch D holds ring4 10000
 
     """)
-  session.given("shift A B C D; motor 2500; load 5000")
+  given(edit session, "shift A B C D; motor 2500; load 5000")
   expect session.answer("run 500") == "ok ratio=625/1 input_rpm=2464 output_rpm=4\n"
 }
 
 test "the eight-speed's direct gear turns as one piece while it speeds up" {
-  var session = built(eight_speed)
-  session.given("shift C=2000 D=2000 E=2000; motor 4000; load 400")
+  var session = built(eight_speed, "shift C=2000 D=2000 E=2000; motor 4000; load 400")
   expect session.answer("run 500") == "ok ratio=1/1 input_rpm=586 output_rpm=586\n"
 }
 
 // The load stalls the output, and the band passes 20 N·m at this pressure.
 test "a slipping clutch's heat is its torque times the angle that it slips through" {
-  var session = built(three_speed)
-  session.given("motor 1000; load 500; shift forward band=40")
+  var session = built(three_speed, "motor 1000; load 500; shift forward band=40")
   expect session.answer("status").starts_with("stand motor_rpm=1000 load_nm=500 oil_c=80\n")
 
   radians = F64(session.reading("shaft sun", "rpm").abs()) * math.tau / 60.0
@@ -431,17 +405,14 @@ test "a slipping clutch's heat is its torque times the angle that it slips throu
 }
 
 test "a run reports a clutch's peak temperature, though it has cooled since" {
-  var session = built(three_speed)
-  session.given("motor 2000; load 200; pressure forward=800 band=800")
+  var session = built(three_speed, "motor 2000; load 200; pressure forward=800 band=800")
   peak_c = field(session.answer("run 30000"), "heat clutch=forward", "peak_c") else panic("no heat")
   expect peak_c > session.reading("clutch forward", "temperature_c") + 5
 }
 
 // `forward` has to turn the output round, which just overheats it.
 fn leaving_reverse() -> Session {
-  var session = built(three_speed)
-  session.given("motor 2500; shift direct low; run 20000; pressure direct=0 forward=800")
-  session
+  built(three_speed, "motor 2500; shift direct low; run 20000; pressure direct=0 forward=800")
 }
 
 test "a run reports a clutch that it overheated, though it has cooled since" {
@@ -467,8 +438,7 @@ test "a gear that's at rest engages when its last clutch has filled" {
 }
 
 test "a shift applies the clutches that it names, and releases the rest" {
-  var session = built(three_speed)
-  session.given("motor 2000; load 100; shift forward low")
+  var session = built(three_speed, "motor 2000; load 100; shift forward low")
   expect session.answer("shift forward band=600").contains("\nok ratio=35/24 ")
   expect ["forward", "band", "low"].map(name => session.reading("clutch {name}", "kpa"))
     == [800, 600, 0]
@@ -476,8 +446,7 @@ test "a shift applies the clutches that it names, and releases the rest" {
 }
 
 test "a refused shift takes no time" {
-  var session = built(three_speed)
-  session.given("motor 2000; load 100; shift forward low")
+  var session = built(three_speed, "motor 2000; load 100; shift forward low")
   before = session.answer("status") + session.answer("trace")
   expect session.answer(each("shift direct low", "shift forward band low")).starts_with("refused")
   expect session.answer("status") + session.answer("trace") == before
@@ -495,7 +464,7 @@ test "a trace has up to 100 samples of the latest run, and ends where it did" {
   var session = built(three_speed)
   expect session.answer("trace") == "ok\n"
   ms = each(1, 100, 101, 199, 2000)
-  session.given("motor 2000; pressure forward=800 low=800; run {ms}")
+  given(edit session, "motor 2000; pressure forward=800 low=800; run {ms}")
 
   samples = session.answer("trace")
     .lines()
@@ -522,18 +491,16 @@ const eight_speed_shifts: List<Text> = [
 
 test "a sound gearbox shifts cleanly at the standard pressure" {
   (description, shifts) = each((three_speed, three_speed_shifts), (eight_speed, eight_speed_shifts))
-  var session = built(description)
-  session.given("motor 2000; load {each(0, 50, 150, 400)}")
+  var session = built(description, "motor 2000; load {each(0, 50, 150, 400)}")
   for clutches in shifts { expect is_clean(session.answer("shift {clutches}")) }
 }
 
 test "a shift flares if the new clutch fills late, whether from low pressure or a pause" {
-  var session = built(three_speed)
-  session.given("motor 2500; load 200; shift forward low")
+  var session = built(three_speed, "motor 2500; load 200; shift forward low")
   reply = if each(true, false) {
     session.answer("shift forward band=150")
   } else {
-    session.given("pressure low=0; run 300")
+    given(edit session, "pressure low=0; run 300")
     session.answer("shift forward band")
   }
 
@@ -541,16 +508,14 @@ test "a shift flares if the new clutch fills late, whether from low pressure or 
 }
 
 test "a clutch with too little pressure for the load slips" {
-  var session = built(three_speed)
-  session.given("motor 2500; load 200")
+  var session = built(three_speed, "motor 2500; load 200")
   reply = session.answer("shift forward band=40")
   expect field(reply, "slip", "rpm") is some(rpm) and rpm > 1000
   expect not reply.contains("engaged")
 }
 
 test "a worn clutch fills late, and flares the shift that applies it" {
-  var session = built(three_speed)
-  session.given("wear band medium; motor 2500; load 400")
+  var session = built(three_speed, "wear band medium; motor 2500; load 400")
   expect is_clean(session.answer("shift forward low"))
 
   reply = session.answer("shift forward band")
@@ -559,18 +524,16 @@ test "a worn clutch fills late, and flares the shift that applies it" {
 }
 
 test "a worn clutch slips under a load that a sound one holds" {
-  var session = built(three_speed)
-  session.given("motor 2500; load 300")
+  var session = built(three_speed, "motor 2500; load 300")
   expect is_clean(session.answer("shift forward band"))
-  session.given("wear forward heavy")
+  given(edit session, "wear forward heavy")
   expect session.answer("run 2000").contains("slip")
 }
 
 test "an inspection shows the latest wear" {
-  var session = built(three_speed)
-  session.given("wear low heavy; wear band light")
+  var session = built(three_speed, "wear low heavy; wear band light")
   expect session.answer("inspect") == "ok wear=light clutch=band\n"
-  session.given("wear none")
+  given(edit session, "wear none")
   expect session.answer("inspect") == "ok wear=none\n"
   expect session.answer("wear secret") == "ok\n"
   expect session.answer("inspect").contains(" clutch=")
@@ -579,7 +542,7 @@ test "an inspection shows the latest wear" {
 test "a secret wear can be any grade of any clutch" {
   var session = built(three_speed), found = Set<Text>()
   for _ in 0..400 {
-    session.given("wear secret")
+    given(edit session, "wear secret")
     found.add(session.answer("inspect"))
   }
 
@@ -587,14 +550,13 @@ test "a secret wear can be any grade of any clutch" {
 }
 
 test "a gearbox with no clutches runs, but can't wear" {
-  var session = built("gearset single sun case 30 ring input 70 carrier output\n")
+  var session = built("gearset single sun case 30 ring input 70 carrier output")
   expect session.answer("shift").contains("ok ratio=10/7 ")
   expect session.answer("wear secret") == "error the gearbox has no clutches\n"
 }
 
 test "a flare blames both clutches of its shift, until another shift tells them apart" {
-  var session = built(three_speed)
-  session.given("wear direct light; motor 2500; load 400; shift forward band")
+  var session = built(three_speed, "wear direct light; motor 2500; load 400; shift forward band")
   expect session.answer("diagnose").ends_with("ok verdict=undecided\n")
 
   expect session.answer("shift forward direct").contains("flare")
@@ -605,23 +567,22 @@ test "a flare blames both clutches of its shift, until another shift tells them 
 
     """
 
-  session.given("shift forward low")
+  given(edit session, "shift forward low")
   expect is_clean(session.answer("shift forward band"))
   expect session.answer("diagnose") == "suspect clutch=direct wear=light,medium\nok verdict=worn\n"
 }
 
 test "a flare that the caller causes isn't blamed on wear" {
-  var session = built(three_speed)
-  session.given("motor 2500; load 200; shift forward low")
+  var session = built(three_speed, "motor 2500; load 200; shift forward low")
   expect session.answer("shift forward band=150").contains("flare")
   expect session.answer("diagnose").ends_with("ok verdict=undecided\n")
 }
 
 test "a gearbox is called sound once it holds a load that any wear would have let slip" {
-  var session = built("{gear_set}; clutch band holds a 150;")
-  session.given("motor 3000; shift band; load 100; run 3000")
+  var session = built("{gear_set}; clutch band holds a 150")
+  given(edit session, "motor 3000; shift band; load 100; run 3000")
   expect session.answer("diagnose").ends_with("ok verdict=undecided\n")
-  session.given("load 450")
+  given(edit session, "load 450")
   expect not session.answer("run 5000").contains("slip")
   expect session.answer("diagnose") == "ok verdict=sound\n"
 }
@@ -629,9 +590,9 @@ test "a gearbox is called sound once it holds a load that any wear would have le
 test "new wear starts the diagnosis again" {
   var session = built(three_speed)
   untested = session.answer("diagnose")
-  session.given("wear band heavy; motor 2500; load 200; shift forward band")
+  given(edit session, "wear band heavy; motor 2500; load 200; shift forward band")
   expect session.answer("diagnose").ends_with("ok verdict=worn\n")
-  session.given("wear none")
+  given(edit session, "wear none")
   expect session.answer("diagnose") == untested
 }
 
@@ -648,15 +609,14 @@ fn Session.flaring_steps(edit self) -> List<Int> {
 const second_gear = "motor 2500; load 400; shift forward band"
 
 test "a flare that's watched in steps blames only the wear that would flare in those steps" {
-  var session = built(three_speed)
-  session.given("wear direct medium; {second_gear}; pressure band=0 direct=800")
+  var session = built(three_speed, "wear direct medium; {second_gear}; pressure band=0 direct=800")
   expect session.flaring_steps() == [2, 3]
   expect session.answer("diagnose") == "suspect clutch=direct wear=medium\nok verdict=worn\n"
 }
 
 test "the same flare in one run tells less" {
   var session = built(three_speed)
-  session.given("wear direct medium; {second_gear}; pressure band=0 direct=800; run 400")
+  given(edit session, "wear direct medium; {second_gear}; pressure band=0 direct=800; run 400")
   expect session.answer("diagnose") == """
     suspect clutch=direct wear=light,medium,heavy
     suspect clutch=band wear=light
@@ -666,8 +626,7 @@ test "the same flare in one run tells less" {
 }
 
 test "a clean shift that's watched in steps clears both of its clutches" {
-  var session = built(three_speed)
-  session.given("{second_gear}; pressure band=0 direct=800")
+  var session = built(three_speed, "{second_gear}; pressure band=0 direct=800")
   expect session.flaring_steps() == []
   expect session.answer("diagnose") == """
     suspect clutch=forward wear=light
@@ -678,8 +637,7 @@ test "a clean shift that's watched in steps clears both of its clutches" {
 }
 
 test "a wear is judged from the speeds that it would have left after the previous shift" {
-  var session = built(three_speed)
-  session.given("wear low medium; motor 2500; load 400")
+  var session = built(three_speed, "wear low medium; motor 2500; load 400")
   expect session.answer("shift forward low").contains("slip")
   expect session.answer("shift forward band").contains("flare")
   expect session.answer("diagnose") == "suspect clutch=low wear=medium\nok verdict=worn\n"
@@ -687,14 +645,13 @@ test "a wear is judged from the speeds that it would have left after the previou
 
 test "steps find the eight-speed's worn clutch" {
   var session = built(eight_speed)
-  session.given("wear E heavy; motor 2500; load 400; shift A B C; pressure C=0 E=800")
+  given(edit session, "wear E heavy; motor 2500; load 400; shift A B C; pressure C=0 E=800")
   expect session.flaring_steps() == [3, 4]
   expect session.answer("diagnose") == "suspect clutch=E wear=heavy\nok verdict=worn\n"
 }
 
 test "the diagnosis starts from the stand as `wear` finds it, and ignores a refused command" {
-  var session = built(three_speed)
-  session.given("{second_gear}; wear direct medium; pressure band=0 direct=800")
+  var session = built(three_speed, "{second_gear}; wear direct medium; pressure band=0 direct=800")
   expect session.answer("pressure low=800").starts_with("refused locked")
   expect session.flaring_steps() == [2, 3]
   expect session.answer("diagnose") == "suspect clutch=direct wear=medium\nok verdict=worn\n"
@@ -702,7 +659,7 @@ test "the diagnosis starts from the stand as `wear` finds it, and ignores a refu
 
 test "a flare from low pressure that's watched in steps clears the clutch that would flare more" {
   var session = built(three_speed)
-  session.given("motor 2500; load 200; shift forward low; pressure low=0 band=150")
+  given(edit session, "motor 2500; load 200; shift forward low; pressure low=0 band=150")
   expect session.flaring_steps() == [3]
   expect session.answer("diagnose") == """
     suspect clutch=forward wear=light,medium
@@ -730,12 +687,10 @@ test "a wear stays a suspect though its gearbox would have had my pressures refu
       reverse_refusal,
     ),
   )
-  var other = built(three_speed)
-  other.given("wear low {other_grade}; {commands}")
+  var other = built(three_speed, "wear low {other_grade}; {commands}")
   expect other.answer(request) == refusal
 
-  var session = built(three_speed)
-  session.given("wear {real_wear}; {commands}; {request}; run 10")
+  var session = built(three_speed, "wear {real_wear}; {commands}; {request}; run 10")
   expect session.answer("diagnose").contains("suspect clutch=low wear={other_grade}")
 }
 
@@ -756,40 +711,38 @@ const running_refusal =
 test "a test needs a built gearbox, and both of its numbers or neither" {
   var session = described(three_speed)
   expect session.answer("test") == "error describe a gearbox and build it first\n"
-  session.given("build")
+  given(edit session, "build")
   expect session.answer(each("test 2000", "test 2000 150 1")) == "error usage: test [RPM NM]\n"
   expect session.answer(each("test 10001 150", "test 2000 -1")).starts_with("error ")
   expect session.answer("help").contains("usage test [RPM NM]\n")
 }
 
 test "a test is refused while a clutch drains or the motor is on" {
-  var session = built(three_speed)
-  session.given("pressure forward=800; run 500; pressure forward=0; run 100")
+  var session = built(three_speed, "pressure forward=800; run 500; pressure forward=0; run 100")
   expect session.plates_kpa(["forward"]) == [190]
   before = session.answer("status")
   expect session.answer("test") == running_refusal
   expect session.answer("status") == before
-  session.given("run 1000; motor 1")
+  given(edit session, "run 1000; motor 1")
   expect session.answer("test") == running_refusal
-  session.given("motor 0; test")
+  given(edit session, "motor 0; test")
 }
 
 test "a test is refused while a clutch is set to any pressure" {
-  var session = built(three_speed)
-  session.given("pressure low=1")
+  var session = built(three_speed, "pressure low=1")
   expect session.answer("test") == running_refusal
 }
 
 test "a test is refused exactly until the output is shown as stopped, in either direction" {
   var session = built(three_speed)
-  session.given("motor 100; shift {each("forward low", "direct low")}; shift; motor 0")
+  given(edit session, "motor 100; shift {each("forward low", "direct low")}; shift; motor 0")
   expect session.reading("ok", "output_rpm") != 0
   while session.reading("ok", "output_rpm") != 0 {
     expect session.answer("test 0 0") == running_refusal
-    session.given("run 1")
+    given(edit session, "run 1")
   }
 
-  session.given("test 0 0")
+  given(edit session, "test 0 0")
 }
 
 test "a canceled test changes nothing" {
@@ -820,7 +773,7 @@ test "a test names the clutches that no gear uses, in the order described" {
 test "`oil` needs a built gearbox, and one whole number from 0 to 150" {
   var session = described(three_speed)
   expect session.answer("oil 20") == "error describe a gearbox and build it first\n"
-  session.given("build")
+  given(edit session, "build")
   expect session.answer(each("oil", "oil -1", "oil 151", "oil 20.5", "oil 20 30"))
     .starts_with("error ")
   expect session.answer("status").starts_with("stand motor_rpm=0 load_nm=0 oil_c=80\n")
@@ -829,7 +782,7 @@ test "`oil` needs a built gearbox, and one whole number from 0 to 150" {
 
 test "setting the oil changes nothing else until time passes, even in the middle of a shift" {
   var session = in_top_gear()
-  session.given("pressure direct=0 band=800; run 50")
+  given(edit session, "pressure direct=0 band=800; run 50")
   before = ["status", "trace", "diagnose"].map(query => session.answer(query))
   oil_c = each(0, 20, 150)
   expect session.answer("oil {oil_c}") == "ok\n"
@@ -842,26 +795,23 @@ fn Session.temperatures(edit self) -> List<Int> {
 }
 
 test "clutches cool toward cold oil" {
-  var session = built(three_speed)
-  session.given("oil 20")
+  var session = built(three_speed, "oil 20")
   expect session.reading("stand", "oil_c") == 20
   for temperature_c in [80, 42, 28] {
     expect session.temperatures() == [temperature_c; 4]
-    session.given("run 30000")
+    given(edit session, "run 30000")
   }
 }
 
 test "clutches warm toward hot oil, and `wear` leaves the oil alone" {
-  var session = built(three_speed)
-  session.given("oil 110; run 30000")
+  var session = built(three_speed, "oil 110; run 30000")
   expect session.temperatures() == [99; 4]
-  session.given(each("wear band light", "wear secret", "wear none"))
+  given(edit session, each("wear band light", "wear secret", "wear none"))
   expect session.reading("stand", "oil_c") == 110
 }
 
 test "a slipping clutch warms neither the oil nor the other clutches" {
-  var session = built(three_speed)
-  session.given("oil 20; motor 3000; load 150; pressure forward=800 band=80")
+  var session = built(three_speed, "oil 20; motor 3000; load 150; pressure forward=800 band=80")
   expect session.answer("run 30000").contains("overheated clutch=band\n")
   expect session.reading("stand", "oil_c") == 20
   expect session.reading("clutch low", "temperature_c") == 42
@@ -869,43 +819,42 @@ test "a slipping clutch warms neither the oil nor the other clutches" {
 
 test "hot oil keeps an overheated clutch refused, until the oil is turned down" {
   var session = with_overheated_band()
-  session.given("motor 0; pressure band=0; oil {each(120, 150)}")
-  for _ in 0..5 { session.given("run 60000") }
+  given(edit session, "motor 0; pressure band=0; oil {each(120, 150)}")
+  for _ in 0..5 { given(edit session, "run 60000") }
   expect session.answer("pressure band=800") == band_refusal
-  session.given("oil 80")
+  given(edit session, "oil 80")
   expect session.answer("pressure band=800") == band_refusal
-  session.given("run 20000; pressure band=800")
+  given(edit session, "run 20000; pressure band=800")
 }
 
 test "cold oil fills a clutch slowly, and hot oil quickly" {
   (oil_c, delay_ms) = each((20, 200), (0, 300), (50, 134), (80, 100), (110, 80))
-  var session = built(three_speed)
-  session.given("oil {oil_c}; pressure forward=800")
+  var session = built(three_speed, "oil {oil_c}; pressure forward=800")
   expect field(session.answer("run 1000"), "fill clutch=forward", "delay_ms") == delay_ms
 }
 
 test "the oil multiplies the effects of pressure and wear, and only the whole delay is rounded" {
   (oil_c, delay_ms) = each((20, 800), (50, 534))
-  var session = built(three_speed)
-  session.given("wear band medium; oil {oil_c}; pressure band=200")
+  var session = built(three_speed, "wear band medium; oil {oil_c}; pressure band=200")
   expect field(session.answer("run 1000"), "fill clutch=band", "delay_ms") == delay_ms
 }
 
 test "if the oil changes partway through a fill, the rest of the stroke goes at the new rate" {
-  var session = built(three_speed)
-  session.given("pressure forward=800; run 50; oil 20")
+  var session = built(three_speed, "pressure forward=800; run 50; oil 20")
   expect field(session.answer("run 500"), "fill clutch=forward", "delay_ms") == 150
 }
 
 test "a clutch drains as fast in cold oil" {
   var session = built(three_speed)
-  session.given("oil {each(20, 80)}; pressure forward=800; run 2000; pressure forward=0; run 100")
+  given(
+    edit session,
+    "oil {each(20, 80)}; pressure forward=800; run 2000; pressure forward=0; run 100",
+  )
   expect session.plates_kpa(["forward"]) == [190]
 }
 
 test "a flare that cold oil causes isn't blamed on wear" {
-  var session = built(three_speed)
-  session.given("{second_gear}; oil 0")
+  var session = built(three_speed, "{second_gear}; oil 0")
   expect session.answer("shift forward direct").contains("flare")
   expect session.answer("diagnose").ends_with("ok verdict=undecided\n")
 }

@@ -2,6 +2,7 @@
 import random
 import ./gear_model { GearModel, ModelGearing, random_description }
 import ./helpers { eight_speed, field, pick, three_speed }
+import ./scenes { attempt, built_unless_locked, given }
 import ./session { Session }
 
 test "the model agrees with the three-speed's clutch chart" {
@@ -17,13 +18,9 @@ type Trial { session: Session, model: GearModel }
 
 // Returns none if the gear sets lock each other.
 fn Trial.new(description: Str) -> Trial? {
-  var session = Session()
-  for line in description.lines() { expect not session.answer(line).starts_with("error") }
-
-  model = GearModel(description)
-  is_built = session.answer("build") == "ok\n"
-  expect is_built == (model.gearing([]) is not :locked)
-  if is_built { Trial { session, model } } else { none }
+  (session, model) = (built_unless_locked(description), GearModel(description))
+  expect (session is none) == (model.gearing([]) is :locked)
+  Trial { session: try session, model }
 }
 
 // Returns each clutch's number of this name.
@@ -223,9 +220,7 @@ test "pulsed clutches are refused exactly when the interlocks rule them out" {
 test "switching any two combinations in turn holds no lock or reverse for half a second" {
   set_time_limit(120s)
   var trial = Trial(three_speed) else panic("the three-speed can be built")
-  for line in ["motor 2500", "pressure forward=800 direct=800", "run 300"] {
-    expect trial.session.answer(line).contains("ok")
-  }
+  given(edit trial.session, "motor 2500; pressure forward=800 direct=800; run 300")
 
   first = each(0..16)
   masks = [first, each(0..=first)]
@@ -233,7 +228,7 @@ test "switching any two combinations in turn holds no lock or reverse for half a
   var held = List<Int>(), held_ms = 0
   for pulse in 0..100 {
     settings = List.filled_by(4, id => "{names[id]}={2000 * ((masks[pulse % 2] >> id) & 1)}")
-    expect not trial.session.answer("pressure {settings.join(" ")}").starts_with("error")
+    _ = attempt(edit trial.session, "pressure {settings.join(" ")}")
     expect trial.session.answer("run 10").contains("ok ratio=")
 
     status = trial.session.answer("status")
@@ -258,7 +253,7 @@ fn overheated_marks(edit session: Session) -> List<Bool> {
 fn expected_overheating(take trial: Trial, seconds: Int) -> List<Text> {
   var marks = overheated_marks(edit trial.session), newly_hot = Set<Int>()
   for _ in 0..seconds {
-    _ = trial.session.answer("run 1000")
+    given(edit trial.session, "run 1000")
     earlier = replace(edit marks, overheated_marks(edit trial.session))
     for id, is_hot in marks {
       if is_hot and not earlier[id] { newly_hot.add(id) }
@@ -282,8 +277,8 @@ test "a run of any length reports just the clutches that it overheated, or left 
   var trial = Trial(each(three_speed, eight_speed)) else panic("the examples can be built")
   var rng = random.new(1), reported = List<Text>()
   for _ in 0..25 {
-    _ = trial.session.answer("motor {pick(edit rng, [2000, 4000, 6000])}")
-    _ = trial.session.answer("oil {pick(edit rng, [0, 0, 80, 150])}")
+    given(edit trial.session, "motor {pick(edit rng, [2000, 4000, 6000])}")
+    given(edit trial.session, "oil {pick(edit rng, [0, 0, 80, 150])}")
     _ = trial.try_pressures(edit rng, "pressure", trial.choose_clutches(edit rng))
     seconds = pick(edit rng, [1, 10, 60, 60])
     expected = expected_overheating(trial, seconds)

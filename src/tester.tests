@@ -3,6 +3,7 @@ import random
 import ./gear_model { random_description }
 import ./helpers { eight_speed, field, pick, three_speed }
 import ./rehearsal
+import ./scenes { attempt, built, built_unless_locked, given, stand_of }
 import ./session { Session }
 
 const shuttle = """
@@ -20,16 +21,6 @@ fn overdrive(sun_teeth: Int) -> Text {
     clutch od holds s 300
 
     """
-}
-
-// Sends commands that have to succeed, with `;` or a newline between them.
-fn given(commands: Str) -> Session {
-  var session = Session()
-  for line in commands.replace(";", "\n").lines() {
-    expect (session.answer(line).lines().last() else "ok").starts_with("ok")
-  }
-
-  session
 }
 
 fn lines_of(reply: Str, start: Str) -> List<Text> {
@@ -130,7 +121,7 @@ fn settled_as(wear: Str) -> Text {
 }
 
 test "a sound gearbox is passed, with the load put back, and a second test has no steps" {
-  var session = given("{each(three_speed, eight_speed)}build; load 900")
+  var session = built(each(three_speed, eight_speed), "load 900")
   var other = copy session
   expect checked_test(edit session, 2000, 150) == "ok verdict=sound\n"
   expect not other.answer("test").contains("overheated")
@@ -140,37 +131,37 @@ test "a sound gearbox is passed, with the load put back, and a second test has n
 
 test "each wear of the three-speed is named" {
   (clutch, grade) = (each("forward", "direct", "band", "low"), each("light", "medium", "heavy"))
-  var session = given("{three_speed}build; wear {clutch} {grade}")
+  var session = built(three_speed, "wear {clutch} {grade}")
   expect checked_test(edit session, 2000, 150) == blames(clutch, grade)
 }
 
 test "each wear of the eight-speed is named" {
   (clutch, grade) = (each("A", "B", "C", "D", "E"), each("light", "medium", "heavy"))
-  var session = given("{eight_speed}build; wear {clutch} {grade}")
+  var session = built(eight_speed, "wear {clutch} {grade}")
   expect checked_test(edit session, 2000, 150) == blames(clutch, grade)
 }
 
 test "both examples are settled in the coldest oil and in the hottest" {
   set_time_limit(120s)
-  var session = given("{each(three_speed, eight_speed)}build; oil {each(0, 150)}")
+  var session = built(each(three_speed, eight_speed), "oil {each(0, 150)}")
   wear = each(wear_commands(session))
   expect session.answer(wear) == "ok\n"
   expect checked_test(edit session, 2000, 150) == settled_as(wear)
 }
 
 test "a new wear is named by the next test" {
-  var session = given("{eight_speed}build; wear D light; test; wear B heavy")
+  var session = built(eight_speed, "wear D light; test; wear B heavy")
   expect checked_test(edit session, 2000, 150) == blames("B", "heavy")
 }
 
 test "a test keeps to lower numbers" {
-  var session = given("{three_speed}build; wear band medium")
+  var session = built(three_speed, "wear band medium")
   (rpm, nm) = each((1200, 80), (2000, 0), (30, 1))
   expect checked_test(edit session, rpm, nm) == blames("band", "medium")
 }
 
 test "a clutch that only reverse uses is tested, and one that no gear uses stays a suspect" {
-  var session = given("{shuttle}clutch park holds output 500; build; wear astern medium")
+  var session = built("{shuttle}clutch park holds output 500", "wear astern medium")
   expect checked_test(edit session, 2000, 150)
     == "unused clutch=park\n" + blames("astern", "medium")
   expect session.answer("wear none") == "ok\n"
@@ -185,7 +176,7 @@ test "a clutch that only reverse uses is tested, and one that no gear uses stays
 const overheat_forward = "motor 3000; load 2000; shift forward=200 direct; run 3000; motor 0; shift"
 
 test "a test waits for a clutch that's overheated when it starts" {
-  var session = given("{three_speed}build; {overheat_forward}; wear direct light")
+  var session = built(three_speed, "{overheat_forward}; wear direct light")
   expect session.answer("status").contains(" temperature_c=861 overheated=true\n")
   var other = copy session
   expect checked_test(edit session, 2000, 150) == blames("direct", "light")
@@ -198,14 +189,14 @@ test "a test waits for a clutch that's overheated when it starts" {
 test "a test waits for an overheated clutch in any oil" {
   set_time_limit(120s)
   oil_c = each(0, 81, 119, 120, 150)
-  var session = given("{three_speed}build; {overheat_forward}; oil {oil_c}; wear band light")
+  var session = built(three_speed, "{overheat_forward}; oil {oil_c}; wear band light")
   expect checked_test(edit session, 2000, 150) == blames("band", "light")
 }
 
 // The time to reply goes with the time that's simulated.
 test "a test takes no longer in oil just under 120 C than at 80 C" {
   [usual_ms, hot_ms] = [80, 119].map(oil_c => {
-    var session = given("{three_speed}build; {overheat_forward}; oil {oil_c}; wear band light")
+    var session = built(three_speed, "{overheat_forward}; oil {oil_c}; wear band light")
     lines_of(session.answer("test"), "step run ")
       .sum(line => line.trim_prefix("step run ").to_int() else panic("a run has a time"))
   }) else panic("there are two oils")
@@ -214,15 +205,15 @@ test "a test takes no longer in oil just under 120 C than at 80 C" {
 }
 
 test "a test doesn't wait for a clutch to get cooler than the oil" {
-  var session = given("{three_speed}build; oil 150; run 60000; oil 120; run 60000; wear low light")
+  var session = built(three_speed, "oil 150; run 60000; oil 120; run 60000; wear low light")
   var other = copy session
   expect checked_test(edit session, 2000, 150) == blames("low", "light")
   expect other.answer("test").starts_with("step load 150\nstep motor 40\n")
 }
 
 test "a test in hot oil cools a clutch that would be overheated with another wear" {
-  var session = given("""
-    {three_speed}build; wear band medium; oil 135; motor 4000; load 20; shift forward direct
+  var session = built(three_speed, """
+    wear band medium; oil 135; motor 4000; load 20; shift forward direct
     shift forward low; load 1000; motor 0; shift; run 2000
     """)
   expect not session.answer("status").contains("overheated=true")
@@ -231,7 +222,7 @@ test "a test in hot oil cools a clutch that would be overheated with another wea
 }
 
 test "a test turns hot oil down to cool an overheated clutch, and then puts it back" {
-  var session = given("{three_speed}build; {overheat_forward}; oil 130; wear band light")
+  var session = built(three_speed, "{overheat_forward}; oil 130; wear band light")
   var other = copy session
   expect checked_test(edit session, 2000, 150) == blames("band", "light")
   expect lines_of(other.answer("test"), "step oil") == ["step oil 80", "step oil 130"]
@@ -239,33 +230,32 @@ test "a test turns hot oil down to cool an overheated clutch, and then puts it b
 
 test "a test leaves hot oil alone if no clutch is overheated" {
   before = each("oil 150", "oil 150; run 60000", "oil 150; run 60000; oil 119")
-  var session = given("{three_speed}build; {before}; wear band light")
+  var session = built(three_speed, "{before}; wear band light")
   reply = session.answer("test")
   expect reply.ends_with(blames("band", "light")) and not reply.contains("step oil")
 }
 
 // The clutch is too weak to tell anything, so the wait for it is the last thing that's done.
 test "a test that ends after a wait puts the oil back" {
-  var session = given("""
-    gearset single sun input 1 ring ring 250 carrier output
-    clutch c holds ring 1; build; motor 10000; load 100; shift c; run 60000; motor 0; shift
-    oil 130; wear none
-    """)
+  var session = built(
+    "gearset single sun input 1 ring ring 250 carrier output; clutch c holds ring 1",
+    "motor 10000; load 100; shift c; run 60000; motor 0; shift; oil 130; wear none",
+  )
   var other = copy session
   _ = checked_test(edit session, 21, 100)
   expect lines_of(other.answer("test 21 100"), "step ").last() == "step oil 130"
 }
 
 test "a sound three-speed is passed though the oil keeps a clutch overheated" {
-  var session = given("{three_speed}build; {overheat_forward}; oil {each(120, 150)}; wear none")
+  var session = built(three_speed, "{overheat_forward}; oil {each(120, 150)}; wear none")
   expect checked_test(edit session, 2000, 150) == "ok verdict=sound\n"
 }
 
 // Only `B` is overheated. The three strongest gears for `C` all need it.
 test "a test only turns the oil down if it can't do without the overheated clutch" {
   wear = each("wear C light", "wear B light", "wear none")
-  var session = given("""
-    {eight_speed}build; motor 3000; load 2000; shift A=2000 B=100 C=2000; run 3000; motor 0; shift
+  var session = built(eight_speed, """
+    motor 3000; load 2000; shift A=2000 B=100 C=2000; run 3000; motor 0; shift
     oil 150; {wear}
     """)
   expect session.answer("status").count("overheated=true") == 1
@@ -280,21 +270,21 @@ test "a test waits for shafts that still spin, and for pistons that haven't retu
     "motor 10000; shift direct; shift; motor 0",
     "shift forward low; pressure forward=0 low=0; run 360",
   )
-  var session = given("{three_speed}build; load 500; {unready}; wear forward medium")
+  var session = built(three_speed, "load 500; {unready}; wear forward medium")
   expect checked_test(edit session, 2000, 150) == blames("forward", "medium")
 }
 
 test "with no load allowed, a test waits for a warm two-speed whose input still spins" {
-  var session = given("""
-    {overdrive(30)}build; wear od light
+  var session = built(overdrive(30), """
+    wear od light
     oil 125; run 60000; run 30000; oil 80; load 200; motor 3000; run 2000; motor 0
     """)
   expect checked_test(edit session, 2000, 0) == blames("od", "light")
 }
 
 test "with no load allowed, a test waits for a warm eight-speed whose input still spins" {
-  var session = given("""
-    {eight_speed}build; wear D medium; oil 135; run 60000; run 10000; oil 20; load 5000
+  var session = built(eight_speed, """
+    wear D medium; oil 135; run 60000; run 10000; oil 20; load 5000
     motor 10000; shift B; pressure B=0; run 500; motor 0
     """)
   expect checked_test(edit session, 2000, 0) == blames("D", "medium")
@@ -302,23 +292,23 @@ test "with no load allowed, a test waits for a warm eight-speed whose input stil
 
 test "a test waits for an output that coasts for longer than the longest run" {
   idlers = List.filled_by(3, i => "gearset single sun idler{i} 25 ring output 70 carrier input")
-  var session = given("""
-    {overdrive(25)}{idlers.join(";")}; build; wear od light
-    load 10000; motor 10000; run 10000; motor 0
-    """)
+  var session = built(
+    overdrive(25) + idlers.join(";"),
+    "wear od light; load 10000; motor 10000; run 10000; motor 0",
+  )
   var coasting = copy session
-  _ = coasting.answer("load 0")
+  given(edit coasting, "load 0")
   expect number(coasting.answer("run 60000"), "ok", "output_rpm") != 0
   expect checked_test(edit session, 2000, 0) == blames("od", "light")
 }
 
 // Each gearbox slips, but only one with a heavily worn `forward` fails to move its output.
 test "a test goes on from a diagnosis in which other gearboxes would still be turning" {
-  var session = given("""
-    {three_speed}build; wear forward heavy; load 100; motor 2000
+  var session = built(three_speed, """
+    wear forward heavy; load 100; motor 2000
     pressure forward=100 low=2000; run 1500; pressure forward=0 low=0; load 0; motor 0; run 500
     """)
-  :built(bench) = session else panic("the gearbox isn't built")
+  bench = stand_of(session)
   expect rehearsal.models(bench.evidence, bench.controls).any(model => not model.is_at_rest())
   expect checked_test(edit session, 2000, 0) == blames("forward", "heavy")
 }
@@ -333,34 +323,33 @@ test "a weak clutch is tested at a lower speed, and a heavy gear train at a high
       """,
   )
   grade = each("light", "medium", "heavy")
-  var session = given("{description}; build; wear c {grade}")
+  var session = built(description, "wear c {grade}")
   expect checked_test(edit session, 2000, 150) == blames("c", grade)
 }
 
 test "a weak clutch is tested with no load, if it can't hold the one that's allowed" {
-  var session = given("""
+  var session = built("""
     gearset single sun input 10 ring ring 250 carrier output
-    clutch c holds ring 2; build
+    clutch c holds ring 2
     """)
   expect checked_test(edit session, 2000, 150) == "ok verdict=sound\n"
 }
 
 test "a test that's too slow for any slip takes no steps, even to cool a clutch" {
-  var session = given("{three_speed}build; {overheat_forward}; wear none")
+  var session = built(three_speed, "{overheat_forward}; wear none")
   expect session.answer("test 20 150") == session.answer("diagnose")
 }
 
 // Returns none if the gear sets lock each other.
 fn random_session(edit rng: random.Rng) -> Session? {
   description = pick(edit rng, [Text(three_speed), Text(shuttle), random_description(edit rng, 4)])
-  var session = given(description)
-  if session.answer("build") != "ok\n" { return none }
+  var session = try built_unless_locked(description)
   expect session.answer("oil {pick(edit rng, [80, 80, 120, rng.below(151)])}") == "ok\n"
   session
 }
 
 fn wear_commands(session: Session) -> List<Text> {
-  :built(bench) = session else panic("the gearbox isn't built")
+  bench = stand_of(session)
   bench.box.clutches.flat_map(clutch => {
     ["light", "medium", "heavy"].map(grade => "wear {clutch.name} {grade}")
   }) + ["wear none"]
@@ -375,16 +364,11 @@ fn abuse(edit session: Session, edit rng: random.Rng) {
   (_, clutches) = pick(edit rng, gears).cut_text("clutches=")
   names = (clutches else panic("a gear lists its clutches")).split(',').filter(name => name != "")
   settings = names.map(name => "{name}={pick(edit rng, [50, 200, 800])}").join(" ")
-  for line in [
-    "motor {pick(edit rng, [500, 3000])}",
-    "load {pick(edit rng, [100, 2000])}",
-    "shift {settings}",
-    "motor 0",
-    "load {pick(edit rng, [0, 10_000, 10_000])}",
-    "shift",
-  ] {
-    _ = session.answer(line)
-  }
+  given(edit session, "motor {pick(edit rng, [500, 3000])}; load {pick(edit rng, [100, 2000])}")
+
+  // An earlier call may have overheated one of these clutches.
+  _ = attempt(edit session, "shift {settings}")
+  given(edit session, "motor 0; load {pick(edit rng, [0, 10_000, 10_000])}; shift")
 }
 
 test "on any gearbox, a test keeps its rules, and never clears the real wear" (seed: u64) {
@@ -392,7 +376,7 @@ test "on any gearbox, a test keeps its rules, and never clears the real wear" (s
   var rng = random.new(seed)
   var session = random_session(edit rng) else return
   wear = pick(edit rng, wear_commands(session))
-  _ = session.answer(wear)
+  given(edit session, wear)
   if rng.below(3) == 0 { abuse(edit session, edit rng) }
   if not is_at_rest(session.answer("status")) {
     expect session.answer("test").starts_with("refused running: ")
@@ -413,23 +397,22 @@ test "on any gearbox, a test keeps its rules, and never clears the real wear" (s
 // with another wear. Returns the latest `wear`.
 fn work_example(edit session: Session, edit rng: random.Rng) -> Text {
   wear = pick(edit rng, wear_commands(session))
-  _ = session.answer(wear)
-  _ = session.answer("oil {pick(edit rng, [80, 150])}")
+  given(edit session, wear)
+  given(edit session, "oil {pick(edit rng, [80, 150])}")
   for _ in 0..rng.below(3) {
     abuse(edit session, edit rng)
-    _ = session.answer("load 10000")
-    _ = session.answer("run 1000")
+    given(edit session, "load 10000; run 1000")
   }
 
-  _ = session.answer("oil {pick(edit rng, [119, 120, 150, rng.below(151)])}")
-  if rng.below(2) == 0 { _ = session.answer(wear) }
+  given(edit session, "oil {pick(edit rng, [119, 120, 150, rng.below(151)])}")
+  if rng.below(2) == 0 { given(edit session, wear) }
   wear
 }
 
 test "either example is settled, whatever the oil and the heat" {
   set_time_limit(120s)
   var rng = random.new(u64(each(0..24)))
-  var session = given("{pick(edit rng, [three_speed, eight_speed])}build")
+  var session = built(pick(edit rng, [three_speed, eight_speed]))
   wear = work_example(edit session, edit rng)
   expect checked_test(edit session, 2000, 150) == settled_as(wear)
 }
@@ -437,29 +420,22 @@ test "either example is settled, whatever the oil and the heat" {
 // Leaves the input and the inner shafts spinning, while the load holds the output still. The
 // clutches may be a little too warm to use, so that they'd be ready before the shafts are.
 fn spin_up(edit session: Session, edit rng: random.Rng) {
-  :built(bench) = session else panic("the gearbox isn't built")
+  bench = stand_of(session)
   clutch = pick(edit rng, bench.box.clutches.map(each_clutch => each_clutch.name))
-  for line in [
-    "oil 150",
-    "run {pick(edit rng, [1, 23_500, 24_000, 26_000])}",
-    "load 10000",
-    "motor {pick(edit rng, [3000, 10_000])}",
-    "shift {pick(edit rng, [Text(clutch), "", ""])}",
-    "pressure {clutch}=0",
-    "run 500",
-    "motor 0",
-    "oil {pick(edit rng, [0, 80, rng.below(151)])}",
-  ] {
-    _ = session.answer(line)
-  }
+  given(edit session, """
+    oil 150; run {pick(edit rng, [1, 23_500, 24_000, 26_000])}
+    load 10000; motor {pick(edit rng, [3000, 10_000])}
+    shift {pick(edit rng, [Text(clutch), "", ""])}; pressure {clutch}=0; run 500
+    motor 0; oil {pick(edit rng, [0, 80, rng.below(151)])}
+    """)
 }
 
 test "a gearbox is settled, whatever the load limit and the spin" {
   set_time_limit(120s)
   description = each(Text(three_speed), Text(eight_speed), overdrive(30), overdrive(10))
-  var session = given("{description}build"), rng = random.new(u64(each(0..10)))
+  var session = built(description), rng = random.new(u64(each(0..10)))
   wear = pick(edit rng, wear_commands(session))
-  _ = session.answer(wear)
+  given(edit session, wear)
   spin_up(edit session, edit rng)
   nm = pick(edit rng, [0, 0, rng.below(20), 10_000])
   expect checked_test(edit session, 2000, nm) == settled_as(wear)
@@ -467,7 +443,7 @@ test "a gearbox is settled, whatever the load limit and the spin" {
 
 // Returns the steps, with a line after each run for any flare and any slip.
 fn steps_and_symptoms(take session: Session, wear: Str) -> List<Text> {
-  _ = session.answer(wear)
+  given(edit session, wear)
   session.answer("test").lines().filter_map(line => {
     (kind, _) = line.cut(' ')
     if kind == "step" { Text(line) } else if kind is "flare" | "slip" { Text(kind) } else { none }

@@ -1,0 +1,45 @@
+// The one way in which tests set their scenes. Any step that goes wrong fails the test.
+import ./session { Session }
+import ./stand { Stand }
+
+fn is_accepted(reply: Str) -> Bool {
+  reply.lines().all(line => not line.starts_with("error") and not line.starts_with("refused"))
+    and (reply.lines().last() else "ok").starts_with("ok")
+}
+
+// Sends commands that have to succeed, with `;` or a newline between them.
+pub fn given(edit session: Session, commands: Str) {
+  for line in commands.replace(";", "\n").lines() { expect is_accepted(session.answer(line)) }
+}
+
+// Sends a command that has to succeed unless the interlocks refuse it, and returns the reply.
+pub fn attempt(edit session: Session, line: Str) -> Text {
+  reply = session.answer(line)
+  expect is_accepted(reply) or reply.starts_with("refused ")
+  reply
+}
+
+pub fn described(description: Str) -> Session {
+  var session = Session()
+  given(edit session, description)
+  session
+}
+
+// Builds the gearbox, and then sends the commands.
+pub fn built(description: Str, commands: Str = "") -> Session {
+  described("{description}\nbuild\n{commands}")
+}
+
+// Returns none if the gear sets lock each other, as random ones may.
+pub fn built_unless_locked(description: Str) -> Session? {
+  var session = described(description)
+  reply = session.answer("build")
+  if reply == "error the gear sets are locked even with no clutch applied\n" { return none }
+  expect reply == "ok\n"
+  session
+}
+
+pub fn stand_of(session: Session) -> read Stand {
+  :built(bench) = session else panic("the gearbox isn't built")
+  bench
+}
