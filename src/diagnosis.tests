@@ -1,15 +1,9 @@
 // Compares `diagnose` with a slow model, which keeps every run since the latest `wear` and replays
 // them all for each condition.
 import random
-import ./helpers { eight_speed, pick, three_speed }
-import ./scenes { attempt, built, stand_of }
+import ./helpers { examples, pick }
+import ./scenes { attempt, built, clutch_names, stand_of, wear_commands }
 import ./session { Session }
-
-// Each example's description, and its gears from the lowest, with reverse last.
-const gearboxes: List<(Text, List<Text>)> = [
-  (three_speed, ["forward low", "forward band", "forward direct", "direct low"]),
-  (eight_speed, ["A B C", "A B E", "B C E", "B D E", "B C D", "C D E", "A C D", "A D E", "A B D"]),
-]
 
 data LoggedRun { settings: Controls, duration_ms: RunMs, reply: Text }
 
@@ -72,26 +66,18 @@ fn Logbook.check_diagnosis(edit self) {
   expect @fits(stand_of(@session).condition)
 }
 
-fn Logbook.clutch_names(self) -> List<Text> {
-  stand_of(@session).box.clutches.map(clutch => Text(clutch.name))
-}
-
-fn Logbook.wear_commands(self) -> List<Text> {
-  @clutch_names().flat_map(name => Wear.all.map(grade => "wear {name} {grade.name}"))
-    + ["wear none"]
-}
-
 // Selects a gear as `shift` does, but lets no time pass.
 fn Logbook.select(edit self, gear: Str, kpa: Int) {
-  settings = @clutch_names().map(name => "{name}={if gear.words().has(name) { kpa } else { 0 }}")
+  settings =
+    clutch_names(@session).map(name => "{name}={if gear.words().has(name) { kpa } else { 0 }}")
   @send("pressure {settings.join(" ")}")
 }
 
 test "running up the gears in steps, with any wear, lists exactly the wears that fit" {
   set_time_limit(120s)
-  (description, gears) = each(gearboxes)
+  (description, gears) = each(examples)
   var book = Logbook(description)
-  for line in [each(book.wear_commands()), "motor 2500", "load 400"] { book.send(line) }
+  for line in [each(wear_commands(book.session)), "motor 2500", "load 400"] { book.send(line) }
   for gear in gears[..gears.size - 1] {
     book.select(gear, 800)
     for _ in 0..12 { book.send("run 100") }
@@ -103,16 +89,17 @@ test "running up the gears in steps, with any wear, lists exactly the wears that
 test "any session lists exactly the wears that fit, however its time is divided" (seed: u64) {
   set_time_limit(120s)
   var rng = random.new(seed)
-  (description, gears) = pick(edit rng, gearboxes)
+  (description, gears) = pick(edit rng, examples)
   var book = Logbook(description)
-  if rng.below(4) > 0 { book.send(pick(edit rng, book.wear_commands())) }
+  (names, wears) = (clutch_names(book.session), wear_commands(book.session))
+  if rng.below(4) > 0 { book.send(pick(edit rng, wears)) }
   book.send("motor 2500")
   for _ in 0..12 {
     match rng.below(14) {
-      0 => book.send(pick(edit rng, book.wear_commands()))
+      0 => book.send(pick(edit rng, wears))
       1 => book.send("motor {1000 * rng.below(6)}")
       2 | 3 => book.send("load {100 * rng.below(6)}")
-      4 => book.send("pressure {pick(edit rng, book.clutch_names())}={pick(edit rng, [0, 800])}")
+      4 => book.send("pressure {pick(edit rng, names)}={pick(edit rng, [0, 800])}")
       5 | 6 => book.send("shift {pick(edit rng, gears)}")
       7 | 8 => book.send("oil {rng.below(151)}")
       else => book.select(pick(edit rng, gears), pick(edit rng, [60, 150, 800, 800, 2000]))

@@ -4,6 +4,24 @@ import random
 pub const three_speed: Str = embed "../examples/three-speed.txt"
 pub const eight_speed: Str = embed "../examples/eight-speed.txt"
 
+// Each example's gears, from the lowest, with reverse last.
+pub const three_speed_gears: List<Text> = [
+  "forward low", "forward band", "forward direct", "direct low",
+]
+
+pub const eight_speed_gears: List<Text> = [
+  "A B C", "A B E", "B C E", "B D E", "B C D", "C D E", "A C D", "A D E", "A B D",
+]
+
+pub const examples: List<(Text, List<Text>)> = [
+  (three_speed, three_speed_gears),
+  (eight_speed, eight_speed_gears),
+]
+
+pub fn lines_of(reply: Str, start: Str) -> List<Text> {
+  reply.lines().filter(line => line.starts_with(start)).map(line => Text(line))
+}
+
 // Returns the number called `name` in the first line of a reply that begins with `start`.
 pub fn field(reply: Str, start: Str, name: Str) -> Int? {
   line = try reply.lines().first_where(line => line.starts_with(start))

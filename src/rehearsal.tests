@@ -1,5 +1,5 @@
 import ./helpers { three_speed }
-import ./scenes { built, stand_of }
+import ./scenes { built, overheat_forward, stand_of }
 
 const usual: Limits = Limits { motor_rpm: 2000, load_nm: 150, oil_c: 80 }
 const stop: List<Step> = [:motor(0), :pressure([0, 0, 0, 0]), :run(60_000)]
@@ -52,7 +52,7 @@ test "steps aren't safe if any wear that fits would overheat, even though the ge
 }
 
 test "a clutch that's already overheated can be left to cool, but not used" {
-  overheat = "motor 3000; load 2000; shift forward=200 direct; run 3000; motor 0; shift; load 0"
+  overheat = "{overheat_forward}; load 0"
   expect is_safe_after(overheat, usual, [:run(1000)])
   expect not is_safe_after(overheat, usual, [:pressure([800, 0, 0, 0])] + stop)
 }

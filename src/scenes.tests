@@ -1,6 +1,11 @@
 // The one way in which tests set their scenes. Any step that goes wrong fails the test.
 import ./session { Session }
 import ./stand { Stand }
+import ./wear { Wear }
+
+// This leaves the three-speed at rest, with `forward` overheated.
+pub const overheat_forward =
+  "motor 3000; load 2000; shift forward=200 direct; run 3000; motor 0; shift"
 
 fn is_accepted(reply: Str) -> Bool {
   reply.lines().all(line => not line.starts_with("error") and not line.starts_with("refused"))
@@ -42,4 +47,14 @@ pub fn built_unless_locked(description: Str) -> Session? {
 pub fn stand_of(session: Session) -> read Stand {
   :built(bench) = session else panic("the gearbox isn't built")
   bench
+}
+
+pub fn clutch_names(session: Session) -> List<Text> {
+  stand_of(session).box.clutches.map(clutch => Text(clutch.name))
+}
+
+// Returns a `wear` command for each condition that the gearbox can be in.
+pub fn wear_commands(session: Session) -> List<Text> {
+  clutch_names(session).flat_map(name => Wear.all.map(grade => "wear {name} {grade.name}"))
+    + ["wear none"]
 }

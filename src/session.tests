@@ -1,6 +1,6 @@
 import math
 import tasks
-import ./helpers { eight_speed, field, three_speed }
+import ./helpers { eight_speed, examples, field, lines_of, three_speed }
 import ./scenes { built, described, given }
 
 const gear_set = "gearset single sun a 30 ring input 70 carrier output"
@@ -466,10 +466,7 @@ test "a trace has up to 100 samples of the latest run, and ends where it did" {
   ms = each(1, 100, 101, 199, 2000)
   given(edit session, "motor 2000; pressure forward=800 low=800; run {ms}")
 
-  samples = session.answer("trace")
-    .lines()
-    .filter(line => line.starts_with("sample"))
-    .map(line => Text(line))
+  samples = lines_of(session.answer("trace"), "sample")
   last = samples[samples.size - 1]
   expect samples.size <= 100
   expect field(last, "sample", "at_ms") == ms
@@ -481,18 +478,12 @@ fn is_clean(reply: Str) -> Bool {
   reply.contains("engaged") and not reply.contains("flare") and not reply.contains("slip")
 }
 
-const three_speed_shifts: List<Text> = [
-  "forward low", "forward band", "forward direct", "forward band", "forward low",
-]
-
-const eight_speed_shifts: List<Text> = [
-  "A B C", "A B E", "B C E", "B D E", "B C D", "C D E", "A C D", "A D E",
-]
-
 test "a sound gearbox shifts cleanly at the standard pressure" {
-  (description, shifts) = each((three_speed, three_speed_shifts), (eight_speed, eight_speed_shifts))
+  (description, gears) = each(examples)
+  upward = gears[..gears.size - 1]
+  downward = upward[..upward.size - 1].reversed()
   var session = built(description, "motor 2000; load {each(0, 50, 150, 400)}")
-  for clutches in shifts { expect is_clean(session.answer("shift {clutches}")) }
+  for clutches in upward + downward { expect is_clean(session.answer("shift {clutches}")) }
 }
 
 test "a shift flares if the new clutch fills late, whether from low pressure or a pause" {

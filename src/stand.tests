@@ -1,7 +1,7 @@
 // Compares the interlocks with a model that has the gearbox's description, and sees only replies.
 import random
 import ./gear_model { GearModel, ModelGearing, random_description }
-import ./helpers { eight_speed, field, pick, three_speed }
+import ./helpers { eight_speed, field, lines_of, pick, three_speed }
 import ./scenes { attempt, built_unless_locked, given }
 import ./session { Session }
 
@@ -283,8 +283,7 @@ test "a run of any length reports just the clutches that it overheated, or left 
     seconds = pick(edit rng, [1, 10, 60, 60])
     expected = expected_overheating(trial, seconds)
     reply = trial.session.answer("run {1000 * seconds}")
-    expect reply.lines().filter(line => line.starts_with("overheated")).map(line => Text(line))
-      == expected
+    expect lines_of(reply, "overheated") == expected
     reported += expected
   }
 

@@ -1,9 +1,12 @@
 // Tests `test` through its replies.
 import random
 import ./gear_model { random_description }
-import ./helpers { eight_speed, field, pick, three_speed }
+import ./helpers { eight_speed, field, lines_of, pick, three_speed }
 import ./rehearsal
-import ./scenes { attempt, built, built_unless_locked, given, stand_of }
+import ./scenes {
+  attempt, built, built_unless_locked, clutch_names, given, overheat_forward, stand_of,
+  wear_commands,
+}
 import ./session { Session }
 
 const shuttle = """
@@ -21,10 +24,6 @@ fn overdrive(sun_teeth: Int) -> Text {
     clutch od holds s 300
 
     """
-}
-
-fn lines_of(reply: Str, start: Str) -> List<Text> {
-  reply.lines().filter(line => line.starts_with(start)).map(line => Text(line))
 }
 
 fn number(reply: Str, start: Str, name: Str) -> Int {
@@ -172,8 +171,6 @@ test "a clutch that only reverse uses is tested, and one that no gear uses stays
 
     """
 }
-
-const overheat_forward = "motor 3000; load 2000; shift forward=200 direct; run 3000; motor 0; shift"
 
 test "a test waits for a clutch that's overheated when it starts" {
   var session = built(three_speed, "{overheat_forward}; wear direct light")
@@ -348,13 +345,6 @@ fn random_session(edit rng: random.Rng) -> Session? {
   session
 }
 
-fn wear_commands(session: Session) -> List<Text> {
-  bench = stand_of(session)
-  bench.box.clutches.flat_map(clutch => {
-    ["light", "medium", "heavy"].map(grade => "wear {clutch.name} {grade}")
-  }) + ["wear none"]
-}
-
 // Works the stand hard, which may overheat a clutch and rule out some wears, and then lets it
 // slow down, which usually brings it to rest.
 fn abuse(edit session: Session, edit rng: random.Rng) {
@@ -420,12 +410,11 @@ test "either example is settled, whatever the oil and the heat" {
 // Leaves the input and the inner shafts spinning, while the load holds the output still. The
 // clutches may be a little too warm to use, so that they'd be ready before the shafts are.
 fn spin_up(edit session: Session, edit rng: random.Rng) {
-  bench = stand_of(session)
-  clutch = pick(edit rng, bench.box.clutches.map(each_clutch => each_clutch.name))
+  clutch = pick(edit rng, clutch_names(session))
   given(edit session, """
     oil 150; run {pick(edit rng, [1, 23_500, 24_000, 26_000])}
     load 10000; motor {pick(edit rng, [3000, 10_000])}
-    shift {pick(edit rng, [Text(clutch), "", ""])}; pressure {clutch}=0; run 500
+    shift {pick(edit rng, [clutch, "", ""])}; pressure {clutch}=0; run 500
     motor 0; oil {pick(edit rng, [0, 80, rng.below(151)])}
     """)
 }
