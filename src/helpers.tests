@@ -29,4 +29,9 @@ pub fn field(reply: Str, start: Str, name: Str) -> Int? {
   value.to_int()
 }
 
+// Like `field`, for a number that has to be there.
+pub fn number(reply: Str, start: Str, name: Str) -> Int {
+  field(reply, start, name) else panic("the reply has no {name}")
+}
+
 pub fn pick<T: Copy>(edit rng: random.Rng, choices: [T]) -> T { choices[rng.below(choices.size)] }

@@ -2,6 +2,7 @@ import math
 import tasks
 import ./helpers { eight_speed, examples, field, lines_of, three_speed }
 import ./scenes { built, described, given }
+import ./status { status_of }
 
 const gear_set = "gearset single sun a 30 ring input 70 carrier output"
 
@@ -132,9 +133,9 @@ test "a fill that takes a whole number of milliseconds isn't rounded up to the n
 
 test "the plates feel no pressure until the clutch has filled" {
   var session = built(three_speed, "pressure low=800; run 99")
-  expect field(session.answer("status"), "clutch low", "kpa") == 0
+  expect status_of(edit session).clutch("low").kpa == 0
   expect field(session.answer("run 1000"), "fill clutch=low", "delay_ms") == 100
-  expect field(session.answer("status"), "clutch low", "kpa") == 800
+  expect status_of(edit session).clutch("low").kpa == 800
 }
 
 test "a clutch has to fill again only once it has drained" {
@@ -143,10 +144,6 @@ test "a clutch has to fill again only once it has drained" {
   expect field(session.answer("run 1000"), "fill", "delay_ms") is none
   given(edit session, "pressure low=0; run 1000; pressure low=800")
   expect field(session.answer("run 1000"), "fill", "delay_ms") == 100
-}
-
-fn Session.reading(edit self, start: Str, name: Str) -> Int {
-  field(@answer("status"), start, name) else panic("status has no {name} for {start}")
 }
 
 test "each of the eight-speed's gears turns its shafts at its ratio" {
@@ -158,8 +155,8 @@ test "each of the eight-speed's gears turns its shafts at its ratio" {
 
   given(edit session, "motor 2000; load 100; run 20000")
 
-  (input_rpm, output_rpm) =
-    (session.reading("shaft input", "rpm"), session.reading("shaft output", "rpm"))
+  shown = status_of(edit session)
+  (input_rpm, output_rpm) = (shown.rpm("input"), shown.rpm("output"))
   expect 1000 < input_rpm < 2000
   expect (F64(output_rpm) - F64(input_rpm) / gear.ratio.to_float()).abs() < 1.5
 }
@@ -172,14 +169,14 @@ test "reverse is refused until the output has stopped" {
 
   // Coasting through neutral doesn't get around it.
   given(edit session, "pressure forward=0")
-  while session.reading("ok", "output_rpm") > 0 {
+  while status_of(edit session).output_rpm > 0 {
     expect session.answer("pressure direct=1") == reverse_refusal
     given(edit session, "run 5")
   }
 
   expect session.answer("pressure direct=800") == "ok ratio=-24/11\n"
   given(edit session, "run 2000")
-  expect session.reading("ok", "output_rpm") < -500
+  expect status_of(edit session).output_rpm < -500
 }
 
 test "while the output turns backward, reverse and forward are both allowed" {
@@ -191,7 +188,7 @@ test "a forward gear that's draining can carry the output forward before reverse
   var session = built(three_speed, "shift forward low; motor 2500; shift direct low")
   speeds = session.answer("trace").lines().filter_map(line => field(line, "sample", "output_rpm"))
   expect speeds.max() is some(rpm) and 190 < rpm < 210
-  expect session.reading("ok", "output_rpm") < 0
+  expect status_of(edit session).output_rpm < 0
 }
 
 fn in_top_gear() -> Session {
@@ -199,10 +196,6 @@ fn in_top_gear() -> Session {
     three_speed,
     "motor 2500; load 100; shift forward low; shift forward band; shift forward direct",
   )
-}
-
-fn Session.plates_kpa(edit self, clutches: [Str]) -> List<Int> {
-  clutches.map(name => @reading("clutch {name}", "kpa"))
 }
 
 const draining_lock_refusal =
@@ -215,7 +208,7 @@ const draining_reverse_refusal =
 test "a draining clutch can't be reapplied against the one that took over, until it has drained" {
   var session = in_top_gear()
   given(edit session, "pressure direct=0 band=2000; run 100")
-  expect session.plates_kpa(["direct", "band"]) == [190, 908]
+  expect status_of(edit session).plates_kpa(["direct", "band"]) == [190, 908]
 
   before = session.answer("status")
   expect session.answer(each("pressure direct=2000 band=0", "shift forward direct"))
@@ -223,7 +216,7 @@ test "a draining clutch can't be reapplied against the one that took over, until
   expect session.answer("status") == before
 
   given(edit session, "run 300")
-  expect session.plates_kpa(["direct"]) == [0]
+  expect status_of(edit session).plates_kpa(["direct"]) == [0]
   expect session.answer("pressure direct=2000 band=0") == "ok ratio=1/1\n"
 }
 
@@ -231,8 +224,8 @@ test "a draining clutch can't be reapplied against the one that took over, until
 test "a draining clutch can't be reapplied into reverse while the output turns forward" {
   var session = in_top_gear()
   given(edit session, "pressure forward=0; run 300; pressure direct=0 low=2000; run 100")
-  expect session.reading("ok", "output_rpm") == 1792
-  expect session.plates_kpa(["direct", "low"]) == [190, 908]
+  expect status_of(edit session).output_rpm == 1792
+  expect status_of(edit session).plates_kpa(["direct", "low"]) == [190, 908]
   expect session.answer("pressure direct=2000 low=0") == draining_reverse_refusal
   expect session.answer("pressure low=0") == "ok ratio=neutral\n"
 }
@@ -247,7 +240,7 @@ test "a clutch can't be applied while another's plates would make it reverse a f
   expect session.answer("pressure low=800") == draining_reverse_refusal
 
   given(edit session, "run 2000; shift low=2000")
-  expect session.reading("ok", "output_rpm") > 0
+  expect status_of(edit session).output_rpm > 0
 }
 
 test "an overlap that's locked doesn't stop a shift between forward gears" {
@@ -258,14 +251,14 @@ test "an overlap that's locked doesn't stop a shift between forward gears" {
 
 test "an overlap that's reverse is allowed while the output is stopped" {
   var session = built(three_speed, "motor 2500; load 100; shift direct=2000")
-  expect session.reading("ok", "output_rpm") == 0
+  expect status_of(edit session).output_rpm == 0
   given(edit session, "shift low=2000")
 }
 
 test "a draining clutch can be reapplied before its rival has filled" {
   var session = in_top_gear()
   given(edit session, "pressure direct=0 band=2000; run 20")
-  expect session.plates_kpa(["band"]) == [0]
+  expect status_of(edit session).plates_kpa(["band"]) == [0]
   expect session.answer("pressure direct=800 band=0") == "ok ratio=1/1\n"
 }
 
@@ -285,8 +278,8 @@ test "switching direct and the band every 5 ms is refused, and overheats neither
   }
 
   expect replies.has(draining_lock_refusal)
-  expect session.plates_kpa(["direct", "band"]) == [50, 1944]
-  expect not session.answer("status").contains("overheated=true")
+  expect status_of(edit session).plates_kpa(["direct", "band"]) == [50, 1944]
+  expect status_of(edit session).overheated() == []
 }
 
 // At 1 kPa, the band's plates are slow to be shown with any pressure. It has all but filled by the
@@ -299,7 +292,7 @@ test "plates count for the interlocks exactly when they're shown with 1 kPa or m
   )
   for _ in 0..100 {
     given(edit session, "run 1")
-    kpa = session.reading("clutch band", "kpa")
+    kpa = status_of(edit session).clutch("band").kpa
     shown.add(kpa)
 
     var trial = copy session
@@ -328,7 +321,7 @@ const band_refusal = "refused overheated: clutch band has to cool to 120 C\n"
 test "an overheated clutch is refused until it has cooled" {
   var session = with_overheated_band()
   given(edit session, "pressure band=0")
-  while session.reading("clutch band", "temperature_c") > 120 {
+  while status_of(edit session).clutch("band").temperature_c > 120 {
     expect session.answer("pressure band=800") == band_refusal
     given(edit session, "run 1000")
   }
@@ -361,7 +354,10 @@ test "an overheated clutch can be let off, and the others used, but it can't be 
 test "neither `wear` nor a run that's too short to cool it frees an overheated clutch" {
   var session = with_overheated_band()
   given(edit session, "motor 0; pressure band=0")
-  while session.reading("clutch band", "temperature_c") > 160 { given(edit session, "run 1000") }
+  while status_of(edit session).clutch("band").temperature_c > 160 {
+    given(edit session, "run 1000")
+  }
+
   given(edit session, each("wear none", "wear band light", "wear secret", "run 15000", "shift low"))
   expect session.answer(each("pressure band=1 low=0", "shift band")) == band_refusal
 }
@@ -399,7 +395,7 @@ test "a slipping clutch's heat is its torque times the angle that it slips throu
   var session = built(three_speed, "motor 1000; load 500; shift forward band=40")
   expect session.answer("status").starts_with("stand motor_rpm=1000 load_nm=500 oil_c=80\n")
 
-  radians = F64(session.reading("shaft sun", "rpm").abs()) * math.tau / 60.0
+  radians = F64(status_of(edit session).rpm("sun").abs()) * math.tau / 60.0
   expect field(session.answer("run 1000"), "heat clutch=band", "joules") is some(joules)
     and (F64(joules) - 20.0 * radians).abs() < 2.0
 }
@@ -407,7 +403,7 @@ test "a slipping clutch's heat is its torque times the angle that it slips throu
 test "a run reports a clutch's peak temperature, though it has cooled since" {
   var session = built(three_speed, "motor 2000; load 200; pressure forward=800 band=800")
   peak_c = field(session.answer("run 30000"), "heat clutch=forward", "peak_c") else panic("no heat")
-  expect peak_c > session.reading("clutch forward", "temperature_c") + 5
+  expect peak_c > status_of(edit session).clutch("forward").temperature_c + 5
 }
 
 // `forward` has to turn the output round, which just overheats it.
@@ -422,7 +418,7 @@ test "a run reports a clutch that it overheated, though it has cooled since" {
   expect reply.contains(
     "heat clutch=forward joules=34631 peak_c=203\noverheated clutch=forward cooled=true\n"
   )
-  expect not session.answer("status").contains("overheated=true")
+  expect status_of(edit session).overheated() == []
 }
 
 test "a run doesn't report a clutch that was already overheated, and only cools" {
@@ -440,8 +436,7 @@ test "a gear that's at rest engages when its last clutch has filled" {
 test "a shift applies the clutches that it names, and releases the rest" {
   var session = built(three_speed, "motor 2000; load 100; shift forward low")
   expect session.answer("shift forward band=600").contains("\nok ratio=35/24 ")
-  expect ["forward", "band", "low"].map(name => session.reading("clutch {name}", "kpa"))
-    == [800, 600, 0]
+  expect status_of(edit session).plates_kpa(["forward", "band", "low"]) == [800, 600, 0]
   expect session.answer("shift").contains("ok ratio=neutral ")
 }
 
@@ -470,8 +465,8 @@ test "a trace has up to 100 samples of the latest run, and ends where it did" {
   last = samples[samples.size - 1]
   expect samples.size <= 100
   expect field(last, "sample", "at_ms") == ms
-  expect field(last, "sample", "input_rpm") == session.reading("shaft input", "rpm")
-  expect field(last, "sample", "low.kpa") == session.reading("clutch low", "kpa")
+  expect field(last, "sample", "input_rpm") == status_of(edit session).rpm("input")
+  expect field(last, "sample", "low.kpa") == status_of(edit session).clutch("low").kpa
 }
 
 fn is_clean(reply: Str) -> Bool {
@@ -710,7 +705,7 @@ test "a test needs a built gearbox, and both of its numbers or neither" {
 
 test "a test is refused while a clutch drains or the motor is on" {
   var session = built(three_speed, "pressure forward=800; run 500; pressure forward=0; run 100")
-  expect session.plates_kpa(["forward"]) == [190]
+  expect status_of(edit session).plates_kpa(["forward"]) == [190]
   before = session.answer("status")
   expect session.answer("test") == running_refusal
   expect session.answer("status") == before
@@ -727,8 +722,8 @@ test "a test is refused while a clutch is set to any pressure" {
 test "a test is refused exactly until the output is shown as stopped, in either direction" {
   var session = built(three_speed)
   given(edit session, "motor 100; shift {each("forward low", "direct low")}; shift; motor 0")
-  expect session.reading("ok", "output_rpm") != 0
-  while session.reading("ok", "output_rpm") != 0 {
+  expect status_of(edit session).output_rpm != 0
+  while status_of(edit session).output_rpm != 0 {
     expect session.answer("test 0 0") == running_refusal
     given(edit session, "run 1")
   }
@@ -781,31 +776,28 @@ test "setting the oil changes nothing else until time passes, even in the middle
     == before.map(reply => reply.replace("oil_c=80", "oil_c={oil_c}"))
 }
 
-fn Session.temperatures(edit self) -> List<Int> {
-  ["forward", "direct", "band", "low"].map(name => @reading("clutch {name}", "temperature_c"))
-}
-
 test "clutches cool toward cold oil" {
   var session = built(three_speed, "oil 20")
-  expect session.reading("stand", "oil_c") == 20
+  expect status_of(edit session).oil_c == 20
   for temperature_c in [80, 42, 28] {
-    expect session.temperatures() == [temperature_c; 4]
+    expect status_of(edit session).clutches.map(clutch => clutch.temperature_c)
+      == [temperature_c; 4]
     given(edit session, "run 30000")
   }
 }
 
 test "clutches warm toward hot oil, and `wear` leaves the oil alone" {
   var session = built(three_speed, "oil 110; run 30000")
-  expect session.temperatures() == [99; 4]
+  expect status_of(edit session).clutches.map(clutch => clutch.temperature_c) == [99; 4]
   given(edit session, each("wear band light", "wear secret", "wear none"))
-  expect session.reading("stand", "oil_c") == 110
+  expect status_of(edit session).oil_c == 110
 }
 
 test "a slipping clutch warms neither the oil nor the other clutches" {
   var session = built(three_speed, "oil 20; motor 3000; load 150; pressure forward=800 band=80")
   expect session.answer("run 30000").contains("overheated clutch=band\n")
-  expect session.reading("stand", "oil_c") == 20
-  expect session.reading("clutch low", "temperature_c") == 42
+  expect status_of(edit session).oil_c == 20
+  expect status_of(edit session).clutch("low").temperature_c == 42
 }
 
 test "hot oil keeps an overheated clutch refused, until the oil is turned down" {
@@ -841,7 +833,7 @@ test "a clutch drains as fast in cold oil" {
     edit session,
     "oil {each(20, 80)}; pressure forward=800; run 2000; pressure forward=0; run 100",
   )
-  expect session.plates_kpa(["forward"]) == [190]
+  expect status_of(edit session).plates_kpa(["forward"]) == [190]
 }
 
 test "a flare that cold oil causes isn't blamed on wear" {

@@ -1,9 +1,10 @@
 // Compares the interlocks with a model that has the gearbox's description, and sees only replies.
 import random
 import ./gear_model { GearModel, ModelGearing, random_description }
-import ./helpers { eight_speed, field, lines_of, pick, three_speed }
-import ./scenes { attempt, built_unless_locked, given }
+import ./helpers { eight_speed, lines_of, pick, three_speed }
+import ./scenes { attempt, built_unless_locked, clutch_names, given }
 import ./session { Session }
+import ./status { Status, status_of }
 
 test "the model agrees with the three-speed's clutch chart" {
   is_applied = List.filled_by(4, _ => each(false, true))
@@ -23,41 +24,32 @@ fn Trial.new(description: Str) -> Trial? {
   Trial { session: try session, model }
 }
 
-// Returns each clutch's number of this name.
-fn clutch_fields(status: Str, name: Str) -> List<Int> {
-  status.lines()
-    .filter(line => line.starts_with("clutch "))
-    .map(line => field(line, "", name) else panic("a clutch has no {name}"))
-}
-
 fn with_pressure(pressures: [Int]) -> List<Int> {
   List.filled_by(pressures.size, id => id).filter(id => pressures[id] >= 1)
 }
 
-fn is_turning_forward(status: Str) -> Bool {
-  (field(status, "ok", "output_rpm") else panic("no speed")) > 0
-}
+// Returns the clutches whose plates are shown with any pressure.
+fn gripping(shown: Status) -> List<Int> { with_pressure(shown.clutches.map(clutch => clutch.kpa)) }
 
 const still_draining = ": a clutch is still draining"
 const drain_first = ": a clutch has to drain first"
 
-fn Trial.expected_answer(self, status: Str, wanted_kpa: [Int], gearing: ModelGearing) -> Text {
-  (set_kpa, plates_kpa) = (clutch_fields(status, "set_kpa"), clutch_fields(status, "kpa"))
+fn Trial.expected_answer(self, before: Status, wanted_kpa: [Int], gearing: ModelGearing) -> Text {
   var is_raised = false, uses_hot_clutch = false, uses_draining_clutch = false
-  for id, line in status.lines().filter(line => line.starts_with("clutch ")) {
-    if wanted_kpa[id] > set_kpa[id] { is_raised = true }
-    if wanted_kpa[id] > 0 and line.ends_with("overheated=true") { uses_hot_clutch = true }
-    if wanted_kpa[id] > 0 and set_kpa[id] == 0 and plates_kpa[id] >= 1 {
+  for id, clutch in before.clutches {
+    if wanted_kpa[id] > clutch.set_kpa { is_raised = true }
+    if wanted_kpa[id] > 0 and clutch.is_overheated { uses_hot_clutch = true }
+    if wanted_kpa[id] > 0 and clutch.set_kpa == 0 and clutch.kpa >= 1 {
       uses_draining_clutch = true
     }
   }
 
-  second = @model.gearing(with_pressure(wanted_kpa) + with_pressure(plates_kpa))
+  overlap = @model.gearing(with_pressure(wanted_kpa) + gripping(before))
   if gearing is :locked { return "refused locked" }
-  if uses_draining_clutch and second is :locked { return "refused locked{still_draining}" }
-  if is_turning_forward(status) {
+  if uses_draining_clutch and overlap is :locked { return "refused locked{still_draining}" }
+  if before.output_rpm > 0 {
     if is_raised and gearing.is_reverse() { return "refused reverse" }
-    if is_raised and second.is_reverse() { return "refused reverse{drain_first}" }
+    if is_raised and overlap.is_reverse() { return "refused reverse{drain_first}" }
   }
 
   if is_raised and uses_hot_clutch { "refused overheated" } else { "ok" }
@@ -98,7 +90,7 @@ fn Trial.try_pressures(edit self, edit rng: random.Rng, verb: Str, chosen: [Int]
   names = @model.clutches.map(clutch => clutch.name)
   expect shows(@session.answer("ratio {chosen.map(id => names[id]).join(" ")}"), gearing)
 
-  before = @session.answer("status")
+  (before, before_text) = (status_of(edit @session), @session.answer("status"))
   var wanted_kpa = List.filled(names.size, 0)
   for id in chosen { wanted_kpa[id] = pick(edit rng, [60, 800, 800, 2000]) }
   settings = List.filled_by(names.size, id => "{names[id]}={wanted_kpa[id]}").join(" ")
@@ -111,7 +103,7 @@ fn Trial.try_pressures(edit self, edit rng: random.Rng, verb: Str, chosen: [Int]
   if expected == "ok" {
     expect shows(final_line, gearing)
   } else {
-    expect @session.answer("status") == before
+    expect @session.answer("status") == before_text
   }
 
   expected
@@ -119,10 +111,10 @@ fn Trial.try_pressures(edit self, edit rng: random.Rng, verb: Str, chosen: [Int]
 
 // Each speed that's shown may have been rounded by half an rpm.
 fn Trial.check_meshes(edit self) {
-  status = @session.answer("status") + "shaft case rpm=0"
+  shown = status_of(edit @session)
   for terms in @model.meshes {
     error = terms.sum(((shaft, weight)) => {
-      weight * (field(status, "shaft {shaft} ", "rpm") else panic("no speed"))
+      if shaft == "case" { 0 } else { weight * shown.rpm(shaft) }
     })
 
     expect 2 * error.abs() <= terms.sum(((_, weight)) => weight.abs())
@@ -231,41 +223,31 @@ test "switching any two combinations in turn holds no lock or reverse for half a
     _ = attempt(edit trial.session, "pressure {settings.join(" ")}")
     expect trial.session.answer("run 10").contains("ok ratio=")
 
-    status = trial.session.answer("status")
-    gripping = with_pressure(clutch_fields(status, "kpa"))
-    gearing = trial.model.gearing(gripping)
-    is_harmful = gearing is :locked or (gearing.is_reverse() and is_turning_forward(status))
-    held_ms = if is_harmful and gripping == held { held_ms + 10 } else { 0 }
-    held = gripping
+    shown = status_of(edit trial.session)
+    gearing = trial.model.gearing(gripping(shown))
+    is_harmful = gearing is :locked or (gearing.is_reverse() and shown.output_rpm > 0)
+    held_ms = if is_harmful and gripping(shown) == held { held_ms + 10 } else { 0 }
+    held = gripping(shown)
     expect held_ms < 500
   }
 }
 
-fn overheated_marks(edit session: Session) -> List<Bool> {
-  session.answer("status")
-    .lines()
-    .filter(line => line.starts_with("clutch "))
-    .map(line => line.ends_with("overheated=true"))
-}
-
 // Returns the `overheated` lines that a run should have, by looking at `status` every second. No
 // clutch can overheat and cool again in so short a time.
-fn expected_overheating(take trial: Trial, seconds: Int) -> List<Text> {
-  var marks = overheated_marks(edit trial.session), newly_hot = Set<Int>()
+fn expected_overheating(take session: Session, seconds: Int) -> List<Text> {
+  var hot = status_of(edit session).overheated(), newly_hot = Set<Text>()
   for _ in 0..seconds {
-    given(edit trial.session, "run 1000")
-    earlier = replace(edit marks, overheated_marks(edit trial.session))
-    for id, is_hot in marks {
-      if is_hot and not earlier[id] { newly_hot.add(id) }
-    }
+    given(edit session, "run 1000")
+    earlier = replace(edit hot, status_of(edit session).overheated())
+    newly_hot.extend(hot.filter(name => not earlier.has(name)))
   }
 
   var lines = List<Text>()
-  for id, clutch in trial.model.clutches {
-    if marks[id] {
-      lines.push("overheated clutch={clutch.name}")
-    } else if newly_hot.has(id) {
-      lines.push("overheated clutch={clutch.name} cooled=true")
+  for name in clutch_names(session) {
+    if hot.has(name) {
+      lines.push("overheated clutch={name}")
+    } else if newly_hot.has(name) {
+      lines.push("overheated clutch={name} cooled=true")
     }
   }
 
@@ -281,7 +263,7 @@ test "a run of any length reports just the clutches that it overheated, or left 
     given(edit trial.session, "oil {pick(edit rng, [0, 0, 80, 150])}")
     _ = trial.try_pressures(edit rng, "pressure", trial.choose_clutches(edit rng))
     seconds = pick(edit rng, [1, 10, 60, 60])
-    expected = expected_overheating(trial, seconds)
+    expected = expected_overheating(trial.session, seconds)
     reply = trial.session.answer("run {1000 * seconds}")
     expect lines_of(reply, "overheated") == expected
     reported += expected

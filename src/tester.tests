@@ -1,13 +1,14 @@
 // Tests `test` through its replies.
 import random
 import ./gear_model { random_description }
-import ./helpers { eight_speed, field, lines_of, pick, three_speed }
+import ./helpers { eight_speed, field, lines_of, number, pick, three_speed }
 import ./rehearsal
 import ./scenes {
   attempt, built, built_unless_locked, clutch_names, given, overheat_forward, stand_of,
   wear_commands,
 }
 import ./session { Session }
+import ./status { Status, status_of }
 
 const shuttle = """
   gearset double sun input 30 ring ring 78 carrier output
@@ -26,16 +27,6 @@ fn overdrive(sun_teeth: Int) -> Text {
     """
 }
 
-fn number(reply: Str, start: Str, name: Str) -> Int {
-  field(reply, start, name) else panic("the reply has no {name}")
-}
-
-fn is_at_rest(status: Str) -> Bool {
-  number(status, "stand", "motor_rpm") == 0
-    and number(status, "ok", "output_rpm") == 0
-    and lines_of(status, "clutch ").all(line => line.contains(" set_kpa=0 kpa=0 "))
-}
-
 fn is_settled(diagnosis: Str) -> Bool {
   diagnosis == "ok verdict=sound\n"
     or (diagnosis.lines().size == 2 and diagnosis.ends_with("worn\n") and not diagnosis.has(','))
@@ -45,14 +36,13 @@ fn is_settled(diagnosis: Str) -> Bool {
 // that shows in the replies. Returns what follows the steps.
 fn checked_test(edit session: Session, rpm: Int, nm: Int) -> Text {
   var by_hand = copy session
-  first_load_nm = number(session.answer("status"), "stand", "load_nm")
-  oil_c = number(session.answer("status"), "stand", "oil_c")
+  first = status_of(edit session)
   reply = session.answer("test {rpm} {nm}")
 
   var record = "", spent_ms = 0
   for line in lines_of(reply, "step ") {
     step = line.trim_prefix("step ")
-    before = by_hand.answer("status")
+    before = status_of(edit by_hand)
     if is_settled(by_hand.answer("diagnose")) { expect record != "" and is_stopping(step) }
 
     answer = by_hand.answer(step).lines().map(each_line => "{each_line}\n")
@@ -60,13 +50,12 @@ fn checked_test(edit session: Session, rpm: Int, nm: Int) -> Text {
     record.add("{line}\n" + answer[..answer.size - 1].join(""))
     if step.strip_prefix("run ") is some(ms) {
       spent_ms += ms.to_int() else panic("a run has a time")
-      expect number(before, "stand", "motor_rpm") <= rpm
-      expect number(before, "stand", "load_nm") <= nm
+      expect before.motor_rpm <= rpm and before.load_nm <= nm
       check_heat(before, answer.join(""))
     }
 
-    if step.starts_with("oil ") { expect oil_c > 80 }
-    check_oil(by_hand.answer("status"), oil_c)
+    if step.starts_with("oil ") { expect first.oil_c > 80 }
+    check_oil(status_of(edit by_hand), first.oil_c)
   }
 
   expect spent_ms <= 600_000
@@ -74,9 +63,8 @@ fn checked_test(edit session: Session, rpm: Int, nm: Int) -> Text {
     expect session.answer(query) == by_hand.answer(query)
   }
 
-  status = session.answer("status")
-  expect is_at_rest(status) and number(status, "stand", "load_nm") == first_load_nm
-  expect number(status, "stand", "oil_c") == oil_c
+  last = status_of(edit session)
+  expect last.is_at_rest() and last.load_nm == first.load_nm and last.oil_c == first.oil_c
   result = reply.strip_prefix(record) else panic("the record isn't what the steps answer by hand")
   unused = lines_of(result, "unused clutch=").map(line => "{line}\n").join("")
   expect result == unused + session.answer("diagnose")
@@ -92,17 +80,16 @@ fn is_stopping(step: Str) -> Bool {
 }
 
 // The oil is never above the caller's, and only below it while the stand is at rest.
-fn check_oil(status: Str, callers_c: Int) {
-  oil_c = number(status, "stand", "oil_c")
-  expect oil_c == callers_c or (oil_c < callers_c and is_at_rest(status))
+fn check_oil(shown: Status, callers_c: Int) {
+  expect shown.oil_c == callers_c or (shown.oil_c < callers_c and shown.is_at_rest())
 }
 
 // Only a clutch that was already overheated may be hot in a run.
-fn check_heat(status_before: Str, report: Str) {
-  for line in lines_of(status_before, "clutch ") {
-    [_, name, .., "overheated=false"] = line.words().list() else continue
-    expect not report.contains("overheated clutch={name}\n") and not report.contains("cooled=")
-    expect (field(report, "heat clutch={name} ", "peak_c") else 0) <= 200
+fn check_heat(before: Status, report: Str) {
+  for clutch in before.clutches.filter(clutch => not clutch.is_overheated) {
+    expect not report.contains("overheated clutch={clutch.name}\n")
+    expect not report.contains("cooled=")
+    expect (field(report, "heat clutch={clutch.name} ", "peak_c") else 0) <= 200
   }
 }
 
@@ -213,7 +200,7 @@ test "a test in hot oil cools a clutch that would be overheated with another wea
     wear band medium; oil 135; motor 4000; load 20; shift forward direct
     shift forward low; load 1000; motor 0; shift; run 2000
     """)
-  expect not session.answer("status").contains("overheated=true")
+  expect status_of(edit session).overheated() == []
   expect checked_test(edit session, 2000, 150) == blames("band", "medium")
   expect session.answer("status").starts_with("stand motor_rpm=0 load_nm=1000 oil_c=135\n")
 }
@@ -255,7 +242,7 @@ test "a test only turns the oil down if it can't do without the overheated clutc
     motor 3000; load 2000; shift A=2000 B=100 C=2000; run 3000; motor 0; shift
     oil 150; {wear}
     """)
-  expect session.answer("status").count("overheated=true") == 1
+  expect status_of(edit session).overheated() == ["B"]
   var other = copy session
   expect checked_test(edit session, 2000, 150) == settled_as(wear)
   expect other.answer("test").contains("step oil") == (wear != "wear C light")
@@ -368,7 +355,7 @@ test "on any gearbox, a test keeps its rules, and never clears the real wear" (s
   wear = pick(edit rng, wear_commands(session))
   given(edit session, wear)
   if rng.below(3) == 0 { abuse(edit session, edit rng) }
-  if not is_at_rest(session.answer("status")) {
+  if not status_of(edit session).is_at_rest() {
     expect session.answer("test").starts_with("refused running: ")
     return
   }
