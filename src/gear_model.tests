@@ -2,7 +2,7 @@
 // eliminates the inner shafts from the equations, and sees what's left of the input and the output.
 import big { Integer }
 import random
-import ./helpers { pick }
+import ./helpers { pick, three_speed }
 
 // Says that the named shafts' speeds, each times its weight, add up to 0.
 pub type Equation = List<(Text, Int)>
@@ -102,4 +102,27 @@ pub fn random_description(edit rng: random.Rng, max_clutches: Int = 12) -> Text 
   }
 
   description
+}
+
+// Whether the line's second word gives this gearing.
+pub fn shows(line: Str, gearing: ModelGearing) -> Bool {
+  shown = (line.words().get(1) else return false).trim_prefix("ratio=")
+  match gearing {
+    :locked => shown == "locked"
+    :neutral => shown == "neutral"
+    :gear(input_turns, output_turns) => {
+      [numerator, denominator] =
+        shown.split('/').filter_map(part => part.to_int()) else return false
+      input_turns.mul_int(denominator) == output_turns.mul_int(numerator)
+    }
+  }
+}
+
+test "the model agrees with the three-speed's clutch chart" {
+  is_applied = List.filled_by(4, _ => each(false, true))
+  [forward, direct, band, low] = is_applied else panic("there are 4 clutches")
+  gearing = GearModel(three_speed).gearing([0, 1, 2, 3].filter(id => is_applied[id]))
+  is_locked = (band and (low or direct)) or (forward and direct and low)
+  expect (gearing is :locked) == is_locked
+  expect gearing.is_reverse() == (direct and low and not is_locked)
 }

@@ -1,113 +1,10 @@
 // Compares the interlocks with a model that has the gearbox's description, and sees only replies.
 import random
-import ./gear_model { GearModel, ModelGearing, random_description }
-import ./helpers { eight_speed, lines_of, pick, three_speed }
-import ./scenes { attempt, built_unless_locked, clutch_names, given }
-import ./session { Session }
-import ./status { Status, status_of }
-
-test "the model agrees with the three-speed's clutch chart" {
-  is_applied = List.filled_by(4, _ => each(false, true))
-  [forward, direct, band, low] = is_applied else panic("there are 4 clutches")
-  gearing = GearModel(three_speed).gearing([0, 1, 2, 3].filter(id => is_applied[id]))
-  is_locked = (band and (low or direct)) or (forward and direct and low)
-  expect (gearing is :locked) == is_locked
-  expect gearing.is_reverse() == (direct and low and not is_locked)
-}
-
-type Trial { session: Session, model: GearModel }
-
-// Returns none if the gear sets lock each other.
-fn Trial.new(description: Str) -> Trial? {
-  (session, model) = (built_unless_locked(description), GearModel(description))
-  expect (session is none) == (model.gearing([]) is :locked)
-  Trial { session: try session, model }
-}
-
-fn with_pressure(pressures: [Int]) -> List<Int> {
-  List.filled_by(pressures.size, id => id).filter(id => pressures[id] >= 1)
-}
-
-// Returns the clutches whose plates are shown with any pressure.
-fn gripping(shown: Status) -> List<Int> { with_pressure(shown.clutches.map(clutch => clutch.kpa)) }
-
-const still_draining = ": a clutch is still draining"
-const drain_first = ": a clutch has to drain first"
-
-fn Trial.expected_answer(self, before: Status, wanted_kpa: [Int], gearing: ModelGearing) -> Text {
-  var is_raised = false, uses_hot_clutch = false, uses_draining_clutch = false
-  for id, clutch in before.clutches {
-    if wanted_kpa[id] > clutch.set_kpa { is_raised = true }
-    if wanted_kpa[id] > 0 and clutch.is_overheated { uses_hot_clutch = true }
-    if wanted_kpa[id] > 0 and clutch.set_kpa == 0 and clutch.kpa >= 1 {
-      uses_draining_clutch = true
-    }
-  }
-
-  overlap = @model.gearing(with_pressure(wanted_kpa) + gripping(before))
-  if gearing is :locked { return "refused locked" }
-  if uses_draining_clutch and overlap is :locked { return "refused locked{still_draining}" }
-  if before.output_rpm > 0 {
-    if is_raised and gearing.is_reverse() { return "refused reverse" }
-    if is_raised and overlap.is_reverse() { return "refused reverse{drain_first}" }
-  }
-
-  if is_raised and uses_hot_clutch { "refused overheated" } else { "ok" }
-}
-
-fn shows(line: Str, gearing: ModelGearing) -> Bool {
-  shown = (line.words().get(1) else return false).trim_prefix("ratio=")
-  match gearing {
-    :locked => shown == "locked"
-    :neutral => shown == "neutral"
-    :gear(input_turns, output_turns) => {
-      [numerator, denominator] =
-        shown.split('/').filter_map(part => part.to_int()) else return false
-      input_turns.mul_int(denominator) == output_turns.mul_int(numerator)
-    }
-  }
-}
-
-// Few combinations of a large gearbox give a gear, so this mostly adds clutches until one does.
-fn Trial.choose_clutches(self, edit rng: random.Rng) -> List<Int> {
-  var ids = List.filled_by(@model.clutches.size, id => id)
-  if rng.below(2) == 0 { return ids.filter(_ => rng.below(2) == 0) }
-
-  rng.shuffle(edit ids)
-  var chosen = List<Int>()
-  for id in ids {
-    gearing = @model.gearing(chosen + [id])
-    if gearing is not :locked { chosen.push(id) }
-    if gearing is :gear(_, _) { break }
-  }
-
-  chosen
-}
-
-// Tries random pressures on just the chosen clutches, and returns how the stand answered.
-fn Trial.try_pressures(edit self, edit rng: random.Rng, verb: Str, chosen: [Int]) -> Text {
-  gearing = @model.gearing(chosen)
-  names = @model.clutches.map(clutch => clutch.name)
-  expect shows(@session.answer("ratio {chosen.map(id => names[id]).join(" ")}"), gearing)
-
-  (before, before_text) = (status_of(edit @session), @session.answer("status"))
-  var wanted_kpa = List.filled(names.size, 0)
-  for id in chosen { wanted_kpa[id] = pick(edit rng, [60, 800, 800, 2000]) }
-  settings = List.filled_by(names.size, id => "{names[id]}={wanted_kpa[id]}").join(" ")
-  reply = @session.answer("{verb} {settings}")
-
-  expected = @expected_answer(before, wanted_kpa, gearing)
-  final_line = reply.lines().last() else ""
-  expect final_line.starts_with(expected)
-  expect final_line.contains("drain") == expected.contains("drain")
-  if expected == "ok" {
-    expect shows(final_line, gearing)
-  } else {
-    expect @session.answer("status") == before_text
-  }
-
-  expected
-}
+import ./gear_model { random_description }
+import ./helpers { eight_speed, pick, three_speed }
+import ./scenes { attempt, given }
+import ./status { status_of }
+import ./trial { Trial, drain_first, gripping, still_draining }
 
 // Each speed that's shown may have been rounded by half an rpm.
 fn Trial.check_meshes(edit self) {
@@ -229,63 +126,5 @@ test "switching any two combinations in turn holds no lock or reverse for half a
     held_ms = if is_harmful and gripping(shown) == held { held_ms + 10 } else { 0 }
     held = gripping(shown)
     expect held_ms < 500
-  }
-}
-
-// Returns the `overheated` lines that a run should have, by looking at `status` every second. No
-// clutch can overheat and cool again in so short a time.
-fn expected_overheating(take session: Session, seconds: Int) -> List<Text> {
-  var hot = status_of(edit session).overheated(), newly_hot = Set<Text>()
-  for _ in 0..seconds {
-    given(edit session, "run 1000")
-    earlier = replace(edit hot, status_of(edit session).overheated())
-    newly_hot.extend(hot.filter(name => not earlier.has(name)))
-  }
-
-  var lines = List<Text>()
-  for name in clutch_names(session) {
-    if hot.has(name) {
-      lines.push("overheated clutch={name}")
-    } else if newly_hot.has(name) {
-      lines.push("overheated clutch={name} cooled=true")
-    }
-  }
-
-  lines
-}
-
-test "a run of any length reports just the clutches that it overheated, or left overheated" {
-  set_time_limit(120s)
-  var trial = Trial(each(three_speed, eight_speed)) else panic("the examples can be built")
-  var rng = random.new(1), reported = List<Text>()
-  for _ in 0..25 {
-    given(edit trial.session, "motor {pick(edit rng, [2000, 4000, 6000])}")
-    given(edit trial.session, "oil {pick(edit rng, [0, 0, 80, 150])}")
-    _ = trial.try_pressures(edit rng, "pressure", trial.choose_clutches(edit rng))
-    seconds = pick(edit rng, [1, 10, 60, 60])
-    expected = expected_overheating(trial.session, seconds)
-    reply = trial.session.answer("run {1000 * seconds}")
-    expect lines_of(reply, "overheated") == expected
-    reported += expected
-  }
-
-  expect 0 < reported.count(line => line.ends_with("cooled=true")) < reported.size
-}
-
-test "any gearbox's chart has just the model's gears that have no clutch to spare" (seed: u64) {
-  set_time_limit(120s)
-  var rng = random.new(seed)
-  var trial = Trial(random_description(edit rng, max_clutches: 6)) else return
-  var combinations: List<List<Int>> = [[]]
-  for id in 0..trial.model.clutches.size { combinations += combinations.map(ids => ids + [id]) }
-  gears = combinations.filter(ids => trial.model.gearing(ids) is :gear(_, _))
-  needed = gears.filter(ids => gears.count(other => other.all(id => ids.has(id))) == 1)
-
-  chart = trial.session.answer("chart")
-  expect chart.lines().size == needed.size + 1
-  for ids in needed {
-    names = ids.map(id => trial.model.clutches[id].name).join(",")
-    expect chart.lines().first_where(line => line.ends_with("clutches={names}")) is some(line)
-      and shows(line, trial.model.gearing(ids))
   }
 }
