@@ -35,3 +35,5 @@ pub fn number(reply: Str, start: Str, name: Str) -> Int {
 }
 
 pub fn pick<T: Copy>(edit rng: random.Rng, choices: [T]) -> T { choices[rng.below(choices.size)] }
+
+pub const gear_set = "gearset single sun a 30 ring input 70 carrier output"

@@ -1,4 +1,5 @@
 // The one way in which tests set their scenes. Any step that goes wrong fails the test.
+import ./helpers { three_speed }
 import ./session { Session }
 import ./stand { Stand }
 import ./wear { Wear }
@@ -57,4 +58,16 @@ pub fn clutch_names(session: Session) -> List<Text> {
 pub fn wear_commands(session: Session) -> List<Text> {
   clutch_names(session).flat_map(name => Wear.all.map(grade => "wear {name} {grade.name}"))
     + ["wear none"]
+}
+
+pub fn first_reply(line: Str) -> Text {
+  var session = Session()
+  session.answer(line)
+}
+
+pub fn in_top_gear() -> Session {
+  built(
+    three_speed,
+    "motor 2500; load 100; shift forward low; shift forward band; shift forward direct",
+  )
 }
