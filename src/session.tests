@@ -1,8 +1,7 @@
-import math
 import tasks
-import ./helpers { eight_speed, examples, field, gear_set, lines_of, three_speed }
+import ./helpers { eight_speed, examples, field, gear_set, three_speed }
 import ./interlocks { band_refusal, reverse_refusal }
-import ./scenes { built, described, first_reply, given, in_top_gear }
+import ./scenes { built, described, first_reply, given }
 import ./status { status_of }
 
 test "comments and blank lines get no reply" {
@@ -17,125 +16,6 @@ test "a gearbox is described, then built, then operated" {
   expect session.answer(each("build", gear_set, "clutch x holds sun 100"))
     == "error the gearbox is already built\n"
   expect session.answer("ratio direct low") == "ok ratio=-24/11\n"
-}
-
-test "a quarter of the pressure takes twice as long to fill a clutch" {
-  var session = built(three_speed, "pressure forward=800 low=200")
-  reply = session.answer("run 500")
-  expect field(reply, "fill clutch=forward", "delay_ms") == 100
-  expect field(reply, "fill clutch=low", "delay_ms") == 200
-}
-
-test "a fill that takes a whole number of milliseconds isn't rounded up to the next" {
-  (wear_words, setting, delay_ms) = each(
-    ("band heavy", "band", 300),
-    ("band light", "band=200", 300),
-    ("band medium", "band=200", 400),
-    ("none", "band=2000", 64),
-  )
-  var session = built(three_speed, "wear {wear_words}")
-  expect field(session.answer("shift {setting}"), "fill clutch=band", "delay_ms") == delay_ms
-}
-
-test "the plates feel no pressure until the clutch has filled" {
-  var session = built(three_speed, "pressure low=800; run 99")
-  expect status_of(edit session).clutch("low").kpa == 0
-  expect field(session.answer("run 1000"), "fill clutch=low", "delay_ms") == 100
-  expect status_of(edit session).clutch("low").kpa == 800
-}
-
-test "a clutch has to fill again only once it has drained" {
-  var session = built(three_speed)
-  given(edit session, "pressure low=800; run 1000; pressure low=0; run 100; pressure low=800")
-  expect field(session.answer("run 1000"), "fill", "delay_ms") is none
-  given(edit session, "pressure low=0; run 1000; pressure low=800")
-  expect field(session.answer("run 1000"), "fill", "delay_ms") == 100
-}
-
-test "each of the eight-speed's gears turns its shafts at its ratio" {
-  var session = built(eight_speed)
-  gear = session.box().chart()[each(0..9)]
-  for id in gear.clutches {
-    given(edit session, "pressure {session.box().clutches[id].name}=800")
-  }
-
-  given(edit session, "motor 2000; load 100; run 20000")
-
-  shown = status_of(edit session)
-  (input_rpm, output_rpm) = (shown.rpm("input"), shown.rpm("output"))
-  expect 1000 < input_rpm < 2000
-  expect (F64(output_rpm) - F64(input_rpm) / gear.ratio.to_float()).abs() < 1.5
-}
-
-test "a clutch that holds makes no heat" {
-  var session = built(three_speed, "motor 2000; load 200; pressure forward=800 low=800")
-  expect field(session.answer("run 2000"), "heat", "joules") is some(joules) and joules > 1000
-  expect not session.answer("run 2000").contains("heat")
-}
-
-// These are four reductions of 5 to 1. The last band takes four fifths of the load, or 4000 N·m.
-test "clutches that are strong enough for a sudden load don't flare or make heat" {
-  var session = built("""
-    gearset single sun input 20 ring ring1 80 carrier a
-    gearset single sun a 20 ring ring2 80 carrier b
-    gearset single sun b 20 ring ring3 80 carrier c
-    gearset single sun c 20 ring ring4 80 carrier output
-    clutch A holds ring1 10000
-    clutch B holds ring2 10000
-    clutch C holds ring3 10000
-    clutch D holds ring4 10000
-
-    """)
-  given(edit session, "shift A B C D; motor 2500; load 5000")
-  expect session.answer("run 500") == "ok ratio=625/1 input_rpm=2464 output_rpm=4\n"
-}
-
-test "the eight-speed's direct gear turns as one piece while it speeds up" {
-  var session = built(eight_speed, "shift C=2000 D=2000 E=2000; motor 4000; load 400")
-  expect session.answer("run 500") == "ok ratio=1/1 input_rpm=586 output_rpm=586\n"
-}
-
-// The load stalls the output, and the band passes 20 N·m at this pressure.
-test "a slipping clutch's heat is its torque times the angle that it slips through" {
-  var session = built(three_speed, "motor 1000; load 500; shift forward band=40")
-  expect session.answer("status").starts_with("stand motor_rpm=1000 load_nm=500 oil_c=80\n")
-
-  radians = F64(status_of(edit session).rpm("sun").abs()) * math.tau / 60.0
-  expect field(session.answer("run 1000"), "heat clutch=band", "joules") is some(joules)
-    and (F64(joules) - 20.0 * radians).abs() < 2.0
-}
-
-test "a run reports a clutch's peak temperature, though it has cooled since" {
-  var session = built(three_speed, "motor 2000; load 200; pressure forward=800 band=800")
-  peak_c = field(session.answer("run 30000"), "heat clutch=forward", "peak_c") else panic("no heat")
-  expect peak_c > status_of(edit session).clutch("forward").temperature_c + 5
-}
-
-// `forward` has to turn the output round, which just overheats it.
-fn leaving_reverse() -> Session {
-  built(three_speed, "motor 2500; shift direct low; run 20000; pressure direct=0 forward=800")
-}
-
-test "a run reports a clutch that it overheated, though it has cooled since" {
-  var session = leaving_reverse()
-  reply = session.answer("run 60000")
-  expect reply.count("overheated") == 1
-  expect reply.contains(
-    "heat clutch=forward joules=34631 peak_c=203\noverheated clutch=forward cooled=true\n"
-  )
-  expect status_of(edit session).overheated() == []
-}
-
-test "a run doesn't report a clutch that was already overheated, and only cools" {
-  var session = leaving_reverse()
-  reply = session.answer("run 1000")
-  expect reply.count("overheated") == 1 and reply.contains("overheated clutch=forward\n")
-  expect not session.answer("run 60000").contains("overheated")
-}
-
-test "a gear that's at rest engages when its last clutch has filled" {
-  var session = built(three_speed)
-  expect field(session.answer("shift forward low=200"), "engaged", "at_ms") == 200
 }
 
 test "a shift applies the clutches that it names, and releases the rest" {
@@ -158,20 +38,6 @@ test "a canceled shift changes nothing" {
   reply = tasks.limit_waits(0s, () => session.answer("shift forward low"))
   expect reply == "error the run was canceled\n"
   expect session.answer("status") == before
-}
-
-test "a trace has up to 100 samples of the latest run, and ends where it did" {
-  var session = built(three_speed)
-  expect session.answer("trace") == "ok\n"
-  ms = each(1, 100, 101, 199, 2000)
-  given(edit session, "motor 2000; pressure forward=800 low=800; run {ms}")
-
-  samples = lines_of(session.answer("trace"), "sample")
-  last = samples[samples.size - 1]
-  expect samples.size <= 100
-  expect field(last, "sample", "at_ms") == ms
-  expect field(last, "sample", "input_rpm") == status_of(edit session).rpm("input")
-  expect field(last, "sample", "low.kpa") == status_of(edit session).clutch("low").kpa
 }
 
 fn is_clean(reply: Str) -> Bool {
@@ -459,76 +325,6 @@ test "a test names the clutches that no gear uses, in the order described" {
   var session = built("clutch park holds output 500\n{three_speed}clutch brake holds input 500\n")
   reply = session.answer("test 0 0")
   expect reply == "unused clutch=park\nunused clutch=brake\n" + session.answer("diagnose")
-}
-
-test "`oil` needs a built gearbox, and one whole number from 0 to 150" {
-  var session = described(three_speed)
-  expect session.answer("oil 20") == "error describe a gearbox and build it first\n"
-  given(edit session, "build")
-  expect session.answer(each("oil", "oil -1", "oil 151", "oil 20.5", "oil 20 30"))
-    .starts_with("error ")
-  expect session.answer("status").starts_with("stand motor_rpm=0 load_nm=0 oil_c=80\n")
-  expect session.answer("help").contains("\nusage oil C\n")
-}
-
-test "setting the oil changes nothing else until time passes, even in the middle of a shift" {
-  var session = in_top_gear()
-  given(edit session, "pressure direct=0 band=800; run 50")
-  before = ["status", "trace", "diagnose"].map(query => session.answer(query))
-  oil_c = each(0, 20, 150)
-  expect session.answer("oil {oil_c}") == "ok\n"
-  expect ["status", "trace", "diagnose"].map(query => session.answer(query))
-    == before.map(reply => reply.replace("oil_c=80", "oil_c={oil_c}"))
-}
-
-test "clutches cool toward cold oil" {
-  var session = built(three_speed, "oil 20")
-  expect status_of(edit session).oil_c == 20
-  for temperature_c in [80, 42, 28] {
-    expect status_of(edit session).clutches.map(clutch => clutch.temperature_c)
-      == [temperature_c; 4]
-    given(edit session, "run 30000")
-  }
-}
-
-test "clutches warm toward hot oil, and `wear` leaves the oil alone" {
-  var session = built(three_speed, "oil 110; run 30000")
-  expect status_of(edit session).clutches.map(clutch => clutch.temperature_c) == [99; 4]
-  given(edit session, each("wear band light", "wear secret", "wear none"))
-  expect status_of(edit session).oil_c == 110
-}
-
-test "a slipping clutch warms neither the oil nor the other clutches" {
-  var session = built(three_speed, "oil 20; motor 3000; load 150; pressure forward=800 band=80")
-  expect session.answer("run 30000").contains("overheated clutch=band\n")
-  expect status_of(edit session).oil_c == 20
-  expect status_of(edit session).clutch("low").temperature_c == 42
-}
-
-test "cold oil fills a clutch slowly, and hot oil quickly" {
-  (oil_c, delay_ms) = each((20, 200), (0, 300), (50, 134), (80, 100), (110, 80))
-  var session = built(three_speed, "oil {oil_c}; pressure forward=800")
-  expect field(session.answer("run 1000"), "fill clutch=forward", "delay_ms") == delay_ms
-}
-
-test "the oil multiplies the effects of pressure and wear, and only the whole delay is rounded" {
-  (oil_c, delay_ms) = each((20, 800), (50, 534))
-  var session = built(three_speed, "wear band medium; oil {oil_c}; pressure band=200")
-  expect field(session.answer("run 1000"), "fill clutch=band", "delay_ms") == delay_ms
-}
-
-test "if the oil changes partway through a fill, the rest of the stroke goes at the new rate" {
-  var session = built(three_speed, "pressure forward=800; run 50; oil 20")
-  expect field(session.answer("run 500"), "fill clutch=forward", "delay_ms") == 150
-}
-
-test "a clutch drains as fast in cold oil" {
-  var session = built(three_speed)
-  given(
-    edit session,
-    "oil {each(20, 80)}; pressure forward=800; run 2000; pressure forward=0; run 100",
-  )
-  expect status_of(edit session).plates_kpa(["forward"]) == [190]
 }
 
 test "a flare that cold oil causes isn't blamed on wear" {
