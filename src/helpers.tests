@@ -37,3 +37,8 @@ pub fn number(reply: Str, start: Str, name: Str) -> Int {
 pub fn pick<T: Copy>(edit rng: random.Rng, choices: [T]) -> T { choices[rng.below(choices.size)] }
 
 pub const gear_set = "gearset single sun a 30 ring input 70 carrier output"
+
+// Whether a run's reply shows a gear that took hold with no flare or slip.
+pub fn is_clean(reply: Str) -> Bool {
+  reply.contains("engaged") and not reply.contains("flare") and not reply.contains("slip")
+}

@@ -1,4 +1,6 @@
+import ./helpers { examples, field, is_clean, three_speed }
 import ./ratio { Ratio }
+import ./scenes { built, given }
 
 // Each stretch has a time in ms, a whole ratio (0 for neutral) and the input's speed.
 // The output turns at 1000 rpm throughout.
@@ -45,4 +47,31 @@ test "each gear gets a second to take hold before it counts as slipping" {
 test "a gear holds while the input is within 20 rpm of its speed" {
   expect findings_of([(2000, 1, each(980.0, 1020.0))]) == Findings { engaged_at_ms: 1 }
   expect findings_of([(2000, 1, each(979.0, 1021.0))]) == Findings { slip_rpm: 21.0 }
+}
+
+test "a sound gearbox shifts cleanly at the standard pressure" {
+  (description, gears) = each(examples)
+  upward = gears[..gears.size - 1]
+  downward = upward[..upward.size - 1].reversed()
+  var session = built(description, "motor 2000; load {each(0, 50, 150, 400)}")
+  for clutches in upward + downward { expect is_clean(session.answer("shift {clutches}")) }
+}
+
+test "a shift flares if the new clutch fills late, whether from low pressure or a pause" {
+  var session = built(three_speed, "motor 2500; load 200; shift forward low")
+  reply = if each(true, false) {
+    session.answer("shift forward band=150")
+  } else {
+    given(edit session, "pressure low=0; run 300")
+    session.answer("shift forward band")
+  }
+
+  expect field(reply, "flare", "rise_rpm") is some(rpm) and rpm > 100
+}
+
+test "a clutch with too little pressure for the load slips" {
+  var session = built(three_speed, "motor 2500; load 200")
+  reply = session.answer("shift forward band=40")
+  expect field(reply, "slip", "rpm") is some(rpm) and rpm > 1000
+  expect not reply.contains("engaged")
 }
