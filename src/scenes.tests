@@ -1,5 +1,6 @@
 // The one way in which tests set their scenes. Any step that goes wrong fails the test.
-import ./helpers { three_speed }
+import random
+import ./helpers { lines_of, pick, three_speed }
 import ./session { Session }
 import ./stand { Stand }
 import ./wear { Wear }
@@ -70,4 +71,20 @@ pub fn in_top_gear() -> Session {
     three_speed,
     "motor 2500; load 100; shift forward low; shift forward band; shift forward direct",
   )
+}
+
+// Works the stand hard, which may overheat a clutch and rule out some wears, and then lets it
+// slow down, which usually brings it to rest.
+pub fn abuse(edit session: Session, edit rng: random.Rng) {
+  gears = lines_of(session.answer("chart"), "gear ")
+  if gears.is_empty() { return }
+
+  (_, clutches) = pick(edit rng, gears).cut_text("clutches=")
+  names = (clutches else panic("a gear lists its clutches")).split(',').filter(name => name != "")
+  settings = names.map(name => "{name}={pick(edit rng, [50, 200, 800])}").join(" ")
+  given(edit session, "motor {pick(edit rng, [500, 3000])}; load {pick(edit rng, [100, 2000])}")
+
+  // An earlier call may have overheated one of these clutches.
+  _ = attempt(edit session, "shift {settings}")
+  given(edit session, "motor 0; load {pick(edit rng, [0, 10_000, 10_000])}; shift")
 }
