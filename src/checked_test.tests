@@ -3,6 +3,11 @@ import ./helpers { field, lines_of }
 import ./session { Session }
 import ./status { Status, status_of }
 
+// Returns the commands that the reply to a test lists.
+pub fn steps_of(reply: Str) -> List<Text> {
+  lines_of(reply, "step ").map(line => Text(line.trim_prefix("step ")))
+}
+
 fn is_settled(diagnosis: Str) -> Bool {
   diagnosis == "ok verdict=sound\n"
     or (diagnosis.lines().size == 2 and diagnosis.ends_with("worn\n") and not diagnosis.has(','))
@@ -16,14 +21,13 @@ pub fn checked_test(edit session: Session, rpm: Int, nm: Int) -> Text {
   reply = session.answer("test {rpm} {nm}")
 
   var record = "", spent_ms = 0
-  for line in lines_of(reply, "step ") {
-    step = line.trim_prefix("step ")
+  for step in steps_of(reply) {
     before = status_of(edit by_hand)
     if is_settled(by_hand.answer("diagnose")) { expect record != "" and is_stopping(step) }
 
-    answer = by_hand.answer(step).lines().map(each_line => "{each_line}\n")
+    answer = by_hand.answer(step).lines().map(line => "{line}\n")
     expect answer[answer.size - 1].starts_with("ok")
-    record.add("{line}\n" + answer[..answer.size - 1].join(""))
+    record.add("step {step}\n" + answer[..answer.size - 1].join(""))
     if step.strip_prefix("run ") is some(ms) {
       spent_ms += ms.to_int() else panic("a run has a time")
       expect before.motor_rpm <= rpm and before.load_nm <= nm

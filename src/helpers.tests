@@ -3,6 +3,7 @@ import random
 
 pub const three_speed: Str = embed "../examples/three-speed.txt"
 pub const eight_speed: Str = embed "../examples/eight-speed.txt"
+pub const gear_set = "gearset single sun a 30 ring input 70 carrier output"
 
 // Each example's gears, from the lowest, with reverse last.
 pub const three_speed_gears: List<Text> = [
@@ -35,8 +36,6 @@ pub fn number(reply: Str, start: Str, name: Str) -> Int {
 }
 
 pub fn pick<T: Copy>(edit rng: random.Rng, choices: [T]) -> T { choices[rng.below(choices.size)] }
-
-pub const gear_set = "gearset single sun a 30 ring input 70 carrier output"
 
 // Whether a run's reply shows a gear that took hold with no flare or slip.
 pub fn is_clean(reply: Str) -> Bool {

@@ -96,6 +96,21 @@ test "an overlap that's locked doesn't stop a shift between forward gears" {
     .ends_with("\nok ratio=59/24 input_rpm=2495 output_rpm=1015\n")
 }
 
+const leave_top_gear = "motor 2500; shift forward direct; run 20000; pressure forward=0 direct=2000"
+
+test "an overlap that's locked is accepted, even if it can drain into reverse" {
+  var session = built(three_speed, "{leave_top_gear}; run 300")
+  expect status_of(edit session).clutch("forward").kpa == 11
+  expect session.answer("shift low=2000")
+    .ends_with("\nok ratio=neutral input_rpm=2496 output_rpm=2145\n")
+}
+
+test "the same shift is refused once the clutch that locked the overlap has drained" {
+  var session = built(three_speed, "{leave_top_gear}; run 400")
+  expect status_of(edit session).clutch("forward").kpa == 0
+  expect session.answer("shift low=2000") == draining_reverse_refusal
+}
+
 test "an overlap that's reverse is allowed while the output is stopped" {
   var session = built(three_speed, "motor 2500; load 100; shift direct=2000")
   expect status_of(edit session).output_rpm == 0

@@ -26,6 +26,14 @@ test "a typo keeps the connection open, and quit closes it" with scenarios {
   })
 }
 
+test "quit with more words is a mistake, which keeps the connection open" with scenarios {
+  with_server(() => {
+    expect send("a", three_speed + "build\n") == "ok\n".repeat(7)
+    expect send("a", "quit now\n") == "error usage: quit\n"
+    expect send("a", "inspect\n") == "ok wear=none\n"
+  })
+}
+
 test "a line that's too long closes the connection" with scenarios {
   with_server(() => {
     reply = write_bytes("a", "x".repeat(2000) + "\n", 1s)

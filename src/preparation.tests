@@ -1,6 +1,6 @@
 // When `test` waits, and when it turns the oil down.
 import random
-import ./checked_test { blames, checked_test, settled_as }
+import ./checked_test { blames, checked_test, settled_as, steps_of }
 import ./helpers { eight_speed, lines_of, number, pick, three_speed }
 import ./rehearsal
 import ./scenes { abuse, built, clutch_names, given, overheat_forward, stand_of, wear_commands }
@@ -58,6 +58,18 @@ test "a test turns hot oil down to cool an overheated clutch, and then puts it b
   var other = copy session
   expect checked_test(edit session, 2000, 150) == blames("band", "light")
   expect lines_of(other.answer("test"), "step oil") == ["step oil 80", "step oil 130"]
+}
+
+test "a test tries the gear without the overheated clutch, and only then waits in cooler oil" {
+  var session = built(three_speed, "{overheat_forward}; oil 130; wear band light")
+  steps = steps_of(session.answer("test"))
+  at = try steps.find("oil 80")
+
+  // Each round begins its pressures by holding one clutch back, at 1 kPa.
+  held_back = steps[..at].filter(step => step.words().any(word => word.ends_with("=1")))
+  expect held_back == ["pressure direct=1 low=2000", "pressure direct=2000 low=1"]
+  expect steps[at..at + 4] == ["oil 80", "run 60000", "run 24000", "oil 130"]
+  expect steps.last() == "load 2000"
 }
 
 test "a test leaves hot oil alone if no clutch is overheated" {

@@ -18,6 +18,21 @@ test "a gearbox is described, then built, then operated" {
   expect session.answer("ratio direct low") == "ok ratio=-24/11\n"
 }
 
+test "a command's form is checked first, then that there's a stand, and then its clutches" {
+  var session = described(three_speed)
+  expect session.answer("shift nope") == "error describe a gearbox and build it first\n"
+  expect session.answer("motor 10001") == "error a speed must be a whole number from 0 to 10000\n"
+  given(edit session, "build")
+  expect session.answer("shift nope") == "error there is no clutch named nope\n"
+  expect session.answer("pressure forward") == "error usage: pressure CLUTCH=KPA ...\n"
+}
+
+test "`ratio` can name a clutch twice, but `shift` can't" {
+  var session = built(three_speed)
+  expect session.answer("ratio forward forward low") == "ok ratio=59/24\n"
+  expect session.answer("shift forward forward") == "error clutch forward is named twice\n"
+}
+
 test "a shift applies the clutches that it names, and releases the rest" {
   var session = built(three_speed, "motor 2000; load 100; shift forward low")
   expect session.answer("shift forward band=600").contains("\nok ratio=35/24 ")

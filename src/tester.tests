@@ -1,7 +1,7 @@
 // Tests `test` through its replies. Its waits and its handling of the oil are in preparation.tests.
 import random
 import tasks
-import ./checked_test { blames, checked_test, settled_as }
+import ./checked_test { blames, checked_test, settled_as, steps_of }
 import ./gear_model { random_description }
 import ./helpers { eight_speed, lines_of, pick, three_speed }
 import ./scenes {
@@ -73,6 +73,39 @@ test "a test names the clutches that no gear uses, in the order described" {
   var session = built("clutch park holds output 500\n{three_speed}clutch brake holds input 500\n")
   reply = session.answer("test 0 0")
   expect reply == "unused clutch=park\nunused clutch=brake\n" + session.answer("diagnose")
+}
+
+test "a gearbox with no clutches has one gear, and is passed with no steps" {
+  var session = described("gearset single sun case 30 ring input 70 carrier output")
+  expect session.answer("chart") == "gear ratio=10/7 about=1.429 clutches=\nok\n"
+  given(edit session, "build")
+  expect session.answer("test") == "ok verdict=sound\n"
+}
+
+test "a light wear of `forward` takes just these two rounds" {
+  var session = built(three_speed, "wear forward light")
+  expect steps_of(session.answer("test")) == [
+    "load 150",
+    "motor 40",
+    "pressure forward=1 low=2000",
+    "run 2500",
+    "pressure forward=2000",
+    "run 20",
+    "run 10",
+    "motor 0",
+    "pressure forward=0 low=0",
+    "run 1000",
+    "motor 40",
+    "pressure forward=1 low=2000",
+    "run 2500",
+    "pressure forward=2000",
+    "run 50",
+    "run 10",
+    "motor 0",
+    "pressure forward=0 low=0",
+    "run 1000",
+    "load 0",
+  ]
 }
 
 const shuttle = """

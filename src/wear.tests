@@ -27,6 +27,20 @@ test "an inspection shows the latest wear" {
   expect session.answer("inspect").contains(" clutch=")
 }
 
+test "clutches can be named `none` and `secret`, and still be worn" {
+  var session = built("""
+    gearset single sun s 30 ring input 70 carrier output
+    clutch none holds s 300
+    clutch secret joins s input 300
+    """)
+  given(edit session, "wear none heavy")
+  expect session.answer("inspect") == "ok wear=heavy clutch=none\n"
+  given(edit session, "wear secret light")
+  expect session.answer("inspect") == "ok wear=light clutch=secret\n"
+  given(edit session, "wear none")
+  expect session.answer("inspect") == "ok wear=none\n"
+}
+
 test "a secret wear can be any grade of any clutch" {
   var session = built(three_speed), found = Set<Text>()
   for _ in 0..400 {
