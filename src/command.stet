@@ -1,14 +1,13 @@
 // Parses the lines that callers send. Every number's range is checked here.
 import ./controls {
-  Kpa, LoadNm, MotorRpm, OilC, max_kpa, max_load_nm, max_motor_rpm, max_oil_c, standard_kpa,
+  Kpa, Limits, LoadNm, MotorRpm, OilC, max_kpa, max_load_nm, max_motor_rpm, max_oil_c, standard_kpa,
 }
 import ./gearbox { ClutchPlan, GearSetPlan, Name, max_name_size, max_rating }
 import ./kinematics { Pinions, max_teeth }
 import ./rig { RunMs, max_run_ms }
 import ./wear { Wear }
 
-const default_test_rpm = 2000
-const default_test_nm = 150
+const default_limits: Limits = Limits { motor_rpm: 2000, load_nm: 150 }
 
 pub type Command =
   | gear_set(GearSetPlan)
@@ -17,7 +16,7 @@ pub type Command =
   | chart
   | build
   | operate(Operation)
-  | test(MotorRpm, LoadNm)
+  | test(Limits)
   | help
 
 // A command that does one thing to a built gearbox.
@@ -124,8 +123,8 @@ fn parse_arguments(verb: Verb, words: [Str]) -> Command? {
     (:wear, ["secret"]) => :operate(:wear_secretly)
     (:wear, ["none"]) => :operate(:repair)
     (:diagnose, []) => :operate(:diagnose)
-    (:test, []) => :test(default_test_rpm, default_test_nm)
-    (:test, [rpm, nm]) => :test(parse_speed(rpm), parse_load(nm))
+    (:test, []) => :test(default_limits)
+    (:test, [rpm, nm]) => :test(Limits { motor_rpm: parse_speed(rpm), load_nm: parse_load(nm) })
     (:inspect, []) => :operate(:inspect)
     (:help, []) => :help
     else => none

@@ -20,8 +20,14 @@ pub data Controls {
   pressures: List<Kpa>,  // indexed by ClutchId
 }
 
-// The highest speed and load at which a test may let time pass, and the oil as the caller set it.
-pub data Limits { motor_rpm: MotorRpm, load_nm: LoadNm, oil_c: OilC }
+// The highest speed and load at which a test may let time pass.
+pub data Limits { motor_rpm: MotorRpm, load_nm: LoadNm }
+
+// The load and the oil as the caller set them, which a test has to put back.
+pub data Setup { load_nm: LoadNm, oil_c: OilC }
+
+// What a test has to keep to.
+pub data Terms { limits: Limits, setup: Setup }
 
 // Whether the motor is off and no clutch is applied.
 pub fn Controls.is_idle(self) -> Bool { @motor_rpm == 0 and @pressures.all(kpa => kpa == 0) }

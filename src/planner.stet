@@ -1,6 +1,6 @@
 // Chooses a test's steps, a round at a time. It's given the description, the controls and the
 // diagnosis, and never the stand, so it can't see the real wear.
-import ./controls { Controls, Limits, LoadNm, MotorRpm, max_load_nm, max_motor_rpm }
+import ./controls { Controls, LoadNm, MotorRpm, Terms, max_load_nm, max_motor_rpm }
 import ./diagnosis { Diagnosis }
 import ./gearbox { ClutchId, Gearbox, max_rating }
 import ./monitor { holding_rpm }
@@ -26,18 +26,19 @@ const efforts: List<(MotorRpm, LoadNm)> = [
 const gears_per_clutch = 3
 
 pub type Planner {
-  pub readonly limits: Limits,
+  pub readonly terms: Terms,
   probes: List<Probe>,  // those that may still tell something, in the order that they're tried
   pub readonly spent_ms: Int = 0,
 }
   claim @spent_ms <= max_test_ms
 
-pub fn Planner.new(box: Gearbox, possible: [Model], limits: Limits) -> Planner {
+pub fn Planner.new(box: Gearbox, possible: [Model], terms: Terms) -> Planner {
   gears = box.chart().map(gear => gear.clutches)
-  too_hot = gears.filter(gear => possible.any(model => model.needs_cooler_oil(gear, limits.oil_c)))
+  too_hot =
+    gears.filter(gear => possible.any(model => model.needs_cooler_oil(gear, terms.setup.oil_c)))
   var probes = List<Probe>()
   for (rpm, nm) in efforts {
-    (motor_rpm, load_nm) = (min(rpm, limits.motor_rpm), min(nm, limits.load_nm))
+    (motor_rpm, load_nm) = (min(rpm, terms.limits.motor_rpm), min(nm, terms.limits.load_nm))
 
     // Even a stalled gear wouldn't count as slipping.
     if F64(motor_rpm) <= holding_rpm { continue }
@@ -49,7 +50,7 @@ pub fn Planner.new(box: Gearbox, possible: [Model], limits: Limits) -> Planner {
   }
 
   // The oil is only turned down if the other probes leave something unsettled.
-  Planner { limits, probes: probes.sorted_by(probe => too_hot.has(probe.gear)) }
+  Planner { terms, probes: probes.sorted_by(probe => too_hot.has(probe.gear)) }
 }
 
 // A weak clutch would hide the one that's tested, so this prefers gears whose others are strong.
@@ -76,12 +77,12 @@ pub fn Planner.next_round(
   evidence: Diagnosis,
   settings: Controls,
 ) -> List<Step>? {
-  claim @limits == old @limits
+  claim @terms == old @terms
   claim @spent_ms == old @spent_ms + total_ms(result else [])
   claim if result is some(steps) {
     every candidate in evidence.candidates {
       model = Model { condition: candidate.condition, settings, state: candidate.state.value }
-      if model.is_at_rest() { model.allows(box, @limits, steps) }
+      if model.is_at_rest() { model.allows(box, @terms, steps) }
     }
   }
 
@@ -90,9 +91,9 @@ pub fn Planner.next_round(
   next = try @probes.first()
   possible = rehearsal.models(evidence, settings)
   if not evidence.grades(next.clutch).is_empty()
-      and next.steps(box, possible, @limits.oil_c) is some(steps) {
+      and next.steps(box, possible, @terms.setup.oil_c) is some(steps) {
     end_ms = @spent_ms + steps.sum(step => step.duration_ms())
-    if end_ms <= max_test_ms and rehearsal.is_safe(box, possible, @limits, steps) {
+    if end_ms <= max_test_ms and rehearsal.is_safe(box, possible, @terms, steps) {
       @spent_ms = end_ms
       return steps
     }

@@ -1,6 +1,6 @@
 // Decides whether a test may take some steps, by trying them on every gearbox that could be the one
 // on the stand. It isn't told which one that is.
-import ./controls { Controls, Kpa, Limits, LoadNm, MotorRpm, OilC, standard_oil_c }
+import ./controls { Controls, Kpa, LoadNm, MotorRpm, OilC, Terms, standard_oil_c }
 import ./diagnosis { Diagnosis }
 import ./gearbox { ClutchId, Gearbox }
 import ./interlocks
@@ -52,34 +52,35 @@ fn is_oil_allowed(settings: Controls, callers_c: OilC) -> Bool {
 }
 
 // Returns none if the step would be refused, go beyond the limits or overheat a clutch.
-pub fn Model.after(take self, box: Gearbox, limits: Limits, step: Step) -> Model? {
+pub fn Model.after(take self, box: Gearbox, terms: Terms, step: Step) -> Model? {
   if step is :pressure(pressures)
       and interlocks.refusal(box, @settings, @state, pressures) is not none {
     return none
   }
 
   settings = step.applied_to(@settings)
-  if not is_oil_allowed(settings, limits.oil_c) { return none }
+  if not is_oil_allowed(settings, terms.setup.oil_c) { return none }
   :run(ms) = step else return Model { ..self, settings }
+  limits = terms.limits
   if @settings.motor_rpm > limits.motor_rpm or @settings.load_nm > limits.load_nm { return none }
   state = rig.run(@state, box, @condition, @settings, ms).rig
   if state.overheatings() == @state.overheatings() { Model { ..self, state } } else { none }
 }
 
 // Whether every step can be taken in turn, and the last leaves the model at rest.
-pub spec fn Model.allows(self, box: Gearbox, limits: Limits, steps: [Step]) -> Bool {
+pub spec fn Model.allows(self, box: Gearbox, terms: Terms, steps: [Step]) -> Bool {
   first = steps.first() else return @is_at_rest()
-  @after(box, limits, first) is some(next) and next.allows(box, limits, steps[1..])
+  @after(box, terms, first) is some(next) and next.allows(box, terms, steps[1..])
 }
 
-fn Model.comes_through(self, box: Gearbox, limits: Limits, steps: [Step]) -> Bool {
-  claim if result { @allows(box, limits, steps) }
+fn Model.comes_through(self, box: Gearbox, terms: Terms, steps: [Step]) -> Bool {
+  claim if result { @allows(box, terms, steps) }
 
   var model = self
   for at, step in steps {
-    invariant if model.allows(box, limits, steps[at..]) { @allows(box, limits, steps) }
+    invariant if model.allows(box, terms, steps[at..]) { @allows(box, terms, steps) }
 
-    model = model.after(box, limits, step) else return false
+    model = model.after(box, terms, step) else return false
   }
 
   model.is_at_rest()
@@ -87,10 +88,10 @@ fn Model.comes_through(self, box: Gearbox, limits: Limits, steps: [Step]) -> Boo
 
 // Whether the steps take the stand from rest to rest with no harm, whatever its wear. A model that
 // isn't at rest to begin with can't be the real one, so what happens to it doesn't matter.
-pub fn is_safe(box: Gearbox, possible: [Model], limits: Limits, steps: [Step]) -> Bool {
+pub fn is_safe(box: Gearbox, possible: [Model], terms: Terms, steps: [Step]) -> Bool {
   claim every model in possible {
-    if result and model.is_at_rest() { model.allows(box, limits, steps) }
+    if result and model.is_at_rest() { model.allows(box, terms, steps) }
   }
 
-  possible.all(model => not model.is_at_rest() or model.comes_through(box, limits, steps))
+  possible.all(model => not model.is_at_rest() or model.comes_through(box, terms, steps))
 }

@@ -1,7 +1,7 @@
 // One caller's session, which turns each line into its reply without using the network.
 import cores
 import ./command { Command, Operation, Setting }
-import ./controls { Controls, Kpa, Limits, LoadNm, MotorRpm }
+import ./controls { Controls, Kpa, Limits, Setup, Terms }
 import ./gearbox { DescriptionError, Gearbox, Name }
 import ./interlocks { Refusal }
 import ./replies
@@ -44,7 +44,7 @@ pub fn Session.answer(edit self, line: Str) -> Text uses Random, tasks {
       and bench.refusal(pressures) is some(reason) {
     result == "refused {reason}\n" or result == "error the run was canceled\n"
   } else if old self is :built(bench)
-      and command.parse(line) returns some(:test(_, _))
+      and command.parse(line) returns some(:test(_))
       and not bench.is_at_rest() {
     result == "refused {Refusal.running}\n"
   } else {
@@ -63,7 +63,7 @@ pub fn Session.answer(edit self, line: Str) -> Text uses Random, tasks {
 
   // A stand that's at rest is tested.
   claim if old self is :built(bench)
-      and command.parse(line) returns some(:test(_, _))
+      and command.parse(line) returns some(:test(_))
       and bench.is_at_rest() {
     replies.is_success(result) or result == "error the run was canceled\n"
   }
@@ -73,9 +73,9 @@ pub fn Session.answer(edit self, line: Str) -> Text uses Random, tasks {
   claim if old self is :built(before) {
     if command.parse(line) returns some(:operate(operation)) and replies.is_success(result) {
       self is :built(after) and is_carried_out(operation, before, after)
-    } else if command.parse(line) returns some(:test(rpm, nm)) and replies.is_success(result) {
+    } else if command.parse(line) returns some(:test(limits)) and replies.is_success(result) {
       self is :built(after)
-        and is_tested(before, after, rpm, nm)
+        and is_tested(before, after, limits)
         and result.ends_with(replies.suspects(after.box, after.evidence))
     } else {
       identical(self, old self)
@@ -136,8 +136,9 @@ spec fn is_carried_out(operation: Operation, before: Stand, after: Stand) -> Boo
 }
 
 // What a test that succeeds does to the stand, and what it leaves alone.
-spec fn is_tested(before: Stand, after: Stand, motor_rpm: MotorRpm, load_nm: LoadNm) -> Bool {
-  tester.is_unharmed(after, before, Limits { motor_rpm, load_nm, oil_c: before.controls.oil_c })
+spec fn is_tested(before: Stand, after: Stand, limits: Limits) -> Bool {
+  setup = Setup { load_nm: before.controls.load_nm, oil_c: before.controls.oil_c }
+  tester.is_unharmed(after, before, Terms { limits, setup })
     and tester.run_ms(after) - tester.run_ms(before) <= 10 * 60 * 1000
     and after.is_at_rest()
     and after.controls.load_nm == before.controls.load_nm
@@ -183,9 +184,9 @@ fn Session.perform(edit self, request: Command) -> Text {
       :built(bench) = edit self else fail SessionError.not_built
       operate(edit bench, operation)
     }
-    :test(rpm, nm) => {
+    :test(limits) => {
       :built(bench) = edit self else fail SessionError.not_built
-      run_test(edit bench, rpm, nm)
+      run_test(edit bench, limits)
     }
     :ratio(names) => replies.ratio(@box().gearing(@box().find_clutches(names)))
     :chart => replies.chart(@box())
@@ -283,8 +284,8 @@ fn run(edit bench: Stand, pressures: List<Kpa>, duration_ms: RunMs) -> Text {
 
 // Like a run, a test works on a copy and on another thread. Other callers' work gets a turn there
 // after each round.
-fn run_test(edit bench: Stand, motor_rpm: MotorRpm, load_nm: LoadNm) -> Text {
-  claim if succeeds { is_tested(old bench, bench, motor_rpm, load_nm) }
+fn run_test(edit bench: Stand, limits: Limits) -> Text {
+  claim if succeeds { is_tested(old bench, bench, limits) }
   claim if succeeds {
     result.ends_with(replies.suspects(bench.box, bench.evidence))
   }
@@ -298,10 +299,9 @@ fn run_test(edit bench: Stand, motor_rpm: MotorRpm, load_nm: LoadNm) -> Text {
 
   if not bench.is_at_rest() { fail Refusal.running }
 
-  limits = Limits { motor_rpm, load_nm, oil_c: bench.controls.oil_c }
   var job = Tester(copy bench, limits)
   while not job.is_finished {
-    invariant identical(job.start, bench) and job.plan.limits == limits
+    invariant identical(job.start, bench) and job.plan.terms.limits == limits
 
     job = advanced(job)
   }
@@ -313,7 +313,7 @@ fn run_test(edit bench: Stand, motor_rpm: MotorRpm, load_nm: LoadNm) -> Text {
 fn advanced(job: Tester) -> Tester {
   claim succeeds or fails :canceled
   claim if succeeds {
-    identical(result.start, job.start) and result.plan.limits == job.plan.limits
+    identical(result.start, job.start) and result.plan.terms == job.plan.terms
   }
 
   finished = cores.compute(() => {

@@ -1,5 +1,5 @@
 // A test in progress. It carries out the planner's steps on the stand, and keeps their record.
-import ./controls { Controls, Limits, LoadNm, OilC }
+import ./controls { Controls, Limits, OilC, Setup, Terms }
 import ./planner { Planner }
 import ./rehearsal { Model, Step, total_ms }
 import ./replies
@@ -8,32 +8,33 @@ import ./stand { Stand }
 pub type Tester {
   pub readonly bench: Stand,
   pub readonly plan: Planner,
-  first_load_nm: LoadNm,
   pub readonly record: Text = "",
   pub readonly is_finished: Bool = false,
   pub readonly start: ProofOnly<Stand>,
 }
-  claim @bench.is_at_rest() and is_unharmed(@bench, @start, @plan.limits)
+  claim @bench.is_at_rest() and is_unharmed(@bench, @start, @plan.terms)
   claim run_ms(@bench) == run_ms(@start) + @plan.spent_ms
   claim is_record(@record)
-  claim @first_load_nm == @start.controls.load_nm
-  claim if @is_finished {
-    @bench.controls.load_nm == @first_load_nm and @bench.controls.oil_c == @plan.limits.oil_c
-  }
+  claim is_set_up(@start.controls, @plan.terms.setup)
+  claim if @is_finished { is_set_up(@bench.controls, @plan.terms.setup) }
+
+spec fn is_set_up(settings: Controls, setup: Setup) -> Bool {
+  settings.load_nm == setup.load_nm and settings.oil_c == setup.oil_c
+}
 
 // Whether this is the same gearbox with the same diagnosis going on, and since `before` every run
 // has kept to the limits, and no clutch has become overheated, even for a moment.
-pub spec fn is_unharmed(after: Stand, before: Stand, limits: Limits) -> Bool {
+pub spec fn is_unharmed(after: Stand, before: Stand, terms: Terms) -> Bool {
   identical(after.box, before.box)
     and after.condition == before.condition
-    and respects_oil(after.controls, limits.oil_c)
+    and respects_oil(after.controls, terms.setup.oil_c)
     and identical(after.evidence.start, before.evidence.start)
     and before.evidence.runs.is_prefix_of(after.evidence.runs)
     and (every at in before.evidence.runs.size..after.evidence.runs.size {
       settings = after.evidence.runs[at].settings
-      settings.motor_rpm <= limits.motor_rpm
-        and settings.load_nm <= limits.load_nm
-        and respects_oil(settings, limits.oil_c)
+      settings.motor_rpm <= terms.limits.motor_rpm
+        and settings.load_nm <= terms.limits.load_nm
+        and respects_oil(settings, terms.setup.oil_c)
     })
     and every id, pack in after.state.packs {
       pack.overheatings == before.state.packs[id].overheatings
@@ -61,12 +62,13 @@ spec fn model_of(bench: Stand) -> Model {
 }
 
 pub fn Tester.new(take bench: Stand, limits: Limits) -> Tester {
-  proved require bench.is_at_rest() and limits.oil_c == bench.controls.oil_c
-  claim identical(result.start, bench) and result.plan.limits == limits
+  proved require bench.is_at_rest()
+  claim identical(result.start, bench) and result.plan.terms.limits == limits
 
+  setup = Setup { load_nm: bench.controls.load_nm, oil_c: bench.controls.oil_c }
+  possible = rehearsal.models(bench.evidence, bench.controls)
   Tester {
-    plan: Planner(bench.box, rehearsal.models(bench.evidence, bench.controls), limits),
-    first_load_nm: bench.controls.load_nm,
+    plan: Planner(bench.box, possible, Terms { limits, setup }),
     start: proof_only(bench),
     bench,
   }
@@ -76,48 +78,48 @@ pub fn Tester.new(take bench: Stand, limits: Limits) -> Tester {
 pub fn Tester.advance(edit self) {
   require not @is_finished
   claim succeeds  // No step is refused.
-  claim identical(@start, old @start) and @plan.limits == old @plan.limits
+  claim identical(@start, old @start) and @plan.terms == old @plan.terms
 
   if @plan.next_round(@bench.box, @bench.evidence, @bench.controls) is some(steps) {
-    @record.add(carry_out_round(edit @bench, @plan.limits, steps))
+    @record.add(carry_out_round(edit @bench, @plan.terms, steps))
     return
   }
 
-  if @bench.controls.oil_c != @plan.limits.oil_c {
-    @record.add(carry_out(edit @bench, @plan.limits, :oil(@plan.limits.oil_c)))
+  if @bench.controls.oil_c != @plan.terms.setup.oil_c {
+    @record.add(carry_out(edit @bench, @plan.terms, :oil(@plan.terms.setup.oil_c)))
   }
 
-  if @bench.controls.load_nm != @first_load_nm {
-    @record.add(carry_out(edit @bench, @plan.limits, :load(@first_load_nm)))
+  if @bench.controls.load_nm != @plan.terms.setup.load_nm {
+    @record.add(carry_out(edit @bench, @plan.terms, :load(@plan.terms.setup.load_nm)))
   }
 
   @is_finished = true
 }
 
-fn carry_out_round(edit bench: Stand, limits: Limits, steps: [Step]) -> Text {
-  proved require model_of(bench).allows(bench.box, limits, steps)
-  proved require respects_oil(bench.controls, limits.oil_c)
+fn carry_out_round(edit bench: Stand, terms: Terms, steps: [Step]) -> Text {
+  proved require model_of(bench).allows(bench.box, terms, steps)
+  proved require respects_oil(bench.controls, terms.setup.oil_c)
   claim succeeds and is_record(result)
-  claim bench.is_at_rest() and is_unharmed(bench, old bench, limits)
+  claim bench.is_at_rest() and is_unharmed(bench, old bench, terms)
   claim run_ms(bench) == run_ms(old bench) + total_ms(steps)
 
   var lines = ""
   for at, step in steps {
     // The stand keeps to its rehearsal, so the steps that are left stay safe.
-    invariant model_of(bench).allows(bench.box, limits, steps[at..])
+    invariant model_of(bench).allows(bench.box, terms, steps[at..])
 
-    lines.add(carry_out(edit bench, limits, step))
+    lines.add(carry_out(edit bench, terms, step))
   }
 
   lines
 }
 
 // Returns the step's lines in the record. The stand does just what its model did in the rehearsal.
-fn carry_out(edit bench: Stand, limits: Limits, step: Step) -> Text {
-  proved require model_of(bench).after(bench.box, limits, step) is not none
-  claim identical(some(model_of(bench)), model_of(old bench).after(bench.box, limits, step))
+fn carry_out(edit bench: Stand, terms: Terms, step: Step) -> Text {
+  proved require model_of(bench).after(bench.box, terms, step) is not none
+  claim identical(some(model_of(bench)), model_of(old bench).after(bench.box, terms, step))
   claim succeeds and is_record(result)
-  claim is_unharmed(bench, old bench, limits)
+  claim is_unharmed(bench, old bench, terms)
   claim run_ms(bench) == run_ms(old bench) + step.duration_ms()
 
   heading = replies.step(bench, step)
