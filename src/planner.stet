@@ -25,6 +25,11 @@ const efforts: List<(MotorRpm, LoadNm)> = [
 // A chart can have hundreds of gears, and each probe takes time to work out, even if it's no use.
 const gears_per_clutch = 3
 
+pub type Round =
+  | steps(List<Step>)  // These take the stand from rest to rest.
+  | dropped_probe      // Finding that a probe is no use takes time too, so it counts as a round.
+  | finished           // There's no more to learn.
+
 pub type Planner {
   pub readonly terms: Terms,
   probes: List<Probe>,  // those that may still tell something, in the order that they're tried
@@ -69,36 +74,35 @@ fn best_gears(
   ranked.first_items(gears_per_clutch)
 }
 
-// Returns steps that take the stand from rest to rest, or none when there's no more to learn. A
-// probe is repeated for as long as it's useful and safe. The round that drops it has no steps.
+// A probe is repeated for as long as it's useful and safe, and then it's dropped.
 pub fn Planner.next_round(
   edit self,
   box: Gearbox,
   evidence: Diagnosis,
   settings: Controls,
-) -> List<Step>? {
+) -> Round {
   claim @terms == old @terms
-  claim @spent_ms == old @spent_ms + total_ms(result else [])
-  claim if result is some(steps) {
+  claim @spent_ms == old @spent_ms + if result is :steps(steps) { total_ms(steps) } else { 0 }
+  claim if result is :steps(steps) {
     every candidate in evidence.candidates {
       model = Model { condition: candidate.condition, settings, state: candidate.state.value }
       if model.is_at_rest() { model.allows(box, @terms, steps) }
     }
   }
 
-  if evidence.candidates.size == 1 { return none }
+  if evidence.candidates.size == 1 { return :finished }
 
-  next = try @probes.first()
+  next = @probes.first() else return :finished
   possible = rehearsal.models(evidence, settings)
   if not evidence.grades(next.clutch).is_empty()
       and next.steps(box, possible, @terms.setup.oil_c) is some(steps) {
     end_ms = @spent_ms + steps.sum(step => step.duration_ms())
     if end_ms <= max_test_ms and rehearsal.is_safe(box, possible, @terms, steps) {
       @spent_ms = end_ms
-      return steps
+      return :steps(steps)
     }
   }
 
   _ = @probes.remove(0)
-  []
+  :dropped_probe
 }

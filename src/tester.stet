@@ -80,10 +80,15 @@ pub fn Tester.advance(edit self) {
   claim succeeds  // No step is refused.
   claim identical(@start, old @start) and @plan.terms == old @plan.terms
 
-  if @plan.next_round(@bench.box, @bench.evidence, @bench.controls) is some(steps) {
-    @record.add(carry_out_round(edit @bench, @plan.terms, steps))
-    return
+  match @plan.next_round(@bench.box, @bench.evidence, @bench.controls) {
+    :steps(steps) => @record.add(carry_out_round(edit @bench, @plan.terms, steps))
+    :dropped_probe => {}
+    :finished => @finish()
   }
+}
+
+fn Tester.finish(edit self) {
+  require not @is_finished
 
   if @bench.controls.oil_c != @plan.terms.setup.oil_c {
     @record.add(carry_out(edit @bench, @plan.terms, :oil(@plan.terms.setup.oil_c)))
