@@ -1,9 +1,10 @@
 // Chooses a test's steps, a round at a time. It's given the description, the controls and the
 // diagnosis, and never the stand, so it can't see the real wear.
-import ./controls { Controls, LoadNm, MotorRpm, Terms, max_load_nm, max_motor_rpm }
+import ./controls { Controls, LoadNm, MotorRpm, OilC, Terms, max_load_nm, max_motor_rpm }
 import ./diagnosis { Diagnosis }
 import ./gearbox { ClutchId, Gearbox, max_rating }
 import ./monitor { holding_rpm }
+import ./preparation
 import ./probe { Probe }
 import ./rehearsal { Model, Step, max_test_ms, total_ms }
 
@@ -39,8 +40,7 @@ pub type Planner {
 
 pub fn Planner.new(box: Gearbox, possible: [Model], terms: Terms) -> Planner {
   gears = box.chart().map(gear => gear.clutches)
-  too_hot =
-    gears.filter(gear => possible.any(model => model.needs_cooler_oil(gear, terms.setup.oil_c)))
+  last_resorts = preparation.last_resorts(gears, possible, terms.setup.oil_c)
   var probes = List<Probe>()
   for (rpm, nm) in efforts {
     (motor_rpm, load_nm) = (min(rpm, terms.limits.motor_rpm), min(nm, terms.limits.load_nm))
@@ -48,27 +48,26 @@ pub fn Planner.new(box: Gearbox, possible: [Model], terms: Terms) -> Planner {
     // Even a stalled gear wouldn't count as slipping.
     if F64(motor_rpm) <= holding_rpm { continue }
     for clutch in 0..box.clutches.size {
-      for gear in best_gears(box, gears, too_hot, clutch) {
+      for gear in best_gears(box, gears, last_resorts, clutch) {
         probes.push_unique(Probe { clutch, gear, motor_rpm, load_nm })
       }
     }
   }
 
-  // The oil is only turned down if the other probes leave something unsettled.
-  Planner { terms, probes: probes.sorted_by(probe => too_hot.has(probe.gear)) }
+  Planner { terms, probes: probes.sorted_by(probe => last_resorts.has(probe.gear)) }
 }
 
 // A weak clutch would hide the one that's tested, so this prefers gears whose others are strong.
-// Gears that need cooler oil come last.
+// Any last resort comes after the rest.
 fn best_gears(
   box: Gearbox,
   gears: [List<ClutchId>],
-  too_hot: [List<ClutchId>],
+  last_resorts: [List<ClutchId>],
   clutch: ClutchId,
 ) -> List<List<ClutchId>> {
   ranked = gears.filter(gear => gear.has(clutch)).sorted_by(gear => {
     ratings = gear.filter(id => id != clutch).map(id => box.clutches[id].rating)
-    (too_hot.has(gear), -(ratings.min() else max_rating))
+    (last_resorts.has(gear), -(ratings.min() else max_rating))
   })
 
   ranked.first_items(gears_per_clutch)
@@ -95,7 +94,7 @@ pub fn Planner.next_round(
   next = @probes.first() else return :finished
   possible = rehearsal.models(evidence, settings)
   if not evidence.grades(next.clutch).is_empty()
-      and next.steps(box, possible, @terms.setup.oil_c) is some(steps) {
+      and propose(next, box, possible, @terms.setup.oil_c) is some(steps) {
     end_ms = @spent_ms + steps.sum(step => step.duration_ms())
     if end_ms <= max_test_ms and rehearsal.is_safe(box, possible, @terms, steps) {
       @spent_ms = end_ms
@@ -105,4 +104,12 @@ pub fn Planner.next_round(
 
   _ = @probes.remove(0)
   :dropped_probe
+}
+
+// Returns a wait if the stand isn't ready for the probe, and otherwise its stall test.
+fn propose(next: Probe, box: Gearbox, possible: [Model], callers_c: OilC) -> List<Step>? {
+  match preparation.prepare(box, possible, next.gear, next.load_nm, callers_c) {
+    :wait(steps) => steps
+    :ready(round) => next.stall_test(box, round, callers_c)
+  }
 }

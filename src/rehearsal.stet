@@ -2,7 +2,7 @@
 // on the stand. It isn't told which one that is.
 import ./controls { Controls, Kpa, LoadNm, MotorRpm, OilC, Terms, standard_oil_c }
 import ./diagnosis { Diagnosis }
-import ./gearbox { ClutchId, Gearbox }
+import ./gearbox { Gearbox }
 import ./interlocks
 import ./rig { Rig, RunMs }
 import ./wear { Condition }
@@ -39,11 +39,6 @@ pub fn models(evidence: Diagnosis, settings: Controls) -> List<Model> {
 }
 
 pub fn Model.is_at_rest(self) -> Bool { @state.is_at_rest(@settings) }
-
-// Whether the gear has an overheated clutch, which would cool slowly in the caller's oil, or never.
-pub fn Model.needs_cooler_oil(self, gear: [ClutchId], callers_c: OilC) -> Bool {
-  callers_c > standard_oil_c and gear.any(id => @state.packs[id].is_overheated)
-}
 
 // The gearbox is only tried in the caller's oil, but hot oil may be turned down in between.
 fn is_oil_allowed(settings: Controls, callers_c: OilC) -> Bool {

@@ -1,6 +1,7 @@
 // A test in progress. It carries out the planner's steps on the stand, and keeps their record.
 import ./controls { Controls, Limits, OilC, Setup, Terms }
 import ./planner { Planner }
+import ./preparation
 import ./rehearsal { Model, Step, total_ms }
 import ./replies
 import ./stand { Stand }
@@ -90,12 +91,8 @@ pub fn Tester.advance(edit self) {
 fn Tester.finish(edit self) {
   require not @is_finished
 
-  if @bench.controls.oil_c != @plan.terms.setup.oil_c {
-    @record.add(carry_out(edit @bench, @plan.terms, :oil(@plan.terms.setup.oil_c)))
-  }
-
-  if @bench.controls.load_nm != @plan.terms.setup.load_nm {
-    @record.add(carry_out(edit @bench, @plan.terms, :load(@plan.terms.setup.load_nm)))
+  while preparation.next_to_put_back(@bench.controls, @plan.terms.setup) is some(step) {
+    @record.add(carry_out(edit @bench, @plan.terms, step))
   }
 
   @is_finished = true
