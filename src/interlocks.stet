@@ -5,13 +5,7 @@ import ./kinematics { output }
 import ./pack { cooled_c }
 import ./rig { Rig }
 
-pub type Refusal =
-  | locked
-  | locked_while_draining
-  | reverse
-  | reverse_while_draining
-  | overheated(Name)
-  | running  // only for a test
+pub type Refusal = locked | locked_while_draining | reverse | reverse_overlap | overheated(Name)
 
 Refusal is Shown {
   fn text(self) -> Text {
@@ -20,12 +14,10 @@ Refusal is Shown {
       :locked_while_draining =>
         "locked: a clutch is still draining, and the overlap would lock the gearbox"
       :reverse => "reverse: the output is still turning forward"
-      :reverse_while_draining =>
+      :reverse_overlap =>
         "reverse: a clutch has to drain first, as the output is still turning forward, and the "
           + "overlap is reverse while that clutch is still draining"
       :overheated(name) => "overheated: clutch {name} has to cool to {cooled_c} C"
-      :running =>
-        "running: a test needs the motor at 0, the output stopped and every clutch drained"
     }
   }
 }
@@ -52,7 +44,7 @@ pub fn refusal(box: Gearbox, settings: Controls, state: Rig, pressures: [Kpa]) -
   } else if is_raised and box.is_reverse(applied(pressures)) and state.train.rpm(output) >= 0.5 {
     result is some(:reverse)
   } else if is_raised and box.is_reverse(overlap) and state.train.rpm(output) >= 0.5 {
-    result is some(:reverse_while_draining)
+    result is some(:reverse_overlap)
   } else if is_raised and uses_hot_clutch {
     result is some(:overheated(name)) and any id, clutch in box.clutches {
       clutch.name == name and pressures[id] > 0 and state.packs[id].is_overheated
@@ -75,7 +67,7 @@ pub fn refusal(box: Gearbox, settings: Controls, state: Rig, pressures: [Kpa]) -
 
   if is_turning_forward(state) {
     if gearing.is_reverse() { return :reverse }
-    if overlap_gearing.is_reverse() { return :reverse_while_draining }
+    if overlap_gearing.is_reverse() { return :reverse_overlap }
   }
 
   for id, kpa in pressures {

@@ -7,7 +7,7 @@ import ./interlocks { Refusal }
 import ./replies
 import ./rig { RunMs }
 import ./stand { Stand }
-import ./tester { Tester }
+import ./tester { NotAtRest, Tester }
 import ./wear
 
 const shift_ms = 2000
@@ -46,7 +46,7 @@ pub fn Session.answer(edit self, line: Str) -> Text uses Random, tasks {
   } else if old self is :built(bench)
       and command.parse(line) returns some(:test(_))
       and not bench.is_at_rest() {
-    result == "refused {Refusal.running}\n"
+    result == "refused {NotAtRest {}}\n"
   } else {
     not result.starts_with("refused")
   }
@@ -106,7 +106,11 @@ pub fn Session.answer(edit self, line: Str) -> Text uses Random, tasks {
   {
     @perform(command.parse(line) else return "")
   } catch e {
-    if e is Refusal(reason) { "refused {reason}\n" } else { "error {e}\n" }
+    match e {
+      Refusal(reason) => "refused {reason}\n"
+      NotAtRest(reason) => "refused {reason}\n"
+      else => "error {e}\n"
+    }
   }
 }
 
@@ -291,13 +295,9 @@ fn run_test(edit bench: Stand, limits: Limits) -> Text {
   }
 
   claim if fails { identical(bench, old bench) } else { replies.is_success(result) }
-  claim if (old bench).is_at_rest() {
-    succeeds or fails :canceled
-  } else {
-    fails Refusal(given) and given == :running
-  }
+  claim if (old bench).is_at_rest() { succeeds or fails :canceled } else { fails NotAtRest }
 
-  if not bench.is_at_rest() { fail Refusal.running }
+  if not bench.is_at_rest() { fail NotAtRest {} }
 
   var job = Tester(copy bench, limits)
   while not job.is_finished {

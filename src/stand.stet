@@ -115,7 +115,7 @@ pub fn Stand.set_pressures(edit self, pressures: List<Kpa>) {
 
   // A forward gear is never refused as reverse.
   claim if @box.gearing(applied(pressures)) is :gear(exact) and exact.numerator > 0 {
-    not fails :reverse and not fails :reverse_while_draining
+    not fails :reverse and not fails :reverse_overlap
   }
 
   // An overheated clutch never gets more pressure.

@@ -6,6 +6,15 @@ import ./rehearsal { Model, Step, total_ms }
 import ./replies
 import ./stand { Stand }
 
+// The one reason for which a test is refused.
+pub data NotAtRest {}
+
+NotAtRest is Shown {
+  fn text(self) -> Text {
+    "running: a test needs the motor at 0, the output stopped and every clutch drained"
+  }
+}
+
 pub type Tester {
   pub readonly bench: Stand,
   pub readonly plan: Planner,
