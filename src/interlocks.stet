@@ -1,4 +1,6 @@
 // Decides which pressures are refused, for the real gearbox or for one that's only supposed.
+//
+// The claim on `refusal` says exactly what's refused. The lemmas at the end say what that ensures.
 import ./controls { Controls, Kpa, applied, raises_any }
 import ./gearbox { ClutchId, Gearbox, Name }
 import ./kinematics { output }
@@ -22,30 +24,49 @@ Refusal is Shown {
   }
 }
 
-// Whether the clutch is set to 0, and its plates are still shown with 1 kPa or more.
-pub spec fn is_draining(settings: Controls, state: Rig, id: Int) -> Bool {
-  settings.pressures.get(id) is some(0) and state.packs.get(id) is some(pack) and pack.kpa >= 0.5
+// The claims' terms have thresholds of their own, so that they check those in the code.
+const shown_kpa = 0.5  // the least pressure that `status` shows as 1 kPa
+const shown_rpm = 0.5  // the least speed that it shows as 1 rpm
+
+spec fn turns_forward(state: Rig) -> Bool { state.train.rpm(output) >= shown_rpm }
+
+spec fn has_pressed_plates(state: Rig, id: Int) -> Bool {
+  state.packs.get(id) is some(pack) and pack.kpa >= shown_kpa
 }
 
+// The clutches that could grip once these pressures are set make up their overlap.
+spec fn could_grip(state: Rig, pressures: [Kpa], id: ClutchId) -> Bool {
+  id < pressures.size and (pressures[id] > 0 or has_pressed_plates(state, id))
+}
+
+spec fn is_draining(settings: Controls, state: Rig, id: Int) -> Bool {
+  settings.pressures.get(id) is some(0) and has_pressed_plates(state, id)
+}
+
+spec fn uses_draining_clutch(settings: Controls, state: Rig, pressures: [Kpa]) -> Bool {
+  any id, kpa in pressures { kpa > 0 and is_draining(settings, state, id) }
+}
+
+spec fn is_raised(settings: Controls, pressures: [Kpa]) -> Bool {
+  any id, kpa in pressures { kpa > settings.pressures[id] }
+}
+
+// Returns the first reason that applies.
 pub fn refusal(box: Gearbox, settings: Controls, state: Rig, pressures: [Kpa]) -> Refusal? {
   require pressures.size == box.clutches.size == settings.pressures.size == state.packs.size
 
-  spec is_raised = any id, kpa in pressures { kpa > settings.pressures[id] }
-  spec uses_hot_clutch = any id, kpa in pressures { kpa > 0 and state.packs[id].is_overheated }
-  spec uses_draining_clutch = any id, kpa in pressures {
-    kpa > 0 and is_draining(settings, state, id)
-  }
-
   spec overlap = overlapping(state, pressures)
+  spec raises = is_raised(settings, pressures)
+  spec uses_hot_clutch = any id, kpa in pressures { kpa > 0 and state.packs[id].is_overheated }
   claim if box.is_locked(applied(pressures)) {
     result is some(:locked)
-  } else if uses_draining_clutch and box.is_locked(overlap) {
+  } else if uses_draining_clutch(settings, state, pressures) and box.is_locked(overlap) {
     result is some(:locked_while_draining)
-  } else if is_raised and box.is_reverse(applied(pressures)) and state.train.rpm(output) >= 0.5 {
+  } else if raises and box.is_reverse(applied(pressures)) and turns_forward(state) {
     result is some(:reverse)
-  } else if is_raised and box.is_reverse(overlap) and state.train.rpm(output) >= 0.5 {
+  } else if raises and box.is_reverse(overlap) and turns_forward(state) {
     result is some(:reverse_overlap)
-  } else if is_raised and uses_hot_clutch {
+  } else if raises and uses_hot_clutch {
     result is some(:overheated(name)) and any id, clutch in box.clutches {
       clutch.name == name and pressures[id] > 0 and state.packs[id].is_overheated
     }
@@ -65,7 +86,7 @@ pub fn refusal(box: Gearbox, settings: Controls, state: Rig, pressures: [Kpa]) -
     return :locked_while_draining
   }
 
-  if is_turning_forward(state) {
+  if state.is_turning_forward() {
     if gearing.is_reverse() { return :reverse }
     if overlap_gearing.is_reverse() { return :reverse_overlap }
   }
@@ -82,11 +103,9 @@ fn reapplies_draining(settings: Controls, state: Rig, pressures: [Kpa]) -> Bool 
 }
 
 // Returns the clutches that these pressures apply, and those whose plates are still pressed.
-pub fn overlapping(state: Rig, pressures: [Kpa]) -> List<ClutchId> {
+fn overlapping(state: Rig, pressures: [Kpa]) -> List<ClutchId> {
   require pressures.size == state.packs.size <= gearbox.max_clutches
-  claim every id: ClutchId {
-    result.has(id) == (id < pressures.size and (pressures[id] > 0 or state.packs[id].kpa >= 0.5))
-  }
+  claim every id: ClutchId { result.has(id) == could_grip(state, pressures, id) }
 
   var ids = List<ClutchId>()
   for id, kpa in pressures {
@@ -96,5 +115,77 @@ pub fn overlapping(state: Rig, pressures: [Kpa]) -> List<ClutchId> {
   ids
 }
 
-// The output counts as stopped exactly when its speed is shown as 0.
-fn is_turning_forward(state: Rig) -> Bool { state.train.rpm(output) >= 0.5 }
+// What holds of any stand, and of any pressures that it's asked for.
+spec fn is_request(box: Gearbox, settings: Controls, state: Rig, pressures: [Kpa]) -> Bool {
+  pressures.size == box.clutches.size == settings.pressures.size == state.packs.size
+    and not box.is_locked(applied(settings.pressures))
+}
+
+// What the interlocks never stand in the way of.
+pub proof fn what_is_allowed(box: Gearbox, settings: Controls, state: Rig, pressures: [Kpa]) {
+  require is_request(box, settings, state, pressures)
+
+  // Pressure can always be let off.
+  claim if not is_raised(settings, pressures) { refusal(box, settings, state, pressures) is none }
+
+  // A forward gear is never refused as reverse.
+  claim if box.gearing(applied(pressures)) is :gear(exact) and exact.numerator > 0 {
+    refusal(box, settings, state, pressures) is not (some(:reverse) | some(:reverse_overlap))
+  }
+
+  if not is_raised(settings, pressures) {
+    gearbox.releasing_is_safe(box, applied(settings.pressures), applied(pressures))
+  }
+
+  if box.gearing(applied(pressures)) is :gear(exact) and exact.numerator > 0 {
+    gearbox.forward_stays_forward(box, applied(pressures), exact, applied(pressures))
+    gearbox.forward_stays_forward(box, applied(pressures), exact, overlapping(state, pressures))
+  }
+}
+
+// What pressures that are accepted never do.
+pub proof fn what_is_prevented(box: Gearbox, settings: Controls, state: Rig, pressures: [Kpa]) {
+  require is_request(box, settings, state, pressures)
+  require refusal(box, settings, state, pressures) is none
+
+  // The gearbox never goes into reverse while the output turns forward, even by a release.
+  claim if box.is_reverse(applied(pressures)) and turns_forward(state) {
+    box.is_reverse(applied(settings.pressures))
+  }
+
+  // An overheated clutch never gets more pressure.
+  claim every id, kpa in pressures {
+    if state.packs[id].is_overheated { kpa <= settings.pressures[id] }
+  }
+
+  if not is_raised(settings, pressures) {
+    gearbox.releasing_is_safe(box, applied(settings.pressures), applied(pressures))
+  }
+}
+
+// What no part of an accepted overlap does. `ids` is any of the clutches that could then grip.
+pub proof fn what_no_overlap_does(
+  box: Gearbox,
+  settings: Controls,
+  state: Rig,
+  pressures: [Kpa],
+  ids: [ClutchId],
+) {
+  require is_request(box, settings, state, pressures)
+  require refusal(box, settings, state, pressures) is none
+  require every id in ids { could_grip(state, pressures, id) }
+
+  // While the output turns forward, no pressure is raised if they make reverse, unless the whole
+  // overlap is locked, as in a shift between two gears.
+  claim if is_raised(settings, pressures) and box.is_reverse(ids) and turns_forward(state) {
+    box.is_locked(overlapping(state, pressures))
+  }
+
+  // Pulsing can't keep clutches fighting, as a draining clutch never gets its pressure back if they
+  // would lock the gearbox. So by the claim above, they can't then reverse a forward output either.
+  claim if uses_draining_clutch(settings, state, pressures) { not box.is_locked(ids) }
+
+  // Only the whole overlap is judged, since no part of it can be worse.
+  overlap = overlapping(state, pressures)
+  if not box.is_locked(overlap) { gearbox.releasing_is_safe(box, overlap, ids) }
+}

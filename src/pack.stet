@@ -16,6 +16,7 @@ const rise_ms = 60.0
 const drain_ms = 70.0
 
 const released_kpa = 5.0  // Below this, a draining pack's plates part.
+const pressed_kpa = 0.5   // the least pressure that's shown as 1 kPa
 
 const start_c = 80.0
 pub const overheated_c = 200.0
@@ -53,7 +54,7 @@ pub fn Pack.is_empty(self) -> Bool { @stroke == 0.0 }
 pub fn Pack.is_filled(self) -> Bool { @stroke >= 1.0 }
 
 // The plates count as pressed exactly when their pressure is shown as 1 kPa or more.
-pub fn Pack.is_pressed(self) -> Bool { @kpa >= 0.5 }
+pub fn Pack.is_pressed(self) -> Bool { @kpa >= pressed_kpa }
 
 // Returns how long the plates would take to cool to `goal_c`, if they made no more heat.
 pub fn Pack.time_to_cool_ms(self, goal_c: F64, oil_c: OilC) -> F64 {

@@ -9,6 +9,7 @@ import ./wear { Condition }
 
 pub const max_run_ms = 60_000
 const max_samples = 100
+const turning_rpm = 0.5  // the least speed that's shown as 1 rpm
 
 pub type RunMs = Int where 1 <= it <= max_run_ms
 
@@ -53,8 +54,11 @@ pub fn Rig.overheatings(self) -> List<Int> { @packs.map(pack => pack.overheating
 pub fn Rig.is_at_rest(self, settings: Controls) -> Bool {
   settings.is_idle()
     and @packs.all(pack => not pack.is_pressed())
-    and @train.rpm(output).abs() < 0.5
+    and @train.rpm(output).abs() < turning_rpm
 }
+
+// Whether `status` would show the output at 1 rpm or more.
+pub fn Rig.is_turning_forward(self) -> Bool { @train.rpm(output) >= turning_rpm }
 
 // Runs the rig in steps of a millisecond, and returns how it ends up and what happened.
 pub fn run(

@@ -1,8 +1,8 @@
 // A gearbox on the stand. Every change of pressure goes through the interlocks here.
 import ./controls { Controls, Kpa, LoadNm, MotorRpm, OilC, applied }
 import ./diagnosis { Diagnosis, Observation, replay, symptoms }
-import ./gearbox { ClutchId, Gearbox }
-import ./interlocks { Refusal, is_draining }
+import ./gearbox { Gearbox }
+import ./interlocks { Refusal }
 import ./kinematics { Gearing, input, output }
 import ./rig { Report, Rig, RunMs, Sample }
 import ./wear { Condition }
@@ -85,75 +85,14 @@ pub fn Stand.set_load(edit self, nm: LoadNm) { @controls.load_nm = nm }
 
 pub fn Stand.set_oil(edit self, oil_c: OilC) { @controls.oil_c = oil_c }
 
-// Sets every clutch's pressure at once, or else none of them.
+// Sets every clutch's pressure at once, or else none of them. It does just as the interlocks say,
+// so all of their rules hold of the stand.
 pub fn Stand.set_pressures(edit self, pressures: List<Kpa>) {
   require pressures.size == @box.clutches.size
-  claim if fails { identical(self, old self) } else { @controls.pressures == pressures }
-
-  claim if (old self).refusal(pressures) is some(reason) { fails reason } else { succeeds }
-
-  // Pressure can always be let off.
-  claim if every id, kpa in pressures { kpa <= (old @controls.pressures)[id] } { succeeds }
-
-  // The gearbox never goes into reverse while the output turns forward, even by a release.
-  claim if @state.train.rpm(output) >= 0.5 and @box.is_reverse(applied(@controls.pressures)) {
-    @box.is_reverse(applied(old @controls.pressures))
-  }
-
-  // While the output turns forward, no pressure is raised if some of the clutches that could then
-  // grip make reverse, unless all of them together are locked, as in a shift between two gears.
-  claim if @state.train.rpm(output) >= 0.5
-      and any id, kpa in @controls.pressures { kpa > (old @controls.pressures)[id] } {
-    every ids: List<ClutchId> {
-      if @box.is_reverse(ids) and every id in ids {
-        id < pressures.size and (pressures[id] > 0 or @state.packs[id].kpa >= 0.5)
-      } {
-        @box.is_locked(interlocks.overlapping(@state, pressures))
-      }
-    }
-  }
-
-  // A forward gear is never refused as reverse.
-  claim if @box.gearing(applied(pressures)) is :gear(exact) and exact.numerator > 0 {
-    not fails :reverse and not fails :reverse_overlap
-  }
-
-  // An overheated clutch never gets more pressure.
-  claim every id, kpa in @controls.pressures {
-    if @state.packs[id].is_overheated { kpa <= (old @controls.pressures)[id] }
-  }
-
-  // Pulsing can't keep clutches fighting. A draining clutch only gets its pressure back if none of
-  // the clutches that could then grip would together lock the gearbox, or reverse a forward output.
-  claim if any id, kpa in @controls.pressures {
-    kpa > 0 and is_draining(old @controls, @state, id)
-  } {
-    every ids: List<ClutchId> {
-      if every id in ids {
-        id < pressures.size and (pressures[id] > 0 or @state.packs[id].kpa >= 0.5)
-      } {
-        not @box.is_locked(ids) and not (@box.is_reverse(ids) and @state.train.rpm(output) >= 0.5)
-      }
-    }
-  }
-
-  // Only the whole overlap is judged, since no part of it can be worse.
-  spec overlap = interlocks.overlapping(@state, pressures)
-  prove every ids: List<ClutchId> {
-    if not @box.is_locked(overlap) and every id in ids { overlap.has(id) } {
-      if @box.is_reverse(ids) { @box.is_reverse(overlap) }
-    }
-  } by {
-    gearbox.releasing_is_safe(@box, overlap, ids)
-  }
-
-  proof if every id, kpa in pressures { kpa <= @controls.pressures[id] } {
-    gearbox.releasing_is_safe(@box, applied(@controls.pressures), applied(pressures))
-  }
-
-  proof if @box.gearing(applied(pressures)) is :gear(exact) and exact.numerator > 0 {
-    gearbox.forward_stays_forward(@box, applied(pressures), exact, applied(pressures))
-    gearbox.forward_stays_forward(@box, applied(pressures), exact, overlap)
+  claim if interlocks.refusal(@box, old @controls, @state, pressures) is some(reason) {
+    fails reason and identical(self, old self)
+  } else {
+    succeeds and @controls.pressures == pressures
   }
 
   if @refusal(pressures) is some(reason) { fail reason }
