@@ -42,8 +42,6 @@ pub type DescriptionError =
   | repeated_shaft
   | repeated_clutch(Name)
   | unknown_shaft(Name)
-  | unknown_clutch(Name)
-  | no_clutches
   | locked_by_gear_sets
 
 DescriptionError is Shown {
@@ -55,9 +53,19 @@ DescriptionError is Shown {
       :repeated_shaft => "each part needs a different shaft"
       :repeated_clutch(name) => "clutch {name} is named twice"
       :unknown_shaft(name) => "no gear set has a shaft named {name}"
-      :unknown_clutch(name) => "there is no clutch named {name}"
-      :no_clutches => "the gearbox has no clutches"
       :locked_by_gear_sets => "the gear sets are locked even with no clutch applied"
+    }
+  }
+}
+
+// A mistake in the clutches that a command names, once they've been described.
+pub type NamingError = unknown_clutch(Name) | repeated_clutch(Name)
+
+NamingError is Shown {
+  fn text(self) -> Text {
+    match self {
+      :unknown_clutch(name) => "there is no clutch named {name}"
+      :repeated_clutch(name) => "clutch {name} is named twice"
     }
   }
 }
@@ -122,8 +130,7 @@ fn Gearbox.find_shaft(self, name: Name) -> Shaft {
 pub fn Gearbox.find_clutch(self, name: Name) -> ClutchId {
   claim if succeeds { result < @clutches.size and @clutches[result].name == name }
 
-  @clutches.find_where(clutch => clutch.name == name)
-    else fail DescriptionError.unknown_clutch(name)
+  @clutches.find_where(clutch => clutch.name == name) else fail NamingError.unknown_clutch(name)
 }
 
 pub fn Gearbox.find_clutches(self, names: [Name]) -> List<ClutchId> {

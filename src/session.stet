@@ -1,8 +1,9 @@
 // One caller's session, which turns each line into its reply without using the network.
 import cores
-import ./command { Command, Operation, Setting }
+import ./clutch_settings { wanted_pressures }
+import ./command { Command, Operation }
 import ./controls { Controls, Kpa, Limits, Setup, Terms }
-import ./gearbox { DescriptionError, Gearbox, Name }
+import ./gearbox { Gearbox }
 import ./interlocks { Refusal }
 import ./replies
 import ./rig { RunMs }
@@ -14,13 +15,14 @@ const shift_ms = 2000
 
 pub type Session = describing(Gearbox) | built(Stand)
 
-type SessionError = not_built | already_built | canceled
+type SessionError = not_built | already_built | no_clutches | canceled
 
 SessionError is Shown {
   fn text(self) -> Text {
     match self {
       :not_built => "describe a gearbox and build it first"
       :already_built => "the gearbox is already built"
+      :no_clutches => "the gearbox has no clutches"
       :canceled => "the run was canceled"
     }
   }
@@ -245,7 +247,7 @@ fn operate(edit bench: Stand, operation: Operation) -> Text {
     :wear(name, grade) => bench.set_condition(:worn(bench.box.find_clutch(name), grade))
     :wear_secretly => {
       faults = wear.faults(bench.box)
-      if faults.is_empty() { fail DescriptionError.no_clutches }
+      if faults.is_empty() { fail SessionError.no_clutches }
       bench.set_condition(faults[Random.below(faults.size)])
     }
     :repair => bench.set_condition(:sound)
@@ -323,63 +325,4 @@ fn advanced(job: Tester) -> Tester {
   })
 
   finished else fail SessionError.canceled
-}
-
-// Returns the pressure that each clutch will have if the operation is accepted.
-fn wanted_pressures(bench: Stand, operation: Operation) -> List<Kpa> {
-  claim succeeds == match operation {
-    :pressure(settings) | :shift(settings) => names_clutches_once(bench.box, settings)
-    else => true
-  }
-
-  claim if succeeds { result.size == bench.box.clutches.size }
-  claim if succeeds {
-    every id, clutch in bench.box.clutches {
-      result[id] == match operation {
-        :pressure(settings) => named_kpa(settings, clutch.name) else bench.controls.pressures[id]
-        :shift(settings) => named_kpa(settings, clutch.name) else 0
-        else => bench.controls.pressures[id]
-      }
-    }
-  }
-
-  match operation {
-    :pressure(settings) => with_settings(bench.box, bench.controls.pressures, settings)
-    :shift(settings) => {
-      released = List.filled(bench.box.clutches.size, Kpa(0))
-      with_settings(bench.box, released, settings)
-    }
-    else => bench.controls.pressures
-  }
-}
-
-spec fn names_clutches_once(box: Gearbox, settings: [Setting]) -> Bool {
-  every at, setting in settings {
-    (any clutch in box.clutches { clutch.name == setting.clutch })
-      and every earlier in settings[..at] { earlier.clutch != setting.clutch }
-  }
-}
-
-spec fn named_kpa(settings: [Setting], clutch: Name) -> Kpa? {
-  settings.first_where(setting => setting.clutch == clutch)?.kpa
-}
-
-fn with_settings(box: Gearbox, take pressures: List<Kpa>, settings: [Setting]) -> List<Kpa> {
-  require pressures.size == box.clutches.size
-  claim succeeds == names_clutches_once(box, settings)
-
-  for at, setting in settings {
-    invariant every id, clutch in box.clutches {
-      pressures[id] == (named_kpa(settings[..at], clutch.name) else (old pressures)[id])
-    }
-
-    id = box.find_clutch(setting.clutch)
-    if settings[..at].any(earlier => earlier.clutch == setting.clutch) {
-      fail DescriptionError.repeated_clutch(setting.clutch)
-    }
-
-    pressures[id] = setting.kpa
-  }
-
-  pressures
 }
