@@ -1,5 +1,5 @@
 // One caller's session, which turns each line into its reply without using the network.
-import cores
+import ./background { Canceled }
 import ./clutch_settings { wanted_pressures }
 import ./command { Command, Operation }
 import ./controls { Controls, Kpa, Limits, Setup, Terms }
@@ -15,7 +15,7 @@ const shift_ms = 2000
 
 pub type Session = describing(Gearbox) | built(Stand)
 
-type SessionError = not_built | already_built | no_clutches | canceled
+type SessionError = not_built | already_built | no_clutches
 
 SessionError is Shown {
   fn text(self) -> Text {
@@ -23,7 +23,6 @@ SessionError is Shown {
       :not_built => "describe a gearbox and build it first"
       :already_built => "the gearbox is already built"
       :no_clutches => "the gearbox has no clutches"
-      :canceled => "the run was canceled"
     }
   }
 }
@@ -166,8 +165,7 @@ fn Session.perform(edit self, request: Command) -> Text {
       and operation is :pressure(_) | :shift(_) | :run(_)
       and wanted_pressures(before, operation) returns pressures
       and before.refusal(pressures) is none {
-    (succeeds and self is :built(after) and after.controls.pressures == pressures)
-      or fails :canceled
+    (succeeds and self is :built(after) and after.controls.pressures == pressures) or fails Canceled
   }
 
   match request {
@@ -215,7 +213,7 @@ fn operate(edit bench: Stand, operation: Operation) -> Text {
 
   claim if operation is :pressure(_) | :shift(_) | :run(_)
       and wanted_pressures(old bench, operation) succeeds {
-    succeeds or fails Refusal or fails :canceled
+    succeeds or fails Refusal or fails Canceled
   }
 
   claim if succeeds { reports_overheating(result, old bench, bench) }
@@ -227,7 +225,7 @@ fn operate(edit bench: Stand, operation: Operation) -> Text {
   claim if fails { identical(bench, old bench) } else { replies.is_success(result) }
   claim if wanted_pressures(old bench, operation) returns pressures
       and (old bench).refusal(pressures) is some(reason) {
-    (fails Refusal(given) and given == reason) or fails :canceled
+    (fails Refusal(given) and given == reason) or fails Canceled
   } else {
     never fails Refusal
   }
@@ -258,8 +256,7 @@ fn operate(edit bench: Stand, operation: Operation) -> Text {
   replies.ok
 }
 
-// A long run takes seconds, so it's done on another thread, while other callers are served. It
-// works on a copy, so the stand only changes if all of it is done.
+// Sets the pressures and lets time pass, or else does neither.
 fn run(edit bench: Stand, pressures: List<Kpa>, duration_ms: RunMs) -> Text {
   require pressures.size == bench.box.clutches.size
   claim if succeeds {
@@ -271,25 +268,20 @@ fn run(edit bench: Stand, pressures: List<Kpa>, duration_ms: RunMs) -> Text {
   claim if succeeds { reports_overheating(result, old bench, bench) }
   claim if fails { identical(bench, old bench) } else { replies.is_success(result) }
   claim if (old bench).refusal(pressures) is some(reason) {
-    (fails Refusal(given) and given == reason) or fails :canceled
+    (fails Refusal(given) and given == reason) or fails Canceled
   } else {
     never fails Refusal
   }
 
-  finished = cores.compute(() => {
-    var next = copy bench
+  report = background.change(edit bench, next => {
     next.set_pressures(pressures)
-    report = next.run(duration_ms)
-    (next, report)
+    next.run(duration_ms)
   })
 
-  (next, report) = finished else fail SessionError.canceled
-  bench = next
   replies.run(bench, report)
 }
 
-// Like a run, a test works on a copy and on another thread. Other callers' work gets a turn there
-// after each round.
+// It works on a copy, so the stand only changes once the whole test is done.
 fn run_test(edit bench: Stand, limits: Limits) -> Text {
   claim if succeeds { is_tested(old bench, bench, limits) }
   claim if succeeds {
@@ -297,7 +289,7 @@ fn run_test(edit bench: Stand, limits: Limits) -> Text {
   }
 
   claim if fails { identical(bench, old bench) } else { replies.is_success(result) }
-  claim if (old bench).is_at_rest() { succeeds or fails :canceled } else { fails NotAtRest }
+  claim if (old bench).is_at_rest() { succeeds or fails Canceled } else { fails NotAtRest }
 
   if not bench.is_at_rest() { fail NotAtRest {} }
 
@@ -305,24 +297,19 @@ fn run_test(edit bench: Stand, limits: Limits) -> Text {
   while not job.is_finished {
     invariant identical(job.start, bench) and job.plan.terms.limits == limits
 
-    job = advanced(job)
+    advance_in_background(edit job)
   }
 
   bench = job.bench
   job.record + replies.test_result(bench)
 }
 
-fn advanced(job: Tester) -> Tester {
-  claim succeeds or fails :canceled
+// Each round is handed over by itself, so that other callers' work gets a turn between them.
+fn advance_in_background(edit job: Tester) {
+  claim succeeds or fails Canceled
   claim if succeeds {
-    identical(result.start, job.start) and result.plan.terms == job.plan.terms
+    identical(job.start, old job.start) and job.plan.terms == old job.plan.terms
   }
 
-  finished = cores.compute(() => {
-    var next = copy job
-    next.advance()
-    next
-  })
-
-  finished else fail SessionError.canceled
+  background.change(edit job, next => next.advance())
 }
