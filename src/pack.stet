@@ -30,7 +30,7 @@ pub type Pack {
   pub readonly kpa: F64 = 0.0,    // the pressure on the plates
   pub readonly temperature_c: F64 = start_c,
   pub readonly is_overheated: Bool = false,
-  pub readonly overheatings: Int = 0,  // how many times it has become overheated
+  pub readonly overheatings: Int = 0,  // how many times it has overheated, which claims go by
   pub readonly history_c: ProofOnly<List<F64>> = proof_only([]),  // its temperature after each step
 }
   claim identical(@temperature_c, @history_c.last() else start_c)

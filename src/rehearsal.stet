@@ -58,8 +58,8 @@ pub fn Model.after(take self, box: Gearbox, terms: Terms, step: Step) -> Model? 
   :run(ms) = step else return Model { ..self, settings }
   limits = terms.limits
   if @settings.motor_rpm > limits.motor_rpm or @settings.load_nm > limits.load_nm { return none }
-  state = rig.run(@state, box, @condition, @settings, ms).rig
-  if state.overheatings() == @state.overheatings() { Model { ..self, state } } else { none }
+  finished = rig.run(@state, box, @condition, @settings, ms)
+  if finished.report.has_overheated() { none } else { Model { ..self, state: finished.rig } }
 }
 
 // Whether every step can be taken in turn, and the last leaves the model at rest.

@@ -1,8 +1,8 @@
 // The physical state of the stand, and how it changes with time.
-import ./controls { Controls, applied }
+import ./controls { Controls, OilC, applied }
 import ./drivetrain { Drivetrain }
-import ./gearbox { Gearbox }
-import ./kinematics { input, output }
+import ./gearbox { ClutchId, Gearbox }
+import ./kinematics { Gearing, input, output }
 import ./monitor { Findings, Monitor, Reading }
 import ./pack { Pack }
 import ./wear { Condition }
@@ -35,6 +35,8 @@ pub data Report {
   findings: Findings = Findings {},
 }
 
+pub fn Report.has_overheated(self) -> Bool { @clutches.any(record => record.has_overheated) }
+
 pub data Run { rig: Rig, report: Report }
 
 pub fn Rig.new(box: Gearbox) -> Rig {
@@ -47,8 +49,6 @@ pub spec fn Rig.follows(self, earlier: Rig, elapsed_ms: Int) -> Bool {
   @packs.size == earlier.packs.size
     and every id, pack in @packs { pack.follows(earlier.packs[id], elapsed_ms) }
 }
-
-pub fn Rig.overheatings(self) -> List<Int> { @packs.map(pack => pack.overheatings) }
 
 // Whether `status` would show the motor, the output and every pressure at 0.
 pub fn Rig.is_at_rest(self, settings: Controls) -> Bool {
@@ -85,40 +85,63 @@ pub fn run(
   gearing = box.gearing(engaged)
   sample_ms = duration_ms.ceil_div(max_samples)
   for at_ms in 1..=duration_ms {
-    for id, edit pack in rig.packs {
-      was_filled = pack.is_filled()
-      pack.feed(settings.pressures[id], condition.wear_of(id), settings.oil_c)
-      if pack.is_filled() and not was_filled { report.clutches[id].fill_ms = pack.fill_ms }
-      capacities[id] = pack.capacity(box.clutches[id].rating, condition.wear_of(id))
+    invariant rig.follows(start, at_ms - 1)
+    invariant every id, record in report.clutches {
+      record.has_overheated == (rig.packs[id].overheatings > start.packs[id].overheatings)
     }
 
+    rig.feed_clutches(box, condition, settings, edit capacities, edit report.clutches)
     rig.train.step(F64(settings.motor_rpm), F64(settings.load_nm), capacities)
+    rig.warm_clutches(box, settings.oil_c, edit report.clutches)
 
-    for id, edit pack in rig.packs {
-      invariant every other, earlier in start.packs {
-        rig.packs[other].follows(earlier, if other < id { at_ms } else { at_ms - 1 })
-      }
-
-      edit record = report.clutches[id]
-      pack.warm(rig.train.heat_j(id), box.clutches[id].rating, settings.oil_c)
-      record.heat_j += rig.train.heat_j(id)
-      record.peak_c = max(record.peak_c, pack.temperature_c)
-    }
-
-    (input_rpm, output_rpm) = (rig.train.rpm(input), rig.train.rpm(output))
-    is_filled = engaged.all(id => rig.packs[id].is_filled())
-    rig.watcher.watch(
-      Reading { at_ms, gearing, is_filled, input_rpm, output_rpm },
-      edit report.findings,
-    )
-    if at_ms % sample_ms == 0 or at_ms == duration_ms {
-      report.samples.push(Sample { at_ms, input_rpm, output_rpm, packs: rig.packs })
-    }
-  }
-
-  for id, edit record in report.clutches {
-    record.has_overheated = rig.packs[id].overheatings > start.packs[id].overheatings
+    reading = rig.reading(at_ms, gearing, engaged)
+    rig.watcher.watch(reading, edit report.findings)
+    if at_ms % sample_ms == 0 or at_ms == duration_ms { report.samples.push(rig.sample(reading)) }
   }
 
   Run { rig, report }
+}
+
+// Gives each clutch a millisecond's oil, and sets `capacities` to the torque that it can then pass.
+fn Rig.feed_clutches(
+  edit self,
+  box: Gearbox,
+  condition: Condition,
+  settings: Controls,
+  edit capacities: [F64],
+  edit records: [ClutchReport],
+) {
+  for id, edit pack in @packs {
+    was_filled = pack.is_filled()
+    pack.feed(settings.pressures[id], condition.wear_of(id), settings.oil_c)
+    if pack.is_filled() and not was_filled { records[id].fill_ms = pack.fill_ms }
+    capacities[id] = pack.capacity(box.clutches[id].rating, condition.wear_of(id))
+  }
+}
+
+// Gives each clutch the heat that it made in the latest millisecond.
+fn Rig.warm_clutches(edit self, box: Gearbox, oil_c: OilC, edit records: [ClutchReport]) {
+  for id, edit pack in @packs {
+    was_overheated = pack.is_overheated
+    pack.warm(@train.heat_j(id), box.clutches[id].rating, oil_c)
+
+    edit record = records[id]
+    record.heat_j += @train.heat_j(id)
+    record.peak_c = max(record.peak_c, pack.temperature_c)
+    if pack.is_overheated and not was_overheated { record.has_overheated = true }
+  }
+}
+
+fn Rig.reading(self, at_ms: Int, gearing: Gearing, engaged: [ClutchId]) -> Reading {
+  Reading {
+    at_ms,
+    gearing,
+    is_filled: engaged.all(id => @packs[id].is_filled()),
+    input_rpm: @train.rpm(input),
+    output_rpm: @train.rpm(output),
+  }
+}
+
+fn Rig.sample(self, now: Reading) -> Sample {
+  Sample { at_ms: now.at_ms, input_rpm: now.input_rpm, output_rpm: now.output_rpm, packs: @packs }
 }
