@@ -26,6 +26,12 @@ const bearing_drag_nm = 5.0         // on the output, so that it comes to a full
 // between a clutch and the input can multiply it by thousands.
 const slip_tolerance = 1e-8
 
+// If the stuck contacts already stop another, rounding still leaves it a trace of mobility, and
+// dividing by that would give a huge impulse. A mobility is a square, so that trace is about 1e-32
+// of what the contact has when it's free. This allows a margin, but has to stay tiny, since a
+// contact that's closely geared to the stuck ones really does have very little.
+const least_mobility_share = 1e-26
+
 // A step takes a round for each contact that sticks. This only stops rounding errors from making
 // contacts stick and break loose in turn for ever.
 const max_rounds = 100
@@ -227,7 +233,8 @@ fn Drivetrain.as_stuck(self, id: Int) -> Stuck? {
   }
 
   mobility = dot(own_slip, own_slip)
-  if mobility > 1e-26 * dot(slip, slip) { Stuck { id, own_slip, mobility } } else { none }
+  can_slip = mobility > least_mobility_share * dot(slip, slip)
+  if can_slip { Stuck { id, own_slip, mobility } } else { none }
 }
 
 // What dies away exponentially would end in subnormal floats, which are ten times slower.

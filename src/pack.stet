@@ -1,11 +1,12 @@
 // The state of one clutch pack. Each step is a millisecond.
-import ./controls { Kpa, OilC, standard_kpa }
+import ./controls { Kpa, OilC, standard_kpa, standard_oil_c }
 import ./drivetrain { flush }
 import ./gearbox { Rating }
 import ./wear { Wear }
 
-const standard_fill_ms = 100.0
-const return_ms = 200.0  // how long the spring takes to push the piston all the way back
+const standard_fill_ms = 100.0  // at the standard pressure, in the standard oil
+const solid_oil_c = -40         // where the oil would stop flowing
+const return_ms = 200.0         // how long the spring takes to push the piston all the way back
 
 // A fill's steps are rounded, so those that make exactly a stroke can add up to 1e-12 less. At a
 // steady pressure, a piston that really has further to go is short by 6e-10 or more, in any oil.
@@ -64,8 +65,11 @@ pub fn Pack.time_to_cool_ms(self, goal_c: F64, oil_c: OilC) -> F64 {
   cooling_ms * ((@temperature_c - F64(oil_c)) / (goal_c - F64(oil_c))).ln()
 }
 
-// Returns how many times as long a fill takes as it does at 80 °C. Cold oil is thick.
-pub fn fill_factor(oil_c: OilC) -> F64 { 120.0 / F64(oil_c + 40) }
+// Returns how many times as long a fill takes as it does in the standard oil. Cold oil is thick,
+// and flows in proportion to how far it is above `solid_oil_c`.
+pub fn fill_factor(oil_c: OilC) -> F64 {
+  F64(standard_oil_c - solid_oil_c) / F64(oil_c - solid_oil_c)
+}
 
 // Oil has to push the piston up to the plates before it can press on them. It flows through an
 // orifice, so its rate goes with the square root of the pressure.
