@@ -136,6 +136,21 @@ test "half a line isn't carried out at a timeout or a shutdown" with scenarios {
   })
 }
 
+const readme: Str = embed "../README.md"
+
+// Returns the first of README.md's indented blocks that begins so, without its indentation.
+fn readme_block(start: Str) -> Text {
+  block = readme.split_text("\n\n").first_where(lines => lines.starts_with("    {start}"))
+    else panic("README.md has no such block")
+  block.lines().map(line => "{line.trim()}\n").join("")
+}
+
+test "README.md's first example runs as shown" with scenarios {
+  shell = readme_block("exec")
+  script = try shell.split_text("END\n").get(1)
+  with_server(() => { expect send_and_close([script]) == readme_block("ok") })
+}
+
 const find_the_wear: Str = embed "../examples/find-the-wear.txt"
 
 test "the example finds its wear" with scenarios {
