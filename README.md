@@ -16,7 +16,7 @@ Then paste this into bash in another terminal. It describes a three-speed gearbo
 clutches, gives the clutch called `forward` some light wear, and asks the stand to find it.
 
     exec 3<>/dev/tcp/127.0.0.1/9000
-    cat >&3 <<END
+    echo '
     gearset single sun sun 33 ring front-ring 72 carrier output
     gearset single sun sun 33 ring output 72 carrier rear-carrier
     clutch forward joins input front-ring 700
@@ -27,7 +27,7 @@ clutches, gives the clutch called `forward` some light wear, and asks the stand 
     wear forward light
     test
     quit
-    END
+    ' >&3
     cat <&3
 
 Each of the first eight commands answers `ok`. Then `test` lists the steps that it took, with what each one
@@ -158,12 +158,12 @@ with it. A refused command changes nothing, and you can always let pressure off.
 The only other refusal is `refused running`, which `test` gives if the stand isn't at rest.
 
 The interlocks have two limits:
-- **A locked overlap is accepted, even if it can drain into reverse,** unless it's refused by reason 2. An ordinary
-  shift has such an overlap for a moment, which shows as heat, and a trace of pressure is enough to make one.
+- **A locked overlap doesn't count as reverse, even if it can drain into reverse.** An ordinary shift has such an
+  overlap for a moment, which shows as heat, and a trace of pressure on a third clutch is enough to make one.
   On the three-speed, send `motor 2500`, `shift forward direct`, `run 20000`, `pressure forward=0 direct=2000` and
   `run 300`. As `forward` still shows 11 kPa, `shift low=2000` is accepted, and `direct` and `low` then work
   against the output. An ordinary downshift from that speed has the same overlap, and makes more heat in `low`.
-  To avoid this, let the old clutches drain before you apply the next.
+  Letting the old clutches drain before you apply the next one avoids this.
 - **Reverse is judged only at the moment it's asked for.** A forward gear that's still draining can carry the
   output forward before reverse bites. After `shift forward low`, `motor 2500` and `shift direct low` on the
   three-speed, the output reaches about 200 rpm forward.

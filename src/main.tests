@@ -147,7 +147,7 @@ fn readme_block(start: Str) -> Text {
 
 test "README.md's first example runs as shown" with scenarios {
   shell = readme_block("exec")
-  script = try shell.split_text("END\n").get(1)
+  script = try shell.split_text("'").get(1)
   with_server(() => { expect send_and_close([script]) == readme_block("ok") })
 }
 
