@@ -138,7 +138,6 @@ pub proof fn what_is_allowed(box: Gearbox, settings: Controls, state: Rig, press
   }
 
   if box.gearing(applied(pressures)) is :gear(exact) and exact.numerator > 0 {
-    gearbox.forward_stays_forward(box, applied(pressures), exact, applied(pressures))
     gearbox.forward_stays_forward(box, applied(pressures), exact, overlapping(state, pressures))
   }
 }
